@@ -1,0 +1,73 @@
+// The rules of the egg: what each beat plays, when a cell cracks, and when the egg hatches.
+import ./hens { Cell, Hen }
+
+// A hen's egg takes 21 days.
+pub const cracks_to_hatch = 21
+
+// What's heard from one row on one beat.
+pub type Call = rest | cluck | squawk | growl | song
+
+// One beat as it was played. It has a call for each hen, from the top row down.
+pub data Beat { number: Int, calls: List<Call>, crack: Cell? } where calls.size == Hen.all.size
+
+pub fn Beat.call(self, hen: Hen) -> Call { @calls[Int(hen)] }
+
+pub type Egg {
+  pub readonly chalked: Set<Cell> = Set(),
+  pub readonly cracked: Set<Cell> = Set(),
+  pub readonly next_beat: Int = 0,
+}
+  claim @cracked.size <= cracks_to_hatch
+
+pub fn Egg.new(chalked: [Cell]) -> Egg { Egg { chalked: Set.of(chalked) } }
+
+pub fn Egg.is_hatched(self) -> Bool { @cracked.size == cracks_to_hatch }
+
+// Chalks a cell or rubs it out. Neither mends a crack, or moves a hen.
+pub fn Egg.mark(edit self, cell: Cell, is_chalked: Bool) {
+  claim @chalked.has(cell) == is_chalked
+  claim every other: Cell {
+    other == cell or @chalked.has(other) == (old @chalked).has(other)
+  }
+
+  claim identical(self, Egg { ..old self, chalked: @chalked })
+
+  if is_chalked { @chalked.add(cell) } else { @chalked.swap_remove(cell) }
+}
+
+// A hen sits on chalk, but never on a crack, and the hens all leave once the egg has hatched.
+pub fn Egg.sits(self, hen: Hen, beat: Int) -> Bool {
+  cell = hen.cell_on(beat)
+  @chalked.has(cell) and not @cracked.has(cell) and not @is_hatched()
+}
+
+// Whether she and another hen both sit on this beat, as the egg is now.
+pub fn Egg.clashes(self, hen: Hen, beat: Int) -> Bool {
+  @sits(hen, beat) and Hen.all.any(other => other != hen and @sits(other, beat))
+}
+
+fn Egg.next_call(self, hen: Hen) -> Call {
+  cell = hen.cell_on(@next_beat)
+  if not @chalked.has(cell) { return :rest }
+  if @is_hatched() { return :song }
+  if @cracked.has(cell) { return :growl }
+  if @clashes(hen, @next_beat) { :squawk } else { :cluck }
+}
+
+// Of the hens who clash, it's the turn of the one with the fewest cracks, and then of the highest.
+fn Egg.next_crack(self) -> Cell? {
+  rivals = Hen.all.filter(hen => @clashes(hen, @next_beat))
+  loser = try rivals.min_by(hen => @cracks_in_row(hen))
+  loser.cell_on(@next_beat)
+}
+
+fn Egg.cracks_in_row(self, hen: Hen) -> Int { hen.row().count(cell => @cracked.has(cell)) }
+
+// Plays the next beat.
+pub fn Egg.step(edit self) -> Beat {
+  calls = Hen.all.map(hen => @next_call(hen))
+  beat = Beat { number: @next_beat, calls, crack: @next_crack() }
+  if beat.crack is some(cell) { @cracked.add(cell) }
+  @next_beat += 1
+  beat
+}

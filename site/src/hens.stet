@@ -1,0 +1,29 @@
+// The seven hens, and the row of the egg that each one paces.
+
+// They're listed from the top of the egg to the bottom. No two rows are the same length, which is
+// what makes a rhythm drift.
+pub table Hen | title: Str | row_length: Int | color: Literal {
+  pip         | "Pip"      | 5               | "#f7e58b"
+  dot         | "Dot"      | 7               | "#b9e89b"
+  olive       | "Olive"    | 9               | "#8fe3cf"
+  mabel       | "Mabel"    | 10              | "#93cdf7"
+  iris        | "Iris"     | 11              | "#b9b2fa"
+  rosie       | "Rosie"    | 8               | "#f3aee0"
+  bertha      | "Bertha"   | 6               | "#eadfcd"
+}
+
+claim every a: Hen {
+  every b: Hen { a == b or a.row_length != b.row_length }
+}
+
+// One cell of the egg. `step` counts from the left of the hen's row.
+pub data Cell { hen: Hen, step: Int } where 0 <= step < hen.row_length
+
+// The cell that she reaches on this beat. All the hens set out from the left on beat 0.
+pub fn Hen.cell_on(self, beat: Int) -> Cell {
+  claim result.hen == self and result.step == beat.floor_mod(@row_length)
+
+  Cell { hen: self, step: beat.floor_mod(@row_length) }
+}
+
+pub fn Hen.row(self) -> List<Cell> { List.filled_by(@row_length, step => @cell_on(step)) }
