@@ -4,6 +4,10 @@ import ./hens { Cell, Hen }
 // A hen's egg takes 21 days.
 pub const cracks_to_hatch = 21
 
+// How many beats ahead a clash is shown. It's less than the shortest row, so no hen comes to a
+// cell twice in that time, and one clash can't call off another that's being shown.
+pub const warning_beats = 4
+
 // What's heard from one row on one beat.
 pub type Call = rest | cluck | squawk | growl | song
 
@@ -44,6 +48,12 @@ pub fn Egg.sits(self, hen: Hen, beat: Int) -> Bool {
 // Whether she and another hen both sit on this beat, as the egg is now.
 pub fn Egg.clashes(self, hen: Hen, beat: Int) -> Bool {
   @sits(hen, beat) and Hen.all.any(other => other != hen and @sits(other, beat))
+}
+
+// If the cell is trembling, this is how many beats away its clash is. The next beat counts as 1.
+pub fn Egg.beats_to_clash(self, cell: Cell) -> Int? {
+  wait = cell.wait_from(@next_beat)
+  if wait < warning_beats and @clashes(cell.hen, @next_beat + wait) { wait + 1 } else { none }
 }
 
 fn Egg.next_call(self, hen: Hen) -> Call {

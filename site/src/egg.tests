@@ -50,3 +50,23 @@ test "after the 21st crack the hatchling sings alone" {
   expect egg.is_hatched()
   expect play(edit egg, 30).all(beat => beat.crack is none and beat.calls.all(it => it == :song))
 }
+
+test "both cells count down the four beats before their clash" {
+  var egg = drifting_pair()
+  cell = each(Hen.pip.cell_on(0), Hen.dot.cell_on(3))
+  var counts = List<Int>()
+  for _ in 0..12 {
+    counts.push(egg.beats_to_clash(cell) else 0)
+    _ = egg.step()
+  }
+
+  expect counts == [0, 0, 0, 0, 0, 0, 0, 4, 3, 2, 1, 0]
+}
+
+test "rubbing out either cell at the last moment saves them both" {
+  var egg = drifting_pair()
+  _ = play(edit egg, 10)
+  egg.mark(each(Hen.pip.cell_on(0), Hen.dot.cell_on(3)), false)
+  beat = egg.step()
+  expect beat.crack is none and beat.calls.count(call => call == :cluck) == 1
+}

@@ -27,3 +27,9 @@ pub fn Hen.cell_on(self, beat: Int) -> Cell {
 }
 
 pub fn Hen.row(self) -> List<Cell> { List.filled_by(@row_length, step => @cell_on(step)) }
+
+// How many beats after this one its hen gets here. That's 0 if she's here on this beat.
+pub fn Cell.wait_from(self, beat: Int) -> Int {
+  ahead = @step - @hen.cell_on(beat).step
+  if ahead < 0 { ahead + @hen.row_length } else { ahead }
+}

@@ -45,3 +45,70 @@ pub proof fn each_clash_cracks_one_of_its_cells_and_nothing_else_does(before: Eg
 
   claim identical(egg.chalked, before.chalked) and egg.next_beat == before.next_beat + 1
 }
+
+// Left alone, a cell counts down 4, 3, 2, 1 and then squawks. So no clash comes without its
+// warning, and no warning is a false alarm, unless the egg hatches first.
+pub proof fn every_clash_is_counted_down(before: Egg, cell: Cell) {
+  require before.next_beat < Int.max_value() - 4
+
+  spec egg = stepped(before).0
+  spec beat = stepped(before).1
+  spec count = before.beats_to_clash(cell)
+  spec squawks = beat.call(cell.hen) == :squawk and cell == cell.hen.cell_on(beat.number)
+
+  claim has_hatched(egg) or (count == 4) == (egg.beats_to_clash(cell) == 3)
+  claim has_hatched(egg) or (count == 3) == (egg.beats_to_clash(cell) == 2)
+  claim has_hatched(egg) or (count == 2) == (egg.beats_to_clash(cell) == 1)
+  claim (count == 1) == squawks
+  claim if beat.crack == cell { count == 1 }
+
+  spec wait = cell.wait_from(before.next_beat)
+  a_hen_comes_one_step_closer(cell, before.next_beat)
+  if 1 <= wait <= 3 and not egg.is_hatched() {
+    spec later = before.next_beat + wait
+    prove every hen: Hen { egg.sits(hen, later) == before.sits(hen, later) } by {
+      a_beat_unseats_no_hen_soon(before, hen, later)
+    }
+  }
+
+  what_is_chalked_is_what_plays(before, cell.hen)
+}
+
+proof fn a_hen_comes_one_step_closer(cell: Cell, beat: Int) {
+  require beat < Int.max_value()
+
+  spec wait = cell.wait_from(beat)
+  claim (wait == 0) == (cell == cell.hen.cell_on(beat))
+  claim cell.wait_from(beat + 1) == (if wait == 0 { cell.hen.row_length } else { wait }) - 1
+}
+
+proof fn a_hen_does_not_come_back_soon(hen: Hen, beat: Int, later: Int) {
+  require beat < later <= beat + 4
+  claim hen.cell_on(beat) != hen.cell_on(later)
+}
+
+proof fn a_beat_unseats_no_hen_soon(before: Egg, hen: Hen, later: Int) {
+  require before.next_beat < later <= before.next_beat + 4 and not stepped(before).0.is_hatched()
+  claim stepped(before).0.sits(hen, later) == before.sits(hen, later)
+
+  a_hen_does_not_come_back_soon(hen, before.next_beat, later)
+  each_clash_cracks_one_of_its_cells_and_nothing_else_does(before, hen.cell_on(later))
+}
+
+fn rubbed(before: Egg, cell: Cell) -> Egg {
+  var egg = before
+  egg.mark(cell, false)
+  egg
+}
+
+pub proof fn a_quick_hand_saves_a_cell_and_endangers_no_other(
+  before: Egg,
+  cell: Cell,
+  other: Cell,
+) {
+  spec egg = rubbed(before, cell)
+
+  claim egg.beats_to_clash(cell) is none
+  claim stepped(egg).0.cracked.has(cell) == before.cracked.has(cell)
+  claim if before.beats_to_clash(other) is none { egg.beats_to_clash(other) is none }
+}
