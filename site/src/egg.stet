@@ -1,5 +1,6 @@
 // The rules of the egg: what each beat plays, when a cell cracks, and when the egg hatches.
 import ./hens { Cell, Hen }
+import ./warmth { Warmth, after_beat, warmest }
 
 // A hen's egg takes 21 days.
 pub const cracks_to_hatch = 21
@@ -20,6 +21,7 @@ pub type Egg {
   pub readonly chalked: Set<Cell> = Set(),
   pub readonly cracked: Set<Cell> = Set(),
   pub readonly next_beat: Int = 0,
+  pub readonly warmth: Warmth = warmest,
 }
   claim @cracked.size <= cracks_to_hatch
 
@@ -78,6 +80,7 @@ pub fn Egg.step(edit self) -> Beat {
   calls = Hen.all.map(hen => @next_call(hen))
   beat = Beat { number: @next_beat, calls, crack: @next_crack() }
   if beat.crack is some(cell) { @cracked.add(cell) }
+  @warmth = after_beat(@warmth, calls.all(call => call == :rest))
   @next_beat += 1
   beat
 }

@@ -70,3 +70,12 @@ test "rubbing out either cell at the last moment saves them both" {
   beat = egg.step()
   expect beat.crack is none and beat.calls.count(call => call == :cluck) == 1
 }
+
+test "one note in five beats lets the egg go cold, and two bring it back" {
+  var egg = Egg([Hen.pip.cell_on(0)])
+  _ = play(edit egg, 60)
+  expect egg.warmth == 0
+  egg.mark(Hen.pip.cell_on(4), true)
+  _ = play(edit egg, 120)
+  expect egg.warmth == 23
+}

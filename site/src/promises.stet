@@ -46,6 +46,14 @@ pub proof fn each_clash_cracks_one_of_its_cells_and_nothing_else_does(before: Eg
   claim identical(egg.chalked, before.chalked) and egg.next_beat == before.next_beat + 1
 }
 
+pub proof fn empty_beats_cool_the_egg_and_all_others_warm_it(before: Egg) {
+  spec warmth = stepped(before).0.warmth
+  spec is_empty = every hen: Hen { not before.chalked.has(hen.cell_on(before.next_beat)) }
+
+  claim if is_empty { warmth == max(before.warmth - 1, 0) }
+  claim if not is_empty { warmth == min(before.warmth + 2, 24) }
+}
+
 // Left alone, a cell counts down 4, 3, 2, 1 and then squawks. So no clash comes without its
 // warning, and no warning is a false alarm, unless the egg hatches first.
 pub proof fn every_clash_is_counted_down(before: Egg, cell: Cell) {
