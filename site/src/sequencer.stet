@@ -1,0 +1,83 @@
+// Keeps the beat, and takes commands between beats. It counts time in samples of sound, so that it
+// can run on the audio thread, where nothing that the page does can hold it up.
+import ./egg { Beat, Egg }
+import ./hens { Cell, Hen }
+import ./settings { Percent, Scale, Settings, Tempo, Tonic, Voice }
+
+pub const sample_rate = 48_000
+
+// Each sample takes the tempo off a countdown that starts here. So a beat needn't be a whole number
+// of samples, and no error builds up.
+const beat_length = 60 * sample_rate
+
+// A stretch of time that's too short to hold two beats, even at the fastest tempo.
+pub const longest_stretch = sample_rate / 10
+pub type Samples = Int where 0 <= it <= longest_stretch
+
+// All that the page draws. `heard` is the latest beat, while it's playing.
+pub data Scene { egg: Egg, settings: Settings, is_playing: Bool = false, heard: Beat? = none }
+
+pub type Change =
+  | mark(cell: Cell, is_chalked: Bool)
+  | scale(Scale)
+  | tonic(Tonic)
+  | voice(hen: Hen, voice: Voice)
+  | tempo(Tempo)
+  | volume(Percent)
+
+pub type Command = play | pause | lay(Egg) | change(Change)
+
+pub type Sequencer { pub readonly scene: Scene, countdown: Int = 0 }
+  claim 0 <= @countdown < beat_length
+
+pub fn Sequencer.new(egg: Egg, settings: Settings) -> Sequencer {
+  Sequencer { scene: Scene { egg, settings } }
+}
+
+pub fn Sequencer.obey(edit self, command: Command) {
+  // No change moves the next beat, or skips or repeats one. Nor does it make or mend a crack.
+  claim if command is :change(_) {
+    @countdown == old @countdown
+      and @scene.is_playing == old @scene.is_playing
+      and @scene.egg.next_beat == old @scene.egg.next_beat
+      and identical(@scene.egg.cracked, old @scene.egg.cracked)
+  }
+
+  claim command is :change(:tempo(_)) or @scene.settings.tempo == old @scene.settings.tempo
+
+  match command {
+    :play => @scene.is_playing = true
+    :pause => self = Sequencer(@scene.egg, @scene.settings)
+    :lay(fresh) => self = Sequencer(fresh, @scene.settings)
+    :change(change) => @scene.apply(change)
+  }
+}
+
+fn Scene.apply(edit self, change: Change) {
+  match change {
+    :mark(cell, is_chalked) => @egg.mark(cell, is_chalked)
+    :scale(scale) => @settings.scale = scale
+    :tonic(tonic) => @settings.tonic = tonic
+    :voice(hen, voice) => @settings.voices[Int(hen)] = voice
+    :tempo(tempo) => @settings.tempo = tempo
+    :volume(volume) => @settings.volume = volume
+  }
+}
+
+// Lets time pass, and returns the beat that fell in it, if one did.
+pub fn Sequencer.pass(edit self, samples: Samples) -> Beat? {
+  spec elapsed = if old @scene.is_playing { samples * old @scene.settings.tempo } else { 0 }
+  spec beats = if result is none { 0 } else { 1 }
+
+  // No time is lost or gained, and the beat that's sounded is the one that's shown.
+  claim @countdown == old @countdown - elapsed + beats * beat_length
+  claim @scene.egg.next_beat == old @scene.egg.next_beat + beats
+  claim if result is none { identical(@scene, old @scene) } else { @scene.heard == result }
+
+  if not @scene.is_playing { return none }
+  @countdown -= samples * @scene.settings.tempo
+  if @countdown >= 0 { return none }
+  @countdown += beat_length
+  @scene.heard = @scene.egg.step()
+  @scene.heard
+}

@@ -1,0 +1,69 @@
+// What a person can choose about the sound.
+import ./hens { Hen }
+
+// `semitones` has a note for each hen, from the bottom row up, counted from the key's first note.
+pub table Scale    | title: Str         | semitones: [Int; 7] {
+  pentatonic       | "Major pentatonic" | [0, 2, 4, 7, 9, 12, 14]
+  minor_pentatonic | "Minor pentatonic" | [0, 3, 5, 7, 10, 12, 15]
+  major            | "Major"            | [0, 2, 4, 5, 7, 9, 11]
+  dorian           | "Dorian"           | [0, 2, 3, 5, 7, 9, 10]
+  blues            | "Blues"            | [0, 3, 5, 6, 7, 10, 12]
+  hirajoshi        | "Hirajoshi"        | [0, 2, 3, 7, 8, 12, 14]
+  hijaz            | "Hijaz"            | [0, 1, 4, 5, 7, 8, 10]
+  whole_tone       | "Whole tone"       | [0, 2, 4, 6, 8, 10, 12]
+}
+
+pub table Tonic | title: Str {
+  c             | "C"
+  d_flat        | "D♭"
+  d             | "D"
+  e_flat        | "E♭"
+  e             | "E"
+  f             | "F"
+  f_sharp       | "F♯"
+  g             | "G"
+  a_flat        | "A♭"
+  a             | "A"
+  b_flat        | "B♭"
+  b             | "B"
+}
+
+pub table Voice | title: Str {
+  cluck         | "Cluck"
+  peep          | "Peep"
+  coo           | "Coo"
+  banjo         | "Banjo"
+  marimba       | "Marimba"
+  bell          | "Bell"
+}
+
+pub const slowest = 60
+pub const fastest = 300
+
+// In beats a minute.
+pub type Tempo = Int where slowest <= it <= fastest
+pub type Percent = Int where 0 <= it <= 100
+
+pub data Settings {
+  scale: Scale = :pentatonic,
+  tonic: Tonic = :c,
+  voices: [Voice; 7] = [:peep, :cluck, :cluck, :banjo, :cluck, :coo, :cluck],
+  tempo: Tempo = 150,
+  volume: Percent = 80,
+}
+
+// Her note's MIDI number, where 60 is middle C. The keys from G up begin below middle C, so that
+// none is shrill.
+pub fn Settings.pitch(self, hen: Hen) -> Int {
+  lowest = Int(@tonic) + (if Int(@tonic) < Int(Tonic.g) { 60 } else { 48 })
+  lowest + @scale.semitones[Hen.all.size - 1 - Int(hen)]
+}
+
+pub fn Settings.hertz(self, hen: Hen) -> F64 { 440.0 * (F64(@pitch(hen) - 69) / 12.0).exp2() }
+
+pub fn Settings.note_name(self, hen: Hen) -> Text {
+  pitch = @pitch(hen)
+  "{Tonic.all[pitch % 12].title}{pitch / 12 - 1}"
+}
+
+pub fn Settings.voice(self, hen: Hen) -> Voice { @voices[Int(hen)] }
