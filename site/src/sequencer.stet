@@ -30,7 +30,7 @@ pub type Command = play | pause | lay(Egg) | change(Change)
 pub type Sequencer { pub readonly scene: Scene, countdown: Int = 0 }
   claim 0 <= @countdown < beat_length
 
-pub fn Sequencer.new(egg: Egg, settings: Settings) -> Sequencer {
+pub fn Sequencer.new(take egg: Egg, settings: Settings) -> Sequencer {
   Sequencer { scene: Scene { egg, settings } }
 }
 

@@ -1,0 +1,21 @@
+/* Only the cells take the pointer, so that a hen is never in the way of the chalk. */
+.board {
+  display: block;
+  width: 100%;
+  max-height: calc(100dvh - 1rem);
+  overflow: visible;
+  fill: none;
+  stroke-linecap: round;
+  stroke-linejoin: round;
+  pointer-events: none;
+  touch-action: manipulation;
+  -webkit-user-select: none;
+  user-select: none;
+}
+
+.eggshell { fill: #2b3837; stroke: var(--chalk); stroke-width: 6 }
+.sketch { stroke: var(--chalk); stroke-width: 2; stroke-dasharray: 420 40 180 90; opacity: .45 }
+
+.nest { stroke: #dfbd6b; stroke-width: 3.5 }
+.nest path:nth-child(3n) { stroke: #a9854a }
+.nest path:nth-child(4n) { stroke: #f5e3a6; stroke-width: 2 }

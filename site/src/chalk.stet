@@ -1,0 +1,64 @@
+// Turns the pointer and the keys into chalk marks.
+import ./henhouse
+import ./hens { Cell, Hen }
+
+// While a mouse or a pen is held down, this says whether it's chalking or rubbing out.
+var stroke: Bool? = none
+
+// A mouse or a pen marks a cell as it's pressed, so the click that follows mustn't mark it again.
+var is_click_spent = false
+
+// The one cell that Tab stops at. The arrow keys move it.
+pub var cursor = Hen.pip.cell_on(0)
+
+pub fn id_of(cell: Cell) -> HtmlName { "cell-{cell.hen.name}-{cell.step + 1}" }
+
+pub fn toggle(cell: Cell) {
+  henhouse.change(:mark(cell, not henhouse.egg.chalked.has(cell)))
+}
+
+// A finger may be starting to scroll, so it marks nothing until its click.
+pub fn press(cell: Cell, event: PointerEvent) {
+  @is_click_spent = not event.touch
+  if event.touch or event.button != 0 { return }
+  @stroke = not henhouse.egg.chalked.has(cell)
+  enter(cell)
+}
+
+pub fn enter(cell: Cell) {
+  if @stroke is some(is_chalking) { henhouse.change(:mark(cell, is_chalking)) }
+}
+
+pub fn click(cell: Cell) {
+  if not @is_click_spent { toggle(cell) }
+  @is_click_spent = false
+}
+
+task end_strokes {
+  loop {
+    await Window.wait_for(["pointerup", "pointercancel", "contextmenu", "blur"])
+    @stroke = none
+  }
+}
+
+pub fn focus(cell: Cell) { @cursor = cell }
+
+pub fn press_key(cell: Cell, event: KeyEvent) {
+  if event.ctrl or event.alt or event.meta { return }
+  match event.key {
+    "Enter" | " " => if not event.repeat { toggle(cell) }
+    "ArrowLeft" => Window.focus(id_of(cell.hen.cell_on(cell.step - 1)))
+    "ArrowRight" => Window.focus(id_of(cell.hen.cell_on(cell.step + 1)))
+    "ArrowUp" => Window.focus(id_of(nearest(cell, rows_down: -1)))
+    "ArrowDown" => Window.focus(id_of(nearest(cell, rows_down: 1)))
+    else => return
+  }
+
+  event.prevent_default()
+}
+
+// The cell that's as far along another row as this one is along its own.
+fn nearest(cell: Cell, rows_down: Int) -> Cell {
+  hen = Hen.all.get(Int(cell.hen) + rows_down) else return cell
+  hen.cell_on((2 * cell.step + 1) * hen.row_length / (2 * cell.hen.row_length))
+}

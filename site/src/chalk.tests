@@ -1,0 +1,46 @@
+import test_tabs { css, open_tab }
+import ./helpers { chalked, first_tune }
+
+with test_tabs
+
+test "the egg opens with a tune, and a click chalks a cell or rubs it out" {
+  tab = open_tab("/")
+  expect tab.count(css(".cell")) == 56 and chalked(tab) == first_tune
+  tab.click("Pip 2")
+  tab.click("Iris 8")
+  expect chalked(tab) == "Pip 2, Pip 5, Dot 4, Olive 9, Mabel 2, Rosie 6, Bertha 1"
+  expect tab.is_checked("Pip 2") and not tab.is_checked("Iris 8")
+}
+
+test "a stroke goes on as it began, and ends even if it's let go off the egg" {
+  tab = open_tab("/")
+  tab.hover("Dot 3")
+  tab.pointer_down()
+  for target in ["Dot 4", "Dot 5", css("h1")] { tab.hover(target) }
+  tab.pointer_up()
+  tab.hover("Dot 6")
+  expect chalked(tab) == first_tune.replace("Dot 4", "Dot 3, Dot 4, Dot 5")
+
+  tab.hover("Dot 4")
+  tab.pointer_down()
+  for target in ["Dot 3", "Dot 2"] { tab.hover(target) }
+  tab.pointer_up()
+  expect chalked(tab) == first_tune.replace("Dot 4", "Dot 5")
+}
+
+test "a tap marks a cell once, and a right click or an interrupted touch marks nothing" {
+  tab = open_tab("/")
+  tab.right_click("Pip 1")
+  tab.finger_down(css(".board"), 0.0, 110.0)
+  tab.cancel_touch()
+  tab.tap("Pip 3")
+  expect chalked(tab) == "Pip 3, {first_tune}"
+}
+
+test "the arrow keys go round a row and between rows, and Enter chalks" {
+  tab = open_tab("/")
+  tab.focus("Pip 1")
+  for key in ["up", "left", "down", "enter"] { tab.press(key) }
+  expect tab.is_focused("Dot 7") and tab.is_checked("Dot 7")
+  expect tab.attribute(css(".cell[tabindex='0']"), "aria-label") == "Dot 7"
+}

@@ -1,0 +1,20 @@
+import test_tabs { BrowserTab, css }
+import ./hens { Hen }
+
+// The cells that match a CSS selector, from the top left, as in "Pip 1, Dot 4".
+pub fn cells(tab: BrowserTab, selector: Str) -> Text {
+  var found = List<Text>()
+  for hen in Hen.all {
+    for number in 1..=hen.row_length {
+      if tab.count(css("#cell-{hen.name}-{number}{selector}")) > 0 {
+        found.push("{hen.title} {number}")
+      }
+    }
+  }
+
+  found.join(", ")
+}
+
+pub fn chalked(tab: BrowserTab) -> Text { cells(tab, " .scribble") }
+
+pub const first_tune = "Pip 5, Dot 4, Olive 9, Mabel 2, Iris 8, Rosie 6, Bertha 1"
