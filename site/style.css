@@ -38,6 +38,16 @@ main {
   position: absolute;
   inset: 0;
   background: url(./grain.svg);
+  opacity: .6;
   pointer-events: none;
   will-change: transform;
+}
+
+button, select { border-radius: 14px 6px 12px 7px / 7px 13px 6px 12px }
+button.primary { min-height: 3rem; background: var(--yolk); color: var(--slate); font-size: 1.25rem; font-weight: 700 }
+.transport { display: flex; gap: .6rem }
+.transport .primary { flex: 1 }
+
+@media (prefers-reduced-motion: reduce) {
+  .stage * { animation: none !important; transition: none !important }
 }

@@ -1,8 +1,25 @@
+import icons { Icon }
 import ./board { Board }
+import ./henhouse
 
 view Page() {
   <main class="dark">
-    <div class="telling"><h1>"Whose Turn on the Egg"</h1></div>
+    <div class="telling">
+      <h1>"Whose Turn on the Egg"</h1>
+      <div class="transport"><PlayButton/></div>
+    </div>
     <div class="stage"><Board/></div>
   </main>
+}
+
+view PlayButton() {
+  <button class="primary" on.click={henhouse.play_or_pause()}>
+    if henhouse.scene.is_playing {
+      <Icon name={icons.pause}/>
+      "Pause"
+    } else {
+      <Icon name={icons.play}/>
+      "Play"
+    }
+  </button>
 }

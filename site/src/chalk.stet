@@ -29,9 +29,9 @@ pub fn enter(cell: Cell) {
   if @stroke is some(is_chalking) { henhouse.change(:mark(cell, is_chalking)) }
 }
 
-pub fn click(cell: Cell) {
-  if not @is_click_spent { toggle(cell) }
-  @is_click_spent = false
+// A click with no count had no press before it, as when a screen reader sends one.
+pub fn click(cell: Cell, event: PointerEvent) {
+  if not @is_click_spent or event.click_count == 0 { toggle(cell) }
 }
 
 task end_strokes {

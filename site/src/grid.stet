@@ -24,7 +24,7 @@ view Patch(cell: Cell) {
     tabindex={if chalk.cursor == cell { 0 } else { -1 }}
     on.pointerdown={chalk.press(cell, event)}
     on.pointerenter={chalk.enter(cell)}
-    on.click={chalk.click(cell)}
+    on.click={chalk.click(cell, event)}
     on.focusin={chalk.focus(cell)}
     on.keydown={chalk.press_key(cell, event)}
   >

@@ -29,6 +29,9 @@ fn in_cell(cell: Cell, x: F64, y: F64) -> Point {
 
 pub fn middle(cell: Cell) -> Point { in_cell(cell, 0.0, 0.0) }
 
+// Where a hen's feet go.
+pub fn perch(cell: Cell) -> Point { in_cell(cell, 0.0, 0.72) }
+
 // A number from -1 to 1 that looks random, but is the same each time that the cell is drawn.
 fn wobble(cell: Cell, index: Int) -> F64 {
   seed = F64(Int(cell.hen) * 311 + cell.step * 47 + index * 13 + 1)

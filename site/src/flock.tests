@@ -1,0 +1,38 @@
+import test_tabs { BrowserTab, css, open_tab, wait }
+
+with test_tabs
+
+// The number of the cell that each hen is drawn on.
+fn places(tab: BrowserTab) -> List<Int> {
+  Hen.all.map(hen => {
+    drawn = tab.attribute(css("#pacer-{hen.name}"), "transform")
+    perches = hen.row().map(cell => shell.perch(cell))
+    step =
+      perches.find_where(at => drawn == "translate({at.x} {at.y})") else panic("she's off her row")
+    step + 1
+  })
+}
+
+test "each hen goes round her own row, and sits where there's chalk" {
+  tab = open_tab("/")
+  expect places(tab) == [1, 1, 1, 1, 1, 1, 1]
+  tab.click("Play")
+  wait(200ms + 400ms * 9)
+  expect places(tab) == [5, 3, 1, 10, 10, 2, 4]
+  expect tab.count(css(".pose-cluck")) == 1 and tab.count(css("#pacer-pip .pose-cluck")) == 1
+}
+
+test "a pause, or hiding the tab, leaves the hens on the cells that play next" {
+  tab = open_tab("/")
+  tab.click("Play")
+  wait(600ms)
+  if each(true, false) {
+    tab.click("Pause")
+  } else {
+    tab.hide()
+    tab.show()
+  }
+
+  wait(5s)
+  expect places(tab) == [3, 3, 3, 3, 3, 3, 3] and tab.is_visible("Play")
+}
