@@ -17,6 +17,10 @@ pub data Beat { number: Int, calls: List<Call>, crack: Cell? } where calls.size 
 
 pub fn Beat.call(self, hen: Hen) -> Call { @calls[Int(hen)] }
 
+pub fn Beat.sounds(self, cell: Cell) -> Bool {
+  @call(cell.hen) != :rest and cell == cell.hen.cell_on(@number)
+}
+
 pub type Egg {
   pub readonly chalked: Set<Cell> = Set(),
   pub readonly cracked: Set<Cell> = Set(),

@@ -10,3 +10,19 @@
 
 .scribble { stroke: currentColor; stroke-width: 8; stroke-dasharray: 1; animation: draw .14s linear }
 @keyframes draw { from { stroke-dashoffset: .8 } }
+
+.cell.cracked { color: var(--ember) }
+.cell.cracked .border { stroke: #ffd9ad; stroke-opacity: 1; stroke-linejoin: miter; fill: #3d0d0a; fill-opacity: 1 }
+
+.cell.sounding .border { fill: currentColor; fill-opacity: .75; stroke: white; stroke-width: 5 }
+
+.marks { transform-box: fill-box; transform-origin: center }
+.cell.trembling .marks { animation: tremble .13s linear infinite }
+.cell.trembling .border { stroke: #ff6b5e; stroke-width: 7 }
+@keyframes tremble {
+  25% { transform: translateX(-2.5px) rotate(-3deg) }
+  75% { transform: translateX(2.5px) rotate(3deg) }
+}
+
+.countdown circle { fill: #b3231a; stroke: var(--slate); stroke-width: 3 }
+.countdown text { fill: white; font: 700 29px system-ui, sans-serif; text-anchor: middle }

@@ -14,12 +14,26 @@ pub view Grid() {
 
 view Patch(cell: Cell) {
   live is_chalked = henhouse.egg.chalked.has(cell)
+  live is_cracked = henhouse.egg.cracked.has(cell)
+  live countdown = henhouse.egg.beats_to_clash(cell)
+  live is_sounding = henhouse.scene.heard?.sounds(cell) else false
+  live condition = if @is_cracked {
+    "cracked"
+  } else if @countdown is none {
+    ""
+  } else {
+    "trembling"
+  }
 
   <g
     id={chalk.id_of(cell)}
     class="cell"
+    class.cracked={@is_cracked}
+    class.trembling={@countdown is not none}
+    class.sounding={@is_sounding}
     role="checkbox"
     aria-label="{cell.hen.title} {cell.step + 1}"
+    aria-description={@condition}
     aria-checked={@is_chalked}
     tabindex={if chalk.cursor == cell { 0 } else { -1 }}
     on.pointerdown={chalk.press(cell, event)}
@@ -30,10 +44,20 @@ view Patch(cell: Cell) {
   >
     <path class="area" d={shell.area(cell)}/>
     <g class="marks">
-      <path class="border" d={shell.border(cell)}/>
+      <path class="border" d={if @is_cracked { shell.hole(cell) } else { shell.border(cell) }}/>
       if @is_chalked {
         <path class="scribble" pathLength="1" d={shell.scribble(cell)}/>
       }
+      if @countdown is some(beats) { <Countdown cell={cell} beats={beats}/> }
     </g>
+  </g>
+}
+
+view Countdown(cell: Cell, beats: Int) {
+  live at = shell.middle(cell)
+
+  <g class="countdown" transform="translate({@at.x} {@at.y})">
+    <circle r="19"/>
+    <text y="10">{beats}</text>
   </g>
 }

@@ -88,3 +88,27 @@ pub fn straw(index: Int) -> Text {
   rise = (F64(index) * 2.4).sin() * 18.0 - x / 8.0
   "M{x - 62.0} {y - rise} Q{x} {y + 12.0} {x + 62.0} {y + rise}"
 }
+
+// The jagged hole in a cracked cell.
+pub fn hole(cell: Cell) -> Text {
+  points = List.filled_by(18, i => {
+    angle = tau * (F64(i) + 0.3 * wobble(cell, i)) / 18.0
+    reach = (if i % 2 == 0 { 1.02 } else { 0.8 }) + 0.08 * wobble(cell, i + 40)
+    in_cell(cell, squared_off(angle.cos()) * reach, squared_off(angle.sin()) * reach)
+  })
+
+  line_through(points) + "Z"
+}
+
+// The hairlines that run out from that hole.
+pub fn fissures(cell: Cell) -> Text { List.filled_by(5, ray => fissure(cell, ray)).join(" ") }
+
+fn fissure(cell: Cell, ray: Int) -> Text {
+  points = List.filled_by(5, i => {
+    angle = tau * (F64(ray) + wobble(cell, 0)) / 5.0 + 0.16 * wobble(cell, ray * 5 + i)
+    reach = 0.8 + F64(i) * 0.27
+    in_cell(cell, angle.cos() * reach * 1.15, angle.sin() * reach)
+  })
+
+  line_through(points)
+}

@@ -1,0 +1,41 @@
+import test_tabs { BrowserTab, css, open_tab, wait }
+import ./helpers { cells }
+
+with test_tabs
+
+// Plays the first tune until halfway through a beat. On beat 17, Dot meets Olive, and on beat 18,
+// Iris meets Bertha.
+fn play_to(beat: Int) -> BrowserTab {
+  tab = open_tab("/")
+  tab.click("Play")
+  wait(200ms + 400ms * beat)
+  tab
+}
+
+test "cells tremble for four beats, and then the hens squawk and one cell cracks" {
+  tab = play_to(12)
+  expect cells(tab, ".trembling") == ""
+  wait(400ms)
+  expect cells(tab, ".trembling") == "Dot 4, Olive 9"
+  expect tab.texts(css(".countdown")) == ["4", "4"]
+  wait(1200ms)
+  expect cells(tab, ".trembling") == "Dot 4, Olive 9, Iris 8, Bertha 1"
+  expect tab.texts(css(".countdown")) == ["1", "1", "2", "2"] and cells(tab, ".cracked") == ""
+  wait(400ms)
+  expect cells(tab, ".sounding") == "Dot 4, Olive 9" and tab.count(css(".pose-squawk")) == 2
+  expect cells(tab, ".cracked") == "Dot 4"
+}
+
+test "a quick hand saves them, and the beat goes on in time" {
+  tab = play_to(16)
+  tab.click("Olive 9")
+  expect cells(tab, ".trembling") == "Iris 8, Bertha 1"
+  wait(400ms)
+  expect cells(tab, ".sounding") == "Dot 4" and cells(tab, ".cracked") == ""
+}
+
+test "chalk that's put right in a hen's way trembles at once" {
+  tab = play_to(0)
+  tab.click("Pip 2")
+  expect cells(tab, ".trembling") == "Pip 2, Mabel 2"
+}
