@@ -1,5 +1,6 @@
-.cell { cursor: pointer; outline: none; -webkit-tap-highlight-color: transparent }
-.area { pointer-events: fill }
+.cell { pointer-events: auto; cursor: pointer; outline: none; -webkit-tap-highlight-color: transparent }
+.area { fill: transparent }
+.marks { pointer-events: none; transform-box: fill-box; transform-origin: center }
 
 .border { stroke: currentColor; stroke-width: 2; stroke-opacity: .5; fill: currentColor; fill-opacity: .04 }
 .cell[aria-checked="true"] .border { stroke-opacity: 1; fill-opacity: .2 }
@@ -16,7 +17,6 @@
 
 .cell.sounding .border { fill: currentColor; fill-opacity: .75; stroke: white; stroke-width: 5 }
 
-.marks { transform-box: fill-box; transform-origin: center }
 .cell.trembling .marks { animation: tremble .13s linear infinite }
 .cell.trembling .border { stroke: #ff6b5e; stroke-width: 7 }
 @keyframes tremble {
