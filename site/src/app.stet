@@ -1,12 +1,20 @@
 import icons { Icon }
 import ./board { Board }
 import ./henhouse
+import ./speakers { BrowserSpeakers, Speakers }
+
+with Speakers = BrowserSpeakers {}
 
 view Page() {
   <main class="dark">
     <div class="telling">
       <h1>"Whose Turn on the Egg"</h1>
       <div class="transport"><PlayButton/></div>
+      if henhouse.is_silent {
+        <p class="alert warning" role="alert">
+          "The hens are miming: this browser won't make sound here. It may need an https address."
+        </p>
+      }
     </div>
     <div class="stage"><Board/></div>
   </main>

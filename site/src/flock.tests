@@ -1,6 +1,8 @@
 import test_tabs { BrowserTab, css, open_tab, wait }
+import ./helpers { NoSpeakers }
+import ./speakers { Speakers }
 
-with test_tabs
+with test_tabs, Speakers = NoSpeakers {}
 
 // The number of the cell that each hen is drawn on.
 fn places(tab: BrowserTab) -> List<Int> {

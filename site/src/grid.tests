@@ -1,7 +1,8 @@
 import test_tabs { BrowserTab, css, open_tab, wait }
-import ./helpers { cells }
+import ./helpers { NoSpeakers, cells }
+import ./speakers { Speakers }
 
-with test_tabs
+with test_tabs, Speakers = NoSpeakers {}
 
 // Plays the first tune until halfway through a beat. On beat 17, Dot meets Olive, and on beat 18,
 // Iris meets Bertha.

@@ -1,5 +1,12 @@
 import test_tabs { BrowserTab, css }
 import ./hens { Hen }
+import ./speakers { Speakers }
+
+pub data NoSpeakers {}
+
+pub NoSpeakers is Speakers {
+  fn are_usable(self) -> Bool { false }
+}
 
 // The cells that match a CSS selector, from the top left, as in "Pip 1, Dot 4".
 pub fn cells(tab: BrowserTab, selector: Str) -> Text {

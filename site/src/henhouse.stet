@@ -1,14 +1,32 @@
-// The page's link to the sequencer. The views draw `scene`, and change it only by `send`.
+// The page's link to the sequencer. The views draw `scene`, and change it only by commands.
+//
+// The page runs the sequencer itself until sound is first wanted, and then hands it to the audio
+// thread. From then on it draws only the copies that come back, so it can't show a tune that isn't
+// the one that's playing.
+import browser
+import sound
 import ./sequencer { Change, Command, Sequencer, longest_stretch, sample_rate }
 import ./settings { Settings }
+import ./speakers { Speakers }
+import ./synth { Synth }
 import ./tunes { Tune }
 
-var local = Sequencer(Tune.strut.egg(), Settings {})
+type Output = not_started | aloud(AudioContext) | silent
 
-pub live scene = @local.scene
+var output = Output.not_started
+var shown = Sequencer(Tune.strut.egg(), Settings {})
+
+// Commands that are waiting to go to the audio thread.
+var outbox: List<Command> = []
+
+pub live scene = @shown.scene
 pub live egg = @scene.egg
+pub live is_silent = @output is :silent
 
-pub fn send(command: Command) { @local.obey(command) }
+pub fn send(command: Command) {
+  if command is :play | :change(:voice(_, _)) { start_sound() }
+  if @output is :aloud(_) { @outbox.push(command) } else { @shown.obey(command) }
+}
 
 pub fn change(what: Change) { send(:change(what)) }
 
@@ -16,14 +34,77 @@ pub fn play_or_pause() {
   send(if @scene.is_playing { :pause } else { :play })
 }
 
-task keep_time {
-  run while @scene.is_playing
+// A browser allows sound only after a click or a key press.
+action start_sound() {
+  overlap if running
+
+  if @output is :not_started {
+    @output = if Speakers.are_usable() {
+      :aloud(AudioContext(sample_rate: sample_rate, latency_hint: :balanced))
+    } else {
+      :silent
+    }
+  }
+
+  if @output is :aloud(context) {
+    await context.resume() catch _ { go_silent() }
+  }
+}
+
+fn go_silent() {
+  @output = :silent
+  for command in replace(edit @outbox, []) { @shown.obey(command) }
+}
+
+task play_aloud {
+  run while @output is :aloud(_)
+
+  :aloud(context) = @output else return
+  start = @shown
+  var (node, kept) =
+    await sound.keep(context, () => Synth(start), Synth.fill, channels: 2) else return go_silent()
+  node.connect(context.destination)
+
+  // A phone takes the sound away for a call, and Play asks for it back.
+  context.on_statechange(_ => if context.state != :running { send(:pause) })
+
+  var latest = start.scene
+  loop {
+    await until latest.is_playing or not @outbox.is_empty()
+    commands = replace(edit @outbox, [])
+    reply = await kept.run((edit it) => {
+      for command in commands { it.obey(command) }
+      it.sequencer
+    })
+
+    if reply.scene != latest { show_at(Clock.monotonic() + lag(context), reply) }
+    latest = reply.scene
+    await sleep(8ms)
+  }
+}
+
+// How far the ear would be behind the eye, which is a lot with wireless headphones. Asking for a
+// scene and drawing it take up about 20 ms of that.
+fn lag(context: AudioContext) -> Duration {
+  heard_until = context.get_output_timestamp().context_time else context.current_time
+  Duration.from_ms(((context.current_time - heard_until) * 1000.0 - 20.0).to_int_clamped(0, 400))
+}
+
+action show_at(due: MonotonicTime, reply: Sequencer) {
+  queue if running
+
+  if Clock.monotonic() < due { await sleep(due - Clock.monotonic()) }
+  @shown = reply
+}
+
+task play_silently {
+  run while @is_silent and @scene.is_playing
 
   var last_frame = await Window.next_frame()
   loop {
     now = await Window.next_frame()
     samples = ((now - last_frame) * F64(sample_rate) / 1000.0).round()
-    _ = @local.pass(samples.to_int_clamped(0, longest_stretch))
+    _ = @shown.pass(samples.to_int_clamped(0, longest_stretch))
     last_frame = now
   }
 }

@@ -1,0 +1,70 @@
+// Serves the built site on the loopback address, and opens it in a Chromium that runs in real time.
+import { spawn } from "node:child_process";
+import { once } from "node:events";
+import { mkdtemp, readFile, rm } from "node:fs/promises";
+import { createServer } from "node:http";
+import { tmpdir } from "node:os";
+import { extname, join } from "node:path";
+
+const types = { ".html": "text/html", ".js": "text/javascript", ".mjs": "text/javascript", ".svg": "image/svg+xml" };
+
+async function serve(extraFiles) {
+  const server = createServer(async (request, response) => {
+    const path = request.url === "/" ? "/index.html" : request.url;
+    const body = extraFiles[path] ?? (await readFile(join(process.env.SITE, path)).catch(() => null));
+    response.writeHead(body ? 200 : 404, { "content-type": types[extname(path)] ?? "text/plain" });
+    response.end(body);
+  });
+  await once(server.listen(0, "127.0.0.1"), "listening");
+  return server;
+}
+
+// Returns a function that makes one call of the DevTools protocol.
+function connect(chromium) {
+  const waiting = [];
+  let unread = "";
+  chromium.stdio[4].on("data", (chunk) => {
+    const messages = (unread + chunk).split("\0");
+    unread = messages.pop();
+    for (const message of messages.map((text) => JSON.parse(text))) waiting[message.id]?.(message);
+  });
+  return (method, params, sessionId) =>
+    new Promise((resolve, reject) => {
+      const id = waiting.push(({ error, result }) => (error ? reject(error) : resolve(result))) - 1;
+      chromium.stdio[3].write(JSON.stringify({ id, method, params, sessionId }) + "\0");
+    });
+}
+
+export async function withPage(extraFiles, use) {
+  const server = await serve(extraFiles);
+  const profile = await mkdtemp(join(tmpdir(), "egg-"));
+  const chromium = spawn(
+    process.env.CHROME_PATH ?? "chromium",
+    ["--headless", "--no-sandbox", "--mute-audio", "--remote-debugging-pipe", `--user-data-dir=${profile}`],
+    { stdio: ["ignore", "ignore", "ignore", "pipe", "pipe"], timeout: 120_000 },
+  );
+  const closed = once(chromium, "exit").then(() => server.close());
+  const browser = connect(chromium);
+  try {
+    const { targetId } = await browser("Target.createTarget", { url: "about:blank" });
+    const { sessionId } = await browser("Target.attachToTarget", { targetId, flatten: true });
+    const call = (method, params) => browser(method, params, sessionId);
+
+    // Runs a function in the page, as if the person had just clicked.
+    const run = async (code) => {
+      const options = { awaitPromise: true, returnByValue: true, userGesture: true };
+      const reply = await call("Runtime.evaluate", { expression: `(${code})()`, ...options });
+      if (reply.exceptionDetails) throw new Error(reply.result.description);
+      return reply.result.value;
+    };
+    await call("Page.navigate", { url: `http://127.0.0.1:${server.address().port}/` });
+    await run(async () => {
+      while (!document.querySelector(".cell")) await new Promise((go) => setTimeout(go, 20));
+    });
+    await use({ run, call });
+  } finally {
+    browser("Browser.close");
+    await closed;
+    await rm(profile, { recursive: true, maxRetries: 10 });
+  }
+}
