@@ -1,4 +1,5 @@
 // The whole drawing, from the back to the front.
+import ./dragon
 import ./flock { Flock }
 import ./grid { Grid }
 import ./henhouse
@@ -13,21 +14,28 @@ pub view Board() {
     aria-label="The egg"
     style.--beat="{60_000 / henhouse.scene.settings.tempo}ms"
   >
-    <path class="eggshell" transform="scale(1.03)" d={shell.outline()}/>
-    <path class="sketch" transform="scale(1.05 1.04) rotate(1.5)" d={shell.outline()}/>
+    <dragon.Limbs/>
+    <dragon.Inside/>
+    <Eggshell/>
     <Nest/>
-    <Fissures/>
     <Grid/>
     <Flock/>
     if henhouse.scene.heard?.crack is some(cell) { <Shards key={cell} cell={cell}/> }
   </svg>
 }
 
-view Fissures() {
-  <clipPath id="whole-shell"><path transform="scale(1.03)" d={shell.outline()}/></clipPath>
-  <g class="fissures" clip-path="url(#whole-shell)">
-    for cell in henhouse.egg.cracked key cell { <path d={shell.fissures(cell)}/> }
-  </g>
+view Eggshell() {
+  live cracked = henhouse.egg.cracked.keys()
+
+  <path
+    class="eggshell"
+    class.thin={henhouse.egg.is_hatched()}
+    d={shell.outline() + @cracked.map(shell.hole).join("")}
+  />
+  <path class="rim" d={shell.outline()}/>
+  <path class="sketch" transform="scale(1.02 1.01) rotate(1.5)" d={shell.outline()}/>
+  <clipPath id="whole-shell"><path d={shell.outline()}/></clipPath>
+  <path class="fissures" clip-path="url(#whole-shell)" d={@cracked.map(shell.fissures).join("")}/>
 }
 
 // The bits of shell that fly from a cell as it cracks.

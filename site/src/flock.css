@@ -15,3 +15,10 @@
   to { transform: translate(var(--right), var(--down)) scaleX(1) }
   35%, to { opacity: 1 }
 }
+
+.flame { fill: #6fd8ff; stroke: #0b2230; stroke-width: 5; paint-order: stroke }
+.flame.singing { scale: 1.6 }
+.heart { fill: white; stroke: none }
+
+.listener { animation: flutter-down 1.2s ease-out }
+@keyframes flutter-down { from { translate: 0 -320px; rotate: -360deg; opacity: 0 } }

@@ -1,4 +1,5 @@
-// The hens as they pace their rows.
+// The hens as they pace their rows. Once the egg has hatched they listen from the nest, and a flame
+// keeps the place in each row.
 import ./hen_picture { HenPicture }
 import ./henhouse
 import ./hens { Hen }
@@ -12,9 +13,15 @@ pub view Flock() {
 
   <g aria-hidden="true">
     for hen in Hen.all {
+      call = @heard?.call(hen) else :rest
       <Pacer key={@beat} hen={hen} beat={@beat} is_walking={@heard is not none}>
-        <HenPicture hen={hen} call={@heard?.call(hen) else :rest}/>
+        if henhouse.egg.is_hatched() {
+          <Flame is_singing={call == :song}/>
+        } else {
+          <HenPicture hen={hen} call={call}/>
+        }
       </Pacer>
+      if henhouse.egg.is_hatched() { <Listener hen={hen}/> }
     }
   </g>
 }
@@ -33,5 +40,21 @@ view Pacer(hen: Hen, beat: Int, is_walking: Bool, children: view()) {
     >
       children()
     </g>
+  </g>
+}
+
+view Flame(is_singing: Bool) {
+  <g class="flame" class.singing={is_singing}>
+    <path d="M0-6Q-17-8-14-25Q-12-32-7-36Q-6-30-3-29Q-5-44 5-52Q5-40 12-31Q20-9 0-6Z"/>
+    <path class="heart" d="M0-10Q-11-14 1-29Q12-13 0-10Z"/>
+  </g>
+}
+
+view Listener(hen: Hen) {
+  live x = (Int(hen) - 3) * 112
+  live facing = if @x > 0 { -1.2 } else { 1.2 }
+
+  <g transform="translate({@x} {482 - @x * @x / 950}) scale({@facing} 1.2)">
+    <g class="listener"><HenPicture hen={hen}/></g>
   </g>
 }

@@ -13,7 +13,11 @@
 @keyframes draw { from { stroke-dashoffset: .8 } }
 
 .cell.cracked { color: var(--ember) }
-.cell.cracked .border { stroke: #ffd9ad; stroke-opacity: 1; stroke-linejoin: miter; fill: #3d0d0a; fill-opacity: 1 }
+.cell.cracked .border { stroke: #ffd9ad; stroke-opacity: 1; stroke-linejoin: miter; fill-opacity: 0 }
+.cell.cracked .scribble { stroke-width: 5 }
+
+/* This keeps chalk easy to see in front of the eye. */
+.shadow { stroke: #2a0806; stroke-width: 11 }
 
 .cell.sounding .border { fill: currentColor; fill-opacity: .75; stroke: white; stroke-width: 5 }
 

@@ -45,6 +45,9 @@ view Patch(cell: Cell) {
     <path class="area" d={shell.area(cell)}/>
     <g class="marks">
       <path class="border" d={if @is_cracked { shell.hole(cell) } else { shell.border(cell) }}/>
+      if @is_chalked and henhouse.egg.is_hatched() {
+        <path class="shadow" d={shell.scribble(cell)}/>
+      }
       if @is_chalked {
         <path class="scribble" pathLength="1" d={shell.scribble(cell)}/>
       }

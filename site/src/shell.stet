@@ -42,13 +42,15 @@ fn line_through(points: [Point]) -> Text {
   "M" + points.map(point => "{point.x.to_fixed(1)} {point.y.to_fixed(1)}").join(" ")
 }
 
+// The edge of the egg, a little way outside its cells.
 pub fn outline() -> Text {
+  margin = 1.03
   points = List.filled_by(120, i => {
     angle = tau * F64(i) / 120.0
     on_shell(if angle < pi { 1.0 } else { -1.0 }, -angle.cos())
   })
 
-  line_through(points) + "Z"
+  line_through(points.map(point => Point { x: point.x * margin, y: point.y * margin })) + "Z"
 }
 
 // All of the cell, so that the pointer can't fall between two of them.
