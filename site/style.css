@@ -29,6 +29,7 @@ main {
 }
 
 .telling { grid-area: telling; display: grid; gap: 1.1rem }
+.choices { grid-area: choices; display: grid; gap: 1.1rem }
 .stage { grid-area: stage; position: relative }
 
 /* Specks of slate over the drawing make its lines look like chalk. A filter would do that too, but
@@ -42,6 +43,8 @@ main {
   pointer-events: none;
   will-change: transform;
 }
+
+h2 { margin: 0 0 .4rem; font-size: 1.1rem; font-style: italic; font-weight: 400; color: var(--dust) }
 
 button, select { border-radius: 14px 6px 12px 7px / 7px 13px 6px 12px }
 button.primary { min-height: 3rem; background: var(--yolk); color: var(--slate); font-size: 1.25rem; font-weight: 700 }

@@ -1,5 +1,6 @@
 import icons { Icon }
 import ./board { Board }
+import ./choices { Choices }
 import ./henhouse
 import ./speakers { BrowserSpeakers, Speakers }
 
@@ -17,6 +18,7 @@ view Page() {
       }
     </div>
     <div class="stage"><Board/></div>
+    <div class="choices"><Choices/></div>
   </main>
 }
 

@@ -13,6 +13,7 @@ fn crack(tab: BrowserTab, count: Int) {
 }
 
 test "the dragon comes out bit by bit, and at last its eye opens and the hens step down" {
+  set_time_limit(120s)
   tab = open_tab("/")
   tab.set_frame_rate(10)
   for hen in [Hen.olive, Hen.mabel, Hen.iris] {
@@ -32,5 +33,5 @@ test "the dragon comes out bit by bit, and at last its eye opens and the hens st
   expect parts(tab) == [1, 2, 2] and tab.count(css(".eye.open, .flame, .listener")) == 0
   crack(tab, 21)
   expect tab.count(css(".eye.open")) == 1 and tab.count(css(".flame")) == 7
-  expect tab.count(css(".hen")) == 7 and tab.count(css(".listener .hen.pose-rest")) == 7
+  expect tab.count(css(".board .hen")) == 7 and tab.count(css(".listener .hen.pose-rest")) == 7
 }

@@ -21,7 +21,7 @@ test "each hen goes round her own row, and sits where there's chalk" {
   tab.click("Play")
   wait(200ms + 400ms * 9)
   expect places(tab) == [5, 3, 1, 10, 10, 2, 4]
-  expect tab.count(css(".pose-cluck")) == 1 and tab.count(css("#pacer-pip .pose-cluck")) == 1
+  expect tab.count(css(".board .pose-cluck")) == 1 and tab.count(css("#pacer-pip .pose-cluck")) == 1
 }
 
 test "a pause, or hiding the tab, leaves the hens on the cells that play next" {

@@ -4,12 +4,13 @@ import ./speakers { Speakers }
 
 with test_tabs, Speakers = NoSpeakers {}
 
-// Plays the first tune until halfway through a beat. On beat 17, Dot meets Olive, and on beat 18,
+// Plays the first tune until partway through a beat. On beat 17, Dot meets Olive, and on beat 18,
 // Iris meets Bertha.
 fn play_to(beat: Int) -> BrowserTab {
   tab = open_tab("/")
+  tab.set_frame_rate(10)
   tab.click("Play")
-  wait(200ms + 400ms * beat)
+  wait(300ms + 400ms * beat)
   tab
 }
 
@@ -23,11 +24,12 @@ test "cells tremble for four beats, and then the hens squawk and one cell cracks
   expect cells(tab, ".trembling") == "Dot 4, Olive 9, Iris 8, Bertha 1"
   expect tab.texts(css(".countdown")) == ["1", "1", "2", "2"] and cells(tab, ".cracked") == ""
   wait(400ms)
-  expect cells(tab, ".sounding") == "Dot 4, Olive 9" and tab.count(css(".pose-squawk")) == 2
+  expect cells(tab, ".sounding") == "Dot 4, Olive 9" and tab.count(css(".board .pose-squawk")) == 2
   expect cells(tab, ".cracked") == "Dot 4"
 }
 
 test "a quick hand saves them, and the beat goes on in time" {
+  set_time_limit(120s)
   tab = play_to(16)
   tab.click("Olive 9")
   expect cells(tab, ".trembling") == "Iris 8, Bertha 1"

@@ -1,0 +1,73 @@
+// The controls for the sound.
+import ./hen_picture { HenPicture }
+import ./henhouse { change }
+import ./hens { Hen }
+import ./settings { Scale, Tonic, Voice, fastest, slowest }
+
+live chosen = henhouse.scene.settings
+
+pub view Choices() {
+  <section aria-labelledby="hens-heading">
+    <h2 id="hens-heading">"The hens"</h2>
+    <ul>
+      for hen in Hen.all { <Singer hen={hen}/> }
+    </ul>
+  </section>
+  <section class="tuning" aria-label="Tuning">
+    <label>
+      "Scale"
+      <select value={@chosen.scale} on.change={change(:scale(value))}>
+        for scale in Scale.all { <option value={scale.name}>{scale.title}</option> }
+      </select>
+    </label>
+    <label>
+      "Key"
+      <select value={@chosen.tonic} on.change={change(:tonic(value))}>
+        for tonic in Tonic.all { <option value={tonic.name}>{tonic.title}</option> }
+      </select>
+    </label>
+    <label class="slider">
+      "Tempo"
+      <input
+        type="range"
+        aria-label="Tempo"
+        min={slowest}
+        max={fastest}
+        step="5"
+        value={@chosen.tempo}
+        on.input={change(:tempo(value))}
+      />
+      <span>{@chosen.tempo}</span>
+    </label>
+    <label class="slider">
+      "Volume"
+      <input
+        type="range"
+        aria-label="Volume"
+        min="0"
+        max="100"
+        step="5"
+        value={@chosen.volume}
+        on.input={change(:volume(value))}
+      />
+      <span>{@chosen.volume}</span>
+    </label>
+  </section>
+}
+
+view Singer(hen: Hen) {
+  <li style.color={hen.color}>
+    <svg viewBox="-38 -68 76 72" aria-hidden="true">
+      <HenPicture hen={hen} call={henhouse.scene.heard?.call(hen) else :rest}/>
+    </svg>
+    <b>{hen.title}</b>
+    <span class="note">{@chosen.note_name(hen)}</span>
+    <select
+      aria-label="{hen.title}'s voice"
+      value={@chosen.voice(hen)}
+      on.change={change(:voice(hen, value))}
+    >
+      for voice in Voice.all { <option value={voice.name}>{voice.title}</option> }
+    </select>
+  </li>
+}
