@@ -8,6 +8,7 @@
   --dust: #b3bfba;
   --yolk: #f7d774;
   --ember: #ff8a3d;
+  --frost: #a9dcff;
   --font-sans: "Iowan Old Style", "Palatino Linotype", Palatino, Georgia, "Liberation Serif", serif;
   --font-heading: var(--font-sans);
   --font-size: 1.0625rem;
@@ -17,10 +18,10 @@ html, body { background: var(--slate) }
 
 main {
   display: grid;
-  grid-template: "telling stage choices" 1fr / 16.5rem minmax(0, 100dvh) 15.5rem;
+  grid-template: "telling stage choices" auto "gauges stage choices" auto / 16.5rem minmax(0, 100dvh) 15.5rem;
   align-items: center;
   justify-content: center;
-  gap: .5rem;
+  gap: 1.3rem .5rem;
   min-height: 100dvh;
   padding: .5rem 1.5rem;
   overflow-x: clip;
@@ -28,7 +29,8 @@ main {
   color: var(--chalk);
 }
 
-.telling { grid-area: telling; display: grid; gap: 1.1rem }
+.telling { grid-area: telling; align-self: end; display: grid; gap: .8rem }
+.gauges { grid-area: gauges; align-self: start; display: grid; gap: 1.1rem }
 .choices { grid-area: choices; display: grid; gap: 1.1rem }
 .stage { grid-area: stage; position: relative }
 

@@ -3,6 +3,7 @@ import ./board { Board }
 import ./choices { Choices }
 import ./henhouse
 import ./speakers { BrowserSpeakers, Speakers }
+import ./story { Gauges, Narration }
 
 with Speakers = BrowserSpeakers {}
 
@@ -10,6 +11,7 @@ view Page() {
   <main class="dark">
     <div class="telling">
       <h1>"Whose Turn on the Egg"</h1>
+      <Narration/>
       <div class="transport"><PlayButton/></div>
       if henhouse.is_silent {
         <p class="alert warning" role="alert">
@@ -18,6 +20,7 @@ view Page() {
       }
     </div>
     <div class="stage"><Board/></div>
+    <div class="gauges"><Gauges/></div>
     <div class="choices"><Choices/></div>
   </main>
 }

@@ -13,6 +13,11 @@
   user-select: none;
 }
 
+#glow stop { stop-color: var(--ember); transition: stop-color 1.5s }
+#glow.cold stop { stop-color: var(--frost) }
+.snowflake { stroke: var(--frost); stroke-width: 3; animation: settle .8s }
+@keyframes settle { from { opacity: 0 } }
+
 .eggshell { fill: #2b3837; fill-rule: evenodd }
 .eggshell.thin { fill: #2a1712; fill-opacity: .32; transition: fill 2s, fill-opacity 2s }
 .rim { stroke: var(--chalk); stroke-width: 6 }

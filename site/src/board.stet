@@ -5,6 +5,7 @@ import ./grid { Grid }
 import ./henhouse
 import ./hens { Cell }
 import ./shell
+import ./warmth
 
 pub view Board() {
   <svg
@@ -14,6 +15,7 @@ pub view Board() {
     aria-label="The egg"
     style.--beat="{60_000 / henhouse.scene.settings.tempo}ms"
   >
+    <Weather/>
     <dragon.Limbs/>
     <dragon.Inside/>
     <Eggshell/>
@@ -22,6 +24,25 @@ pub view Board() {
     <Flock/>
     if henhouse.scene.heard?.crack is some(cell) { <Shards key={cell} cell={cell}/> }
   </svg>
+}
+
+// A warm egg glows, and frost gathers round a cold one.
+view Weather() {
+  live chill = warmth.chill(henhouse.egg.warmth)
+
+  <radialGradient id="glow" class.cold={@chill > 0.0}>
+    <stop offset="0.6" stop-opacity={0.2 + 0.015 * F64(henhouse.egg.cracked.size)}/>
+    <stop offset="1" stop-opacity="0"/>
+  </radialGradient>
+  <ellipse fill="url(#glow)" cy="10" rx="450" ry="500"/>
+  for i in 0..(@chill * 16.0).to_int_clamped(0, 16) {
+    (degrees, distance) = ((i * 97 + 40) % 230 - 115, 455 + i * 23 % 25)
+    <path
+      class="snowflake"
+      transform="rotate({degrees}) translate(0 {-distance + degrees.abs() / 2})"
+      d="M0-18V18M-16-9L16 9M-16 9L16-9M-5-15L0-10L5-15M-5 15L0 10L5 15"
+    />
+  }
 }
 
 view Eggshell() {

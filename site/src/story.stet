@@ -1,0 +1,53 @@
+// How the egg is doing, in words and gauges.
+import ./egg { cracks_to_hatch }
+import ./henhouse
+import ./warmth { chill, warmest }
+
+live cracks = henhouse.egg.cracked.size
+live is_cool = chill(henhouse.egg.warmth) > 0.0
+
+table narration(crack_count: Int, is_muffled: Bool) -> Str {
+  _       | true => "Too many empty beats. The egg is cooling, and everything is muffled. Chalk more cells."
+  0       | _    => "Press a cell to chalk it, and its hen will sit there and cluck. Press again to rub it out. Mind that two hens don't sit on the same beat…"
+  1..=5   | _    => "Two hens sat on one beat, and now something growls. Rub out a trembling cell to save it, or don't."
+  6..=10  | _    => "Chickens don't have horns. No hen will sit on a crack, so chalk fresh cells to keep them squabbling."
+  11..=16 | _    => "Those are wings. The hens would like to know whose egg this is. Keep chalking."
+  17..=20 | _    => "It's stirring in its sleep. Just a little more squabbling will wake it."
+  _       | _    => "The eye is open, and the hatchling sings your loop alone. Chalk on to teach it more."
+}
+
+pub view Narration() {
+  <p class="narration" role="status">{narration(@cracks, @is_cool)}</p>
+}
+
+pub view Gauges() {
+  live heat = henhouse.egg.warmth
+
+  <div class="gauge" id="cracks">
+    <h2>"Cracks"</h2>
+    <b>
+      if henhouse.egg.is_hatched() { "Hatched" } else { "{@cracks} of {cracks_to_hatch}" }
+    </b>
+    <svg viewBox="0 0 {cracks_to_hatch * 12} 22" aria-hidden="true">
+      for i in 0..cracks_to_hatch {
+        <path class.made={i < @cracks} d="M{i * 12 + 8} 2l-5 7l6 4l-5 7"/>
+      }
+    </svg>
+  </div>
+  <div class="gauge" id="warmth" class.cool={@is_cool}>
+    <h2>"Warmth"</h2>
+    <b>
+      if @is_cool { "Muffled" } else { "Snug" }
+    </b>
+    <div
+      class="tube"
+      role="meter"
+      aria-label="Warmth"
+      aria-valuemin="0"
+      aria-valuemax={warmest}
+      aria-valuenow={@heat}
+    >
+      <div style.width="{@heat * 100 / warmest}%"></div>
+    </div>
+  </div>
+}
