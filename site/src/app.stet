@@ -2,6 +2,7 @@ import icons { Icon }
 import ./board { Board }
 import ./choices { Choices }
 import ./henhouse
+import ./new_egg { NewEgg }
 import ./speakers { BrowserSpeakers, Speakers }
 import ./story { Gauges, Narration }
 
@@ -12,7 +13,7 @@ view Page() {
     <div class="telling">
       <h1>"Whose Turn on the Egg"</h1>
       <Narration/>
-      <div class="transport"><PlayButton/></div>
+      <div class="transport"><PlayButton/><NewEgg/></div>
       if henhouse.is_silent {
         <p class="alert warning" role="alert">
           "The hens are miming: this browser won't make sound here. It may need an https address."
