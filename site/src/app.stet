@@ -1,6 +1,7 @@
 import icons { Icon }
 import ./board { Board }
 import ./choices { Choices }
+import ./forecast { Forecast }
 import ./henhouse
 import ./new_egg { NewEgg }
 import ./speakers { BrowserSpeakers, Speakers }
@@ -21,7 +22,7 @@ view Page() {
       }
     </div>
     <div class="stage"><Board/></div>
-    <div class="gauges"><Gauges/></div>
+    <div class="gauges"><Gauges/><Forecast/></div>
     <div class="choices"><Choices/></div>
   </main>
 }

@@ -88,3 +88,10 @@ pub fn Egg.step(edit self) -> Beat {
   @next_beat += 1
   beat
 }
+
+// The beats that will be played if nothing is changed.
+pub fn Egg.coming(self, count: Size) -> List<Beat> {
+  var future = copy self, beats = List<Beat>()
+  for _ in 0..count { beats.push(future.step()) }
+  beats
+}

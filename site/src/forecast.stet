@@ -1,0 +1,44 @@
+// The coming beats side by side, since rows of different lengths don't show what will line up.
+import ./egg { Beat, warning_beats }
+import ./henhouse
+import ./hens { Hen }
+
+const beats_shown = 16
+const column_width = 16
+const row_height = 13
+const height = 7 * row_height + 8
+
+pub view Forecast() {
+  live beats = henhouse.egg.coming(beats_shown)
+  live summary = match @beats.find_where(beat => beat.crack is not none) {
+    some(index) => "Clash in {index + 1}"
+    none => "No clash"
+  }
+
+  <div class="forecast">
+    <h2>"Next {beats_shown} beats"</h2>
+    <b>{@summary}</b>
+    <svg viewBox="0 0 {beats_shown * column_width} {height}" aria-hidden="true">
+      <rect class="soon" width={warning_beats * column_width} height={height} rx="7"/>
+      for index, beat in @beats key beat.number { <Column index={index} beat={beat}/> }
+    </svg>
+  </div>
+}
+
+view Column(index: Int, beat: Beat) {
+  <g id="coming-{index + 1}" transform="translate({index * column_width + column_width / 2} 0)">
+    if beat.crack is not none {
+      <rect class="clash" x="-7" width="14" height={height} rx="7"/>
+    }
+    for hen in Hen.all {
+      call = beat.call(hen)
+      <circle
+        class="call-{call.name}"
+        data-hen={hen.name}
+        fill={hen.color}
+        cy={Int(hen) * row_height + 10}
+        r={if call == :rest { 1 } else { 5 }}
+      />
+    }
+  </g>
+}
