@@ -31,6 +31,12 @@ pub type Egg {
 
 pub fn Egg.new(chalked: [Cell]) -> Egg { Egg { chalked: Set.of(chalked) } }
 
+pub fn Egg.restore(chalked: Set<Cell>, cracked: Set<Cell>, next_beat: Int, heat: Warmth) -> Egg {
+  require cracked.size <= cracks_to_hatch
+
+  Egg { chalked, cracked, next_beat, warmth: heat }
+}
+
 pub fn Egg.is_hatched(self) -> Bool { @cracked.size == cracks_to_hatch }
 
 // Chalks a cell or rubs it out. Neither mends a crack, or moves a hen.

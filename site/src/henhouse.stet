@@ -5,7 +5,9 @@
 // the one that's playing.
 import browser
 import sound
-import ./sequencer { Change, Command, Sequencer, longest_stretch, sample_rate }
+import storage
+import ./saving { Saved }
+import ./sequencer { Change, Command, Scene, Sequencer, longest_stretch, sample_rate }
 import ./settings { Settings }
 import ./speakers { Speakers }
 import ./synth { Synth }
@@ -13,8 +15,13 @@ import ./tunes { Tune }
 
 type Output = not_started | aloud(AudioContext) | silent
 
+live saved = storage.slot("whose-turn-on-the-egg", Saved(Scene {
+  egg: Tune.strut.egg(),
+  settings: Settings {},
+}))
+
 var output = Output.not_started
-var shown = Sequencer(Tune.strut.egg(), Settings {})
+var shown = @saved.value.restore()
 
 // Commands that are waiting to go to the audio thread.
 var outbox: List<Command> = []
@@ -107,6 +114,12 @@ task play_silently {
     _ = @shown.pass(samples.to_int_clamped(0, longest_stretch))
     last_frame = now
   }
+}
+
+task save {
+  restart on @scene
+
+  @saved.set(Saved(@scene))
 }
 
 // Nobody can see a cell tremble in a hidden tab, so nothing should crack there.

@@ -1,4 +1,5 @@
 // The seven hens, and the row of the egg that each one paces.
+import json { Json }
 
 // They're listed from the top of the egg to the bottom. No two rows are the same length, which is
 // what makes a rhythm drift.
@@ -18,6 +19,9 @@ claim every a: Hen {
 
 // One cell of the egg. `step` counts from the left of the hen's row.
 pub data Cell { hen: Hen, step: Int } where 0 <= step < hen.row_length
+
+pub Hen is Json
+pub Cell is Json
 
 // The cell that she reaches on this beat. All the hens set out from the left on beat 0.
 pub fn Hen.cell_on(self, beat: Int) -> Cell {

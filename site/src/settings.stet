@@ -1,4 +1,5 @@
 // What a person can choose about the sound.
+import json { Json }
 import ./hens { Hen }
 
 // `semitones` has a note for each hen, from the bottom row up, counted from the key's first note.
@@ -51,6 +52,11 @@ pub data Settings {
   tempo: Tempo = 150,
   volume: Percent = 80,
 }
+
+pub Scale is Json
+pub Tonic is Json
+pub Voice is Json
+pub Settings is Json
 
 // Her note's MIDI number, where 60 is middle C. The keys from G up begin below middle C, so that
 // none is shrill.

@@ -1,0 +1,36 @@
+// What's kept in the browser between visits. Its limits are tested as it's read back.
+import json { Json }
+import ./egg { Egg, cracks_to_hatch }
+import ./hens { Cell, Hen }
+import ./sequencer { Scene, Sequencer }
+import ./settings { Settings }
+import ./warmth { Warmth }
+
+// After this many beats, all the hens are back where they started.
+const full_cycle = 27_720
+
+claim every hen: Hen { full_cycle % hen.row_length == 0 }
+
+pub data Saved {
+  chalked: Set<Cell>,
+  cracked: Set<Cell>,
+  next_beat: Int,
+  warmth: Warmth,
+  settings: Settings,
+} where cracked.size <= cracks_to_hatch and 0 <= next_beat < full_cycle
+
+pub Saved is Json
+
+pub fn Saved.new(scene: Scene) -> Saved {
+  Saved {
+    chalked: scene.egg.chalked,
+    cracked: scene.egg.cracked,
+    next_beat: scene.egg.next_beat.floor_mod(full_cycle),
+    warmth: scene.egg.warmth,
+    settings: scene.settings,
+  }
+}
+
+pub fn Saved.restore(self) -> Sequencer {
+  Sequencer(Egg.restore(@chalked, @cracked, @next_beat, @warmth), @settings)
+}
