@@ -32,11 +32,12 @@ main {
 .telling { grid-area: telling; align-self: end; display: grid; gap: .8rem }
 .gauges { grid-area: gauges; align-self: start; display: grid; gap: 1.1rem }
 .choices { grid-area: choices; display: grid; gap: 1.1rem }
-.stage { grid-area: stage; position: relative }
+.stage { grid-area: stage }
 
 /* Specks of slate over the drawing make its lines look like chalk. A filter would do that too, but
    would have to run again on every frame. */
-.stage::after {
+.stage, h1 { position: relative }
+.stage::after, h1::after {
   content: "";
   position: absolute;
   inset: 0;

@@ -6,13 +6,14 @@ import ./henhouse
 import ./new_egg { NewEgg }
 import ./speakers { BrowserSpeakers, Speakers }
 import ./story { Gauges, Narration }
+import ./title { Title }
 
 with Speakers = BrowserSpeakers {}
 
 view Page() {
   <main class="dark">
     <div class="telling">
-      <h1>"Whose Turn on the Egg"</h1>
+      <Title/>
       <Narration/>
       <div class="transport"><PlayButton/><NewEgg/></div>
       if henhouse.is_silent {

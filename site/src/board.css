@@ -19,7 +19,7 @@
 @keyframes settle { from { opacity: 0 } }
 
 .eggshell { fill: #2b3837; fill-rule: evenodd }
-.eggshell.thin { fill: #2a1712; fill-opacity: .32; transition: fill 2s, fill-opacity 2s }
+.eggshell.thin { fill: #2a1712; fill-opacity: .16; transition: fill 2s, fill-opacity 2s }
 .rim { stroke: var(--chalk); stroke-width: 6 }
 .sketch { stroke: var(--chalk); stroke-width: 2; stroke-dasharray: 420 40 180 90; opacity: .45 }
 

@@ -9,7 +9,7 @@
 .ivory { fill: #f6dfae }
 .ridge { stroke: #a9854a; stroke-width: 3 }
 
-.hide { fill: #450f0d }
+.hide { fill: #561310 }
 .scale { stroke: #a83220; stroke-width: 2.5 }
 
 .eye { scale: 1 .025; rotate: -4deg }

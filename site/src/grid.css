@@ -14,10 +14,12 @@
 
 .cell.cracked { color: var(--ember) }
 .cell.cracked .border { stroke: #ffd9ad; stroke-opacity: 1; stroke-linejoin: miter; fill-opacity: 0 }
-.cell.cracked .scribble { stroke-width: 5 }
 
-/* This keeps chalk easy to see in front of the eye. */
-.shadow { stroke: #2a0806; stroke-width: 11 }
+/* The chalk draws back to let the dragon show, and its shadow sets it off against the eye. */
+.chalk { transform-box: fill-box; transform-origin: center; transition: scale 1s }
+.cracked .chalk { scale: .78 }
+.cell .chalk.shrunk { scale: .5 }
+.shadow { stroke: #2a0806; stroke-width: 22 }
 
 .cell.sounding .border { fill: currentColor; fill-opacity: .75; stroke: white; stroke-width: 5 }
 

@@ -45,14 +45,18 @@ view Patch(cell: Cell) {
     <path class="area" d={shell.area(cell)}/>
     <g class="marks">
       <path class="border" d={if @is_cracked { shell.hole(cell) } else { shell.border(cell) }}/>
-      if @is_chalked and henhouse.egg.is_hatched() {
-        <path class="shadow" d={shell.scribble(cell)}/>
-      }
-      if @is_chalked {
-        <path class="scribble" pathLength="1" d={shell.scribble(cell)}/>
-      }
+      if @is_chalked { <Chalk cell={cell}/> }
       if @countdown is some(beats) { <Countdown cell={cell} beats={beats}/> }
     </g>
+  </g>
+}
+
+view Chalk(cell: Cell) {
+  live is_hatched = henhouse.egg.is_hatched()
+
+  <g class="chalk" class.shrunk={@is_hatched}>
+    if @is_hatched { <path class="shadow" d={shell.scribble(cell)}/> }
+    <path class="scribble" pathLength="1" d={shell.scribble(cell)}/>
   </g>
 }
 

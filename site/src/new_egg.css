@@ -1,4 +1,4 @@
-.opener { height: auto; border-color: #66736f; background: none }
+.opener { height: auto; border: 1px solid #66736f; background: none }
 .chooser { background: #243030; color: var(--chalk) }
 h2 { font-size: 1.5rem; color: var(--chalk) }
 
