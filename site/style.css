@@ -54,6 +54,35 @@ button.primary { min-height: 3rem; background: var(--yolk); color: var(--slate);
 .transport { display: flex; gap: .6rem }
 .transport .primary { flex: 1 }
 
+@media (max-width: 68rem) {
+  main {
+    grid-template: "telling telling" "stage stage" "gauges choices" / minmax(0, 22rem) minmax(0, 22rem);
+    align-items: start;
+    align-content: start;
+    gap: .8rem 2.5rem;
+    padding: 1rem 1rem 2rem;
+    --above-board: 11rem;
+  }
+
+  .telling { grid-template-columns: 2fr 3fr; align-items: center; gap: .6rem 1.2rem; --narration-height: 4.05em }
+  .telling h1 { grid-row: span 2 }
+  .telling .alert { grid-column: 1 / -1 }
+}
+
+@media (max-width: 40rem) {
+  main { grid-template: "telling" "stage" "gauges" "choices" / minmax(0, 1fr) }
+
+  .telling { grid-template-columns: 7.5rem 1fr; column-gap: .8rem; font-size: .95rem }
+  .telling h1 { grid-row: 1 }
+  .telling p { grid-column: 1 / -1 }
+  .transport { grid-area: 1 / 2 }
+  .transport .primary { padding-inline: .5rem; font-size: 1.05rem }
+  .gauges { grid-template-columns: 1fr 1fr }
+
+  /* The egg fills the width so that a finger fits its cells, even though that crops the wings. */
+  .stage { margin-inline: calc(-1rem - 15vw) }
+}
+
 @media (prefers-reduced-motion: reduce) {
   .stage * { animation: none !important; transition: none !important }
 }

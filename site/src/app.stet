@@ -1,4 +1,5 @@
 import icons { Icon }
+import widgets/shortcuts
 import ./board { Board }
 import ./choices { Choices }
 import ./forecast { Forecast }
@@ -11,7 +12,15 @@ import ./title { Title }
 with Speakers = BrowserSpeakers {}
 
 view Page() {
-  <main class="dark">
+  var keys = shortcuts.Listener()
+  live commands = [shortcuts.Command { id: 0, label: "Play or pause", keys: "p" }]
+
+  <main
+    class="dark"
+    on.keydown={
+      if @keys.press(event, @commands) is not none and not event.repeat { henhouse.play_or_pause() }
+    }
+  >
     <div class="telling">
       <Title/>
       <Narration/>
@@ -29,7 +38,12 @@ view Page() {
 }
 
 view PlayButton() {
-  <button class="primary" on.click={henhouse.play_or_pause()}>
+  <button
+    class="primary"
+    title="Play or pause (P)"
+    aria-keyshortcuts="P"
+    on.click={henhouse.play_or_pause()}
+  >
     if henhouse.scene.is_playing {
       <Icon name={icons.pause}/>
       "Pause"

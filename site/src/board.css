@@ -2,7 +2,7 @@
 .board {
   display: block;
   width: 100%;
-  max-height: calc(100dvh - 1rem);
+  max-height: max(100dvh - var(--above-board, 1rem), 32rem);
   overflow: visible;
   fill: none;
   stroke-linecap: round;

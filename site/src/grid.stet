@@ -37,6 +37,8 @@ view Patch(cell: Cell) {
     aria-checked={@is_chalked}
     tabindex={if chalk.cursor == cell { 0 } else { -1 }}
     on.pointerdown={chalk.press(cell, event)}
+    // The focus stays on Play, so that Space still pauses after some chalking.
+    on.mousedown={event.prevent_default()}
     on.pointerenter={chalk.enter(cell)}
     on.click={chalk.click(cell, event)}
     on.focusin={chalk.focus(cell)}

@@ -29,8 +29,10 @@ fn in_cell(cell: Cell, x: F64, y: F64) -> Point {
 
 pub fn middle(cell: Cell) -> Point { in_cell(cell, 0.0, 0.0) }
 
-// Where a hen's feet go.
-pub fn perch(cell: Cell) -> Point { in_cell(cell, 0.0, 0.72) }
+// Where a hen's feet go, so that her body is inside even a slanting cell.
+pub fn perch(cell: Cell) -> Point {
+  Point { x: in_cell(cell, 0.0, 0.2).x, y: in_cell(cell, 0.0, 0.72).y }
+}
 
 // A number from -1 to 1 that looks random, but is the same each time that the cell is drawn.
 fn wobble(cell: Cell, index: Int) -> F64 {

@@ -8,7 +8,7 @@ live is_cool = chill(henhouse.egg.warmth) > 0.0
 
 table narration(crack_count: Int, is_muffled: Bool) -> Str {
   _       | true => "Too many empty beats. The egg is cooling, and everything is muffled. Chalk more cells."
-  0       | _    => "Press a cell to chalk it, and its hen will sit there and cluck. Press again to rub it out. Mind that two hens don't sit on the same beat…"
+  0       | _    => "Press a cell to chalk it or rub it out. Hens sit and cluck on chalk. If two ever sit on the same beat…"
   1..=5   | _    => "Two hens sat on one beat, and now something growls. Rub out a trembling cell to save it, or don't."
   6..=10  | _    => "Chickens don't have horns. No hen will sit on a crack, so chalk fresh cells to keep them squabbling."
   11..=16 | _    => "Those are wings. The hens would like to know whose egg this is. Keep chalking."

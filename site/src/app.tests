@@ -1,0 +1,33 @@
+import test_tabs { css, open_tab }
+import ./helpers { NoSpeakers }
+
+with test_tabs, Speakers = NoSpeakers {}
+
+test "P plays from the egg, and Space still pauses after the mouse has chalked" {
+  tab = open_tab("/")
+  tab.press_in("Pip 1", "p")
+  tab.click("Pause")
+  tab.click("Play")
+  tab.click("Iris 11")
+  tab.press("space")
+  expect tab.is_visible("Play") and tab.is_checked("Iris 11")
+}
+
+test "the egg and Play fit on the first screen, with cells that can be hit" {
+  set_time_limit(120s)
+  tab = open_tab("/")
+  (width, height) = each((360, 700), (820, 1100), (1024, 768), (1280, 720))
+  tab.resize(width, height)
+  expect not tab.overflows_horizontally(css("html"))
+  for box in tab.bounding_boxes(css(".cell, .transport button")) {
+    expect box.width >= 24.0 and box.x >= 0.0
+    expect box.x + box.width <= F64(width) and box.y + box.height <= F64(height)
+  }
+}
+
+test "nothing that a person does at random breaks the page" {
+  set_time_limit(180s)
+  tab = open_tab("/")
+  tab.set_frame_rate(10)
+  tab.run_random_steps(40)
+}
