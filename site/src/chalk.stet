@@ -13,15 +13,13 @@ pub var cursor = Hen.pip.cell_on(0)
 
 pub fn id_of(cell: Cell) -> HtmlName { "cell-{cell.hen.name}-{cell.step + 1}" }
 
-pub fn toggle(cell: Cell) {
-  henhouse.change(:mark(cell, not henhouse.egg.chalked.has(cell)))
-}
+pub fn toggle(cell: Cell) { henhouse.change(:mark(cell, not henhouse.has_chalked(cell))) }
 
 // A finger may be starting to scroll, so it marks nothing until its click.
 pub fn press(cell: Cell, event: PointerEvent) {
   @is_click_spent = not event.touch
   if event.touch or event.button != 0 { return }
-  @stroke = not henhouse.egg.chalked.has(cell)
+  @stroke = not henhouse.has_chalked(cell)
   enter(cell)
 }
 

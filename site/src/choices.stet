@@ -4,7 +4,7 @@ import ./henhouse { change }
 import ./hens { Hen }
 import ./settings { Scale, Tonic, Voice, fastest, slowest }
 
-live chosen = henhouse.scene.settings
+live chosen = henhouse.chosen
 
 pub view Choices() {
   <section aria-labelledby="hens-heading">

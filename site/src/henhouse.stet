@@ -6,6 +6,7 @@
 import browser
 import sound
 import storage
+import ./hens { Cell }
 import ./saving { Saved }
 import ./sequencer { Change, Command, Scene, Sequencer, longest_stretch, sample_rate }
 import ./settings { Settings }
@@ -23,14 +24,22 @@ live saved = storage.slot("whose-turn-on-the-egg", Saved(Scene {
 var output = Output.not_started
 var shown = @saved.value.restore()
 
+// This copy hears each command at once, but plays no beats. The controls go by it, so that a second
+// press builds on the first even before that has come back from the audio thread.
+var asked = @shown
+
 // Commands that are waiting to go to the audio thread.
 var outbox: List<Command> = []
 
 pub live scene = @shown.scene
 pub live egg = @scene.egg
+pub live chosen = @asked.scene.settings
 pub live is_silent = @output is :silent
 
+pub fn has_chalked(cell: Cell) -> Bool { @asked.scene.egg.chalked.has(cell) }
+
 pub fn send(command: Command) {
+  @asked.obey(command)
   if command is :play | :change(:voice(_, _)) { start_sound() }
   if @output is :aloud(_) { @outbox.push(command) } else { @shown.obey(command) }
 }
@@ -38,7 +47,7 @@ pub fn send(command: Command) {
 pub fn change(what: Change) { send(:change(what)) }
 
 pub fn play_or_pause() {
-  send(if @scene.is_playing { :pause } else { :play })
+  send(if @asked.scene.is_playing { :pause } else { :play })
 }
 
 // A browser allows sound only after a click or a key press.
