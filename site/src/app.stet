@@ -1,5 +1,6 @@
 import icons { Icon }
 import widgets/shortcuts
+import widgets/tooltips
 import ./board { Board }
 import ./choices { Choices }
 import ./forecast { Forecast }
@@ -34,13 +35,15 @@ view Page() {
     <div class="stage"><Board/></div>
     <div class="gauges"><Gauges/><Forecast/></div>
     <div class="choices"><Choices/></div>
+    <tooltips.Tooltips/>
   </main>
 }
 
 view PlayButton() {
   <button
     class="primary"
-    title="Play or pause (P)"
+    data-tip="Play or pause"
+    data-tip-keys="P"
     aria-keyshortcuts="P"
     on.click={henhouse.play_or_pause()}
   >
