@@ -100,7 +100,6 @@ proof fn a_beat_unseats_no_hen_soon(before: Egg, hen: Hen, later: Int) {
   claim stepped(before).0.sits(hen, later) == before.sits(hen, later)
 
   a_hen_does_not_come_back_soon(hen, before.next_beat, later)
-  each_clash_cracks_one_of_its_cells_and_nothing_else_does(before, hen.cell_on(later))
 }
 
 fn rubbed(before: Egg, cell: Cell) -> Egg {
