@@ -27,8 +27,10 @@ test "the dragon comes out bit by bit, and at last its eye opens and the hens st
   tab.click("Play")
   crack(tab, 1)
   expect parts(tab) == [1, 0, 0]
+  expect tab.attribute(css("[data-part=tail]"), "style") == "scale: 0.5;"
   crack(tab, 6)
   expect parts(tab) == [1, 2, 0]
+  expect tab.attribute(css("[data-part=tail]"), "style") == "scale: 1;"
   crack(tab, 20)
   expect parts(tab) == [1, 2, 2] and tab.count(css(".eye.open, .flame, .listener")) == 0
   crack(tab, 21)

@@ -38,3 +38,12 @@ test "a pause, or hiding the tab, leaves the hens on the cells that play next" {
   wait(5s)
   expect places(tab) == [3, 3, 3, 3, 3, 3, 3] and tab.is_visible("Play")
 }
+
+test "a hen's hop ends on the cell that she plays next" {
+  tab = open_tab("/")
+  tab.click("Play")
+  wait(200ms + 400ms * 4)
+  way_back = shell.perch(Hen.pip.cell_on(0)).x - shell.perch(Hen.pip.cell_on(4)).x
+  style = tab.attribute(css("#pacer-pip .returning"), "style") else panic("she isn't hopping")
+  expect style.starts_with("--right: {way_back}px")
+}

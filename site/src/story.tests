@@ -21,8 +21,11 @@ test "the ninth empty beat cools the egg, and chalk warms it again" {
   wait(400ms)
   expect tab.is_visible("Muffled") and tab.count(css(".snowflake")) == 1
   expect tab.attribute(css(".tube"), "aria-valuenow") == "15"
+  expect tab.attribute(css(".tube div"), "style") == "width: 62%;"
   expect tab.has_text(role(:status), "The egg is cooling")
   tab.press_in("Pip 5", "enter")
   wait(400ms)
   expect tab.is_visible("Snug") and tab.attribute(css(".tube"), "aria-valuenow") == "17"
+  tab.reload()
+  expect tab.attribute(css(".tube"), "aria-valuenow") == "17"
 }
