@@ -5,18 +5,12 @@ import assert from "node:assert/strict";
 import { withPage } from "./support/browser.mjs";
 
 async function pressEverythingTwice() {
-  const find = (selector) => document.querySelector(selector);
-  const click = (selector) => find(selector).dispatchEvent(new MouseEvent("click", { bubbles: true }));
-  const appears = async (selector) => {
-    while (!find(selector)) await new Promise((go) => setTimeout(go, 10));
-  };
-
-  click(".transport .primary");
-  await appears(".sounding");
-  const tempo = find("[aria-label=Tempo]");
+  playOrPause();
+  await until(() => one(".sounding"));
+  const tempo = one("[aria-label=Tempo]");
   for (let round = 0; round < 2; round++) {
     click("#cell-iris-11");
-    click(".transport .primary");
+    playOrPause();
     tempo.stepUp();
     tempo.dispatchEvent(new Event("input", { bubbles: true }));
     await Promise.resolve();
@@ -24,10 +18,10 @@ async function pressEverythingTwice() {
 
   // Commands are obeyed in order, so once this one shows, the others have too.
   click("#cell-iris-10");
-  await appears("#cell-iris-10 .scribble");
-  return [find("#cell-iris-11").ariaChecked, find(".transport .primary").textContent, tempo.value];
+  await until(() => one("#cell-iris-10 .scribble"));
+  return [one("#cell-iris-11").ariaChecked, one(".transport .primary").textContent, tempo.value];
 }
 
-await withPage({}, async ({ run }) => {
+await withPage(async ({ run }) => {
   assert.deepEqual(await run(pressEverythingTwice), ["false", "Pause", "160"]);
 });

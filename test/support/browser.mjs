@@ -5,13 +5,15 @@ import { mkdtemp, readFile, rm } from "node:fs/promises";
 import { createServer } from "node:http";
 import { tmpdir } from "node:os";
 import { extname, join } from "node:path";
+import { listener } from "./ears.mjs";
+import { addHands } from "./hands.mjs";
 
 const types = { ".html": "text/html", ".js": "text/javascript", ".mjs": "text/javascript", ".svg": "image/svg+xml" };
 
-async function serve(extraFiles) {
+async function serve() {
   const server = createServer(async (request, response) => {
     const path = request.url === "/" ? "/index.html" : request.url;
-    const body = extraFiles[path] ?? (await readFile(join(process.env.SITE, path)).catch(() => null));
+    const body = path === "/listener.js" ? listener : await readFile(join(process.env.SITE, path)).catch(() => null);
     response.writeHead(body ? 200 : 404, { "content-type": types[extname(path)] ?? "text/plain" });
     response.end(body);
   });
@@ -35,8 +37,8 @@ function connect(chromium) {
     });
 }
 
-export async function withPage(extraFiles, use) {
-  const server = await serve(extraFiles);
+export async function withPage(use) {
+  const server = await serve();
   const profile = await mkdtemp(join(tmpdir(), "egg-"));
   const chromium = spawn(
     process.env.CHROME_PATH ?? "chromium",
@@ -58,9 +60,8 @@ export async function withPage(extraFiles, use) {
       return reply.result.value;
     };
     await call("Page.navigate", { url: `http://127.0.0.1:${server.address().port}/` });
-    await run(async () => {
-      while (!document.querySelector(".cell")) await new Promise((go) => setTimeout(go, 20));
-    });
+    await run(addHands);
+    await run(() => until(() => one(".cell")));
     await use({ run, call });
   } finally {
     browser("Browser.close");
