@@ -95,7 +95,9 @@ task play_aloud {
 
     if reply.scene != latest { show_at(Clock.monotonic() + lag(context), reply) }
     latest = reply.scene
-    await sleep(8ms)
+
+    // A command doesn't wait for the timer, which can take a second or more in a hidden tab.
+    await race(() => await sleep(8ms), () => { await until not @outbox.is_empty() })
   }
 }
 
