@@ -27,6 +27,7 @@ Serve it over https or from localhost. Anywhere else a browser has no audio thre
 - The hatchling sings every chalked cell, cracked or not, and you can go on editing.
 - Hiding the tab or pressing New egg pauses the tune, so that nothing cracks unseen.
 - If you change a hen's voice while it's paused, she tries it out. No other note comes from anything but chalk.
+- The picture is held back by the delay that the browser reports for its speakers, up to 0.4 seconds, so that it keeps time on wireless headphones. The countdowns and the next sixteen beats aren't, since they say how long you really have. Once it's too late, a cell stops trembling and loses its number, and stays red until you hear the squawk.
 - The browser keeps one egg. With two tabs, that's the one that changed last.
 
 ## The rules, and how they're checked
@@ -46,15 +47,13 @@ The rest is only tested.
 - **The page.** That a press marks the right cell, that the picture, the gauges and the next sixteen beats match the egg, whose turn it is to crack, and saving. Page tests run without sound, on a simulated clock.
 - **The two together.** The scripts in test/ play the built page in real time. One records it while cells are being edited and the page is frozen for a second, and checks that no beat moves.
 
-The picture is held back by the delay that the browser reports for its speakers, so that it keeps time on wireless headphones. That isn't tested.
-
 ## The code
 
 It's in site/src. The sequencer runs on the audio thread, counts in samples, and sends the page copies of itself to draw. So a busy page can't make it stumble.
 
 | Part | Files |
 |-|-|
-| The rules | hens, egg, warmth, sequencer, settings, tunes, promises |
+| The rules | hens, egg, warmth, sequencer, warnings, settings, tunes, promises |
 | The sound | signal, tones, reverb, synth |
 | The page's state | henhouse, chalk, saving, speakers |
 | The drawing | shell, board, grid, flock, hen_picture, dragon |

@@ -24,7 +24,7 @@
 .cell.sounding .border { fill: currentColor; fill-opacity: .75; stroke: white; stroke-width: 5 }
 
 .cell.trembling .marks { animation: tremble .13s linear infinite }
-.cell.trembling .border { stroke: #ff6b5e; stroke-width: 7 }
+.cell:is(.trembling, .too-late) .border { stroke: #ff6b5e; stroke-width: 7 }
 @keyframes tremble {
   25% { transform: translateX(-2.5px) rotate(-3deg) }
   75% { transform: translateX(2.5px) rotate(3deg) }

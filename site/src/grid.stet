@@ -15,21 +15,21 @@ pub view Grid() {
 view Patch(cell: Cell) {
   live is_chalked = henhouse.egg.chalked.has(cell)
   live is_cracked = henhouse.egg.cracked.has(cell)
-  live countdown = henhouse.egg.beats_to_clash(cell)
+  live warning = henhouse.warning(cell)
   live is_sounding = henhouse.scene.heard?.sounds(cell) else false
-  live condition = if @is_cracked {
-    "cracked"
-  } else if @countdown is none {
-    ""
-  } else {
-    "trembling"
+  live condition = match @warning {
+    _ if @is_cracked => "cracked"
+    :calm => ""
+    :counting(_) => "trembling"
+    :too_late => "clashing"
   }
 
   <g
     id={chalk.id_of(cell)}
     class="cell"
     class.cracked={@is_cracked}
-    class.trembling={@countdown is not none}
+    class.trembling={@warning is :counting(_)}
+    class.too-late={@warning is :too_late}
     class.sounding={@is_sounding}
     role="checkbox"
     aria-label="{cell.hen.title} {cell.step + 1}"
@@ -48,7 +48,7 @@ view Patch(cell: Cell) {
     <g class="marks">
       <path class="border" d={if @is_cracked { shell.hole(cell) } else { shell.border(cell) }}/>
       if @is_chalked { <Chalk cell={cell}/> }
-      if @countdown is some(beats) { <Countdown cell={cell} beats={beats}/> }
+      if @warning is :counting(beats) { <Countdown cell={cell} beats={beats}/> }
     </g>
   </g>
 }

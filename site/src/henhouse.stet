@@ -13,6 +13,7 @@ import ./settings { Settings }
 import ./speakers { Speakers }
 import ./synth { Synth }
 import ./tunes { Tune }
+import ./warnings { Warning, warning_for }
 
 type Output = not_started | aloud(AudioContext) | silent
 
@@ -22,26 +23,35 @@ live saved = storage.slot("whose-turn-on-the-egg", Saved(Scene {
 }))
 
 var output = Output.not_started
-var shown = @saved.value.restore()
+
+// The sequencer, or the last copy of it that came back.
+var newest = @saved.value.restore()
+
+// The scenes before that one which slow speakers haven't got past, from the oldest.
+var held: List<Scene> = []
 
 // This copy hears each command at once, but plays no beats. The controls go by it, so that a second
 // press builds on the first even before that has come back from the audio thread.
-var asked = @shown
+var asked = @newest
 
 // Commands that are waiting to go to the audio thread.
 var outbox: List<Command> = []
 
-pub live scene = @shown.scene
+// The picture keeps time with the ear, but warnings of a clash go by `latest`.
+pub live latest = @newest.scene
+pub live scene = @held.first() else @latest
 pub live egg = @scene.egg
 pub live chosen = @asked.scene.settings
 pub live is_silent = @output is :silent
 
 pub fn has_chalked(cell: Cell) -> Bool { @asked.scene.egg.chalked.has(cell) }
 
+pub fn warning(cell: Cell) -> Warning { warning_for(cell, @held, @latest) }
+
 pub fn send(command: Command) {
   @asked.obey(command)
   if command is :play | :change(:voice(_, _)) { start_sound() }
-  if @output is :aloud(_) { @outbox.push(command) } else { @shown.obey(command) }
+  if @output is :aloud(_) { @outbox.push(command) } else { @newest.obey(command) }
 }
 
 pub fn change(what: Change) { send(:change(what)) }
@@ -69,14 +79,14 @@ action start_sound() {
 
 fn go_silent() {
   @output = :silent
-  for command in replace(edit @outbox, []) { @shown.obey(command) }
+  for command in replace(edit @outbox, []) { @newest.obey(command) }
 }
 
 task play_aloud {
   run while @output is :aloud(_)
 
   :aloud(context) = @output else return
-  start = @shown
+  start = @newest
   var (node, kept) =
     await sound.keep(context, () => Synth(start), Synth.fill, channels: 2) else return go_silent()
   node.connect(context.destination)
@@ -84,17 +94,19 @@ task play_aloud {
   // A phone takes the sound away for a call, and Play asks for it back.
   context.on_statechange(_ => if context.state != :running { send(:pause) })
 
-  var latest = start.scene
   loop {
-    await until latest.is_playing or not @outbox.is_empty()
+    await until @latest.is_playing or not @outbox.is_empty()
     commands = replace(edit @outbox, [])
     reply = await kept.run((edit it) => {
       for command in commands { it.obey(command) }
       it.sequencer
     })
 
-    if reply.scene != latest { show_at(Clock.monotonic() + lag(context), reply) }
-    latest = reply.scene
+    if reply.scene != @latest {
+      @held.push(@latest)
+      @newest = reply
+      move_on_at(Clock.monotonic() + lag(context))
+    }
 
     // A command doesn't wait for the timer, which can take a second or more in a hidden tab.
     await race(() => await sleep(8ms), () => { await until not @outbox.is_empty() })
@@ -108,29 +120,29 @@ fn lag(context: AudioContext) -> Duration {
   Duration.from_ms(((context.current_time - heard_until) * 1000.0 - 20.0).to_int_clamped(0, 400))
 }
 
-action show_at(due: MonotonicTime, reply: Sequencer) {
+action move_on_at(due: MonotonicTime) {
   queue if running
 
   if Clock.monotonic() < due { await sleep(due - Clock.monotonic()) }
-  @shown = reply
+  _ = @held.remove(0)
 }
 
 task play_silently {
-  run while @is_silent and @scene.is_playing
+  run while @is_silent and @latest.is_playing
 
   var last_frame = await Window.next_frame()
   loop {
     now = await Window.next_frame()
     samples = ((now - last_frame) * F64(sample_rate) / 1000.0).round()
-    _ = @shown.pass(samples.to_int_clamped(0, longest_stretch))
+    _ = @newest.pass(samples.to_int_clamped(0, longest_stretch))
     last_frame = now
   }
 }
 
 task save {
-  restart on @scene
+  restart on @latest
 
-  @saved.set(Saved(@scene))
+  @saved.set(Saved(@latest))
 }
 
 // Nobody can see a cell tremble in a hidden tab, so nothing should crack there.

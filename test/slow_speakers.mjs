@@ -1,0 +1,80 @@
+#!/usr/bin/env node
+// The browser is made to report that its speakers are 250 ms behind. The picture has to wait for
+// them, and a countdown mustn't. A beat takes 400 ms.
+import assert from "node:assert/strict";
+import { withPage } from "./support/browser.mjs";
+import { addEars } from "./support/ears.mjs";
+
+function reportSlowSpeakers() {
+  AudioContext.prototype.getOutputTimestamp = function () {
+    return { contextTime: this.currentTime - 0.25, performanceTime: performance.now() };
+  };
+}
+
+// How long after each of Pip's notes is made its cell lights up.
+async function timeThePicture() {
+  click(".cell[aria-checked=true]");
+  click("[id^=cell-pip]");
+  playOrPause();
+  const delays = [];
+  for (let beat = 0; beat < 9; beat++) {
+    await until(() => onsets.length > beat);
+    const made = performance.now();
+    await until(() => one(`#cell-pip-${(beat % 5) + 1}.sounding`));
+    delays.push(Math.round(performance.now() - made));
+  }
+  return delays;
+}
+
+// In the first tune, chalk on Pip's fourth cell meets Dot on the fourth beat, and it's Pip's turn.
+async function rubOutOnOne() {
+  const count = () => one("#cell-pip-4 .countdown")?.textContent;
+  click("#cell-pip-4");
+  playOrPause();
+  await until(() => count() === "1");
+  await sleep(150);
+  const countWhenRubbed = count();
+  click("#cell-pip-4");
+  await until(() => one("#cell-dot-4.sounding"));
+  return { countWhenRubbed, cracks: all(".cracked").length };
+}
+
+// Each way that the same cell looks if it's left alone, and what the forecast says meanwhile.
+async function watchItCrack() {
+  const cell = one("#cell-pip-4");
+  click("#cell-pip-4");
+  await until(() => cell.matches(".trembling"));
+  const looks = [];
+  playOrPause();
+  await until(() => {
+    if (cell.matches(".cracked")) return true;
+    const look = `${cell.classList} [${cell.textContent}] ${one(".forecast b").textContent}`;
+    if (look !== looks.at(-1)) looks.push(look);
+  });
+  return looks;
+}
+
+await withPage(async ({ run }) => {
+  await run(reportSlowSpeakers);
+  await run(addEars);
+  const delays = await run(timeThePicture);
+  const median = delays.toSorted((a, b) => a - b)[4];
+  assert(Math.abs(median - 250) < 60, `cells lit up ${delays} ms after their notes`);
+  console.log(`Cells lit up ${delays.join(", ")} ms after their notes.`);
+});
+
+await withPage(async ({ run }) => {
+  await run(reportSlowSpeakers);
+  assert.deepEqual(await run(rubOutOnOne), { countWhenRubbed: "1", cracks: 0 });
+});
+
+await withPage(async ({ run }) => {
+  await run(reportSlowSpeakers);
+  assert.deepEqual(await run(watchItCrack), [
+    "cell trembling [4] Clash in 4",
+    "cell trembling [3] Clash in 3",
+    "cell trembling [2] Clash in 2",
+    "cell trembling [1] Clash in 1",
+    "cell too-late [] Clash in 14",
+  ]);
+});
