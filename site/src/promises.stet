@@ -3,10 +3,17 @@
 import ./egg { Beat, Egg }
 import ./hens { Cell, Hen }
 
-fn stepped(before: Egg) -> (Egg, Beat) {
+// The claims in sequencer.stet say that the page changes an egg in just these two ways.
+pub fn stepped(before: Egg) -> (Egg, Beat) {
   var egg = before
   beat = egg.step()
   (egg, beat)
+}
+
+pub fn marked(before: Egg, cell: Cell, is_chalked: Bool) -> Egg {
+  var egg = before
+  egg.mark(cell, is_chalked)
+  egg
 }
 
 spec fn has_hatched(egg: Egg) -> Bool { egg.cracked.size >= 21 }
@@ -102,18 +109,12 @@ proof fn a_beat_unseats_no_hen_soon(before: Egg, hen: Hen, later: Int) {
   a_hen_does_not_come_back_soon(hen, before.next_beat, later)
 }
 
-fn rubbed(before: Egg, cell: Cell) -> Egg {
-  var egg = before
-  egg.mark(cell, false)
-  egg
-}
-
 pub proof fn a_quick_hand_saves_a_cell_and_endangers_no_other(
   before: Egg,
   cell: Cell,
   other: Cell,
 ) {
-  spec egg = rubbed(before, cell)
+  spec egg = marked(before, cell, false)
 
   claim egg.beats_to_clash(cell) is none
   claim stepped(egg).0.cracked.has(cell) == before.cracked.has(cell)

@@ -2,6 +2,7 @@
 // can run on the audio thread, where nothing that the page does can hold it up.
 import ./egg { Beat, Egg }
 import ./hens { Cell, Hen }
+import ./promises { marked, stepped }
 import ./settings { Percent, Scale, Settings, Tempo, Tonic, Voice }
 
 pub const sample_rate = 48_000
@@ -45,11 +46,42 @@ pub fn Sequencer.obey(edit self, command: Command) {
 
   claim command is :change(:tempo(_)) or @scene.settings.tempo == old @scene.settings.tempo
 
+  // Only a mark or a new egg touches the egg, so what's promised of `Egg.mark` holds for the page.
+  claim match command {
+    :change(:mark(cell, is_chalked)) =>
+      identical(@scene.egg, marked(old @scene.egg, cell, is_chalked))
+    :lay(fresh) => identical(@scene.egg, fresh)
+    else => identical(@scene.egg, old @scene.egg)
+  }
+
+  claim sets_only_what_is_asked(command, old @scene.settings, @scene.settings)
+
+  // Stopping leaves nothing lit, and the next beat ready for Play. A second Play does nothing.
+  claim match command {
+    :play => @scene.is_playing and @countdown == old @countdown and @scene.heard == old @scene.heard
+    :pause | :lay(_) => not @scene.is_playing and @countdown == 0 and @scene.heard is none
+    :change(_) => @scene.heard == old @scene.heard
+  }
+
   match command {
     :play => @scene.is_playing = true
     :pause => self = Sequencer(@scene.egg, @scene.settings)
     :lay(fresh) => self = Sequencer(fresh, @scene.settings)
     :change(change) => @scene.apply(change)
+  }
+}
+
+spec fn sets_only_what_is_asked(command: Command, before: Settings, after: Settings) -> Bool {
+  match command {
+    :change(:scale(scale)) => after == Settings { ..before, scale }
+    :change(:tonic(tonic)) => after == Settings { ..before, tonic }
+    :change(:tempo(tempo)) => after == Settings { ..before, tempo }
+    :change(:volume(volume)) => after == Settings { ..before, volume }
+    :change(:voice(singer, voice)) => after == Settings { ..before, voices: after.voices }
+      and every hen: Hen {
+        after.voice(hen) == (if hen == singer { voice } else { before.voice(hen) })
+      }
+    else => after == before
   }
 }
 
@@ -70,9 +102,14 @@ pub fn Sequencer.pass(edit self, samples: Samples) -> Beat? {
   spec beats = if result is none { 0 } else { 1 }
 
   // No time is lost or gained, and the beat that's sounded is the one that's shown.
-  claim @countdown == old @countdown - elapsed + beats * beat_length
+  claim @countdown == old @countdown - elapsed + beats * 60 * 48_000
   claim @scene.egg.next_beat == old @scene.egg.next_beat + beats
   claim if result is none { identical(@scene, old @scene) } else { @scene.heard == result }
+
+  // A beat is one `Egg.step` and nothing more, so what's promised of that holds for the page.
+  claim if result is some(beat) { identical((@scene.egg, beat), stepped(old @scene.egg)) }
+  claim @scene.settings == old @scene.settings and @scene.is_playing == old @scene.is_playing
+  claim old @scene.is_playing or result is none
 
   if not @scene.is_playing { return none }
   @countdown -= samples * @scene.settings.tempo
