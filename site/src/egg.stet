@@ -78,12 +78,40 @@ fn Egg.next_call(self, hen: Hen) -> Call {
 
 // Of the hens who clash, it's the turn of the one with the fewest cracks, and then of the highest.
 fn Egg.next_crack(self) -> Cell? {
+  claim if result is some(cell) {
+    every rival: Hen {
+      not @clashes(rival, @next_beat) or goes_first(self, cell.hen, rival)
+    }
+  }
+
   rivals = Hen.all.filter(hen => @clashes(hen, @next_beat))
+  prove every j in 0..rivals.size {
+    every i in 0..j { Int(rivals[i]) < Int(rivals[j]) }
+  }
+
   loser = try rivals.min_by(hen => @cracks_in_row(hen))
+  prove every rival in rivals { @cracks_in_row(loser) <= @cracks_in_row(rival) }
+  prove every rival in rivals {
+    Int(loser) <= Int(rival) or @cracks_in_row(loser) < @cracks_in_row(rival)
+  }
+
+  prove every rival in rivals { goes_first(self, loser, rival) }
   loser.cell_on(@next_beat)
 }
 
-fn Egg.cracks_in_row(self, hen: Hen) -> Int { hen.row().count(cell => @cracked.has(cell)) }
+pub spec fn goes_first(egg: Egg, hen: Hen, rival: Hen) -> Bool {
+  hers = cracks_of(egg, hen)
+  theirs = cracks_of(egg, rival)
+  hers < theirs or (hers == theirs and Int(hen) <= Int(rival))
+}
+
+spec fn cracks_of(egg: Egg, hen: Hen) -> Int { hen.row().count(cell => egg.cracked.has(cell)) }
+
+fn Egg.cracks_in_row(self, hen: Hen) -> Int {
+  claim result == cracks_of(self, hen)
+
+  hen.row().count(cell => @cracked.has(cell))
+}
 
 // Plays the next beat.
 pub fn Egg.step(edit self) -> Beat {

@@ -30,7 +30,12 @@ pub fn Hen.cell_on(self, beat: Int) -> Cell {
   Cell { hen: self, step: beat.floor_mod(@row_length) }
 }
 
-pub fn Hen.row(self) -> List<Cell> { List.filled_by(@row_length, step => @cell_on(step)) }
+pub fn Hen.row(self) -> List<Cell> {
+  claim result.size == @row_length
+  claim every step, cell in result { cell.hen == self and cell.step == step }
+
+  List.filled_by(@row_length, step => @cell_on(step))
+}
 
 // How many beats after this one its hen gets here. That's 0 if she's here on this beat.
 pub fn Cell.wait_from(self, beat: Int) -> Int {

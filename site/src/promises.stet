@@ -1,6 +1,6 @@
 // What the brief promises about the egg, proved for every egg there can be. None of this is built
 // into the page. It's worded in chalk and cracks, so that it doesn't lean on the code's helpers.
-import ./egg { Beat, Egg }
+import ./egg { Beat, Egg, goes_first }
 import ./hens { Cell, Hen }
 
 // The claims in sequencer.stet say that the page changes an egg in just these two ways.
@@ -39,6 +39,12 @@ pub proof fn what_is_chalked_is_what_plays(before: Egg, hen: Hen) {
   claim (call == :song) == (is_chalked and has_hatched(before))
 }
 
+pub proof fn just_the_cells_that_play_light_up(before: Egg, cell: Cell) {
+  spec is_reached = cell.step == before.next_beat.floor_mod(cell.hen.row_length)
+
+  claim stepped(before).1.sounds(cell) == (is_reached and before.chalked.has(cell))
+}
+
 pub proof fn each_clash_cracks_one_of_its_cells_and_nothing_else_does(before: Egg, cell: Cell) {
   spec egg = stepped(before).0
   spec beat = stepped(before).1
@@ -51,6 +57,12 @@ pub proof fn each_clash_cracks_one_of_its_cells_and_nothing_else_does(before: Eg
   }
 
   claim identical(egg.chalked, before.chalked) and egg.next_beat == before.next_beat + 1
+}
+
+pub proof fn it_is_the_turn_of_the_least_cracked_and_then_the_highest(before: Egg, rival: Hen) {
+  claim if stepped(before).1.crack is some(cell) and has_company(before, rival) {
+    goes_first(before, cell.hen, rival)
+  }
 }
 
 pub proof fn empty_beats_cool_the_egg_and_all_others_warm_it(before: Egg) {
@@ -71,6 +83,7 @@ pub proof fn every_clash_is_counted_down(before: Egg, cell: Cell) {
   spec count = before.beats_to_clash(cell)
   spec squawks = beat.call(cell.hen) == :squawk and cell == cell.hen.cell_on(beat.number)
 
+  claim if count is some(beats) { 1 <= beats <= 4 }
   claim has_hatched(egg) or (count == 4) == (egg.beats_to_clash(cell) == 3)
   claim has_hatched(egg) or (count == 3) == (egg.beats_to_clash(cell) == 2)
   claim has_hatched(egg) or (count == 2) == (egg.beats_to_clash(cell) == 1)
