@@ -34,3 +34,14 @@ pub fn Saved.new(scene: Scene) -> Saved {
 pub fn Saved.restore(self) -> Sequencer {
   Sequencer(Egg.restore(@chalked, @cracked, @next_beat, @warmth), @settings)
 }
+
+// This stops short of the JSON and the browser's storage, which henhouse.tests covers.
+pub proof fn a_save_brings_back_the_same_egg_paused(scene: Scene, hen: Hen) {
+  spec restored = Saved(scene).restore().scene
+
+  claim identical(restored.egg.chalked, scene.egg.chalked)
+  claim identical(restored.egg.cracked, scene.egg.cracked)
+  claim restored.egg.warmth == scene.egg.warmth and restored.settings == scene.settings
+  claim hen.cell_on(restored.egg.next_beat) == hen.cell_on(scene.egg.next_beat)
+  claim not restored.is_playing
+}

@@ -9,6 +9,12 @@ pub type Warning = calm | counting(beats: Int) | too_late
 // `held` has the scenes before `latest` that the picture hasn't got past, from the one that's
 // shown.
 pub fn warning_for(cell: Cell, held: [Scene], latest: Scene) -> Warning {
+  // However far behind the picture is, the number on a cell is the newest egg's.
+  claim match result {
+    :counting(beats) => latest.egg.beats_to_clash(cell) == beats
+    else => latest.egg.beats_to_clash(cell) is none
+  }
+
   if latest.egg.beats_to_clash(cell) is some(beats) { return :counting(beats) }
   shown = held.first() else return :calm
   is_on_its_way =
