@@ -118,3 +118,8 @@ pub fn Sequencer.pass(edit self, samples: Samples) -> Beat? {
   @scene.heard = @scene.egg.step()
   @scene.heard
 }
+
+// How far the tune has got. Each sample adds the tempo, and a beat is a minute's samples.
+pub spec fn progress(sequencer: Sequencer) -> Int {
+  sequencer.scene.egg.next_beat * 60 * 48_000 - sequencer.countdown
+}

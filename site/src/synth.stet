@@ -2,7 +2,7 @@
 import ./egg { Beat, cracks_to_hatch }
 import ./hens { Hen }
 import ./reverb { Reverb }
-import ./sequencer { Command, Scene, Sequencer }
+import ./sequencer { Command, Scene, Sequencer, progress }
 import ./signal { LowPass, Noise, saturate }
 import ./tones { Timbre, Tone }
 import ./warmth
@@ -39,10 +39,24 @@ pub type Synth {
 }
 
 pub fn Synth.new(take start: Sequencer) -> Synth {
+  claim identical(result.sequencer, start) and result.ringing.is_empty()
+
   Synth { mood: mood_of(start.scene), sequencer: start }
 }
 
+fn obeyed(before: Sequencer, command: Command) -> Sequencer {
+  var after = before
+  after.obey(command)
+  after
+}
+
 pub fn Synth.obey(edit self, command: Command) {
+  claim identical(@sequencer, obeyed(old @sequencer, command))
+
+  // No edit makes a sound over the tune, or cuts one short.
+  claim identical(@ringing, old @ringing)
+    or (command is :change(:voice(_, _)) and not old @sequencer.scene.is_playing)
+
   @sequencer.obey(command)
 
   // A hen tries out her new voice, but never over the tune.
@@ -51,14 +65,30 @@ pub fn Synth.obey(edit self, command: Command) {
   }
 }
 
+spec fn has_played_on(before: Sequencer, after: Sequencer, samples: Int) -> Bool {
+  elapsed = if before.scene.is_playing { samples * before.scene.settings.tempo } else { 0 }
+  progress(after) == progress(before) + elapsed
+    and identical(after.scene.egg.chalked, before.scene.egg.chalked)
+    and after.scene.settings == before.scene.settings
+    and after.scene.is_playing == before.scene.is_playing
+}
+
 // Fills a block in which the left and right samples alternate.
 pub fn Synth.fill(edit self, edit block: [F32]) {
+  claim has_played_on(old @sequencer, @sequencer, block.size / 2)
+
+  // Every beat is sounded, and nothing else is.
+  claim after Sequencer.pass(_, _) returned some(beat) { Synth.sound(beat: beat) called }
+  claim before Synth.sound(_, beat) { last Sequencer.pass returned some(beat) }
+
   @mood.glide(mood_of(@sequencer.scene))
   cutoff = 16_000.0 * (-5.8 * @mood.chill.sqrt()).exp2()
   @left_muffler.set_cutoff(cutoff)
   @right_muffler.set_cutoff(cutoff)
 
   for frame in 0..block.size / 2 {
+    invariant has_played_on(old @sequencer, @sequencer, frame)
+
     if @sequencer.pass(1) is some(beat) { @sound(beat) }
     (left, right) = @mix()
     block[2 * frame] = F32(@mood.volume * saturate(@left_muffler.next(left)))
@@ -68,9 +98,25 @@ pub fn Synth.fill(edit self, edit block: [F32]) {
   @ringing.retain(it => not it.tone.is_over())
 }
 
+spec fn is_called_for(beat: Beat, hen: Hen, timbre: Timbre, scene: Scene) -> Bool {
+  match timbre {
+    :hen(voice) => beat.call(hen) == :cluck and voice == scene.settings.voices[Int(hen)]
+    :squawk => beat.call(hen) == :squawk
+    :crack => beat.crack?.hen == hen
+    :growl(_) => beat.call(hen) == :growl
+    :song => beat.call(hen) == :song
+  }
+}
+
 // Each call comes from its side of the egg. A crowd is louder than one voice, but not in
 // proportion.
 fn Synth.sound(edit self, beat: Beat) {
+  // Each row that calls is heard, and only with the sound of its call.
+  claim every hen: Hen { beat.call(hen) == :rest or Synth.ring(hen: hen) called }
+  claim before Synth.ring(_, hen, timbre, _, _) {
+    is_called_for(beat, hen, timbre, old @sequencer.scene)
+  }
+
   level = F64(max(beat.calls.count(call => call != :rest), 1)).pow(-0.4)
   for hen in Hen.all {
     pan = 0.25 + 0.5 * F64(hen.cell_on(beat.number).step) / F64(hen.row_length - 1)
@@ -88,6 +134,12 @@ fn Synth.sound(edit self, beat: Beat) {
 }
 
 fn Synth.ring(edit self, hen: Hen, timbre: Timbre, level: F64, pan: F64) {
+  // Whatever its timbre, the one new tone is on this hen's note.
+  claim @ringing.size == old @ringing.size + 1
+  claim @ringing.last() is some(it)
+    and identical(it.tone.timbre, timbre)
+    and identical(it.tone.hertz, @sequencer.scene.settings.hertz(hen))
+
   settings = @sequencer.scene.settings
   tone = Tone(timbre, settings.hertz(hen), 60.0 / F64(settings.tempo))
   @ringing.push(Ringing { tone, level, pan })

@@ -22,7 +22,7 @@ table length_of(timbre: Timbre, beat: F64) -> F64 {
 // One sound, from its start to its end. `turns` counts the cycles of its note so far.
 pub type Tone {
   pub readonly timbre: Timbre,
-  hertz: F64,
+  pub readonly hertz: F64,
   length: F64,
   age: F64 = 0.0,
   turns: F64 = 0.0,
