@@ -11,12 +11,14 @@ fn playing(start: Egg, chosen: Settings = Settings {}) -> Synth {
   synth
 }
 
-// The left channel of the next blocks.
-fn listen(edit synth: Synth, blocks: Size) -> List<F64> {
+type Side = left | right
+
+// One channel of the next blocks.
+fn listen(edit synth: Synth, blocks: Size, side: Side = :left) -> List<F64> {
   var heard = List<F64>(), block = List.filled(256, F32(0.0))
   for _ in 0..blocks {
     synth.fill(edit block)
-    for frame in 0..128 { heard.push(F64(block[2 * frame])) }
+    for frame in 0..128 { heard.push(F64(block[2 * frame + Int(side)])) }
   }
 
   heard
@@ -27,9 +29,9 @@ fn after(beats: Size, take start: Egg) -> Egg {
   start
 }
 
-fn first_beat(start: Egg, chosen: Settings = Settings {}) -> List<F64> {
+fn first_beat(start: Egg, chosen: Settings = Settings {}, side: Side = :left) -> List<F64> {
   var synth = playing(start, chosen: chosen)
-  listen(edit synth, beat_blocks)
+  listen(edit synth, beat_blocks, side: side)
 }
 
 fn full_egg() -> Egg { Egg(Hen.all.flat_map(hen => hen.row())) }
@@ -59,9 +61,87 @@ test "a cracked cell growls its hen's note" {
 
 test "a cold egg is quieter and much duller, but not silent" {
   olive = Egg([Hen.olive.cell_on(0)])
-  (warm, cold) = (first_beat(olive), first_beat(after(90, olive)))
+  side = each(Side.left, Side.right)
+  (warm, cold) = (first_beat(olive, side: side), first_beat(after(90, olive), side: side))
   expect 0.1 < loudness(cold) / loudness(warm) < 0.6
   expect strength(cold, 1760.0) / strength(warm, 1760.0) < 0.1
+}
+
+// At the top tempo, a beat is 75 blocks, and Olive's row has nine of them.
+const quick = Settings { tempo: 300 }
+
+// Plays some laps of Olive's row, and gives the first beat of the last.
+fn last_lap(edit synth: Synth, laps: Size, side: Side) -> List<F64> {
+  _ = listen(edit synth, (laps - 1) * 9 * 75)
+  listen(edit synth, 9 * 75, side: side)[..75 * 128]
+}
+
+test "an egg is muffled as it cools, and clears as it's warmed" {
+  side = each(Side.left, Side.right)
+  var synth = playing(Egg([Hen.olive.cell_on(0)]), chosen: quick)
+  warm = strength(last_lap(edit synth, 1, side), 1760.0)
+
+  // Each lap loses six degrees, so the fifth begins with none.
+  expect strength(last_lap(edit synth, 4, side), 1760.0) / warm < 0.1
+  for step in 1..7 { synth.obey(:change(:mark(Hen.olive.cell_on(step), true))) }
+  expect 0.95 < strength(last_lap(edit synth, 3, side), 1760.0) / warm < 1.05
+}
+
+test "the volume follows its slider while it plays, and half of it is a quarter as strong" {
+  side = each(Side.left, Side.right)
+  var synth = playing(Egg(Hen.olive.row()[..5]), chosen: Settings { ..quick, volume: 100 })
+  full = loudness(last_lap(edit synth, 1, side))
+  for (volume, share) in [(50, 0.25), (0, 0.0), (100, 1.0)] {
+    synth.obey(:change(:volume(volume)))
+    expect (loudness(last_lap(edit synth, 2, side)) / full - share).abs() < 0.001
+  }
+}
+
+test "a note that's turned down fades in about a tenth of a second, and doesn't click" {
+  var steady = playing(Egg([Hen.mabel.cell_on(0)]))
+  _ = listen(edit steady, 10)
+  var faded = copy steady
+  faded.obey(:change(:volume(0)))
+  (loud, soft) = (listen(edit steady, 60), listen(edit faded, 60))
+  expect loudness(soft[..128]) / loudness(loud[..128]) > 0.9
+  expect loudness(soft[4800..]) / loudness(loud[4800..]) < 0.4
+}
+
+// Olive's first cell is cracked, and is the only chalk.
+fn growling(cracks: Size) -> Egg {
+  cells = Hen.olive.row() + Hen.iris.row()
+  Egg.restore(Set.of(cells[..1]), Set.of(cells[..cracks]), 0, 24)
+}
+
+test "a big dragon growls louder and for longer than a small one" {
+  var small = playing(growling(1)), big = playing(growling(20))
+  (yelp, roar) = (listen(edit small, 2 * beat_blocks), listen(edit big, 2 * beat_blocks))
+  expect loudness(roar[..9600]) > 1.2 * loudness(yelp[..9600])
+  expect loudness(roar[36_000..]) > 5.0 * loudness(yelp[36_000..])
+}
+
+test "the dragon grows with the cracks that are made while it plays" {
+  var synth = playing(full_egg(), chosen: quick)
+  _ = listen(edit synth, 18 * 75 + 1)
+  newest = synth.ringing.last_where(it => it.tone.timbre is :growl(_)) else panic("none growls")
+  expect newest.tone.timbre is :growl(size) and 17.5 < size * 21.0 < 18.5
+}
+
+// What's left of one cluck, a little after it has ended.
+fn echo(cracks: Size) -> F64 {
+  var egg = growling(cracks)
+  egg.mark(Hen.olive.cell_on(0), false)
+  egg.mark(Hen.dot.cell_on(0), true)
+  var synth = playing(egg)
+  loudness(listen(edit synth, 2 * beat_blocks)[24_000..])
+}
+
+test "a big dragon's room echoes for longer" { expect echo(20) > 10.0 * echo(1) and echo(1) > 0.0 }
+
+test "a call comes from its own side of the egg" {
+  (step, near, far) = each((0, Side.left, Side.right), (8, Side.right, Side.left))
+  egg = after(step, Egg([Hen.olive.cell_on(step)]))
+  expect 2.0 < loudness(first_beat(egg, side: near)) / loudness(first_beat(egg, side: far)) < 4.0
 }
 
 fn timbres(start: Egg) -> List<Timbre> {
@@ -85,6 +165,6 @@ test "a hen tries out a new voice while it's paused" {
 
 test "the busiest egg at full volume stays short of clipping" {
   var synth = playing(after(14, full_egg()), chosen: Settings { tempo: 300, volume: 100 })
-  heard = listen(edit synth, 4 * beat_blocks)
+  heard = listen(edit synth, 4 * beat_blocks, side: each(Side.left, Side.right))
   expect heard.all(sample => sample.abs() < 0.97) and 0.2 < loudness(heard) < 0.5
 }
