@@ -15,9 +15,10 @@ pub fn strength(samples: [F64], hertz: F64) -> F64 {
   real.hypot(imaginary) / F64(samples.size)
 }
 
+pub fn hertz_of(pitch: Int) -> F64 { 440.0 * (F64(pitch - 69) / 12.0).exp2() }
+
 // The MIDI number of the strongest note.
 pub fn pitch_of(samples: [F64]) -> Int {
   pitches = List.filled_by(70, i => 30 + i)
-  pitches.max_by(pitch => strength(samples, 440.0 * (F64(pitch - 69) / 12.0).exp2()))
-    else panic("there are pitches")
+  pitches.max_by(pitch => strength(samples, hertz_of(pitch))) else panic("there are pitches")
 }

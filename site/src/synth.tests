@@ -1,5 +1,6 @@
-import ./ears { loudness, pitch_of, strength }
+import ./ears { hertz_of, loudness, pitch_of, strength }
 import ./egg { Egg }
+import ./sequencer { Change }
 import ./settings { Settings }
 
 // At the usual tempo, a beat is 150 blocks of 128 samples.
@@ -57,6 +58,42 @@ test "the scale, the key and the volume are heard" {
 test "a cracked cell growls its hen's note" {
   cracked = after(9, Egg([Hen.olive.cell_on(0), Hen.iris.cell_on(0)]))
   expect pitch_of(first_beat(cracked)) == 69 - 24
+}
+
+// The usual scale, from the top row down.
+const pitches = [74, 72, 69, 67, 64, 62, 60]
+
+// A throat takes a moment to slide onto its note.
+fn steady_part(start: Egg) -> List<F64> { first_beat(start)[4000..12_000] }
+
+test "each row clucks, growls and sings on its own note" {
+  row = each(0..7)
+  chalk = Set.of([Hen.all[row].cell_on(0)])
+  hatched = Set.of(Hen.mabel.row() + Hen.iris.row())
+  expect pitch_of(steady_part(Egg.restore(chalk, Set(), 0, 24))) == pitches[row]
+  expect pitch_of(steady_part(Egg.restore(chalk, chalk, 0, 24))) == pitches[row] - 24
+  expect pitch_of(steady_part(Egg.restore(chalk, hatched, 0, 24))) == pitches[row]
+}
+
+test "in a clash, the two hens squawk their own notes and no other row's" {
+  row = each(0..7)
+  rivals = [row, (row + 3) % 7]
+  heard = steady_part(Egg(rivals.map(it => Hen.all[it].cell_on(0))))
+  for other, pitch in pitches {
+    amount = strength(heard, hertz_of(pitch))
+    expect if rivals.has(other) { amount > 0.02 } else { amount < 0.01 }
+  }
+}
+
+test "a scale, key or voice that's chosen while it plays is heard on the next note" {
+  var synth = playing(Egg([Hen.olive.cell_on(1)]))
+  _ = listen(edit synth, beat_blocks)
+  for choice in [Change.scale(:blues), :tonic(:f), :voice(:olive, :marimba)] {
+    synth.obey(:change(choice))
+  }
+
+  expect pitch_of(listen(edit synth, beat_blocks)) == 72
+  expect synth.ringing.map(it => it.tone.timbre) == [:hen(:marimba)]
 }
 
 test "a cold egg is quieter and much duller, but not silent" {
@@ -155,6 +192,16 @@ test "each call has its own sound, and there are no others" {
   expect timbres(Egg([Hen.mabel.cell_on(0)])) == [:hen(:banjo)]
   expect timbres(Egg([Hen.mabel.cell_on(0), Hen.iris.cell_on(0)])) == [:squawk, :crack, :squawk]
   expect timbres(after(21, full_egg())) == List.filled(7, Timbre.song)
+}
+
+test "a tone plays to its end, and is then let go" {
+  var synth = playing(Egg([Hen.mabel.cell_on(0)]))
+
+  // A banjo rings for 0.9 seconds, which is 337 blocks and a half.
+  _ = listen(edit synth, 337)
+  expect synth.ringing.size == 1
+  _ = listen(edit synth, 1)
+  expect synth.ringing.is_empty()
 }
 
 test "a hen tries out a new voice while it's paused" {
