@@ -75,6 +75,13 @@ test "each row clucks, growls and sings on its own note" {
   expect pitch_of(steady_part(Egg.restore(chalk, hatched, 0, 24))) == pitches[row]
 }
 
+test "no call is lost in the mix" {
+  clash = Egg([Hen.olive.cell_on(0), Hen.iris.cell_on(0)])
+  for egg in [Egg([Hen.olive.cell_on(0)]), clash, growling(1), after(21, full_egg())] {
+    expect loudness(first_beat(egg)[..9600]) > 0.05
+  }
+}
+
 test "in a clash, the two hens squawk their own notes and no other row's" {
   row = each(0..7)
   rivals = [row, (row + 3) % 7]
@@ -155,6 +162,13 @@ test "a big dragon growls louder and for longer than a small one" {
   (yelp, roar) = (listen(edit small, 2 * beat_blocks), listen(edit big, 2 * beat_blocks))
   expect loudness(roar[..9600]) > 1.2 * loudness(yelp[..9600])
   expect loudness(roar[36_000..]) > 5.0 * loudness(yelp[36_000..])
+}
+
+test "the dragon holds its note for longer at a slow tempo" {
+  var slow = playing(growling(1), chosen: Settings { tempo: 60 })
+  var fast = playing(growling(1), chosen: quick)
+  (long, short) = (listen(edit slow, 300), listen(edit fast, 300))
+  expect loudness(long[30_000..]) > 5.0 * loudness(short[30_000..])
 }
 
 test "the dragon grows with the cracks that are made while it plays" {
