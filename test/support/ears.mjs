@@ -18,6 +18,18 @@ export const listener = `
 // listener is loaded along with the page's own worklet, so that it misses no note.
 export function addEars() {
   window.onsets = [];
+  let analyser;
+
+  // The MIDI number of the strongest note that's sounding, or null in a silence.
+  window.pitch = () => {
+    const decibels = new Float32Array(4096).fill(-Infinity);
+    analyser?.getFloatFrequencyData(decibels);
+    const peak = Math.max(...decibels);
+    if (peak < -60) return null;
+    const hertz = (decibels.indexOf(peak) * analyser.context.sampleRate) / analyser.fftSize;
+    return Math.round(69 + 12 * Math.log2(hertz / 440));
+  };
+
   const { addModule } = Worklet.prototype;
   Worklet.prototype.addModule = async function (...args) {
     await addModule.call(this, "/listener.js");
@@ -28,6 +40,8 @@ export function addEars() {
     const tap = new AudioWorkletNode(this.context, "listener", { numberOfOutputs: 0 });
     tap.port.onmessage = (event) => onsets.push(event.data);
     connect.call(this, tap);
+    analyser = new AnalyserNode(this.context, { fftSize: 8192, smoothingTimeConstant: 0 });
+    connect.call(this, analyser);
     return connect.call(this, target);
   };
 }

@@ -18,6 +18,12 @@ export function addHands() {
     slider.dispatchEvent(new Event("input", { bubbles: true }));
   };
 
+  window.choose = (label, value) => {
+    const select = all("select").find((it) => (it.ariaLabel ?? it.labels[0].textContent).startsWith(label));
+    select.value = value;
+    select.dispatchEvent(new Event("change", { bubbles: true }));
+  };
+
   window.until = async (isTrue) => {
     for (const deadline = performance.now() + 30_000; !isTrue(); await sleep(4)) {
       if (performance.now() > deadline) throw new Error(`this never came true: ${isTrue}`);
