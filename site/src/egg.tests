@@ -79,3 +79,11 @@ test "one note in five beats lets the egg go cold, and two bring it back" {
   _ = play(edit egg, 120)
   expect egg.warmth == 23
 }
+
+test "the beats that are forecast are the ones that then play, through a hatching too" {
+  var egg = each(drifting_pair(), Egg(Hen.all.flat_map(hen => hen.row())))
+  for _ in 0..3 {
+    forecast = egg.coming(16)
+    expect play(edit egg, 16) == forecast
+  }
+}

@@ -25,3 +25,5 @@ pub fn cells(tab: BrowserTab, selector: Str) -> Text {
 pub fn chalked(tab: BrowserTab) -> Text { cells(tab, " .scribble") }
 
 pub const first_tune = "Pip 5, Dot 4, Olive 9, Mabel 2, Iris 8, Rosie 6, Bertha 1"
+
+pub const slot_key = "whose-turn-on-the-egg"

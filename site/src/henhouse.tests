@@ -1,9 +1,7 @@
 import test_tabs { css, open_tab, role, wait }
-import ./helpers { NoSpeakers, cells, chalked, first_tune }
+import ./helpers { NoSpeakers, cells, chalked, first_tune, slot_key }
 
 with test_tabs, Speakers = NoSpeakers {}
-
-const slot_key = "whose-turn-on-the-egg"
 
 test "a reload keeps the chalk, the cracks, the warnings and the choices, and waits for Play" {
   tab = open_tab("/")

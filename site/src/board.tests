@@ -1,0 +1,91 @@
+import json
+import test_tabs { BrowserTab, css, open_tab, wait }
+import ./egg { Egg }
+import ./helpers { NoSpeakers, slot_key }
+import ./hens { Hen }
+import ./saving { Saved }
+import ./sequencer { Scene }
+import ./settings { Settings }
+import ./speakers { Speakers }
+import ./tunes { Tune }
+
+with test_tabs, Speakers = NoSpeakers {}
+
+fn open_with(start: Egg) -> BrowserTab {
+  tab = open_tab("/")
+  tab.store(:local, slot_key, json.encode(Saved(Scene { egg: start, settings: Settings {} })))
+  tab.reload()
+  tab.set_frame_rate(10)
+  tab
+}
+
+// Whether just the wanted cells match a selector. That takes two queries, where `cells` takes 56.
+fn are_just(tab: BrowserTab, selector: Str, is_wanted: fn(Cell) -> Bool) -> Bool {
+  wanted = Hen.all.flat_map(hen => hen.row()).filter(cell => is_wanted(cell))
+  each_one = wanted.map(cell => "#cell-{cell.hen.name}-{cell.step + 1}{selector}").join(", ")
+  tab.count(css(".cell{selector}")) == wanted.size
+    and (wanted.is_empty() or tab.count(css(each_one)) == wanted.size)
+}
+
+fn squabbled(cracks: Size) -> Egg {
+  var egg = Tune.squabble.egg()
+  while egg.cracked.size < cracks { _ = egg.step() }
+  egg
+}
+
+// The egg's rules are proved, so an egg that's played beside the page says what it has to show.
+test "the picture follows an egg that's edited on every beat, before and after it hatches" {
+  set_time_limit(120s)
+  var egg = squabbled(each(2, 10, 19, 21))
+  tab = open_with(egg)
+  tab.click("Play")
+  for round in 0..12 {
+    wait(if round == 0 { 300ms } else { 400ms })
+    beat = egg.step()
+
+    // The oldest crack is rubbed out and rechalked, and in between, some hen's next cell is
+    // pressed.
+    pressed = if round % 2 == 0 {
+      egg.cracked.keys()[0]
+    } else {
+      Hen.all[round % 7].cell_on(egg.next_beat)
+    }
+
+    tab.press_in("{pressed.hen.title} {pressed.step + 1}", "enter")
+    egg.mark(pressed, not egg.chalked.has(pressed))
+
+    expect are_just(tab, " .scribble", cell => egg.chalked.has(cell))
+    expect are_just(tab, ".cracked", cell => egg.cracked.has(cell))
+    expect are_just(tab, ".sounding", cell => beat.sounds(cell))
+    expect are_just(tab, ".trembling", cell => egg.beats_to_clash(cell) is not none)
+    counts = Hen.all.flat_map(hen => hen.row().filter_map(cell => egg.beats_to_clash(cell)))
+    expect tab.texts(css(".countdown")) == counts.map(count => "{count}")
+    for hen in Hen.all {
+      pose = match beat.call(hen) {
+        :song => ".flame.singing"
+        _ if egg.is_hatched() => ".flame:not(.singing)"
+        call => ".pose-{call.name}"
+      }
+
+      expect tab.count(css("#pacer-{hen.name} {pose}")) == 1
+    }
+  }
+}
+
+// Whether the middle of one thing is within another.
+fn is_on(tab: BrowserTab, inner: Str, outer: Str) -> Bool {
+  (small, big) = (tab.bounding_box(css(inner)), tab.bounding_box(css(outer)))
+  big.x < small.x + small.width / 2.0 < big.x + big.width
+    and big.y < small.y + small.height / 2.0 < big.y + big.height
+}
+
+test "a hen, her chalk and its countdown are all drawn on her own cell" {
+  set_time_limit(120s)
+  tab = open_with(Egg.restore(Set.of(Hen.all.map(hen => hen.cell_on(13))), Set(), 13, 24))
+  for hen in Hen.all {
+    cell = "#cell-{hen.name}-{13 % hen.row_length + 1}"
+    for part in ["{cell} .scribble", "{cell} .countdown", "#pacer-{hen.name}"] {
+      expect is_on(tab, part, "{cell} .area")
+    }
+  }
+}
