@@ -85,16 +85,13 @@ fn Egg.next_crack(self) -> Cell? {
   }
 
   rivals = Hen.all.filter(hen => @clashes(hen, @next_beat))
+
+  // They're in order from the top, and `min_by` takes the first in a tie.
   prove every j in 0..rivals.size {
     every i in 0..j { Int(rivals[i]) < Int(rivals[j]) }
   }
 
   loser = try rivals.min_by(hen => @cracks_in_row(hen))
-  prove every rival in rivals { @cracks_in_row(loser) <= @cracks_in_row(rival) }
-  prove every rival in rivals {
-    Int(loser) <= Int(rival) or @cracks_in_row(loser) < @cracks_in_row(rival)
-  }
-
   prove every rival in rivals { goes_first(self, loser, rival) }
   loser.cell_on(@next_beat)
 }

@@ -119,6 +119,7 @@ proof fn a_beat_unseats_no_hen_soon(before: Egg, hen: Hen, later: Int) {
   require before.next_beat < later <= before.next_beat + 4 and not stepped(before).0.is_hatched()
   claim stepped(before).0.sits(hen, later) == before.sits(hen, later)
 
+  // A beat cracks only a cell that a hen is on, and she isn't back there in four beats.
   a_hen_does_not_come_back_soon(hen, before.next_beat, later)
 }
 

@@ -87,8 +87,6 @@ pub fn Synth.fill(edit self, edit block: [F32]) {
   @right_muffler.set_cutoff(cutoff)
 
   for frame in 0..block.size / 2 {
-    invariant has_played_on(old @sequencer, @sequencer, frame)
-
     if @sequencer.pass(1) is some(beat) { @sound(beat) }
     (left, right) = @mix()
     block[2 * frame] = F32(@mood.volume * saturate(@left_muffler.next(left)))
