@@ -76,10 +76,12 @@ spec fn has_played_on(before: Sequencer, after: Sequencer, samples: Int) -> Bool
 // Fills a block in which the left and right samples alternate.
 pub fn Synth.fill(edit self, edit block: [F32]) {
   claim has_played_on(old @sequencer, @sequencer, block.size / 2)
+  claim Sequencer.obey never called
 
-  // Every beat is sounded, and nothing else is.
+  // Every beat is sounded, and no tone starts between beats.
   claim after Sequencer.pass(_, _) returned some(beat) { Synth.sound(beat: beat) called }
   claim before Synth.sound(_, beat) { last Sequencer.pass returned some(beat) }
+  claim before Synth.ring(_, _, _, _, _) { last Sequencer.pass returned some(_) }
 
   @mood.glide(mood_of(@sequencer.scene))
   cutoff = 16_000.0 * (-5.8 * @mood.chill.sqrt()).exp2()
