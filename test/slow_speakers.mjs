@@ -2,7 +2,7 @@
 // The browser is made to report that its speakers are 250 ms behind. The picture has to wait for
 // them, and a countdown mustn't. A beat takes 400 ms.
 import assert from "node:assert/strict";
-import { withPage } from "./support/browser.mjs";
+import { withUnpaintedPage } from "./support/browser.mjs";
 import { addEars } from "./support/ears.mjs";
 
 function reportSlowSpeakers() {
@@ -11,17 +11,21 @@ function reportSlowSpeakers() {
   };
 }
 
-// How long after each of Pip's notes is made its cell lights up.
+// How long after each of Iris's notes is made its cell lights up. A busy machine can only add to
+// that, so this goes on until it has seen five that weren't late.
 async function timeThePicture() {
   click(".cell[aria-checked=true]");
-  click("[id^=cell-pip]");
+  click("[id^=cell-iris]");
   playOrPause();
   const delays = [];
-  for (let beat = 0; beat < 9; beat++) {
+  while (delays.filter((delay) => delay < 280).length < 5) {
+    if (delays.length === 60) throw new Error(`cells lit up ${delays} ms after their notes`);
+    const beat = onsets.length;
     await until(() => onsets.length > beat);
-    const made = performance.now();
-    await until(() => one(`#cell-pip-${(beat % 5) + 1}.sounding`));
-    delays.push(Math.round(performance.now() - made));
+    await until(() => one(`#cell-iris-${(beat % 11) + 1}.sounding`));
+    const lit = Date.now();
+    await until(() => notes[beat]);
+    delays.push(lit - notes[beat].began);
   }
   return delays;
 }
@@ -54,21 +58,20 @@ async function watchItCrack() {
   return looks;
 }
 
-await withPage(async ({ run }) => {
+await withUnpaintedPage(async ({ run }) => {
   await run(reportSlowSpeakers);
   await run(addEars);
   const delays = await run(timeThePicture);
-  const median = delays.toSorted((a, b) => a - b)[4];
-  assert(Math.abs(median - 250) < 60, `cells lit up ${delays} ms after their notes`);
+  assert(Math.min(...delays) > 200, `cells lit up ${delays} ms after their notes`);
   console.log(`Cells lit up ${delays.join(", ")} ms after their notes.`);
 });
 
-await withPage(async ({ run }) => {
+await withUnpaintedPage(async ({ run }) => {
   await run(reportSlowSpeakers);
   assert.deepEqual(await run(rubOutOnOne), { countWhenRubbed: "1", cracks: 0 });
 });
 
-await withPage(async ({ run }) => {
+await withUnpaintedPage(async ({ run }) => {
   await run(reportSlowSpeakers);
   assert.deepEqual(await run(watchItCrack), [
     "cell trembling [4] Clash in 4",

@@ -69,3 +69,12 @@ export async function withPage(use) {
     await rm(profile, { recursive: true, maxRetries: 10 });
   }
 }
+
+// Painting with no GPU takes a core, and scripts run side by side. One that reads just the page's
+// elements keeps better time without it.
+export function withUnpaintedPage(use) {
+  return withPage(async (page) => {
+    await page.run(() => (document.body.style.display = "none"));
+    await use(page);
+  });
+}

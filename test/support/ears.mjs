@@ -1,34 +1,33 @@
 // An audio worklet that reports each sample on which a note begins, which is a loud one after a
-// long quiet.
+// long quiet, and then the note's first fifth of a second. A busy page can't make it miss anything.
 export const listener = `
   registerProcessor("listener", class extends AudioWorkletProcessor {
     at = 0;
     lastLoud = -Infinity;
+    note = null;
     process([[left = [], right = []]]) {
       for (let i = 0; i < left.length; i++, this.at++) {
-        if (Math.abs(left[i] + right[i]) < 0.1) continue;
-        if (this.at - this.lastLoud > 4800) this.port.postMessage(this.at);
+        const sample = left[i] + right[i];
+        if (this.note?.samples.push(sample) === 9600) {
+          this.port.postMessage(this.note);
+          this.note = null;
+        }
+        if (Math.abs(sample) < 0.1) continue;
+        if (this.at - this.lastLoud > 4800) {
+          this.port.postMessage(this.at);
+          this.note = { began: Date.now(), samples: [] };
+        }
         this.lastLoud = this.at;
       }
       return true;
     }
   });`;
 
-// Runs in the page before Play is pressed, and collects the listener's reports in `onsets`. The
-// listener is loaded along with the page's own worklet, so that it misses no note.
+// Runs in the page before Play is pressed, and collects the listener's reports in `onsets` and
+// `notes`. The listener is loaded along with the page's own worklet, so that it misses no note.
 export function addEars() {
   window.onsets = [];
-  let analyser;
-
-  // The MIDI number of the strongest note that's sounding, or null in a silence.
-  window.pitch = () => {
-    const decibels = new Float32Array(4096).fill(-Infinity);
-    analyser?.getFloatFrequencyData(decibels);
-    const peak = Math.max(...decibels);
-    if (peak < -60) return null;
-    const hertz = (decibels.indexOf(peak) * analyser.context.sampleRate) / analyser.fftSize;
-    return Math.round(69 + 12 * Math.log2(hertz / 440));
-  };
+  window.notes = [];
 
   const { addModule } = Worklet.prototype;
   Worklet.prototype.addModule = async function (...args) {
@@ -37,11 +36,21 @@ export function addEars() {
   };
   const { connect } = AudioNode.prototype;
   AudioNode.prototype.connect = function (target) {
-    const tap = new AudioWorkletNode(this.context, "listener", { numberOfOutputs: 0 });
-    tap.port.onmessage = (event) => onsets.push(event.data);
+    window.audio = this.context;
+    const tap = new AudioWorkletNode(audio, "listener", { numberOfOutputs: 0 });
+    tap.port.onmessage = ({ data }) => (data.samples ? notes : onsets).push(data);
     connect.call(this, tap);
-    analyser = new AnalyserNode(this.context, { fftSize: 8192, smoothingTimeConstant: 0 });
-    connect.call(this, analyser);
     return connect.call(this, target);
+  };
+
+  // Waits for a note, and gives the MIDI number that's strongest in it.
+  window.pitchOfNote = async (index) => {
+    await until(() => notes[index]);
+    const strengths = Array.from({ length: 100 }, (_, pitch) => {
+      const step = (2 * Math.PI * 440 * 2 ** ((pitch - 69) / 12)) / audio.sampleRate;
+      const along = (wave) => notes[index].samples.reduce((sum, sample, i) => sum + sample * wave(step * i), 0);
+      return Math.hypot(along(Math.cos), along(Math.sin));
+    });
+    return strengths.indexOf(Math.max(...strengths));
   };
 }
