@@ -25,27 +25,40 @@ Serve it over https or from localhost. Anywhere else a browser has no audio thre
 - Chalk that's put right in a hen's way plays as it's shown. It trembles at once, with whatever warning there's time for.
 - Cold only muffles. A cold egg can still crack and hatch.
 - The hatchling sings every chalked cell, cracked or not, and you can go on editing.
-- Hiding the tab or pressing New egg pauses the tune, so that nothing cracks unseen.
+- Hiding the tab or pressing New egg pauses the tune, so that nothing cracks unseen. After any pause, Play sounds the next beat at once.
 - If you change a hen's voice while it's paused, she tries it out. No other note comes from anything but chalk.
 - The picture is held back by the delay that the browser reports for its speakers, up to 0.4 seconds, so that it keeps time on wireless headphones. The countdowns and the next sixteen beats aren't, since they say how long you really have. Once it's too late, a cell stops trembling and loses its number, and stays red until you hear the squawk.
 - The browser keeps one egg. With two tabs, that's the one that changed last.
 
 ## The rules, and how they're checked
 
-These are proved, for every egg and every call that returns. The claims are in promises.stet, egg.stet and sequencer.stet.
+These are proved, for every egg and every call that returns. The claims are in promises.stet, and beside the code in egg, warmth, sequencer, warnings, synth and saving. Each rule says where its proof stops.
 
-- **What's chalked is what plays.** A row is silent on a beat exactly when its cell has no chalk. Otherwise it clucks if its hen sits alone, squawks if she has company, growls if the cell is cracked, and sings if the egg has hatched.
-- **Cracks come only from clashes,** and every clash cracks exactly one of its own cells. No beat or edit mends a crack, and there are none after the 21st.
-- **Every clash is warned of.** Left alone, a cell counts down 4, 3, 2, 1 and then squawks, unless the egg hatches first. None squawks or cracks unless it was showing 1.
-- **A quick hand saves a cell.** Once it's rubbed out it stops trembling and doesn't crack, and no other cell begins to tremble because of that.
-- **Editing never moves the beat.** Chalking or changing a setting doesn't skip a beat, repeat one or touch the countdown to the next, and only the tempo changes how fast that runs.
-- **An empty beat cools the egg** by one of its 24 degrees, and any other beat warms it by two.
+- **What's chalked is what plays.** A row is silent on a beat exactly when its cell has no chalk. Otherwise it clucks if its hen sits alone, squawks if she has company, growls if the cell is cracked, and sings if the egg has hatched. For every such call the synth starts a tone of that kind, and gives it that row's note. The scales' notes, and turning a tone into samples, are only tested.
+- **Cracks come only from clashes,** and every clash cracks exactly one of its own cells, that of the hen whose turn it is. No beat or edit mends a crack, and there are none after the 21st.
+- **Every clash is warned of.** Left alone, a cell counts down 4, 3, 2, 1 and then squawks, unless the egg hatches first. None squawks or cracks unless its count had reached 1. Drawing the count is only tested.
+- **A quick hand saves a cell.** Once the sequencer hears that it's rubbed out, it stops counting and doesn't crack, and no other cell begins to count because of that. The trip between the page and the audio thread is only tested. It took up to about 30 ms when measured, however slow the speakers were, so a press in the last 30 ms of a 1 can be too late. A page that's stalled adds to that.
+- **Nothing else changes the egg.** The sequencer changes it only by a beat, by a mark on one cell, or by laying a new one. A setting changes just itself, and leaves the chalk, the cracks and the warmth alone. That each control sends the right command is only tested.
+- **Editing never moves the beat.** Chalking or changing a setting doesn't skip a beat, repeat one or touch the countdown to the next, and while it's playing, doesn't start or end a tone. Each block of sound moves the tune on by exactly its own length, and only the tempo changes how fast. That the audio thread keeps up is only tested.
+- **An empty beat cools the egg** by one of its 24 degrees, and any other beat warms it by two. It's chilled below 16, and more with each degree. A new egg with a sound in every three beats never is. That a chill muffles the sound is only tested.
+- **A save loses nothing.** It gives back the chalk, the cracks, the warmth, the settings and each hen's place, paused. Writing it to the browser and reading it back are only tested.
+
+A save's limits are checked each time that it's read, and one that breaks them gives way to the first tune. Nothing proves that the page can't panic: an index or a sum that isn't proved safe is checked as it runs.
 
 The rest is only tested.
 
-- **The sound.** Tests measure the samples: each voice's pitch and loudness, the sample on which a note begins, the muffling and the headroom. They can't say whether it sounds good.
-- **The page.** That a press marks the right cell, that the picture, the gauges and the next sixteen beats match the egg, whose turn it is to crack, and saving. Page tests run without sound, on a simulated clock.
-- **The two together.** The scripts in test/ play the built page in real time. One records it while cells are being edited and the page is frozen for a second, and checks that no beat moves.
+- **The sound.** Every scale and key is compared with notes that are spelled by hand. Tests measure the samples: each row's pitch in each kind of call, each voice's loudness, the sample on which a note begins, and the dragon's growth. In both channels they measure the headroom, and the muffling and the volume as those change during a tune. They can't say whether it sounds good.
+- **The page.** That a press marks the right cell, and that the picture, the gauges and the next sixteen beats match the egg. Page tests run without sound, on a simulated clock.
+- **The two together.** The scripts in test/ play the built page in real time.
+
+| Script | What it checks |
+|-|-|
+| steady_beat | No beat moves while cells are edited and the page is frozen for a second. |
+| quick_hands | Presses all count, even if they come faster than the audio thread answers. |
+| controls | The voices, the scale, the key, the tempo, the volume and New egg reach the sound. |
+| slow_speakers | With 250 ms of delay reported, the picture waits, the countdown doesn't, and a cell that shows 1 can be saved. No real headphones were tried. |
+| interruptions | A hidden tab or a lost speaker pauses the tune, and the hens mime if the audio thread won't load. |
+| motion | Just the threatened cells shake, and a hop takes one beat. |
 
 ## The code
 
