@@ -29,7 +29,11 @@ pub type Egg {
 }
   claim @cracked.size <= cracks_to_hatch
 
-pub fn Egg.new(chalked: [Cell]) -> Egg { Egg { chalked: Set.of(chalked) } }
+pub fn Egg.new(chalked: [Cell]) -> Egg {
+  claim result.warmth == 24 and result.cracked.size == 0 and result.next_beat == 0
+
+  Egg { chalked: Set.of(chalked) }
+}
 
 pub fn Egg.restore(chalked: Set<Cell>, cracked: Set<Cell>, next_beat: Int, heat: Warmth) -> Egg {
   require cracked.size <= cracks_to_hatch

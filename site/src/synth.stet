@@ -113,6 +113,10 @@ spec fn is_called_for(beat: Beat, hen: Hen, timbre: Timbre, scene: Scene) -> Boo
 fn Synth.sound(edit self, beat: Beat) {
   // Each row that calls is heard, and only with the sound of its call.
   claim every hen: Hen { beat.call(hen) == :rest or Synth.ring(hen: hen) called }
+  claim every hen: Hen {
+    beat.call(hen) != :squawk or Synth.ring(hen: hen, timbre: :squawk) called
+  }
+
   claim before Synth.ring(_, hen, timbre, _, _) {
     is_called_for(beat, hen, timbre, old @sequencer.scene)
   }
