@@ -55,3 +55,15 @@ await withUnpaintedPage(async ({ run }) => {
   assert.match(alert, /The hens are miming/);
   assert.equal(isChalked, "true");
 });
+
+// On a slow network the audio thread takes a while to load, and the page answers meanwhile.
+await withUnpaintedPage(async ({ run }) => {
+  const shown = await run(async () => {
+    Worklet.prototype.addModule = () => new Promise(() => {});
+    playOrPause();
+    click("#cell-iris-11");
+    await sleep(500);
+    return [one(".transport .primary").textContent, one("#cell-iris-11").ariaChecked];
+  });
+  assert.deepEqual(shown, ["Pause", "true"]);
+});
