@@ -37,7 +37,7 @@ function connect(chromium) {
     });
 }
 
-export async function withPage(use) {
+export async function withPage(use, { isPainted = true } = {}) {
   const server = await serve();
   const profile = await mkdtemp(join(tmpdir(), "egg-"));
   const chromium = spawn(
@@ -53,16 +53,21 @@ export async function withPage(use) {
     const call = (method, params) => browser(method, params, sessionId);
 
     // Runs a function in the page, as if the person had just clicked.
-    const run = async (code) => {
+    const run = async (code, ...args) => {
       const options = { awaitPromise: true, returnByValue: true, userGesture: true };
-      const reply = await call("Runtime.evaluate", { expression: `(${code})()`, ...options });
-      if (reply.exceptionDetails) throw new Error(reply.result.description);
+      const expression = `(${code})(...${JSON.stringify(args)})`;
+      const reply = await call("Runtime.evaluate", { expression, ...options });
+      if (reply.exceptionDetails) throw new Error(reply.exceptionDetails.exception.description);
       return reply.result.value;
     };
-    await call("Page.navigate", { url: `http://127.0.0.1:${server.address().port}/` });
-    await run(addHands);
-    await run(() => until(() => one(".cell")));
-    await use({ run, call });
+    const load = async () => {
+      await call("Page.navigate", { url: `http://127.0.0.1:${server.address().port}/` });
+      await run(addHands);
+      await run(() => until(() => one(".cell")));
+      if (!isPainted) await run(() => (document.body.style.display = "none"));
+    };
+    await load();
+    await use({ run, call, reload: load });
   } finally {
     browser("Browser.close");
     await closed;
@@ -73,8 +78,5 @@ export async function withPage(use) {
 // Painting with no GPU takes a core, and scripts run side by side. One that reads just the page's
 // elements keeps better time without it.
 export function withUnpaintedPage(use) {
-  return withPage(async (page) => {
-    await page.run(() => (document.body.style.display = "none"));
-    await use(page);
-  });
+  return withPage(use, { isPainted: false });
 }

@@ -18,8 +18,10 @@ export function addHands() {
     slider.dispatchEvent(new Event("input", { bubbles: true }));
   };
 
+  window.labelOf = (field) => field.ariaLabel ?? field.labels[0].firstChild.textContent;
+
   window.choose = (label, value) => {
-    const select = all("select").find((it) => (it.ariaLabel ?? it.labels[0].textContent).startsWith(label));
+    const select = all("select").find((it) => labelOf(it) === label);
     select.value = value;
     select.dispatchEvent(new Event("change", { bubbles: true }));
   };
