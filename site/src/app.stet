@@ -47,7 +47,7 @@ view PlayButton() {
     aria-keyshortcuts="P"
     on.click={henhouse.play_or_pause()}
   >
-    if henhouse.scene.is_playing {
+    if henhouse.is_asked_to_play {
       <Icon name={icons.pause}/>
       "Pause"
     } else {

@@ -1,8 +1,8 @@
 // The page's link to the sequencer. The views draw `scene`, and change it only by commands.
 //
-// The page runs the sequencer itself until sound is first wanted, and then hands it to the audio
-// thread. From then on it draws only the copies that come back, so it can't show a tune that isn't
-// the one that's playing.
+// The page keeps the sequencer itself until the audio thread has loaded, and then hands it over.
+// From then on it draws only the copies that come back, so it can't show a tune that isn't the one
+// that's playing.
 import browser
 import sound
 import storage
@@ -24,8 +24,9 @@ live saved = storage.slot("whose-turn-on-the-egg", Saved(Scene {
 
 var output = Output.not_started
 
-// The sequencer, or the last copy of it that came back.
+// The sequencer, or once that's handed over, the last copy of it that came back.
 var newest = @saved.value.restore()
+var is_handed_over = false
 
 // The scenes before that one which slow speakers haven't got past, from the oldest.
 var held: List<Scene> = []
@@ -36,12 +37,14 @@ var asked = @newest
 
 // Commands that are waiting to go to the audio thread.
 var outbox: List<Command> = []
+live has_news = not @is_handed_over or not @outbox.is_empty()
 
 // The picture keeps time with the ear, but warnings of a clash go by `latest`.
 pub live latest = @newest.scene
 pub live scene = @held.first() else @latest
 pub live egg = @scene.egg
 pub live chosen = @asked.scene.settings
+pub live is_asked_to_play = @asked.scene.is_playing
 pub live is_silent = @output is :silent
 
 pub fn has_chalked(cell: Cell) -> Bool { @asked.scene.egg.chalked.has(cell) }
@@ -51,13 +54,17 @@ pub fn warning(cell: Cell) -> Warning { warning_for(cell, @held, @latest) }
 pub fn send(command: Command) {
   @asked.obey(command)
   if command is :play | :change(:voice(_, _)) { start_sound() }
-  if @output is :aloud(_) { @outbox.push(command) } else { @newest.obey(command) }
+  if @is_handed_over { return @outbox.push(command) }
+  @newest.obey(command)
+
+  // The audio thread hears a voice again, so that the hen still tries it out.
+  if @output is :aloud(_) and command is :change(:voice(_, _)) { @outbox.push(command) }
 }
 
 pub fn change(what: Change) { send(:change(what)) }
 
 pub fn play_or_pause() {
-  send(if @asked.scene.is_playing { :pause } else { :play })
+  send(if @is_asked_to_play { :pause } else { :play })
 }
 
 // A browser allows sound only after a click or a key press.
@@ -79,6 +86,7 @@ action start_sound() {
 
 fn go_silent() {
   @output = :silent
+  @is_handed_over = false
   for command in replace(edit @outbox, []) { @newest.obey(command) }
 }
 
@@ -95,9 +103,12 @@ task play_aloud {
   context.on_statechange(_ => if context.state != :running { send(:pause) })
 
   loop {
-    await until @latest.is_playing or not @outbox.is_empty()
+    await until @latest.is_playing or @has_news
+    handed: Sequencer? = if @is_handed_over { none } else { @newest }
+    @is_handed_over = true
     commands = replace(edit @outbox, [])
     reply = await kept.run((edit it) => {
+      if handed is some(sequencer) { it = Synth(sequencer) }
       for command in commands { it.obey(command) }
       it.sequencer
     })
@@ -109,7 +120,7 @@ task play_aloud {
     }
 
     // A command doesn't wait for the timer, which can take a second or more in a hidden tab.
-    await race(() => await sleep(8ms), () => { await until not @outbox.is_empty() })
+    await race(() => await sleep(8ms), () => { await until @has_news })
   }
 }
 
