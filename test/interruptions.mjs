@@ -67,3 +67,19 @@ await withUnpaintedPage(async ({ run }) => {
   });
   assert.deepEqual(shown, ["Pause", "true"]);
 });
+
+// If the network was down for the first Play, the next one gets the sound.
+await withUnpaintedPage(async ({ run, network }) => {
+  network.isDown = true;
+  await run(async () => {
+    playOrPause();
+    await until(() => one("main [role=alert]"));
+    playOrPause();
+  });
+  network.isDown = false;
+  await run(addEars);
+  await run(async () => {
+    playOrPause();
+    await until(() => onsets.length > 0 && !one("main [role=alert]"));
+  });
+});

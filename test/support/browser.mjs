@@ -10,8 +10,9 @@ import { addHands } from "./hands.mjs";
 
 const types = { ".html": "text/html", ".js": "text/javascript", ".mjs": "text/javascript", ".svg": "image/svg+xml" };
 
-async function serve() {
+async function serve(network) {
   const server = createServer(async (request, response) => {
+    if (network.isDown) return response.destroy();
     const path = request.url === "/" ? "/index.html" : request.url;
     const body = path === "/listener.js" ? listener : await readFile(join(process.env.SITE, path)).catch(() => null);
     response.writeHead(body ? 200 : 404, { "content-type": types[extname(path)] ?? "text/plain" });
@@ -38,7 +39,8 @@ function connect(chromium) {
 }
 
 export async function withPage(use, { isPainted = true } = {}) {
-  const server = await serve();
+  const network = { isDown: false };
+  const server = await serve(network);
   const profile = await mkdtemp(join(tmpdir(), "egg-"));
   const chromium = spawn(
     process.env.CHROME_PATH ?? "chromium",
@@ -67,7 +69,7 @@ export async function withPage(use, { isPainted = true } = {}) {
       if (!isPainted) await run(() => (document.body.style.display = "none"));
     };
     await load();
-    await use({ run, call, reload: load });
+    await use({ run, call, network, reload: load });
   } finally {
     browser("Browser.close");
     await closed;
