@@ -28,7 +28,7 @@ view Page() {
       <div class="transport"><PlayButton/><NewEgg/></div>
       if henhouse.is_silent {
         <p class="alert warning" role="alert">
-          "The hens are miming: this browser won't make sound here. It may need an https address."
+          "The hens are miming: the sound wouldn't start. Pause and play to try again. It may need an https address."
         </p>
       }
     </div>

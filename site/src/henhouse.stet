@@ -35,7 +35,7 @@ var held: List<Scene> = []
 // press builds on the first even before that has come back from the audio thread.
 var asked = @newest
 
-// Commands that are waiting to go to the audio thread.
+// Commands that the audio thread hasn't answered yet. If the sound fails, the page obeys them.
 var outbox: List<Command> = []
 live has_news = not @is_handed_over or not @outbox.is_empty()
 
@@ -67,16 +67,18 @@ pub fn play_or_pause() {
   send(if @is_asked_to_play { :pause } else { :play })
 }
 
-// A browser allows sound only after a click or a key press.
+// A browser allows sound only after a click or a key press. If it has failed before, it's tried
+// again, but not in the middle of a tune, which would have to wait for it.
 action start_sound() {
   overlap if running
 
-  if @output is :not_started {
-    @output = if Speakers.are_usable() {
-      :aloud(AudioContext(sample_rate: sample_rate, latency_hint: :balanced))
-    } else {
-      :silent
+  if @output is not :aloud(_) and not @latest.is_playing {
+    if not Speakers.are_usable() { return go_silent() }
+    made = AudioContext(sample_rate: sample_rate, latency_hint: :balanced) catch _ {
+      return go_silent()
     }
+
+    @output = :aloud(made)
   }
 
   if @output is :aloud(context) {
@@ -84,10 +86,15 @@ action start_sound() {
   }
 }
 
-fn go_silent() {
-  @output = :silent
+action go_silent() {
+  overlap if running
+
+  failed = replace(edit @output, :silent)
   @is_handed_over = false
   for command in replace(edit @outbox, []) { @newest.obey(command) }
+  if failed is :aloud(context) {
+    await context.close() catch _ {}
+  }
 }
 
 task play_aloud {
@@ -106,13 +113,14 @@ task play_aloud {
     await until @latest.is_playing or @has_news
     handed: Sequencer? = if @is_handed_over { none } else { @newest }
     @is_handed_over = true
-    commands = replace(edit @outbox, [])
+    commands = copy @outbox
     reply = await kept.run((edit it) => {
       if handed is some(sequencer) { it = Synth(sequencer) }
       for command in commands { it.obey(command) }
       it.sequencer
     })
 
+    @outbox.remove_range(0, commands.size)
     if reply.scene != @latest {
       @held.push(@latest)
       @newest = reply
