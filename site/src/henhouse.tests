@@ -25,6 +25,15 @@ test "an idle tab doesn't save over the one that's being used" {
   expect busy.is_checked("Pip 3")
 }
 
+test "going back to an old tab doesn't throw away what was made in a newer one" {
+  (older, newer) = (open_tab("/"), open_tab("/"))
+  newer.click("Pip 3")
+  newer.close()
+  older.type("Volume", "50")
+  older.reload()
+  expect older.is_checked("Pip 3") and older.value("Volume") == "50"
+}
+
 test "a save that has been damaged gives way to the first tune" {
   tab = open_tab("/")
   tab.click("Pip 3")
