@@ -1,7 +1,7 @@
 import json
 import test_tabs { BrowserTab, css, open_tab, wait }
 import ./egg { Egg }
-import ./helpers { NoSpeakers, slot_key }
+import ./helpers { NoSpeakers, are_just, slot_key }
 import ./hens { Hen }
 import ./saving { Saved }
 import ./sequencer { Scene }
@@ -17,14 +17,6 @@ fn open_with(start: Egg) -> BrowserTab {
   tab.reload()
   tab.set_frame_rate(10)
   tab
-}
-
-// Whether just the wanted cells match a selector. That takes two queries, where `cells` takes 56.
-fn are_just(tab: BrowserTab, selector: Str, is_wanted: fn(Cell) -> Bool) -> Bool {
-  wanted = Hen.all.flat_map(hen => hen.row()).filter(cell => is_wanted(cell))
-  each_one = wanted.map(cell => "#cell-{cell.hen.name}-{cell.step + 1}{selector}").join(", ")
-  tab.count(css(".cell{selector}")) == wanted.size
-    and (wanted.is_empty() or tab.count(css(each_one)) == wanted.size)
 }
 
 fn squabbled(cracks: Size) -> Egg {

@@ -1,5 +1,5 @@
 import test_tabs { BrowserTab, css }
-import ./hens { Hen }
+import ./hens { Cell, Hen }
 import ./speakers { Speakers }
 
 pub data NoSpeakers {}
@@ -20,6 +20,14 @@ pub fn cells(tab: BrowserTab, selector: Str) -> Text {
   }
 
   found.join(", ")
+}
+
+// Whether just the wanted cells match a selector. That takes two queries, where `cells` takes 56.
+pub fn are_just(tab: BrowserTab, selector: Str, is_wanted: fn(Cell) -> Bool) -> Bool {
+  wanted = Hen.all.flat_map(hen => hen.row()).filter(cell => is_wanted(cell))
+  each_one = wanted.map(cell => "#cell-{cell.hen.name}-{cell.step + 1}{selector}").join(", ")
+  tab.count(css(".cell{selector}")) == wanted.size
+    and (wanted.is_empty() or tab.count(css(each_one)) == wanted.size)
 }
 
 pub fn chalked(tab: BrowserTab) -> Text { cells(tab, " .scribble") }

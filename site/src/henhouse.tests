@@ -1,5 +1,7 @@
+import json
 import test_tabs { css, open_tab, role, wait }
-import ./helpers { NoSpeakers, cells, chalked, first_tune, slot_key }
+import ./helpers { NoSpeakers, are_just, cells, chalked, first_tune, slot_key }
+import ./hens { Hen }
 
 with test_tabs, Speakers = NoSpeakers {}
 
@@ -32,6 +34,75 @@ test "going back to an old tab doesn't throw away what was made in a newer one" 
   older.type("Volume", "50")
   older.reload()
   expect older.is_checked("Pip 3") and older.value("Volume") == "50"
+}
+
+type Deed = press(Hen) | turn_down | play_a_beat | lay | look_away | reload
+type TabNumber = Int where 0 <= it < 3
+type Deeds = List<(TabNumber, Deed)> where it.size <= 10
+
+test "whichever tab each thing is done in, they all show the one egg" (deeds: Deeds) {
+  set_time_limit(120s)
+  tabs = [open_tab("/"), open_tab("/"), open_tab("/")]
+  var model = Tune.strut.egg(), volume = 80
+  for (number, deed) in deeds {
+    tab = tabs[number]
+    match deed {
+      :press(hen) => {
+        cell = hen.cell_on(model.next_beat)
+        tab.press_in("{hen.title} {cell.step + 1}", "enter")
+        model.mark(cell, not model.chalked.has(cell))
+      }
+      :turn_down => {
+        volume -= 5
+        tab.type("Volume", "{volume}")
+      }
+      :play_a_beat => {
+        tab.click("Play")
+        wait(200ms)
+        tab.click("Pause")
+        _ = model.step()
+      }
+      :lay => {
+        tab.click("New egg")
+        tab.click("Squabble")
+        model = Tune.squabble.egg()
+      }
+      :look_away => {
+        tab.hide()
+        tab.show()
+      }
+      :reload => tab.reload()
+    }
+
+    for other in tabs {
+      expect are_just(other, " .scribble", cell => model.chalked.has(cell))
+      expect are_just(other, ".cracked", cell => model.cracked.has(cell))
+      expect are_just(other, ".trembling", cell => model.beats_to_clash(cell) is not none)
+      expect other.value("Volume") == "{volume}"
+    }
+  }
+}
+
+test "a tab that slept through a save catches up as it wakes" {
+  tab = open_tab("/")
+  tab.hide()
+  lullaby = Saved(Scene { egg: Tune.lullaby.egg(), settings: Settings {} })
+  tab.store(:local, slot_key, json.encode(lullaby), is_heard: false)
+  tab.show()
+  tab.click("Pip 3")
+  tab.reload()
+  expect chalked(tab) == "Pip 3, Dot 5, Olive 2, Mabel 4, Iris 10, Rosie 7"
+}
+
+test "a tab plays on while another watches, and stops when that one takes a turn" {
+  first = open_tab("/")
+  first.click("Play")
+  second = open_tab("/")
+  wait(200ms + 400ms * 3)
+  expect cells(first, ".sounding") == "Dot 4" and second.is_visible("Play")
+  second.click("Play")
+  wait(200ms + 400ms)
+  expect cells(second, ".sounding") == "Rosie 6" and first.is_visible("Play")
 }
 
 test "a save that has been damaged gives way to the first tune" {

@@ -38,6 +38,30 @@ function connect(chromium) {
     });
 }
 
+// Each page has a window of its own, so that none is hidden.
+async function openPage(browser, url, isPainted) {
+  const { targetId } = await browser("Target.createTarget", { url: "about:blank", newWindow: true });
+  const { sessionId } = await browser("Target.attachToTarget", { targetId, flatten: true });
+  const call = (method, params) => browser(method, params, sessionId);
+
+  // Runs a function in the page, as if the person had just clicked.
+  const run = async (code, ...args) => {
+    const options = { awaitPromise: true, returnByValue: true, userGesture: true };
+    const expression = `(${code})(...${JSON.stringify(args)})`;
+    const reply = await call("Runtime.evaluate", { expression, ...options });
+    if (reply.exceptionDetails) throw new Error(reply.exceptionDetails.exception.description);
+    return reply.result.value;
+  };
+  const load = async () => {
+    await call("Page.navigate", { url });
+    await run(addHands);
+    await run(() => until(() => one(".cell")));
+    if (!isPainted) await run(() => (document.body.style.display = "none"));
+  };
+  await load();
+  return { run, call, reload: load };
+}
+
 export async function withPage(use, { isPainted = true } = {}) {
   const network = { isDown: false };
   const server = await serve(network);
@@ -49,27 +73,9 @@ export async function withPage(use, { isPainted = true } = {}) {
   );
   const closed = once(chromium, "exit").then(() => server.close());
   const browser = connect(chromium);
+  const openWindow = () => openPage(browser, `http://127.0.0.1:${server.address().port}/`, isPainted);
   try {
-    const { targetId } = await browser("Target.createTarget", { url: "about:blank" });
-    const { sessionId } = await browser("Target.attachToTarget", { targetId, flatten: true });
-    const call = (method, params) => browser(method, params, sessionId);
-
-    // Runs a function in the page, as if the person had just clicked.
-    const run = async (code, ...args) => {
-      const options = { awaitPromise: true, returnByValue: true, userGesture: true };
-      const expression = `(${code})(...${JSON.stringify(args)})`;
-      const reply = await call("Runtime.evaluate", { expression, ...options });
-      if (reply.exceptionDetails) throw new Error(reply.exceptionDetails.exception.description);
-      return reply.result.value;
-    };
-    const load = async () => {
-      await call("Page.navigate", { url: `http://127.0.0.1:${server.address().port}/` });
-      await run(addHands);
-      await run(() => until(() => one(".cell")));
-      if (!isPainted) await run(() => (document.body.style.display = "none"));
-    };
-    await load();
-    await use({ run, call, network, reload: load });
+    await use({ ...(await openWindow()), network, openWindow });
   } finally {
     browser("Browser.close");
     await closed;

@@ -1,0 +1,48 @@
+#!/usr/bin/env node
+// What a person has made is kept, even while an audio thread has a copy of its own.
+import assert from "node:assert/strict";
+import { withUnpaintedPage } from "./support/browser.mjs";
+import { expectWork, meddle, readWork } from "./support/meddler.mjs";
+
+async function play() {
+  if (one(".transport .primary").textContent === "Play") playOrPause();
+  await until(() => one(".hopping"));
+}
+
+async function pause() {
+  if (one(".transport .primary").textContent === "Pause") playOrPause();
+  await until(() => !one(".hopping"));
+}
+
+// Two windows take turns, and each builds on what the other has done.
+await withUnpaintedPage(async (first) => {
+  const windows = [first, await first.openWindow()];
+  let work = await first.run(readWork);
+  for (let turn = 0; turn < 6; turn++) {
+    const active = windows[turn % 2];
+    await active.run(play);
+    work = await active.run(meddle, work, turn + 1, 15);
+    await active.run(pause);
+    for (const page of windows) await expectWork(page, work, `after turn ${turn}`);
+  }
+
+  // One whose sound is still loading follows the other's beats, and neither gives up its Play.
+  const second = windows[1];
+  await second.reload();
+  await first.run(play);
+  await second.run(async () => {
+    Worklet.prototype.addModule = () => new Promise(() => {});
+    playOrPause();
+    for (let beat = 0; beat < 2; beat++) {
+      const place = one("#pacer-pip").getAttribute("transform");
+      await until(() => one("#pacer-pip").getAttribute("transform") !== place);
+    }
+  });
+  for (const page of windows) assert.equal(await page.run(() => one(".transport .primary").textContent), "Pause");
+
+  // Its chalk stops the other's audio thread, which would go on playing the old egg.
+  await second.run(() => click("#cell-pip-1"));
+  work["cell-pip-1"] = !work["cell-pip-1"];
+  await first.run(() => until(() => !one(".hopping")).then(() => sleep(1200)));
+  for (const page of windows) await expectWork(page, work, "after chalk in the other window");
+});
