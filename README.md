@@ -28,7 +28,7 @@ Serve it over https or from localhost. Anywhere else a browser has no audio thre
 - Hiding the tab or pressing New egg pauses the tune, so that nothing cracks unseen. After any pause, Play sounds the next beat at once.
 - If you change a hen's voice while it's paused, she tries it out. No other note comes from anything but chalk.
 - The picture is held back by the delay that the browser reports for its speakers, up to 0.4 seconds, so that it keeps time on wireless headphones. The countdowns and the next sixteen beats aren't, since they say how long you really have. Once it's too late, a cell stops trembling and loses its number, and stays red until you hear the squawk.
-- The browser keeps one egg. With two tabs, that's the one that changed last.
+- The browser keeps one egg, and every tab shows it. Playing or changing it in one window pauses any other. If two windows save within a few milliseconds, the later save wins.
 
 ## The rules, and how they're checked
 

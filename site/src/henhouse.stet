@@ -17,10 +17,11 @@ import ./warnings { Warning, warning_for }
 
 type Output = not_started | aloud(AudioContext) | silent
 
-live saved = storage.slot("whose-turn-on-the-egg", Saved(Scene {
-  egg: Tune.strut.egg(),
-  settings: Settings {},
-}))
+live saved = storage.slot(
+  "whose-turn-on-the-egg",
+  Saved(Scene { egg: Tune.strut.egg(), settings: Settings {} }),
+  on.outside_change: follow_save(),
+)
 
 var output = Output.not_started
 
@@ -35,7 +36,7 @@ var held: List<Scene> = []
 // press builds on the first even before that has come back from the audio thread.
 var asked = @newest
 
-// Commands that the audio thread hasn't answered yet. If the sound fails, the page obeys them.
+// Commands that the audio thread hasn't answered yet.
 var outbox: List<Command> = []
 live has_news = not @is_handed_over or not @outbox.is_empty()
 
@@ -90,11 +91,16 @@ action go_silent() {
   overlap if running
 
   failed = replace(edit @output, :silent)
-  @is_handed_over = false
-  for command in replace(edit @outbox, []) { @newest.obey(command) }
+  take_back()
   if failed is :aloud(context) {
     await context.close() catch _ {}
   }
+}
+
+// Makes `newest` the sequencer again, in place of the audio thread's.
+fn take_back() {
+  @is_handed_over = false
+  for command in replace(edit @outbox, []) { @newest.obey(command) }
 }
 
 task play_aloud {
@@ -120,6 +126,8 @@ task play_aloud {
       it.sequencer
     })
 
+    // If the page took the sequencer back meanwhile, this reply is out of date.
+    if not @is_handed_over { continue }
     @outbox.remove_range(0, commands.size)
     if reply.scene != @latest {
       @held.push(@latest)
@@ -161,13 +169,26 @@ task play_silently {
 task save {
   restart on @latest
 
-  @saved.set(Saved(@latest))
+  // Writing back what another tab saved could undo what that tab has done since.
+  current = Saved(@latest)
+  if current != @saved.value { @saved.set(current) }
 }
 
-// Nobody can see a cell tremble in a hidden tab, so nothing should crack there.
-task pause_when_hidden {
+// There's one egg, so a tab takes up what another has saved, and leaves the playing to that one. A
+// Play that hasn't had its first beat yet still stands.
+fn follow_save() {
+  is_starting = @is_asked_to_play and @latest.heard is none
+  @newest = @saved.value.restore()
+  if is_starting { @newest.obey(:play) }
+  take_back()
+  @asked = @newest
+}
+
+// Nobody can see a cell tremble in a hidden tab, so nothing should crack there. A browser may
+// freeze it too, and it then misses what other tabs save.
+task watch_visibility {
   loop {
     await Window.wait_for(["visibilitychange"])
-    if not Window.is_visible() { send(:pause) }
+    if Window.is_visible() { @saved.read_again() } else { send(:pause) }
   }
 }

@@ -1,4 +1,5 @@
 import json
+import random
 import test_tabs { css, open_tab, role, wait }
 import ./helpers { NoSpeakers, are_just, cells, chalked, first_tune, slot_key }
 import ./hens { Hen }
@@ -36,18 +37,20 @@ test "going back to an old tab doesn't throw away what was made in a newer one" 
   expect older.is_checked("Pip 3") and older.value("Volume") == "50"
 }
 
-type Deed = press(Hen) | turn_down | play_a_beat | lay | look_away | reload
-type TabNumber = Int where 0 <= it < 3
-type Deeds = List<(TabNumber, Deed)> where it.size <= 10
+type Deed = press | turn_down | play_a_beat | lay | look_away | reload
 
-test "whichever tab each thing is done in, they all show the one egg" (deeds: Deeds) {
+// Tabs are slow to open, so this draws a few long sessions.
+test "whichever tab each thing is done in, they all show the one egg" {
   set_time_limit(120s)
   tabs = [open_tab("/"), open_tab("/"), open_tab("/")]
-  var model = Tune.strut.egg(), volume = 80
-  for (number, deed) in deeds {
-    tab = tabs[number]
+  var model = Tune.strut.egg(), volume = 80, dice = random.new(each(1, 2, 3))
+  var deeds = Deed.all.flat_map(deed => [deed, deed, deed])
+  dice.shuffle(edit deeds)
+  for deed in deeds {
+    tab = tabs[dice.below(3)]
     match deed {
-      :press(hen) => {
+      :press => {
+        hen = Hen.all[dice.below(Hen.all.size)]
         cell = hen.cell_on(model.next_beat)
         tab.press_in("{hen.title} {cell.step + 1}", "enter")
         model.mark(cell, not model.chalked.has(cell))

@@ -26,6 +26,7 @@ export async function meddle(work, seed, presses) {
   const move = () => {
     const label = pick(["Tempo", "Volume"]);
     slide(label, (work[label] = pick(["60", "75", "90", "100"])));
+    one(`[aria-label=${label}]`).dispatchEvent(new Event("change", { bubbles: true }));
   };
   const playOrStop = async () => {
     const label = () => one(".transport .primary").textContent;
