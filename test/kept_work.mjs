@@ -46,3 +46,11 @@ await withUnpaintedPage(async (first) => {
   await first.run(() => until(() => !one(".hopping")).then(() => sleep(1200)));
   for (const page of windows) await expectWork(page, work, "after chalk in the other window");
 });
+
+// A browser that's killed has no chance to write anything more.
+await withUnpaintedPage(async ({ run, crashAndReopen }) => {
+  await run(() => click("#cell-iris-11"));
+  await run(() => sleep(3000));
+  const work = await run(readWork);
+  await expectWork(await crashAndReopen(), work, "after a crash");
+});

@@ -62,23 +62,34 @@ async function openPage(browser, url, isPainted) {
   return { run, call, reload: load };
 }
 
-export async function withPage(use, { isPainted = true } = {}) {
-  const network = { isDown: false };
-  const server = await serve(network);
-  const profile = await mkdtemp(join(tmpdir(), "egg-"));
-  const chromium = spawn(
+// Its processes have a group of their own, so that a crash can end them all at once.
+function launch(profile) {
+  const child = spawn(
     process.env.CHROME_PATH ?? "chromium",
     ["--headless", "--no-sandbox", "--mute-audio", "--remote-debugging-pipe", `--user-data-dir=${profile}`],
-    { stdio: ["ignore", "ignore", "ignore", "pipe", "pipe"], timeout: 120_000 },
+    { stdio: ["ignore", "ignore", "ignore", "pipe", "pipe"], timeout: 120_000, detached: true },
   );
-  const closed = once(chromium, "exit").then(() => server.close());
-  const browser = connect(chromium);
-  const openWindow = () => openPage(browser, `http://127.0.0.1:${server.address().port}/`, isPainted);
+  return { browser: connect(child), closed: once(child, "exit"), group: child.pid };
+}
+
+export async function withPage(use, { isPainted = true } = {}) {
+  const network = { isDown: false };
+  const server = (await serve(network)).unref();
+  const profile = await mkdtemp(join(tmpdir(), "egg-"));
+  let chromium = launch(profile);
+  const openWindow = () => openPage(chromium.browser, `http://127.0.0.1:${server.address().port}/`, isPainted);
+  const crashAndReopen = async () => {
+    process.kill(-chromium.group, "SIGKILL");
+    await chromium.closed;
+    chromium = launch(profile);
+    return openWindow();
+  };
   try {
-    await use({ ...(await openWindow()), network, openWindow });
+    await use({ ...(await openWindow()), network, openWindow, crashAndReopen });
   } finally {
-    browser("Browser.close");
-    await closed;
+    chromium.browser("Browser.close");
+    await chromium.closed;
+    server.close();
     await rm(profile, { recursive: true, maxRetries: 10 });
   }
 }
