@@ -48,9 +48,24 @@ await withUnpaintedPage(async (first) => {
 });
 
 // A browser that's killed has no chance to write anything more.
-await withUnpaintedPage(async ({ run, crashAndReopen }) => {
-  await run(() => click("#cell-iris-11"));
-  await run(() => sleep(3000));
-  const work = await run(readWork);
-  await expectWork(await crashAndReopen(), work, "after a crash");
+await withUnpaintedPage(async ({ crashAndReopen, ...first }) => {
+  let page = first;
+  const cracks = () => all(".cracked").map((cell) => cell.id);
+  const outlastCrash = async (work) => {
+    await page.run(() => sleep(3000));
+    const before = await page.run(cracks);
+    page = await crashAndReopen();
+    await expectWork(page, work, "after a crash");
+    assert.deepEqual(await page.run(cracks), before);
+  };
+
+  await page.run(() => click("#cell-pip-1"));
+  const work = await page.run(readWork);
+  await outlastCrash(work);
+
+  // That chalk meets Bertha's on the first beat, so there's a crack to keep too.
+  await page.run(play);
+  const later = await page.run(meddle, work, 7, 40);
+  await page.run(pause);
+  await outlastCrash(later);
 });
