@@ -13,7 +13,7 @@ with test_tabs, Speakers = NoSpeakers {}
 
 fn open_with(start: Egg) -> BrowserTab {
   tab = open_tab("/")
-  tab.store(:local, slot_key, json.encode(Saved(Scene { egg: start, settings: Settings {} })))
+  tab.store(:unsent, slot_key, json.encode(Saved(Scene { egg: start, settings: Settings {} })))
   tab.reload()
   tab.set_frame_rate(10)
   tab

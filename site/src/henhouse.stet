@@ -17,9 +17,17 @@ import ./warnings { Warning, warning_for }
 
 type Output = not_started | aloud(AudioContext) | silent
 
+// Earlier versions saved here, so it's read until `saved` has an egg of its own.
+live older_save = storage.slot("whose-turn-on-the-egg", Saved(Scene {
+  egg: Tune.strut.egg(),
+  settings: Settings {},
+}))
+
+// `:unsent` is the one area that outlasts a killed browser.
 live saved = storage.slot(
   "whose-turn-on-the-egg",
-  Saved(Scene { egg: Tune.strut.egg(), settings: Settings {} }),
+  @older_save.value,
+  area: :unsent,
   on.outside_change: follow_save(),
 )
 

@@ -1,6 +1,6 @@
 import json
 import random
-import test_tabs { css, open_tab, role, wait }
+import test_tabs { css, open_blank_tab, open_tab, role, wait }
 import ./helpers { NoSpeakers, are_just, cells, chalked, first_tune, slot_key }
 import ./hens { Hen }
 
@@ -90,7 +90,7 @@ test "a tab that slept through a save catches up as it wakes" {
   tab = open_tab("/")
   tab.hide()
   lullaby = Saved(Scene { egg: Tune.lullaby.egg(), settings: Settings {} })
-  tab.store(:local, slot_key, json.encode(lullaby), is_heard: false)
+  tab.store(:unsent, slot_key, json.encode(lullaby), is_heard: false)
   tab.show()
   tab.click("Pip 3")
   tab.reload()
@@ -108,12 +108,27 @@ test "a tab plays on while another watches, and stops when that one takes a turn
   expect cells(second, ".sounding") == "Rosie 6" and first.is_visible("Play")
 }
 
+test "an egg that an earlier version saved is carried on" {
+  tab = open_blank_tab()
+  text = """
+    \{"chalked":[\{"hen":"dot","step":3}],"cracked":[\{"hen":"iris","step":7}],"next_beat":19,
+    "warmth":20,"settings":\{"scale":"blues","tonic":"c","tempo":150,"volume":80,
+    "voices":["peep","cluck","cluck","banjo","cluck","coo","cluck"]}}
+    """
+  tab.store(:local, slot_key, text)
+  tab.visit("/")
+  tab.click("Pip 3")
+  tab.reload()
+  expect chalked(tab) == "Pip 3, Dot 4" and cells(tab, ".cracked") == "Iris 8"
+  expect tab.value("Scale") == "blues" and tab.browser_messages().is_empty()
+}
+
 test "a save that has been damaged gives way to the first tune" {
   tab = open_tab("/")
   tab.click("Pip 3")
-  text = tab.stored(:local, slot_key) else panic("nothing was saved")
+  text = tab.stored(:unsent, slot_key) else panic("nothing was saved")
   (good, bad) = each((`"step":2`, `"step":99`), (`"tempo":150`, `"tempo":0`), ("[", ""))
-  tab.store(:local, slot_key, text.replace(good, bad))
+  tab.store(:unsent, slot_key, text.replace(good, bad))
   tab.reload()
   expect chalked(tab) == first_tune
 }
