@@ -13,6 +13,14 @@ test "P plays from the egg, and Space still pauses after the mouse has chalked" 
   expect tab.is_visible("Play") and tab.is_checked("Iris 11")
 }
 
+test "P pauses after a voice has been chosen, and doesn't choose Peep" {
+  tab = open_tab("/")
+  tab.click("Play")
+  tab.type("Dot's voice", "Bell")
+  tab.press_in("Dot's voice", "p")
+  expect tab.is_visible("Play") and tab.value("Dot's voice") == "bell"
+}
+
 test "the egg and Play fit on the first screen, with cells that can be hit" {
   set_time_limit(120s)
   tab = open_tab("/")
