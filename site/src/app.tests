@@ -1,5 +1,6 @@
 import test_tabs { css, open_tab }
 import ./helpers { NoSpeakers }
+import ./hens { Hen }
 
 with test_tabs, Speakers = NoSpeakers {}
 
@@ -19,6 +20,23 @@ test "P pauses after a voice has been chosen, and doesn't choose Peep" {
   tab.type("Dot's voice", "Bell")
   tab.press_in("Dot's voice", "p")
   expect tab.is_visible("Play") and tab.value("Dot's voice") == "bell"
+}
+
+test "wherever Tab takes the focus, P plays or pauses and changes no choice" {
+  set_time_limit(120s)
+  tab = open_tab("/")
+  fields = Hen.all.map(hen => "{hen.title}'s voice") + ["Scale", "Key", "Tempo", "Volume"]
+  before = fields.map(field => tab.value(field))
+
+  // Measuring moves the test to Chromium, whose lists choose by a typed letter.
+  stops = tab.bounding_boxes(css("main :is(button, select, input, [tabindex='0'])")).size
+  for stop in 0..stops {
+    tab.press("tab")
+    tab.press("p")
+    expect tab.is_visible(if stop % 2 == 0 { "Pause" } else { "Play" })
+  }
+
+  expect tab.is_focused("Volume") and fields.map(field => tab.value(field)) == before
 }
 
 test "the egg and Play fit on the first screen, with cells that can be hit" {
