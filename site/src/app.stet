@@ -16,12 +16,13 @@ view Page() {
   var keys = shortcuts.Listener()
   live commands = [shortcuts.Command { id: 0, label: "Play or pause", keys: "p" }]
 
-  <main
-    class="dark"
-    on.keydown={
-      if @keys.press(event, @commands) is not none and not event.repeat { henhouse.play_or_pause() }
-    }
-  >
+  // Shortcuts usually leave a list its letters, but nothing here is typed, and P would choose Peep.
+  fn press_key(event: KeyEvent) {
+    if @keys.press(KeyEvent { ..event, in_text_field: false }, @commands) is none { return }
+    if not event.repeat { henhouse.play_or_pause() }
+  }
+
+  <main class="dark" on.keydown={press_key(event)}>
     <div class="telling">
       <Title/>
       <Narration/>
