@@ -23,3 +23,12 @@ test "a new egg replaces the chalk and the cracks, but only once it's chosen" {
   expect tab.count(css(".cracked, dialog")) == 0 and tab.is_visible("Play")
   expect tab.value("Scale") == "blues"
 }
+
+test "a double click on Clean shell leaves no chalk" {
+  set_time_limit(120s)
+  tab = open_tab("/")
+  tab.click("New egg")
+  tab.point_at("Clean shell", 60.0, 60.0)
+  tab.double_click("Clean shell")
+  expect chalked(tab) == ""
+}
