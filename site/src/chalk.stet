@@ -8,6 +8,9 @@ var stroke: Bool? = none
 // A mouse or a pen marks a cell as it's pressed, so the click that follows mustn't mark it again.
 var is_click_spent = false
 
+// The last press on a dialog that covered the egg.
+var covered: PointerEvent? = none
+
 // The one cell that Tab stops at. The arrow keys move it.
 pub var cursor = Hen.pip.cell_on(0)
 
@@ -15,10 +18,20 @@ pub fn id_of(cell: Cell) -> HtmlName { "cell-{cell.hen.name}-{cell.step + 1}" }
 
 pub fn toggle(cell: Cell) { henhouse.change(:mark(cell, not henhouse.has_chalked(cell))) }
 
+pub fn note_covered_press(event: PointerEvent) { @covered = event }
+
+// If the first half of a double click closes the dialog, the second isn't meant for the egg.
+fn doubles_covered_press(event: PointerEvent) -> Bool {
+  first = @covered else return false
+  pixels = (event.client_x - first.client_x).hypot(event.client_y - first.client_y)
+  event.time_stamp - first.time_stamp < 500.0 and pixels < 20.0
+}
+
 // A finger may be starting to scroll, so it marks nothing until its click.
 pub fn press(cell: Cell, event: PointerEvent) {
-  @is_click_spent = not event.touch
-  if event.touch or event.button != 0 { return }
+  is_stray = doubles_covered_press(event)
+  @is_click_spent = is_stray or not event.touch
+  if is_stray or event.touch or event.button != 0 { return }
   @stroke = not henhouse.has_chalked(cell)
   enter(cell)
 }

@@ -1,5 +1,6 @@
 // Starting again. The dialog is also what stops a stray press from throwing an egg away.
 import widgets/dialog
+import ./chalk
 import ./henhouse
 import ./shell
 import ./tunes { Tune }
@@ -19,7 +20,12 @@ pub view NewEgg() {
 
   <button class="opener" on.click={open()}>"New egg"</button>
   if @is_choosing {
-    <dialog.Dialog class="chooser" aria-label="Lay a new egg" on.close={@is_choosing = false}>
+    <dialog.Dialog
+      class="chooser"
+      aria-label="Lay a new egg"
+      on.close={@is_choosing = false}
+      on.pointerdown={chalk.note_covered_press(event)}
+    >
       <h2>"Lay a new egg"</h2>
       <p>"It takes the place of this one, chalk, cracks and all."</p>
       <div class="tunes">
