@@ -28,6 +28,18 @@ test "a stroke goes on as it began, and ends even if it's let go off the egg" {
   expect chalked(tab) == first_tune.replace("Dot 4", "Dot 5")
 }
 
+test "a quick stroke along a row rubs out the cells that it jumps over" {
+  tab = open_tab("/")
+  tab.hover("Iris 10")
+  tab.pointer_down()
+  for target in ["Iris 9", "Iris 8"] { tab.hover(target) }
+  tab.pointer_up()
+  tab.pointer_down()
+  tab.hover("Iris 10")
+  tab.pointer_up()
+  expect chalked(tab) == first_tune.replace("Iris 8, ", "")
+}
+
 test "a tap marks a cell once, and a right click or an interrupted touch marks nothing" {
   tab = open_tab("/")
   tab.right_click("Pip 1")
