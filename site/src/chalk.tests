@@ -1,5 +1,7 @@
+import random
 import test_tabs { css, open_tab }
-import ./helpers { chalked, first_tune }
+import ./helpers { are_just, chalked, first_tune }
+import ./tunes { Tune }
 
 with test_tabs
 
@@ -38,6 +40,33 @@ test "a quick stroke along a row rubs out the cells that it jumps over" {
   tab.hover("Iris 10")
   tab.pointer_up()
   expect chalked(tab) == first_tune.replace("Iris 8, ", "")
+}
+
+test "in strides of any length, a stroke marks just the stretch of its row that it crosses" {
+  set_time_limit(120s)
+  tab = open_tab("/")
+  var model = Tune.strut.egg(), dice = random.new(each(1, 2))
+  for hen in Hen.all {
+    stops = List.filled_by(3, _ => dice.below(hen.row_length))
+    tab.hover("{hen.title} {stops[0] + 1}")
+    tab.pointer_down()
+    for step in stops[1..] { tab.hover("{hen.title} {step + 1}") }
+    tab.pointer_up()
+
+    is_chalking = not model.chalked.has(hen.cell_on(stops[0]))
+    ends = stops.sorted()
+    for step in ends[0]..=ends[2] { model.mark(hen.cell_on(step), is_chalking) }
+    expect are_just(tab, " .scribble", cell => model.chalked.has(cell))
+  }
+}
+
+test "a stroke that leaves a row and comes back doesn't mark the cells that it went round" {
+  tab = open_tab("/")
+  tab.hover("Pip 1")
+  tab.pointer_down()
+  for target in [each(css("h1"), css("#cell-dot-4")), "Pip 4"] { tab.hover(target) }
+  tab.pointer_up()
+  expect chalked(tab) == "Pip 1, Pip 4, {first_tune}"
 }
 
 test "a tap marks a cell once, and a right click or an interrupted touch marks nothing" {
