@@ -5,6 +5,9 @@ import ./hens { Cell, Hen }
 // While a mouse or a pen is held down, this says whether it's chalking or rubbing out.
 var stroke: Bool? = none
 
+// The stroke's latest cell, until the pointer leaves that row.
+var last_stroked: Cell? = none
+
 // A mouse or a pen marks a cell as it's pressed, so the click that follows mustn't mark it again.
 var is_click_spent = false
 
@@ -33,12 +36,22 @@ pub fn press(cell: Cell, event: PointerEvent) {
   @is_click_spent = is_stray or not event.touch
   if is_stray or event.touch or event.button != 0 { return }
   @stroke = not henhouse.has_chalked(cell)
+  @last_stroked = none
   enter(cell)
 }
 
+// A quick hand crosses cells that the browser never reports.
 pub fn enter(cell: Cell) {
-  if @stroke is some(is_chalking) { henhouse.change(:mark(cell, is_chalking)) }
+  is_chalking = @stroke else return
+  from = @last_stroked else cell
+  for step in min(from.step, cell.step)..=max(from.step, cell.step) {
+    henhouse.change(:mark(cell.hen.cell_on(step), is_chalking))
+  }
+
+  @last_stroked = cell
 }
+
+pub fn leave_row() { @last_stroked = none }
 
 // A click with no count had no press before it, as when a screen reader sends one.
 pub fn click(cell: Cell, event: PointerEvent) {

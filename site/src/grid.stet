@@ -6,7 +6,7 @@ import ./shell
 
 pub view Grid() {
   for hen in Hen.all {
-    <g role="group" aria-label="{hen.title}'s row" style.color={hen.color}>
+    <g role="group" aria-label="{hen.title}'s row" style.color={hen.color} on.pointerleave={chalk.leave_row()}>
       for cell in hen.row() key cell.step { <Patch cell={cell}/> }
     </g>
   }
