@@ -20,3 +20,22 @@ await withPage(async ({ run }) => {
   });
   assert.equal(hop, "0.5s", "a hen's hop takes one beat");
 });
+
+// While it's paused, a hen waits on the very cell that shows 1.
+await withPage(async ({ run, call }) => {
+  await call("Emulation.setDeviceMetricsOverride", { width: 1280, height: 800, deviceScaleFactor: 1, mobile: false });
+  await run(() => {
+    // Once every shape takes the pointer, the browser can say which is in front.
+    const sheet = new CSSStyleSheet();
+    sheet.replaceSync(".board * { pointer-events: visiblePainted !important }");
+    document.adoptedStyleSheets.push(sheet);
+    window.readableCounts = () =>
+      all(".countdown").map((count) => {
+        const { x, y, width, height } = count.getBoundingClientRect();
+        return count.contains(document.elementFromPoint(x + width / 2, y + height / 2)) ? count.textContent : "hidden";
+      });
+  });
+
+  await run(() => click("#cell-pip-1"));
+  assert.deepEqual(await run(() => readableCounts()), ["1", "1"]);
+});
