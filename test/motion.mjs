@@ -1,5 +1,6 @@
 #!/usr/bin/env node
-// Page tests read a cell's classes. This checks that the style sheets really move what they should.
+// Page tests read a cell's classes. This checks that the style sheets really move what they should,
+// and that nothing hides a warning.
 import assert from "node:assert/strict";
 import { withPage } from "./support/browser.mjs";
 
@@ -38,4 +39,17 @@ await withPage(async ({ run, call }) => {
 
   await run(() => click("#cell-pip-1"));
   assert.deepEqual(await run(() => readableCounts()), ["1", "1"]);
+
+  // In eleven beats, the hens stand on every cell.
+  await run(() => (click(".cell[aria-checked=false]"), slide("Tempo", 60)));
+  for (let beat = 0; beat < 11; beat++) {
+    const counts = new Set(await run(() => readableCounts()));
+    assert.deepEqual([...counts].sort(), ["1", "2", "3", "4"], `before beat ${beat}, the counts are ${[...counts]}`);
+    await run(async () => {
+      playOrPause();
+      await until(() => one(".hopping"));
+      playOrPause();
+      await until(() => !one(".hopping"));
+    });
+  }
 });
