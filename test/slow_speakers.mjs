@@ -32,7 +32,7 @@ async function timeThePicture() {
 
 // In the first tune, chalk on Pip's fourth cell meets Dot on the fourth beat, and it's Pip's turn.
 async function rubOutOnOne() {
-  const count = () => one("#cell-pip-4 .countdown")?.textContent;
+  const count = () => one("#cell-pip-4-count")?.textContent;
   click("#cell-pip-4");
   playOrPause();
   await until(() => count() === "1");
@@ -52,7 +52,8 @@ async function watchItCrack() {
   playOrPause();
   await until(() => {
     if (cell.matches(".cracked")) return true;
-    const look = `${cell.classList} [${cell.textContent}] ${one(".forecast b").textContent}`;
+    const count = one("#cell-pip-4-count")?.textContent ?? "";
+    const look = `${cell.classList} [${count}] ${one(".forecast b").textContent}`;
     if (look !== looks.at(-1)) looks.push(look);
   });
   return looks;

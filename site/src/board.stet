@@ -1,7 +1,7 @@
 // The whole drawing, from the back to the front.
 import ./dragon
 import ./flock { Flock }
-import ./grid { Grid }
+import ./grid { Countdowns, Grid }
 import ./henhouse
 import ./hens { Cell }
 import ./shell
@@ -22,6 +22,7 @@ pub view Board() {
     <Nest/>
     <Grid/>
     <Flock/>
+    <Countdowns/>
     if henhouse.scene.heard?.crack is some(cell) { <Shards key={cell} cell={cell}/> }
   </svg>
 }

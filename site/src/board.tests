@@ -76,7 +76,7 @@ test "a hen, her chalk and its countdown are all drawn on her own cell" {
   tab = open_with(Egg.restore(Set.of(Hen.all.map(hen => hen.cell_on(13))), Set(), 13, 24))
   for hen in Hen.all {
     cell = "#cell-{hen.name}-{13 % hen.row_length + 1}"
-    for part in ["{cell} .scribble", "{cell} .countdown", "#pacer-{hen.name}"] {
+    for part in ["{cell} .scribble", "{cell}-count", "#pacer-{hen.name}"] {
       expect is_on(tab, part, "{cell} .area")
     }
   }

@@ -6,7 +6,12 @@ import ./shell
 
 pub view Grid() {
   for hen in Hen.all {
-    <g role="group" aria-label="{hen.title}'s row" style.color={hen.color} on.pointerleave={chalk.leave_row()}>
+    <g
+      role="group"
+      aria-label="{hen.title}'s row"
+      style.color={hen.color}
+      on.pointerleave={chalk.leave_row()}
+    >
       for cell in hen.row() key cell.step { <Patch cell={cell}/> }
     </g>
   }
@@ -48,7 +53,6 @@ view Patch(cell: Cell) {
     <g class="marks">
       <path class="border" d={if @is_cracked { shell.hole(cell) } else { shell.border(cell) }}/>
       if @is_chalked { <Chalk cell={cell}/> }
-      if @warning is :counting(beats) { <Countdown cell={cell} beats={beats}/> }
     </g>
   </g>
 }
@@ -62,10 +66,23 @@ view Chalk(cell: Cell) {
   </g>
 }
 
-view Countdown(cell: Cell, beats: Int) {
-  live at = shell.middle(cell)
+// These are apart from their cells, so that they can be drawn in front of the hens.
+pub view Countdowns() {
+  <g aria-hidden="true">
+    for cell in Hen.all.flat_map(hen => hen.row()) key cell {
+      if henhouse.warning(cell) is :counting(beats) { <Countdown cell={cell} beats={beats}/> }
+    }
+  </g>
+}
 
-  <g class="countdown" transform="translate({@at.x} {@at.y})">
+view Countdown(cell: Cell, beats: Int) {
+  live at = shell.badge(cell)
+
+  <g
+    id="cell-{cell.hen.name}-{cell.step + 1}-count"
+    class="countdown"
+    transform="translate({@at.x} {@at.y})"
+  >
     <circle r="19"/>
     <text y="10">{beats}</text>
   </g>

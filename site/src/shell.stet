@@ -34,6 +34,9 @@ pub fn perch(cell: Cell) -> Point {
   Point { x: in_cell(cell, 0.0, 0.2).x, y: in_cell(cell, 0.0, 0.72).y }
 }
 
+// Where a countdown goes, over the back of a hen who's standing there.
+pub fn badge(cell: Cell) -> Point { in_cell(cell, -0.2, -0.55) }
+
 // A number from -1 to 1 that looks random, but is the same each time that the cell is drawn.
 fn wobble(cell: Cell, index: Int) -> F64 {
   seed = F64(Int(cell.hen) * 311 + cell.step * 47 + index * 13 + 1)
