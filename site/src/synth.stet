@@ -57,6 +57,9 @@ pub fn Synth.obey(edit self, command: Command) {
   claim identical(@ringing, old @ringing)
     or (command is :change(:voice(_, _)) and not old @sequencer.scene.is_playing)
 
+  // Nor does it touch the echo, the muffling or the loudness, which would be heard as a hiccup.
+  claim identical(self, Synth { ..old self, sequencer: @sequencer, ringing: @ringing })
+
   @sequencer.obey(command)
 
   // A hen tries out her new voice, but never over the tune.
