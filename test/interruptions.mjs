@@ -83,3 +83,26 @@ await withUnpaintedPage(async ({ run, network }) => {
     await until(() => onsets.length > 0 && !one("main [role=alert]"));
   });
 });
+
+// A Play that's taken back during the load makes no sound, even if the page stalls as that ends.
+await withUnpaintedPage(async ({ run }) => {
+  await run(addEars);
+  const heard = await run(async () => {
+    const { connect } = AudioNode.prototype;
+    AudioNode.prototype.connect = function (target) {
+      connect.call(this, target);
+      for (const end = Date.now() + 500; Date.now() < end; );
+      return target;
+    };
+    const { addModule } = Worklet.prototype;
+    Worklet.prototype.addModule = async function (...args) {
+      await addModule.apply(this, args);
+      playOrPause();
+    };
+    playOrPause();
+    await until(() => window.audio);
+    await sleep(500);
+    return onsets.length;
+  });
+  assert.equal(heard, 0, "a note played while the tune was paused");
+});
