@@ -115,7 +115,9 @@ task play_aloud {
   run while @output is :aloud(_)
 
   :aloud(context) = @output else return
-  start = @newest
+
+  // It's paused, so that it plays nothing before the handover.
+  start = Sequencer(@latest.egg, @latest.settings)
   var (node, kept) =
     await sound.keep(context, () => Synth(start), Synth.fill, channels: 2) else return go_silent()
   node.connect(context.destination)
