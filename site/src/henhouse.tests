@@ -133,6 +133,19 @@ test "a save that has been damaged gives way to the first tune" {
   expect chalked(tab) == first_tune
 }
 
+test "whatever goes wrong with the save, the egg on the screen is kept" {
+  tab = open_tab("/")
+  tab.click("Pip 2")
+  mishap = each("full", "erased", "damaged")
+  tab.set_storage_full(mishap == "full")
+  tab.click("Pip 3")
+  if mishap == "erased" { tab.store(:unsent, slot_key, none) }
+  if mishap == "damaged" { tab.store(:unsent, slot_key, "[") }
+  tab.hide()
+  tab.show()
+  expect chalked(tab) == "Pip 2, Pip 3, {first_tune}"
+}
+
 test "a browser that can't make sound says so" {
   tab = open_tab("/")
   tab.click("Play")
