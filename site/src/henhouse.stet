@@ -187,8 +187,9 @@ task save {
 // There's one egg, so a tab takes up what another has saved, and leaves the playing to that one. A
 // Play that hasn't had its first beat yet still stands.
 fn follow_save() {
+  found = @saved.found else return
   is_starting = @is_asked_to_play and @latest.heard is none
-  @newest = @saved.value.restore()
+  @newest = found.restore()
   if is_starting { @newest.obey(:play) }
   take_back()
   @asked = @newest
