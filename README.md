@@ -58,7 +58,7 @@ The rest is only tested.
 
 - **The sound.** Every scale and key is compared with notes that are spelled by hand. Tests measure the samples: each row's pitch in each kind of call, each voice's loudness, the sample on which a note begins, and the dragon's growth. In both channels they measure the headroom, and the muffling and the volume as those change during a tune. They can't say whether it sounds good.
 - **The page.** That a press marks the right cell, and that the picture, the gauges and the next sixteen beats match the egg. Page tests run without sound, on a simulated clock.
-- **The two together.** The scripts in test/ play the built page in real time.
+- **The two together.** The scripts in test/ play the built page in real time, one browser at a time.
 
 | Script | What it checks |
 |-|-|

@@ -5,6 +5,7 @@ import { mkdtemp, readFile, rm } from "node:fs/promises";
 import { createServer } from "node:http";
 import { tmpdir } from "node:os";
 import { extname, join } from "node:path";
+import { setTimeout as wait } from "node:timers/promises";
 import { listener } from "./ears.mjs";
 import { addHands } from "./hands.mjs";
 
@@ -72,7 +73,20 @@ function launch(profile) {
   return { browser: connect(child), closed: once(child, "exit"), group: child.pid };
 }
 
+// Scripts run side by side, and on a small machine their browsers would spoil each other's timing.
+// So they take turns to hold this port, which is freed even if a script is killed.
+const turnPort = 27_720;
+
+// If some other program has the port, this goes ahead after five minutes.
+async function waitForTurn() {
+  const turn = createServer().unref();
+  const takeTurn = () => once(turn.listen(turnPort, "127.0.0.1"), "listening").catch(() => wait(100));
+  for (const deadline = Date.now() + 300_000; !turn.listening && Date.now() < deadline; ) await takeTurn();
+  return turn;
+}
+
 export async function withPage(use, { isPainted = true } = {}) {
+  const turn = await waitForTurn();
   const network = { isDown: false };
   const server = (await serve(network)).unref();
   const profile = await mkdtemp(join(tmpdir(), "egg-"));
@@ -90,12 +104,13 @@ export async function withPage(use, { isPainted = true } = {}) {
     chromium.browser("Browser.close");
     await chromium.closed;
     server.close();
+    turn.close();
     await rm(profile, { recursive: true, maxRetries: 10 });
   }
 }
 
-// Painting with no GPU takes a core, and scripts run side by side. One that reads just the page's
-// elements keeps better time without it.
+// Painting with no GPU takes a core. A script that reads just the page's elements keeps better
+// time without it.
 export function withUnpaintedPage(use) {
   return withPage(use, { isPainted: false });
 }
