@@ -42,3 +42,22 @@ test "chalk that's put right in a hen's way trembles at once" {
   tab.click("Pip 2")
   expect cells(tab, ".trembling") == "Pip 2, Mabel 2"
 }
+
+// Begins on Clean shell, and plays until partway through a beat. The first beat is number 1.
+fn play_with(chalked: Str, until_beat: Int) -> BrowserTab {
+  tab = open_tab("/")
+  tab.set_frame_rate(10)
+  tab.click("New egg")
+  tab.click("Clean shell")
+  tab.press_in(chalked, "enter")
+  tab.click("Play")
+  wait(400ms * until_beat - 100ms)
+  tab
+}
+
+test "chalk that comes too late for a warning cracks nothing" {
+  tab = play_with("Pip 4", until_beat: 3)
+  tab.press_in("Dot 4", "enter")
+  wait(400ms)
+  expect cells(tab, ".cracked") == "" and cells(tab, ".sounding") == "Pip 4"
+}
