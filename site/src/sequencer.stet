@@ -54,6 +54,12 @@ pub fn Sequencer.obey(edit self, command: Command) {
     else => identical(@scene.egg, old @scene.egg)
   }
 
+  // While it plays, no command starts a countdown below 4, or changes the number on one. A beat
+  // doesn't either, as `every_clash_is_counted_down` shows, so every clash gets its whole count.
+  claim if old @scene.is_playing and @scene.is_playing {
+    every cell: Cell { cuts_no_warning_short(old @scene.egg, @scene.egg, cell) }
+  }
+
   claim sets_only_what_is_asked(command, old @scene.settings, @scene.settings)
 
   // Stopping leaves nothing lit, and the next beat ready for Play. A second Play does nothing.
@@ -69,6 +75,11 @@ pub fn Sequencer.obey(edit self, command: Command) {
     :lay(fresh) => self = Sequencer(fresh, @scene.settings)
     :change(change) => @scene.apply(change)
   }
+}
+
+spec fn cuts_no_warning_short(before: Egg, after: Egg, cell: Cell) -> Bool {
+  count = after.beats_to_clash(cell)
+  count is none or count == 4 or count == before.beats_to_clash(cell)
 }
 
 spec fn sets_only_what_is_asked(command: Command, before: Settings, after: Settings) -> Bool {

@@ -1,3 +1,5 @@
+import random
+
 fn playing(tempo: Tempo) -> Sequencer {
   var sequencer = Sequencer(Egg([]), Settings { tempo })
   sequencer.obey(:play)
@@ -40,4 +42,52 @@ test "after a pause it goes on from the next beat" {
   expect onsets(edit sequencer, 48_000).is_empty()
   sequencer.obey(:play)
   expect sequencer.pass(1)?.number == 2
+}
+
+fn play_a_beat(edit sequencer: Sequencer) -> Beat {
+  loop {
+    if sequencer.pass(longest_stretch) is some(beat) { return beat }
+  }
+}
+
+// Most of the marks are just ahead of a hen, where they can do harm.
+fn meddling(edit dice: random.Rng, next_beat: Int) -> Command {
+  cell = Hen.all[dice.below(Hen.all.size)].cell_on(next_beat + dice.below(6))
+  match dice.below(20) {
+    0 => :pause
+    1..=3 => :play
+    roll => :change(:mark(cell, roll % 2 == 0))
+  }
+}
+
+test "a cell that squawks has counted 4, 3, 2, 1, or has trembled since Play was pressed" {
+  var sequencer = playing(300), dice = random.new(each(0..20)), squawks = 0
+
+  // The numbers that each cell has shown since it was last calm.
+  var counted = Map<Cell, Text>()
+  for _ in 0..600 {
+    was_playing = sequencer.scene.is_playing
+    if was_playing and dice.below(4) == 0 {
+      beat = play_a_beat(edit sequencer)
+      for hen in Hen.all.filter(it => beat.call(it) == :squawk) {
+        shown = counted.get(hen.cell_on(beat.number)) else ""
+        expect shown == "4321" or (shown.starts_with("Play") and shown.ends_with("1"))
+        squawks += 1
+      }
+    } else {
+      sequencer.obey(meddling(edit dice, sequencer.scene.egg.next_beat))
+    }
+
+    for cell in Hen.all.flat_map(hen => hen.row()) {
+      shown = counted.get(cell) else ""
+      counted[cell] = match sequencer.scene.egg.beats_to_clash(cell) {
+        none => ""
+        some(count) if not was_playing => "Play{count}"
+        some(count) if shown.ends_with("{count}") => shown
+        some(count) => "{shown}{count}"
+      }
+    }
+  }
+
+  expect squawks > 0
 }
