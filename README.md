@@ -17,35 +17,31 @@ It's written in Stet, whose pages are experimental. It has been tried only in Ch
 
 Serve it over https or from localhost. Anywhere else a browser has no audio thread to give it, so the hens mime, and the page says so.
 
-## Open questions for the owner
-
-1. **Should late chalk be able to crack a cell?** Chalk that's put right in a hen's way plays at once, so its clash can come with almost no trembling, and may crack the other hen's cell. The brief asks for a few beats' warning, but also that what's shown is what plays. Such chalk could be drawn faint, and wait a lap.
-2. **Should Play count in?** It sounds the next beat at once, so a cell that shows 1 while it's paused cracks with the press.
-3. **Should scrolling the egg out of sight pause it?** On a phone the choices are below the egg, and cells crack while you choose. A pause would stop that, but you couldn't then try a scale against the tune.
-4. **On slow speakers, should the countdown follow the hand or the ear?** It follows the hand, and so runs ahead of the sound. The rest of the picture waits for up to 0.4 seconds, and new chalk waits with it. With speakers that are slower still, the picture is early.
-
 ## Where the brief was silent
 
 - A hen doesn't sit on a crack, so the dragon never clashes with anyone. To hatch most eggs, you have to keep chalking.
 - A crack is for good, but its chalk isn't. Rub it out and it's quiet. Chalk it again and it growls, two octaves below its hen.
 - A clash cracks one cell, however many hens are in it. It's the turn of the hen with the fewest cracks, and in a tie, of the higher row.
-- Chalk that's put right in a hen's way plays as it's shown. It trembles at once, with whatever warning there's time for.
+- Late chalk waits. That's new chalk on an uncracked cell, while the tune is playing and before the egg has hatched, which its hen reaches on one of the next three beats just as another hen is due to sit. She walks over it once, as over an empty cell, and it then becomes ordinary. Only that walk or a rubbing out ends the wait, so it outlasts a pause, its rival and the hatching. Chalking over chalk changes nothing.
+- Play doesn't count in. Chalk that's made during a pause never waits, so a cell that shows 1 then cracks as Play is pressed.
+- Scrolling doesn't pause the tune.
 - Cold only muffles. A cold egg can still crack and hatch.
 - The hatchling sings every chalked cell, cracked or not, and you can go on editing.
 - Hiding the tab or pressing New egg pauses the tune, so that nothing cracks unseen. After any pause, Play sounds the next beat at once.
 - If you change a hen's voice while it's paused, she tries it out. No other note comes from anything but chalk.
 - Until the sound has loaded, the hens wait and you can go on editing. If it won't start they mime, and it's tried again at the next Play.
 - A finger marks a cell as it lifts, since it may be starting to scroll.
-- The picture is held back by the delay that the browser reports for its speakers, up to 0.4 seconds, so that it keeps time on wireless headphones. The countdowns and the next sixteen beats aren't, since they say how long you really have. Once it's too late, a cell stops trembling and loses its number, and stays red until you hear the squawk.
+- The picture is held back by the delay that the browser reports for its speakers, up to 0.4 seconds, so that it keeps time on wireless headphones. With slower speakers, the picture is early. The countdowns and the next sixteen beats follow the hand, and aren't held back, since they say how long you really have. Once it's too late, a cell stops trembling and loses its number, and stays red until you hear the squawk.
 - The browser keeps one egg, and every tab shows it. Playing or changing it in one window pauses any other. If two windows save within a few milliseconds, the later save wins. The egg outlasts a browser that's killed.
 
 ## The rules, and how they're checked
 
 These are proved, for every egg and every call that returns. The claims are in promises.stet, and beside the code in egg, warmth, sequencer, warnings, synth and saving. Each rule says where its proof stops.
 
-- **What's chalked is what plays.** A row is silent on a beat exactly when its cell has no chalk. Otherwise it clucks if its hen sits alone, squawks if she has company, growls if the cell is cracked, and sings if the egg has hatched. For every such call the synth starts a tone of that kind, and gives it that row's note. The scales' notes, and turning a tone into samples, are only tested.
+- **What's chalked is what plays.** A row is silent on a beat exactly when its cell has no chalk, or chalk that's waiting. Otherwise it clucks if its hen sits alone, squawks if she has company, growls if the cell is cracked, and sings if the egg has hatched. For every such call the synth starts a tone of that kind, and gives it that row's note. The scales' notes, and turning a tone into samples, are only tested.
+- **Just late chalk waits,** by the rule above, and it's passed over exactly once unless it's rubbed out first. Until then it gives no warmth, never trembles, and is no company for another hen.
 - **Cracks come only from clashes,** and every clash cracks exactly one of its own cells, that of the hen whose turn it is. No beat or edit mends a crack, and there are none after the 21st.
-- **Every clash is warned of.** Left alone, a cell counts down 4, 3, 2, 1 and then squawks, unless the egg hatches first. None squawks or cracks unless its count had reached 1. New chalk can start a count at 1, and nothing says for how long that shows. Drawing the count is only tested.
+- **Every clash is warned of.** Left alone, a cell counts down 4, 3, 2, 1 and then squawks, unless the egg hatches first. None squawks or cracks unless its count had reached 1. While it's playing, no chalk, rubbing out or setting starts a count below 4 or changes its number. So a cell that squawks has counted all four, unless it has been trembling since Play was pressed. A 4 that new chalk starts lasts only for what's left of that beat. Drawing the count is only tested.
 - **A quick hand saves a cell.** Once the sequencer hears that it's rubbed out, it stops counting and doesn't crack, and no other cell begins to count because of that. The trip between the page and the audio thread is only tested. It took up to about 30 ms when measured, however slow the speakers were, so a press in the last 30 ms of a 1 can be too late. A page that's stalled adds to that.
 - **Nothing else changes the egg.** The sequencer changes it only by a beat, by a mark on one cell, or by laying a new one. A setting changes just itself, and leaves the chalk, the cracks and the warmth alone. That each control sends the right command is only tested, and so is replacing the sequencer with another tab's save.
 - **Editing never moves the beat.** Chalking or changing a setting doesn't skip a beat, repeat one or touch the countdown to the next, and while it's playing, doesn't start or end a tone. Nor does it cut off the echo. Each block of sound moves the tune on by exactly its own length, and only the tempo changes how fast. That the audio thread keeps up is only tested.

@@ -44,7 +44,7 @@ test "the picture follows an egg that's edited on every beat, before and after i
     }
 
     tab.press_in("{pressed.hen.title} {pressed.step + 1}", "enter")
-    egg.mark(pressed, not egg.chalked.has(pressed))
+    egg.mark(pressed, not egg.chalked.has(pressed), is_playing: true)
 
     expect are_just(tab, " .scribble", cell => egg.chalked.has(cell))
     expect are_just(tab, ".cracked", cell => egg.cracked.has(cell))

@@ -21,13 +21,17 @@ pub fn Beat.sounds(self, cell: Cell) -> Bool {
   @call(cell.hen) != :rest and cell == cell.hen.cell_on(@number)
 }
 
+// `waiting` is the chalk that came too late to warn of its clash. Its hen walks over it once, as
+// over an empty cell, and it's then ordinary.
 pub type Egg {
   pub readonly chalked: Set<Cell> = Set(),
+  pub readonly waiting: Set<Cell> = Set(),
   pub readonly cracked: Set<Cell> = Set(),
   pub readonly next_beat: Int = 0,
   pub readonly warmth: Warmth = warmest,
 }
   claim @cracked.size <= cracks_to_hatch
+  claim every cell in @waiting { @chalked.has(cell) and not @cracked.has(cell) }
 
 pub fn Egg.new(chalked: [Cell]) -> Egg {
   claim result.warmth == 24 and result.cracked.size == 0 and result.next_beat == 0
@@ -44,27 +48,44 @@ pub fn Egg.restore(chalked: Set<Cell>, cracked: Set<Cell>, next_beat: Int, heat:
 pub fn Egg.is_hatched(self) -> Bool { @cracked.size == cracks_to_hatch }
 
 // Chalks a cell or rubs it out. Neither mends a crack, or moves a hen.
-pub fn Egg.mark(edit self, cell: Cell, is_chalked: Bool) {
+pub fn Egg.mark(edit self, cell: Cell, is_chalked: Bool, is_playing: Bool = false) {
   claim @chalked.has(cell) == is_chalked
   claim every other: Cell {
     other == cell or @chalked.has(other) == (old @chalked).has(other)
   }
 
-  claim identical(self, Egg { ..old self, chalked: @chalked })
+  claim identical(self, Egg { ..old self, chalked: @chalked, waiting: @waiting })
 
-  if is_chalked { @chalked.add(cell) } else { @chalked.swap_remove(cell) }
+  if not is_chalked {
+    @waiting.swap_remove(cell)
+    @chalked.swap_remove(cell)
+  } else if not @chalked.has(cell) {
+    must_wait = is_playing and @would_clash_unwarned(cell)
+    @chalked.add(cell)
+    if must_wait { @waiting.add(cell) }
+  }
 }
+
+// Whether chalk on this cell would be in a clash that's too near for a whole countdown.
+fn Egg.would_clash_unwarned(self, cell: Cell) -> Bool {
+  wait = cell.wait_from(@next_beat)
+  wait + 1 < warning_beats and not @cracked.has(cell) and @has_rival(cell.hen, @next_beat + wait)
+}
+
+fn Egg.plays(self, cell: Cell) -> Bool { @chalked.has(cell) and not @waiting.has(cell) }
 
 // A hen sits on chalk, but never on a crack, and the hens all leave once the egg has hatched.
 pub fn Egg.sits(self, hen: Hen, beat: Int) -> Bool {
   cell = hen.cell_on(beat)
-  @chalked.has(cell) and not @cracked.has(cell) and not @is_hatched()
+  @plays(cell) and not @cracked.has(cell) and not @is_hatched()
+}
+
+fn Egg.has_rival(self, hen: Hen, beat: Int) -> Bool {
+  Hen.all.any(other => other != hen and @sits(other, beat))
 }
 
 // Whether she and another hen both sit on this beat, as the egg is now.
-pub fn Egg.clashes(self, hen: Hen, beat: Int) -> Bool {
-  @sits(hen, beat) and Hen.all.any(other => other != hen and @sits(other, beat))
-}
+pub fn Egg.clashes(self, hen: Hen, beat: Int) -> Bool { @sits(hen, beat) and @has_rival(hen, beat) }
 
 // If the cell is trembling, this is how many beats away its clash is. The next beat counts as 1.
 pub fn Egg.beats_to_clash(self, cell: Cell) -> Int? {
@@ -74,7 +95,7 @@ pub fn Egg.beats_to_clash(self, cell: Cell) -> Int? {
 
 fn Egg.next_call(self, hen: Hen) -> Call {
   cell = hen.cell_on(@next_beat)
-  if not @chalked.has(cell) { return :rest }
+  if not @plays(cell) { return :rest }
   if @is_hatched() { return :song }
   if @cracked.has(cell) { return :growl }
   if @clashes(hen, @next_beat) { :squawk } else { :cluck }
@@ -118,6 +139,7 @@ fn Egg.cracks_in_row(self, hen: Hen) -> Int {
 pub fn Egg.step(edit self) -> Beat {
   calls = Hen.all.map(hen => @next_call(hen))
   beat = Beat { number: @next_beat, calls, crack: @next_crack() }
+  @waiting.retain(cell => cell != cell.hen.cell_on(beat.number))
   if beat.crack is some(cell) { @cracked.add(cell) }
   @warmth = after_beat(@warmth, calls.all(call => call == :rest))
   @next_beat += 1

@@ -87,3 +87,74 @@ test "the beats that are forecast are the ones that then play, through a hatchin
     expect play(edit egg, 16) == forecast
   }
 }
+
+// These count cells from 1, as the page does.
+fn at(hen: Hen, number: Int) -> Cell { hen.cell_on(number - 1) }
+
+fn Egg.chalk_in_play(edit self, cells: [Cell]) {
+  for cell in cells { @mark(cell, true, is_playing: true) }
+}
+
+fn Egg.counts(self) -> List<Int> {
+  Hen.all.flat_map(hen => hen.row()).filter_map(cell => @beats_to_clash(cell))
+}
+
+fn Beat.callers(self) -> Text {
+  calling = Hen.all.filter(hen => @call(hen) != :rest)
+  calling.map(hen => "{hen.title} {@call(hen).name}s").join(", ")
+}
+
+// Dot 4 is chalked some beats into a tune that has just Pip 4.
+fn chalked_late(after_beats: Size) -> Egg {
+  var egg = Egg([at(:pip, 4)])
+  _ = play(edit egg, after_beats)
+  egg.chalk_in_play([at(:dot, 4)])
+  egg
+}
+
+test "late chalk is walked over once, and its own clash then gets a whole countdown" {
+  var egg = chalked_late(each(1, 2, 3))
+  while egg.next_beat < 4 {
+    expect egg.waiting.keys() == [at(:dot, 4)] and egg.counts().is_empty()
+    beat = egg.step()
+    expect beat.callers() == (if beat.number == 3 { "Pip clucks" } else { "" })
+  }
+
+  expect egg.waiting.is_empty() and egg.cracked.is_empty()
+
+  // A beat's number counts from 0, so this is the eleventh.
+  expect numbers_of(play(edit egg, 31), :dot, :cluck).first() == 10
+  expect egg.counts() == [4, 4]
+  expect play(edit egg, 4).map(beat => beat.crack) == [none, none, none, at(:pip, 4)]
+}
+
+test "chalk waits for any hen who will really sit, and chalking over it changes nothing" {
+  var egg = Egg([at(:pip, 5)])
+  _ = egg.step()
+  egg.chalk_in_play([at(:dot, 5)])
+  expect egg.waiting.is_empty() and egg.counts() == [4, 4]
+  _ = play(edit egg, 2)
+  egg.chalk_in_play([at(:olive, 6), at(:olive, 5), at(:dot, 6), at(:dot, 5), at(:olive, 5)])
+  expect egg.waiting.keys() == [at(:olive, 5), at(:dot, 6)] and egg.counts() == [2, 2]
+  beats = play(edit egg, 3)
+  expect beats.map(beat => beat.callers()) == ["", "Pip squawks, Dot squawks", "Olive clucks"]
+  expect egg.cracked.keys() == [at(:pip, 5)]
+}
+
+test "chalk waits on after its rival is rubbed out, and gives neither warmth nor company" {
+  var egg = chalked_late(3)
+  egg.mark(at(:pip, 4), false, is_playing: true)
+  (added, callers, warmth) = each((0, "", 20), (1, "Olive clucks", 23))
+  egg.chalk_in_play([at(:olive, 4)][..added])
+  expect egg.waiting.keys() == [at(:dot, 4)]
+  expect egg.step().callers() == callers and egg.warmth == warmth
+}
+
+test "chalk that's waiting as the egg hatches is still passed over once" {
+  cracked = Set.of(Hen.mabel.row() + Hen.iris.row()[1..])
+  var egg = Egg.restore(Set.of([at(:pip, 1), at(:dot, 1), at(:olive, 2)]), cracked, 0, 24)
+  egg.chalk_in_play([at(:bertha, 2)])
+  beats = play(edit egg, 8)
+  expect egg.is_hatched() and numbers_of(beats, :olive, :song) == [1]
+  expect numbers_of(beats, :bertha, :song) == [7]
+}

@@ -37,10 +37,12 @@ test "a quick hand saves them, and the beat goes on in time" {
   expect cells(tab, ".sounding") == "Dot 4" and cells(tab, ".cracked") == ""
 }
 
-test "chalk that's put right in a hen's way trembles at once" {
+test "chalk that's put right in a hen's way trembles at once, but only while it's paused" {
   tab = play_to(0)
+  is_paused = each(false, true)
+  if is_paused { tab.click("Pause") }
   tab.click("Pip 2")
-  expect cells(tab, ".trembling") == "Pip 2, Mabel 2"
+  expect cells(tab, ".trembling") == (if is_paused { "Pip 2, Mabel 2" } else { "" })
 }
 
 // Begins on Clean shell, and plays until partway through a beat. The first beat is number 1.

@@ -10,18 +10,23 @@ pub fn stepped(before: Egg) -> (Egg, Beat) {
   (egg, beat)
 }
 
-pub fn marked(before: Egg, cell: Cell, is_chalked: Bool) -> Egg {
+pub fn marked(before: Egg, cell: Cell, is_chalked: Bool, is_playing: Bool) -> Egg {
   var egg = before
-  egg.mark(cell, is_chalked)
+  egg.mark(cell, is_chalked, is_playing: is_playing)
   egg
 }
 
 spec fn has_hatched(egg: Egg) -> Bool { egg.cracked.size >= 21 }
 
-spec fn is_sitting(egg: Egg, hen: Hen) -> Bool {
-  cell = hen.cell_on(egg.next_beat)
-  egg.chalked.has(cell) and not egg.cracked.has(cell) and not has_hatched(egg)
+spec fn has_ordinary_chalk(egg: Egg, cell: Cell) -> Bool {
+  egg.chalked.has(cell) and not egg.waiting.has(cell)
 }
+
+spec fn is_seat(egg: Egg, cell: Cell) -> Bool {
+  has_ordinary_chalk(egg, cell) and not egg.cracked.has(cell) and not has_hatched(egg)
+}
+
+spec fn is_sitting(egg: Egg, hen: Hen) -> Bool { is_seat(egg, hen.cell_on(egg.next_beat)) }
 
 spec fn has_company(egg: Egg, hen: Hen) -> Bool {
   is_sitting(egg, hen) and any other: Hen { other != hen and is_sitting(egg, other) }
@@ -30,7 +35,7 @@ spec fn has_company(egg: Egg, hen: Hen) -> Bool {
 pub proof fn what_is_chalked_is_what_plays(before: Egg, hen: Hen) {
   spec call = stepped(before).1.call(hen)
   spec cell = hen.cell_on(before.next_beat)
-  spec is_chalked = before.chalked.has(cell)
+  spec is_chalked = has_ordinary_chalk(before, cell)
 
   claim (call == :rest) == (not is_chalked)
   claim (call == :cluck) == (is_sitting(before, hen) and not has_company(before, hen))
@@ -42,7 +47,48 @@ pub proof fn what_is_chalked_is_what_plays(before: Egg, hen: Hen) {
 pub proof fn just_the_cells_that_play_light_up(before: Egg, cell: Cell) {
   spec is_reached = cell.step == before.next_beat.floor_mod(cell.hen.row_length)
 
-  claim stepped(before).1.sounds(cell) == (is_reached and before.chalked.has(cell))
+  claim stepped(before).1.sounds(cell) == (is_reached and has_ordinary_chalk(before, cell))
+}
+
+// Whether its hen reaches the cell this many beats after the next, just as another is due to sit.
+spec fn meets_a_sitter(egg: Egg, cell: Cell, later: Int) -> Bool {
+  beat = egg.next_beat + later
+  cell == cell.hen.cell_on(beat)
+    and any other: Hen { other != cell.hen and is_seat(egg, other.cell_on(beat)) }
+}
+
+pub proof fn just_late_chalk_waits(before: Egg, cell: Cell, is_playing: Bool) {
+  require before.next_beat < Int.max_value() - 4
+
+  spec egg = marked(before, cell, true, is_playing)
+  spec could_crack = is_playing and not has_hatched(before) and not before.cracked.has(cell)
+  spec is_late = meets_a_sitter(before, cell, 0)
+    or meets_a_sitter(before, cell, 1)
+    or meets_a_sitter(before, cell, 2)
+
+  claim before.chalked.has(cell) or egg.waiting.has(cell) == (could_crack and is_late)
+  claim if before.chalked.has(cell) { identical(egg, before) }
+}
+
+// So waiting chalk is passed over exactly once, unless it's rubbed out first.
+pub proof fn only_her_walk_or_a_rubbing_out_ends_a_wait(
+  before: Egg,
+  cell: Cell,
+  other: Cell,
+  is_chalked: Bool,
+  is_playing: Bool,
+) {
+  spec was_waiting = before.waiting.has(cell)
+  spec is_reached = cell.step == before.next_beat.floor_mod(cell.hen.row_length)
+
+  claim stepped(before).0.waiting.has(cell) == (was_waiting and not is_reached)
+  claim not marked(before, cell, false, is_playing).waiting.has(cell)
+  claim other == cell
+    or marked(before, other, is_chalked, is_playing).waiting.has(cell) == was_waiting
+}
+
+pub proof fn waiting_chalk_never_trembles(egg: Egg, cell: Cell) {
+  claim if egg.waiting.has(cell) { egg.beats_to_clash(cell) is none }
 }
 
 pub proof fn each_clash_cracks_one_of_its_cells_and_nothing_else_does(before: Egg, cell: Cell) {
@@ -67,7 +113,9 @@ pub proof fn it_is_the_turn_of_the_least_cracked_and_then_the_highest(before: Eg
 
 pub proof fn empty_beats_cool_the_egg_and_all_others_warm_it(before: Egg) {
   spec warmth = stepped(before).0.warmth
-  spec is_empty = every hen: Hen { not before.chalked.has(hen.cell_on(before.next_beat)) }
+  spec is_empty = every hen: Hen {
+    not has_ordinary_chalk(before, hen.cell_on(before.next_beat))
+  }
 
   claim if is_empty { warmth == max(before.warmth - 1, 0) }
   claim if not is_empty { warmth == min(before.warmth + 2, 24) }
@@ -123,12 +171,44 @@ proof fn a_beat_unseats_no_hen_soon(before: Egg, hen: Hen, later: Int) {
   a_hen_does_not_come_back_soon(hen, before.next_beat, later)
 }
 
+pub spec fn cuts_no_warning_short(before: Egg, after: Egg, cell: Cell) -> Bool {
+  count = after.beats_to_clash(cell)
+  count is none or count == 4 or count == before.beats_to_clash(cell)
+}
+
+pub proof fn a_mark_in_play_cuts_no_warning_short(
+  before: Egg,
+  pressed: Cell,
+  is_chalked: Bool,
+  cell: Cell,
+) {
+  spec egg = marked(before, pressed, is_chalked, true)
+  claim cuts_no_warning_short(before, egg, cell)
+
+  spec wait = cell.wait_from(before.next_beat)
+  spec later = before.next_beat + wait
+  if wait < 3 and later <= Int.max_value() {
+    // The mark seats at most its own hen on that beat, and only if she'd be alone.
+    if pressed == pressed.hen.cell_on(later) { prove pressed.wait_from(before.next_beat) == wait }
+    prove every hen: Hen {
+      hen == pressed.hen or egg.sits(hen, later) == before.sits(hen, later)
+    }
+
+    prove if egg.sits(pressed.hen, later) and not before.sits(pressed.hen, later) {
+      every hen: Hen { not before.sits(hen, later) }
+    }
+
+    prove if egg.clashes(cell.hen, later) { before.clashes(cell.hen, later) }
+  }
+}
+
 pub proof fn a_quick_hand_saves_a_cell_and_endangers_no_other(
   before: Egg,
   cell: Cell,
   other: Cell,
+  is_playing: Bool,
 ) {
-  spec egg = marked(before, cell, false)
+  spec egg = marked(before, cell, false, is_playing)
 
   claim egg.beats_to_clash(cell) is none
   claim stepped(egg).0.cracked.has(cell) == before.cracked.has(cell)

@@ -2,7 +2,7 @@
 // can run on the audio thread, where nothing that the page does can hold it up.
 import ./egg { Beat, Egg }
 import ./hens { Cell, Hen }
-import ./promises { marked, stepped }
+import ./promises { a_mark_in_play_cuts_no_warning_short, cuts_no_warning_short, marked, stepped }
 import ./settings { Percent, Scale, Settings, Tempo, Tonic, Voice }
 
 pub const sample_rate = 48_000
@@ -49,7 +49,7 @@ pub fn Sequencer.obey(edit self, command: Command) {
   // Only a mark or a new egg touches the egg, so what's promised of `Egg.mark` holds for the page.
   claim match command {
     :change(:mark(cell, is_chalked)) =>
-      identical(@scene.egg, marked(old @scene.egg, cell, is_chalked))
+      identical(@scene.egg, marked(old @scene.egg, cell, is_chalked, old @scene.is_playing))
     :lay(fresh) => identical(@scene.egg, fresh)
     else => identical(@scene.egg, old @scene.egg)
   }
@@ -69,17 +69,20 @@ pub fn Sequencer.obey(edit self, command: Command) {
     :change(_) => @scene.heard == old @scene.heard
   }
 
+  if command is :change(:mark(pressed, is_chalked)) {
+    prove every cell: Cell {
+      cuts_no_warning_short(@scene.egg, marked(@scene.egg, pressed, is_chalked, true), cell)
+    } by {
+      a_mark_in_play_cuts_no_warning_short(@scene.egg, pressed, is_chalked, cell)
+    }
+  }
+
   match command {
     :play => @scene.is_playing = true
     :pause => self = Sequencer(@scene.egg, @scene.settings)
     :lay(fresh) => self = Sequencer(fresh, @scene.settings)
     :change(change) => @scene.apply(change)
   }
-}
-
-spec fn cuts_no_warning_short(before: Egg, after: Egg, cell: Cell) -> Bool {
-  count = after.beats_to_clash(cell)
-  count is none or count == 4 or count == before.beats_to_clash(cell)
 }
 
 spec fn sets_only_what_is_asked(command: Command, before: Settings, after: Settings) -> Bool {
@@ -98,7 +101,7 @@ spec fn sets_only_what_is_asked(command: Command, before: Settings, after: Setti
 
 fn Scene.apply(edit self, change: Change) {
   match change {
-    :mark(cell, is_chalked) => @egg.mark(cell, is_chalked)
+    :mark(cell, is_chalked) => @egg.mark(cell, is_chalked, is_playing: @is_playing)
     :scale(scale) => @settings.scale = scale
     :tonic(tonic) => @settings.tonic = tonic
     :voice(hen, voice) => @settings.voices[Int(hen)] = voice
