@@ -46,7 +46,7 @@ These are proved, for every egg and every call that returns. The claims are in p
 - **Nothing else changes the egg.** The sequencer changes it only by a beat, by a mark on one cell, or by laying a new one. A setting changes just itself, and leaves the chalk, the cracks and the warmth alone. That each control sends the right command is only tested, and so is replacing the sequencer with another tab's save.
 - **Editing never moves the beat.** Chalking or changing a setting doesn't skip a beat, repeat one or touch the countdown to the next, and while it's playing, doesn't start or end a tone. Nor does it cut off the echo. Each block of sound moves the tune on by exactly its own length, and only the tempo changes how fast. That the audio thread keeps up is only tested.
 - **An empty beat cools the egg** by one of its 24 degrees, and any other beat warms it by two. It's chilled below 16, and more with each degree. A new egg with a sound in every three beats never is. That a chill muffles the sound is only tested.
-- **A save loses nothing.** It gives back the chalk, the cracks, the warmth, the settings and each hen's place, paused. Writing it to the browser, reading it back and sharing it between tabs are only tested.
+- **A save loses nothing.** It gives back the chalk, which of it is waiting, the cracks, the warmth, the settings and each hen's place, paused. Writing it to the browser, reading it back and sharing it between tabs are only tested.
 
 A save's limits are checked each time that it's read, and a page that opens on one that breaks them starts from the first tune. Nothing proves that the page can't panic: an index or a sum that isn't proved safe is checked as it runs.
 

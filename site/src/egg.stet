@@ -39,10 +39,17 @@ pub fn Egg.new(chalked: [Cell]) -> Egg {
   Egg { chalked: Set.of(chalked) }
 }
 
-pub fn Egg.restore(chalked: Set<Cell>, cracked: Set<Cell>, next_beat: Int, heat: Warmth) -> Egg {
+pub fn Egg.restore(
+  chalked: Set<Cell>,
+  cracked: Set<Cell>,
+  next_beat: Int,
+  heat: Warmth,
+  waiting: Set<Cell> = Set(),
+) -> Egg {
   require cracked.size <= cracks_to_hatch
+  require waiting.all(cell => chalked.has(cell) and not cracked.has(cell))
 
-  Egg { chalked, cracked, next_beat, warmth: heat }
+  Egg { chalked, waiting, cracked, next_beat, warmth: heat }
 }
 
 pub fn Egg.is_hatched(self) -> Bool { @cracked.size == cracks_to_hatch }

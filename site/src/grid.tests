@@ -63,3 +63,20 @@ test "chalk that comes too late for a warning cracks nothing" {
   wait(400ms)
   expect cells(tab, ".cracked") == "" and cells(tab, ".sounding") == "Pip 4"
 }
+
+test "a wait outlasts a pause and a reload, but chalk that's made again in the pause is ordinary" {
+  tab = play_with("Pip 4", until_beat: 3)
+  tab.press_in("Dot 4", "enter")
+  tab.click("Pause")
+  tab.reload()
+  tab.set_frame_rate(10)
+  expect tab.is_checked("Dot 4")
+  (presses, counts, sounding, cracked) =
+    each((0, "", "Pip 4", ""), (2, "1 1", "Pip 4, Dot 4", "Pip 4"))
+
+  for _ in 0..presses { tab.press_in("Dot 4", "enter") }
+  expect tab.texts(css(".countdown")).join(" ") == counts
+  tab.click("Play")
+  wait(300ms)
+  expect cells(tab, ".sounding") == sounding and cells(tab, ".cracked") == cracked
+}

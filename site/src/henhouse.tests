@@ -127,7 +127,13 @@ test "a save that has been damaged gives way to the first tune" {
   tab = open_tab("/")
   tab.click("Pip 3")
   text = tab.stored(:unsent, slot_key) else panic("nothing was saved")
-  (good, bad) = each((`"step":2`, `"step":99`), (`"tempo":150`, `"tempo":0`), ("[", ""))
+  (good, bad) = each(
+    (`"step":2`, `"step":99`),
+    (`"tempo":150`, `"tempo":0`),
+    (`"waiting":[]`, `"waiting":[{"hen":"pip","step":0}]`),
+    ("[", ""),
+  )
+
   tab.store(:unsent, slot_key, text.replace(good, bad))
   tab.reload()
   expect chalked(tab) == first_tune

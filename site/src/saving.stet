@@ -13,17 +13,22 @@ claim every hen: Hen { full_cycle % hen.row_length == 0 }
 
 pub data Saved {
   chalked: Set<Cell>,
+  waiting: Set<Cell> = Set(),
   cracked: Set<Cell>,
   next_beat: Int,
   warmth: Warmth,
   settings: Settings,
-} where cracked.size <= cracks_to_hatch and 0 <= next_beat < full_cycle
+}
+  where cracked.size <= cracks_to_hatch
+    and 0 <= next_beat < full_cycle
+    and waiting.all(cell => chalked.has(cell) and not cracked.has(cell))
 
 pub Saved is Json
 
 pub fn Saved.new(scene: Scene) -> Saved {
   Saved {
     chalked: scene.egg.chalked,
+    waiting: scene.egg.waiting,
     cracked: scene.egg.cracked,
     next_beat: scene.egg.next_beat.floor_mod(full_cycle),
     warmth: scene.egg.warmth,
@@ -32,7 +37,7 @@ pub fn Saved.new(scene: Scene) -> Saved {
 }
 
 pub fn Saved.restore(self) -> Sequencer {
-  Sequencer(Egg.restore(@chalked, @cracked, @next_beat, @warmth), @settings)
+  Sequencer(Egg.restore(@chalked, @cracked, @next_beat, @warmth, waiting: @waiting), @settings)
 }
 
 // This stops short of the JSON and the browser's storage, which henhouse.tests covers.
@@ -40,6 +45,7 @@ pub proof fn a_save_brings_back_the_same_egg_paused(scene: Scene, hen: Hen) {
   spec restored = Saved(scene).restore().scene
 
   claim identical(restored.egg.chalked, scene.egg.chalked)
+  claim identical(restored.egg.waiting, scene.egg.waiting)
   claim identical(restored.egg.cracked, scene.egg.cracked)
   claim restored.egg.warmth == scene.egg.warmth and restored.settings == scene.settings
   claim hen.cell_on(restored.egg.next_beat) == hen.cell_on(scene.egg.next_beat)
