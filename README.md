@@ -4,6 +4,7 @@ A sequencer in the shape of a chalk egg. Seven hens pace rows of 5 to 11 cells, 
 
 - **Press a cell** to chalk it or rub it out. With a mouse you can drag across several.
 - **A red, trembling cell** is counting down to a clash. Rub it out to save it, or let it crack.
+- **Faint chalk** came too late to warn of its clash, so it waits a lap.
 - **Keep a sound on one beat in three,** or the egg cools and everything is muffled.
 - **Choose** the scale, the key, the tempo and each hen's voice. New egg starts again from one of four tunes.
 - **By keyboard,** P plays and pauses, the arrows move over the egg, and Enter or Space chalks.
@@ -22,7 +23,7 @@ Serve it over https or from localhost. Anywhere else a browser has no audio thre
 - A hen doesn't sit on a crack, so the dragon never clashes with anyone. To hatch most eggs, you have to keep chalking.
 - A crack is for good, but its chalk isn't. Rub it out and it's quiet. Chalk it again and it growls, two octaves below its hen.
 - A clash cracks one cell, however many hens are in it. It's the turn of the hen with the fewest cracks, and in a tie, of the higher row.
-- Late chalk waits. That's new chalk on an uncracked cell, while the tune is playing and before the egg has hatched, which its hen reaches on one of the next three beats just as another hen is due to sit. She walks over it once, as over an empty cell, and it then becomes ordinary. Only that walk or a rubbing out ends the wait, so it outlasts a pause, its rival and the hatching. Chalking over chalk changes nothing.
+- Late chalk waits. That's new chalk on an uncracked cell, while the tune is playing and before the egg has hatched, which its hen reaches on one of the next three beats just as another hen is due to sit. She walks over it once, as over an empty cell, and it then becomes ordinary. Only that walk or a rubbing out ends the wait, so it outlasts a pause, its rival and the hatching. Chalking over chalk changes nothing. A note over the egg says why it's waiting, until three seconds after the last wait ends.
 - Play doesn't count in. Chalk that's made during a pause never waits, so a cell that shows 1 then cracks as Play is pressed.
 - Scrolling doesn't pause the tune.
 - Cold only muffles. A cold egg can still crack and hatch.
@@ -80,4 +81,4 @@ It's in site/src. The sequencer runs on the audio thread, counts in samples, and
 | The drawing | shell, board, grid, flock, hen_picture, dragon |
 | Around it | app, title, story, forecast, choices, new_egg |
 
-Of Stet's own parts, it uses the look, the icons, and the dialog, shortcuts and tooltips widgets. It leaves out widgets/list_keys, which moves along one list where the egg has rows of unequal lengths, and extra/undo, since a second press takes back a mark and a crack is meant to last.
+Of Stet's own parts, it uses the look, the icons, and the dialog, shortcuts and tooltips widgets. It leaves out widgets/list_keys, which moves along one list where the egg has rows of unequal lengths, widgets/toasts, which keeps its own time and could cover cells where the note on waiting chalk mustn't, and extra/undo, since a second press takes back a mark and a crack is meant to last.

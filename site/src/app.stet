@@ -7,7 +7,7 @@ import ./forecast { Forecast }
 import ./henhouse
 import ./new_egg { NewEgg }
 import ./speakers { BrowserSpeakers, Speakers }
-import ./story { Gauges, Narration }
+import ./story { Gauges, Narration, WaitingNote }
 import ./title { Title }
 
 with Speakers = BrowserSpeakers {}
@@ -33,7 +33,7 @@ view Page() {
         </p>
       }
     </div>
-    <div class="stage"><Board/></div>
+    <div class="stage"><Board/><WaitingNote/></div>
     <div class="gauges"><Gauges/><Forecast/></div>
     <div class="choices"><Choices/></div>
     <tooltips.Tooltips/>

@@ -47,6 +47,7 @@ test "the picture follows an egg that's edited on every beat, before and after i
     egg.mark(pressed, not egg.chalked.has(pressed), is_playing: true)
 
     expect are_just(tab, " .scribble", cell => egg.chalked.has(cell))
+    expect are_just(tab, ".faint", cell => egg.waiting.has(cell))
     expect are_just(tab, ".cracked", cell => egg.cracked.has(cell))
     expect are_just(tab, ".sounding", cell => beat.sounds(cell))
     expect are_just(tab, ".trembling", cell => egg.beats_to_clash(cell) is not none)

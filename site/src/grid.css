@@ -12,6 +12,10 @@
 .scribble { stroke: currentColor; stroke-width: 8; stroke-dasharray: 1; animation: draw .14s linear }
 @keyframes draw { from { stroke-dashoffset: .8 } }
 
+/* Dashes set faint chalk apart even where a hen is standing on it. */
+.cell.faint .scribble { stroke-width: 4; stroke-opacity: .5 }
+.cell.faint .border { stroke-width: 4; stroke-dasharray: 7 11; fill-opacity: .04 }
+
 .cell.cracked { color: var(--ember) }
 .cell.cracked .border { stroke: #ffd9ad; stroke-opacity: 1; stroke-linejoin: miter; fill-opacity: 0 }
 

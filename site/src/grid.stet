@@ -19,11 +19,13 @@ pub view Grid() {
 
 view Patch(cell: Cell) {
   live is_chalked = henhouse.egg.chalked.has(cell)
+  live is_waiting = henhouse.egg.waiting.has(cell)
   live is_cracked = henhouse.egg.cracked.has(cell)
   live warning = henhouse.warning(cell)
   live is_sounding = henhouse.scene.heard?.sounds(cell) else false
   live condition = match @warning {
     _ if @is_cracked => "cracked"
+    _ if @is_waiting => "waiting a lap, since it came too late to warn of a clash"
     :calm => ""
     :counting(_) => "trembling"
     :too_late => "clashing"
@@ -32,6 +34,7 @@ view Patch(cell: Cell) {
   <g
     id={chalk.id_of(cell)}
     class="cell"
+    class.faint={@is_waiting}
     class.cracked={@is_cracked}
     class.trembling={@warning is :counting(_)}
     class.too-late={@warning is :too_late}

@@ -70,7 +70,7 @@ test "a wait outlasts a pause and a reload, but chalk that's made again in the p
   tab.click("Pause")
   tab.reload()
   tab.set_frame_rate(10)
-  expect tab.is_checked("Dot 4")
+  expect cells(tab, ".faint") == "Dot 4"
   (presses, counts, sounding, cracked) =
     each((0, "", "Pip 4", ""), (2, "1 1", "Pip 4, Dot 4", "Pip 4"))
 
@@ -79,4 +79,34 @@ test "a wait outlasts a pause and a reload, but chalk that's made again in the p
   tab.click("Play")
   wait(300ms)
   expect cells(tab, ".sounding") == sounding and cells(tab, ".cracked") == cracked
+}
+
+const why = "Faint chalk waits a lap: it came too late to warn of a clash."
+
+test "waiting chalk is faint, is explained, and is left out of the next beats until its second lap" {
+  tab = play_with("Pip 4", until_beat: 3)
+  expect tab.count(css(".waiting-note *")) == 0
+  tab.press_in("Dot 4", "enter")
+  expect cells(tab, ".faint") == "Dot 4" and cells(tab, ".trembling") == ""
+  expect tab.is_checked("Dot 4") and tab.is_visible("No clash")
+  expect tab.attribute("Dot 4", "aria-description")?.starts_with("waiting a lap") == true
+  expect tab.texts(css("[aria-live].waiting-note *")) == ["Dot 4 is waiting.", why]
+
+  // Dot comes by on the first of those beats, the eighth and the fifteenth.
+  dots = [1, 8, 15].map(beat => tab.count(css("#coming-{beat} .call-cluck[data-hen=dot]")))
+  expect dots == [0, 1, 1]
+
+  wait(400ms)
+  expect cells(tab, ".faint") == "" and tab.attribute("Dot 4", "aria-description") == ""
+  expect tab.texts(css(".waiting-note *")) == [why]
+  wait(3s)
+  expect tab.count(css(".waiting-note *")) == 0
+}
+
+test "the note stays for as long as a pause keeps the chalk waiting" {
+  tab = play_with("Pip 4", until_beat: 3)
+  tab.press_in("Dot 4", "enter")
+  tab.click("Pause")
+  wait(10s)
+  expect tab.is_visible(why)
 }

@@ -1,6 +1,20 @@
 /* It has room for its longest text, so that nothing moves under the pointer when that changes. */
 .narration { min-height: var(--narration-height, 5.4em); margin: 0; line-height: 1.35 }
 
+/* It lies over the tip of the egg, where there are no cells. */
+.waiting-note { position: absolute; inset: 0 0 auto; z-index: 1; pointer-events: none }
+.waiting-note p {
+  max-width: 15rem;
+  margin: 0 auto;
+  padding: .15rem .5rem;
+  border: 1px dashed var(--dust);
+  border-radius: 8px;
+  background: var(--slate);
+  font-size: .95rem;
+  line-height: 1.15;
+  text-align: center;
+}
+
 .gauge { display: grid; grid-template-columns: 1fr auto; align-items: baseline; align-content: start }
 svg, .tube { grid-column: 1 / -1 }
 

@@ -20,6 +20,27 @@ pub view Narration() {
   <p class="narration" role="status">{narration(@cracks, @is_cool)}</p>
 }
 
+pub view WaitingNote() {
+  live waiting = henhouse.latest.egg.waiting.keys()
+  live is_any_waiting = not @waiting.is_empty()
+  var is_shown = false
+
+  // Most waits are over before the note could be read, so it stays a little longer.
+  task linger {
+    restart on @is_any_waiting
+
+    if not @is_any_waiting { await sleep(3s) }
+    @is_shown = @is_any_waiting
+  }
+
+  <div class="waiting-note" aria-live="polite">
+    for cell in @waiting key cell {
+      <span class="sr-only">"{cell.hen.title} {cell.step + 1} is waiting."</span>
+    }
+    if @is_shown { <p>"Faint chalk waits a lap: it came too late to warn of a clash."</p> }
+  </div>
+}
+
 pub view Gauges() {
   live heat = henhouse.egg.warmth
 
