@@ -108,6 +108,19 @@ test "a tab plays on while another watches, and stops when that one takes a turn
   expect cells(second, ".sounding") == "Rosie 6" and first.is_visible("Play")
 }
 
+test "late chalk from another tab cracks nothing in one that's about to play its first beat" {
+  (starting, other) = (open_tab("/"), open_tab("/"))
+  starting.set_frame_rate(1)
+  starting.click("Play")
+
+  // These would clash on the first beat, the second and the fourth, which is time enough.
+  (cell, button) = each(("Pip 1", "Play"), ("Pip 2", "Play"), ("Pip 4", "Pause"))
+  other.press_in(cell, "enter")
+  expect starting.is_checked(cell) and starting.count(css(".hopping")) == 0
+  wait(3s)
+  expect cells(starting, ".cracked") == "" and starting.is_visible(button)
+}
+
 test "an egg that an earlier version saved is carried on" {
   tab = open_blank_tab()
   text = """
