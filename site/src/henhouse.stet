@@ -13,7 +13,7 @@ import ./settings { Settings }
 import ./speakers { Speakers }
 import ./synth { Synth }
 import ./tunes { Tune }
-import ./warnings { Warning, warning_for }
+import ./warnings { Warning, springs_a_clash, warning_for }
 
 type Output = not_started | aloud(AudioContext) | silent
 
@@ -185,12 +185,15 @@ task save {
 }
 
 // There's one egg, so a tab takes up what another has saved, and leaves the playing to that one. A
-// Play that hasn't had its first beat yet still stands.
+// Play that hasn't had its first beat yet still stands, unless the save would spring a clash on it.
 fn follow_save() {
   found = @saved.found else return
-  is_starting = @is_asked_to_play and @latest.heard is none
-  @newest = found.restore()
-  if is_starting { @newest.obey(:play) }
+  restored = found.restore()
+  keeps_play = @is_asked_to_play
+    and @latest.heard is none
+    and not springs_a_clash(@latest.egg, restored.scene.egg)
+  @newest = restored
+  if keeps_play { @newest.obey(:play) }
   take_back()
   @asked = @newest
 }

@@ -1,6 +1,7 @@
 // What a cell says about a clash. Slow speakers play a beat well after the sequencer has settled
 // it, and the picture waits for them. A countdown that waited too would offer time that's gone.
-import ./hens { Cell }
+import ./egg { Egg, warning_beats }
+import ./hens { Cell, Hen }
 import ./sequencer { Scene }
 
 // `too_late` is for a clash that has been played, and is still on its way to the ear.
@@ -25,4 +26,12 @@ pub fn warning_for(cell: Cell, held: [Scene], latest: Scene) -> Warning {
 fn has_new_squawk(scene: Scene, shown: Scene, cell: Cell) -> Bool {
   beat = scene.heard else return false
   shown.heard != beat and beat.sounds(cell) and beat.call(cell.hen) == :squawk
+}
+
+// Whether putting one egg in place of another would start some cell's countdown partway through.
+pub fn springs_a_clash(before: Egg, after: Egg) -> Bool {
+  Hen.all.flat_map(hen => hen.row()).any(cell => {
+    beats = after.beats_to_clash(cell) else return false
+    beats < warning_beats and before.beats_to_clash(cell) is none
+  })
 }
