@@ -1,5 +1,6 @@
 #!/usr/bin/env node
-// However slow the speakers are, a cell answers a press within a tenth of a second.
+// However slow the speakers are, a cell answers a press within a tenth of a second, and no hen
+// is seen to pass ordinary chalk in silence, or to sound an empty cell.
 import assert from "node:assert/strict";
 import { withUnpaintedPage } from "./support/browser.mjs";
 
@@ -16,13 +17,50 @@ function addEyes(delay) {
     return strokeOpacity === "1" ? "ordinary" : `faint ${strokeOpacity} ${strokeWidth}`;
   };
 
-  // Presses a cell, and gives its chalk before and a tenth of a second after.
+  // Presses a cell, and gives its chalk before and a tenth of a second after. That's counted in
+  // short sleeps, so that the page isn't blamed for time when the machine didn't run it.
   window.press = async (cell) => {
     const before = chalkOn(cell);
     click(`#${cell.id}`);
-    await sleep(100);
+    for (let waited = 0; waited < 100; waited += 5) await sleep(5);
     return [before, chalkOn(cell)];
   };
+}
+
+// Presses cells near the hens, some of them twice, and returns all that was wrong meanwhile.
+async function pressAroundTheHens(seed) {
+  const pick = (choices) => choices[(seed = (seed * 48271) % 2147483647) % choices.length];
+  const hens = all("[id^=pacer-]").map(({ id }) => id.replace("pacer-", ""));
+  const rowOf = (hen) => all(`.cell[id^=cell-${hen}]`);
+  const placeOf = (hen) => parseFloat(one(`#pacer-${hen}`).getAttribute("transform").slice("translate(".length));
+
+  // A first lap shows where each hen stands on each of her cells.
+  const perches = new Map(hens.map((hen) => [hen, new Set()]));
+  slide("Tempo", 300);
+  playOrPause();
+  await until(() => hens.filter((hen) => perches.get(hen).add(placeOf(hen)).size < rowOf(hen).length).length === 0);
+  const stepOf = (hen) => [...perches.get(hen)].filter((place) => place < placeOf(hen)).length;
+
+  const faults = new Set();
+  new MutationObserver(() => {
+    for (const hen of one(".hopping") ? hens : []) {
+      const cell = rowOf(hen)[stepOf(hen)];
+      const sounds = cell.matches(".sounding");
+      if (chalkOn(cell) === (sounds ? "none" : "ordinary")) faults.add(sounds ? "empty but heard" : "chalked but silent");
+    }
+  }).observe(one(".board"), { subtree: true, childList: true, attributes: true });
+
+  for (let round = 0; round < 24; round++) {
+    const hen = pick(hens);
+    const row = rowOf(hen);
+    const cell = row[(stepOf(hen) + pick([0, 1, 2, 3, 4])) % row.length];
+    for (let presses = pick([1, 2]); presses > 0; presses--) {
+      const [before, after] = await press(cell);
+      if (before === after) faults.add("no answer");
+    }
+    if (round % 8 >= 6) playOrPause();
+  }
+  return [...faults];
 }
 
 await withUnpaintedPage(async ({ run }) => {
@@ -39,3 +77,11 @@ await withUnpaintedPage(async ({ run }) => {
   assert.deepEqual(paused, ["none", "ordinary"]);
   assert.notEqual(playing[1], playing[0]);
 });
+
+for (const [index, delay] of [0, 0.4, 1].entries()) {
+  await withUnpaintedPage(async ({ run }) => {
+    await run(addEyes, delay);
+    const faults = await run(pressAroundTheHens, index + 1);
+    assert.deepEqual(faults, [], `with ${delay} s of delay: ${faults.join(", ")}`);
+  });
+}
