@@ -33,17 +33,19 @@ Serve it over https or from localhost. Anywhere else a browser has no audio thre
 - Until the sound has loaded, the hens wait and you can go on editing. If it won't start they mime, and it's tried again at the next Play.
 - A finger marks a cell as it lifts, since it may be starting to scroll.
 - The picture is held back by the delay that the browser reports for its speakers, up to 0.4 seconds, so that it keeps time on wireless headphones. With slower speakers, the picture is early. The countdowns and the next sixteen beats follow the hand, and aren't held back, since they say how long you really have. Once it's too late, a cell stops trembling and loses its number, and stays red until you hear the squawk.
+- Chalk follows the hand too, so a cell answers a press within a tenth of a second. If its hen is yet to be seen playing the cell as it was, or is standing on it, the answer is faint: new chalk firms up as she leaves, and rubbed chalk stays as a smudge until she has. Otherwise the chalk itself comes or goes.
 - The browser keeps one egg, and every tab shows it. Playing or changing it in one window pauses any other. If two windows save within a few milliseconds, the later save wins. The egg outlasts a browser that's killed.
 
 ## The rules, and how they're checked
 
-These are proved, for every egg and every call that returns. The claims are in promises.stet, and beside the code in egg, warmth, sequencer, warnings, synth and saving. Each rule says where its proof stops.
+These are proved, for every egg and every call that returns. The claims are in promises.stet, and beside the code in egg, warmth, sequencer, warnings, looks, synth and saving. Each rule says where its proof stops.
 
 - **What's chalked is what plays.** A row is silent on a beat exactly when its cell has no chalk, or chalk that's waiting. Otherwise it clucks if its hen sits alone, squawks if she has company, growls if the cell is cracked, and sings if the egg has hatched. For every such call the synth starts a tone of that kind, and gives it that row's note. The scales' notes, and turning a tone into samples, are only tested.
 - **Just late chalk waits,** by the rule above, and it's passed over exactly once unless it's rubbed out first. Until then it gives no warmth, never trembles, and is no company for another hen.
 - **Cracks come only from clashes,** and every clash cracks exactly one of its own cells, that of the hen whose turn it is. No beat or edit mends a crack, and there are none after the 21st.
 - **Every clash is warned of.** Left alone, a cell counts down 4, 3, 2, 1 and then squawks, unless the egg hatches first. None squawks or cracks unless its count had reached 1. While it's playing, no chalk, rubbing out or setting starts a count below 4 or changes its number. So a cell that squawks has counted all four, unless it has been trembling since Play was pressed. A 4 that new chalk starts lasts only for what's left of that beat. Drawing the count is only tested.
 - **A quick hand saves a cell.** Once the sequencer hears that it's rubbed out, it stops counting and doesn't crack, and no other cell begins to count because of that. The trip between the page and the audio thread is only tested. It took up to about 30 ms when measured, however slow the speakers were, so a press in the last 30 ms of a 1 can be too late. A page that's stalled adds to that.
+- **A press shows, and the picture doesn't lie.** However far behind the picture is, a cell's look changes once the sequencer has heard the press. It's never ordinary chalk where a hen is shown silent, nor empty where she's shown to sound, and it's faint only if it's waiting or she's shown or about to be shown on it. Drawing each look, and how soon it shows, are only tested.
 - **Nothing else changes the egg.** The sequencer changes it only by a beat, by a mark on one cell, or by laying a new one. A setting changes just itself, and leaves the chalk, the cracks and the warmth alone. That each control sends the right command is only tested, and so is replacing the sequencer with another tab's save.
 - **Editing never moves the beat.** Chalking or changing a setting doesn't skip a beat, repeat one or touch the countdown to the next, and while it's playing, doesn't start or end a tone. Nor does it cut off the echo. Each block of sound moves the tune on by exactly its own length, and only the tempo changes how fast. That the audio thread keeps up is only tested.
 - **An empty beat cools the egg** by one of its 24 degrees, and any other beat warms it by two. It's chilled below 16, and more with each degree. A new egg with a sound in every three beats never is. That a chill muffles the sound is only tested.
@@ -65,6 +67,7 @@ The rest is only tested.
 | kept_work | Two windows build on each other's work, and a killed browser brings it back. |
 | controls | The voices, the scale, the key, the tempo, the volume and New egg reach the sound. |
 | slow_speakers | With 250 ms of delay reported, the picture waits, the countdown doesn't, and a cell that shows 1 can be saved. No real headphones were tried. |
+| quick_answers | With up to a second of delay reported, each press shows in a tenth of a second, and no hen is seen to play a cell otherwise than it looks. |
 | interruptions | A hidden tab or a lost speaker pauses the tune, and the hens mime if the audio thread won't load. |
 | sound_returns | Whichever step of starting the sound fails, a later Play gets it back. |
 | motion | Just the threatened cells shake, a hop takes one beat, and no hen hides a countdown. |
@@ -75,7 +78,7 @@ It's in site/src. The sequencer runs on the audio thread, counts in samples, and
 
 | Part | Files |
 |-|-|
-| The rules | hens, egg, warmth, sequencer, warnings, settings, tunes, promises |
+| The rules | hens, egg, warmth, sequencer, warnings, looks, settings, tunes, promises |
 | The sound | signal, tones, reverb, synth |
 | The page's state | henhouse, chalk, saving, speakers |
 | The drawing | shell, board, grid, flock, hen_picture, dragon |

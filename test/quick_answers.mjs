@@ -76,6 +76,19 @@ await withUnpaintedPage(async ({ run }) => {
   });
   assert.deepEqual(paused, ["none", "ordinary"]);
   assert.notEqual(playing[1], playing[0]);
+
+  // A new egg's chalk shows at once, so the rest of the old egg mustn't linger round it.
+  const cracksLeft = await run(async () => {
+    click(".cell[aria-checked=false]");
+    await until(() => one(".cracked"));
+    click(".opener");
+    await until(() => !one(".hopping"));
+    click("[aria-label='Clean shell']");
+    await until(() => !one(".chalk"));
+    await sleep(20);
+    return all(".cracked").length;
+  });
+  assert.equal(cracksLeft, 0);
 });
 
 for (const [index, delay] of [0, 0.4, 1].entries()) {

@@ -48,6 +48,7 @@ test "the picture follows an egg that's edited on every beat, before and after i
 
     expect are_just(tab, " .scribble", cell => egg.chalked.has(cell))
     expect are_just(tab, ".faint", cell => egg.waiting.has(cell))
+    expect are_just(tab, " .smudge", cell => beat.sounds(cell) and not egg.chalked.has(cell))
     expect are_just(tab, ".cracked", cell => egg.cracked.has(cell))
     expect are_just(tab, ".sounding", cell => beat.sounds(cell))
     expect are_just(tab, ".trembling", cell => egg.beats_to_clash(cell) is not none)

@@ -13,8 +13,15 @@
 @keyframes draw { from { stroke-dashoffset: .8 } }
 
 /* Dashes set faint chalk apart even where a hen is standing on it. */
-.cell.faint .scribble { stroke-width: 4; stroke-opacity: .5 }
-.cell.faint .border { stroke-width: 4; stroke-dasharray: 7 11; fill-opacity: .04 }
+.cell:is(.faint, .firming) .scribble { stroke-width: 4; stroke-opacity: .5 }
+.cell:is(.faint, .firming) .border { stroke-width: 4; stroke-dasharray: 7 11; fill-opacity: .04 }
+.cell.firming .scribble { animation: draw .14s linear, firm-up var(--beat) forwards }
+.cell.firming .border { animation: close-up var(--beat) forwards }
+@keyframes firm-up { 45% { stroke-width: 4; stroke-opacity: .5 } 80%, to { stroke-width: 8; stroke-opacity: 1 } }
+@keyframes close-up { 45% { stroke-dasharray: 7 11 } 80%, to { stroke-dasharray: 18 0; stroke-width: 2; fill-opacity: .2 } }
+
+.smudge { stroke: currentColor; stroke-width: 14; stroke-opacity: .25 }
+.cell.fading .marks .border { stroke-width: 6; stroke-dasharray: 0 14; stroke-opacity: 1; fill-opacity: .15 }
 
 .cell.cracked { color: var(--ember) }
 .cell.cracked .border { stroke: #ffd9ad; stroke-opacity: 1; stroke-linejoin: miter; fill-opacity: 0 }

@@ -18,8 +18,9 @@ pub view Grid() {
 }
 
 view Patch(cell: Cell) {
-  live is_chalked = henhouse.egg.chalked.has(cell)
-  live is_waiting = henhouse.egg.waiting.has(cell)
+  live is_chalked = henhouse.latest.egg.chalked.has(cell)
+  live is_waiting = henhouse.latest.egg.waiting.has(cell)
+  live look = henhouse.look(cell)
   live is_cracked = henhouse.egg.cracked.has(cell)
   live warning = henhouse.warning(cell)
   live is_sounding = henhouse.scene.heard?.sounds(cell) else false
@@ -34,7 +35,9 @@ view Patch(cell: Cell) {
   <g
     id={chalk.id_of(cell)}
     class="cell"
-    class.faint={@is_waiting}
+    class.faint={@look is :faint}
+    class.firming={@look is :firming}
+    class.fading={@look is :fading}
     class.cracked={@is_cracked}
     class.trembling={@warning is :counting(_)}
     class.too-late={@warning is :too_late}
@@ -55,17 +58,21 @@ view Patch(cell: Cell) {
     <path class="area" d={shell.area(cell)}/>
     <g class="marks">
       <path class="border" d={if @is_cracked { shell.hole(cell) } else { shell.border(cell) }}/>
-      if @is_chalked { <Chalk cell={cell}/> }
+      if @look is not :empty { <Chalk cell={cell} is_rubbed_out={@look is :fading}/> }
     </g>
   </g>
 }
 
-view Chalk(cell: Cell) {
+view Chalk(cell: Cell, is_rubbed_out: Bool) {
   live is_hatched = henhouse.egg.is_hatched()
 
   <g class="chalk" class.shrunk={@is_hatched}>
     if @is_hatched { <path class="shadow" d={shell.scribble(cell)}/> }
-    <path class="scribble" pathLength="1" d={shell.scribble(cell)}/>
+    <path
+      class={if is_rubbed_out { "smudge" } else { "scribble" }}
+      pathLength="1"
+      d={shell.scribble(cell)}
+    />
   </g>
 }
 

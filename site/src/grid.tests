@@ -98,6 +98,7 @@ test "waiting chalk is faint, is explained, and is left out of the next beats un
 
   wait(400ms)
   expect cells(tab, ".faint") == "" and tab.attribute("Dot 4", "aria-description") == ""
+  expect cells(tab, ".firming") == "Dot 4"
   expect tab.texts(css(".waiting-note *")) == [why]
   wait(3s)
   expect tab.count(css(".waiting-note *")) == 0

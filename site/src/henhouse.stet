@@ -7,6 +7,7 @@ import browser
 import sound
 import storage
 import ./hens { Cell }
+import ./looks { Look, look_of }
 import ./saving { Saved }
 import ./sequencer { Change, Command, Scene, Sequencer, longest_stretch, sample_rate }
 import ./settings { Settings }
@@ -48,7 +49,7 @@ var asked = @newest
 var outbox: List<Command> = []
 live has_news = not @is_handed_over or not @outbox.is_empty()
 
-// The picture keeps time with the ear, but warnings of a clash go by `latest`.
+// The picture keeps time with the ear, but the chalk and the warnings of a clash go by `latest`.
 pub live latest = @newest.scene
 pub live scene = @held.first() else @latest
 pub live egg = @scene.egg
@@ -57,6 +58,8 @@ pub live is_asked_to_play = @asked.scene.is_playing
 pub live is_silent = @output is :silent
 
 pub fn has_chalked(cell: Cell) -> Bool { @asked.scene.egg.chalked.has(cell) }
+
+pub fn look(cell: Cell) -> Look { look_of(cell, @held, @latest) }
 
 pub fn warning(cell: Cell) -> Warning { warning_for(cell, @held, @latest) }
 
@@ -140,9 +143,11 @@ task play_aloud {
     if not @is_handed_over { continue }
     @outbox.remove_range(0, commands.size)
     if reply.scene != @latest {
+      // What's done during a pause has no sound to wait for.
+      delay = if @latest.is_playing or reply.scene.is_playing { lag(context) } else { 0ms }
       @held.push(@latest)
       @newest = reply
-      move_on_at(Clock.monotonic() + lag(context))
+      move_on_at(Clock.monotonic() + delay)
     }
 
     // A command doesn't wait for the timer, which can take a second or more in a hidden tab.

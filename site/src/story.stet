@@ -37,7 +37,9 @@ pub view WaitingNote() {
     for cell in @waiting key cell {
       <span class="sr-only">"{cell.hen.title} {cell.step + 1} is waiting."</span>
     }
-    if @is_shown { <p>"Faint chalk waits a lap: it came too late to warn of a clash."</p> }
+    if @is_shown {
+      <p>"Faint chalk waits a lap: it came too late to warn of a clash."</p>
+    }
   </div>
 }
 
