@@ -1,9 +1,28 @@
 import random
-import test_tabs { css, open_tab }
+import test_tabs { BrowserTab, css, open_tab, wait }
 import ./helpers { are_just, chalked, first_tune }
+import ./shell
 import ./tunes { Tune }
 
 with test_tabs
+
+fn open_clean_shell() -> BrowserTab {
+  tab = open_tab("/")
+  tab.click("New egg")
+  tab.click("Clean shell")
+  wait(1s)
+  tab
+}
+
+// The mouse is pressed at the first place, and reported only at the others.
+fn stroke_through(tab: BrowserTab, places: [shell.Point]) {
+  for index, place in places {
+    tab.point_at(css(".board"), place.x, place.y)
+    if index == 0 { tab.pointer_down() }
+  }
+
+  tab.pointer_up()
+}
 
 test "the egg opens with a tune, and a click chalks a cell or rubs it out" {
   tab = open_tab("/")
@@ -67,6 +86,14 @@ test "a stroke that leaves a row and comes back doesn't mark the cells that it w
   for target in [each(css("h1"), css("#cell-dot-4")), "Pip 4"] { tab.hover(target) }
   tab.pointer_up()
   expect chalked(tab) == "Pip 1, Pip 4, {first_tune}"
+}
+
+test "a flick across rows marks the cell that it jumps over, and another rubs all three out" {
+  tab = open_clean_shell()
+  for wanted in ["Pip 3, Dot 4, Olive 5", ""] {
+    stroke_through(tab, [shell.middle(Hen.pip.cell_on(2)), shell.middle(Hen.olive.cell_on(4))])
+    expect chalked(tab) == wanted
+  }
 }
 
 test "a tap marks a cell once, and a right click or an interrupted touch marks nothing" {
