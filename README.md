@@ -31,6 +31,7 @@ Serve it over https or from localhost. Anywhere else a browser has no audio thre
 - Hiding the tab or pressing New egg pauses the tune, so that nothing cracks unseen. After any pause, Play sounds the next beat at once.
 - If you change a hen's voice while it's paused, she tries it out. No other note comes from anything but chalk.
 - Until the sound has loaded, the hens wait and you can go on editing. If it won't start they mime, and it's tried again at the next Play.
+- A stroke marks every cell on the straight lines between the places where the mouse is reported, even off the egg, in the order that it meets them.
 - A finger marks a cell as it lifts, since it may be starting to scroll.
 - The picture is held back by the delay that the browser reports for its speakers, up to 0.4 seconds, so that it keeps time on wireless headphones. With slower speakers, the picture is early. The countdowns and the next sixteen beats follow the hand, and aren't held back, since they say how long you really have. Once it's too late, a cell stops trembling and loses its number, and stays red until you hear the squawk.
 - Chalk follows the hand too, so a cell answers a press within a tenth of a second. If its hen is yet to be seen playing the cell as it was, or is standing on it, the answer is faint: new chalk firms up as she leaves, and rubbed chalk stays as a smudge until she has. Otherwise the chalk itself comes or goes.
@@ -70,6 +71,7 @@ The rest is only tested.
 | quick_answers | With up to a second of delay reported, each press shows in a tenth of a second, and no hen is seen to play a cell otherwise than it looks. |
 | interruptions | A hidden tab or a lost speaker pauses the tune, and the hens mime if the audio thread won't load. |
 | sound_returns | Whichever step of starting the sound fails, a later Play gets it back. |
+| strokes | Random strokes mark just the cells that the browser finds along them, in five sizes of window. |
 | motion | Just the threatened cells shake, a hop takes one beat, and no hen hides a countdown. |
 
 ## The code

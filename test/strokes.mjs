@@ -48,8 +48,9 @@ await withPage(async ({ run, call }) => {
       const { places, cells } = await run(drawStroke, (seed += 7919));
       for (const wanted of [cells, ""]) {
         await mouse("mousePressed", places[0]);
-        for (const place of places.slice(1)) await mouse("mouseMoved", place);
-        await mouse("mouseReleased", places.at(-1));
+        await mouse("mouseMoved", places[1]);
+        if (round % 2 === 0) await mouse("mouseMoved", places[2]);
+        await mouse("mouseReleased", places[2]);
         assert.equal(await run(chalked), wanted, `at ${width} by ${height}, through ${JSON.stringify(places)}`);
       }
     }

@@ -4,13 +4,13 @@ import ./flock { Flock }
 import ./grid { Countdowns, Grid }
 import ./henhouse
 import ./hens { Cell }
-import ./shell
+import ./shell { board_height, board_width }
 import ./warmth
 
 pub view Board() {
   <svg
     class="board"
-    viewBox="-470 -500 940 1000"
+    viewBox="{-board_width / 2.0} {-board_height / 2.0} {board_width} {board_height}"
     role="group"
     aria-label="The egg"
     style.--beat="{60_000 / henhouse.scene.settings.tempo}ms"

@@ -1,12 +1,13 @@
 // Turns the pointer and the keys into chalk marks.
+import page
 import ./henhouse
 import ./hens { Cell, Hen }
+import ./shell { Point }
 
-// While a mouse or a pen is held down, this says whether it's chalking or rubbing out.
-var stroke: Bool? = none
+// It lasts while a mouse or a pen is held down. Once that has moved, `tip` is where on the egg.
+data Stroke { is_chalking: Bool, began: PointerEvent, tip: Point? = none }
 
-// The stroke's latest cell, until the pointer leaves that row.
-var last_stroked: Cell? = none
+var stroke: Stroke? = none
 
 // A mouse or a pen marks a cell as it's pressed, so the click that follows mustn't mark it again.
 var is_click_spent = false
@@ -35,23 +36,34 @@ pub fn press(cell: Cell, event: PointerEvent) {
   is_stray = doubles_covered_press(event)
   @is_click_spent = is_stray or not event.touch
   if is_stray or event.touch or event.button != 0 { return }
-  @stroke = not henhouse.has_chalked(cell)
-  @last_stroked = none
-  enter(cell)
+  @stroke = Stroke { is_chalking: not henhouse.has_chalked(cell), began: event }
+  toggle(cell)
 }
 
-// A quick hand crosses cells that the browser never reports.
-pub fn enter(cell: Cell) {
-  is_chalking = @stroke else return
-  from = @last_stroked else cell
-  for step in min(from.step, cell.step)..=max(from.step, cell.step) {
-    henhouse.change(:mark(cell.hen.cell_on(step), is_chalking))
+// A quick hand crosses cells that the browser never reports. Their order matters, since late chalk
+// waits for a hen whose cell was chalked before it.
+pub fn drag(event: PointerEvent) {
+  Stroke { is_chalking, began, tip } = @stroke else return
+  if event.touch { return }
+  (from, to) = (tip else place_of(began), place_of(event))
+  for cell in shell.cells_crossed(from, to) { henhouse.change(:mark(cell, is_chalking)) }
+  @stroke = Stroke { is_chalking, began, tip: to }
+}
+
+// A flick can be let go beyond its last move.
+pub fn release(event: PointerEvent) {
+  if @stroke?.tip is not none { drag(event) }
+}
+
+// The drawing is centered in its box, and as large as will fit.
+fn place_of(event: PointerEvent) -> Point {
+  box = page.rect(".board") else panic("a cell was pressed, and there's no board")
+  scale = min(box.width / shell.board_width, box.height / shell.board_height)
+  Point {
+    x: (event.client_x - box.x - box.width / 2.0) / scale,
+    y: (event.client_y - box.y - box.height / 2.0) / scale,
   }
-
-  @last_stroked = cell
 }
-
-pub fn leave_row() { @last_stroked = none }
 
 // A click with no count had no press before it, as when a screen reader sends one.
 pub fn click(cell: Cell, event: PointerEvent) {

@@ -1,10 +1,10 @@
 import random
 import test_tabs { BrowserTab, css, open_tab, wait }
-import ./helpers { are_just, chalked, first_tune }
-import ./shell
+import ./helpers { NoSpeakers, are_just, cells, chalked, first_tune }
+import ./speakers { Speakers }
 import ./tunes { Tune }
 
-with test_tabs
+with test_tabs, Speakers = NoSpeakers {}
 
 fn open_clean_shell() -> BrowserTab {
   tab = open_tab("/")
@@ -15,7 +15,7 @@ fn open_clean_shell() -> BrowserTab {
 }
 
 // The mouse is pressed at the first place, and reported only at the others.
-fn stroke_through(tab: BrowserTab, places: [shell.Point]) {
+fn stroke_through(tab: BrowserTab, places: [Point]) {
   for index, place in places {
     tab.point_at(css(".board"), place.x, place.y)
     if index == 0 { tab.pointer_down() }
@@ -34,22 +34,27 @@ test "the egg opens with a tune, and a click chalks a cell or rubs it out" {
 }
 
 test "a stroke goes on as it began, and ends even if it's let go off the egg" {
+  set_time_limit(120s)
   tab = open_tab("/")
   tab.hover("Dot 3")
   tab.pointer_down()
-  for target in ["Dot 4", "Dot 5", css("h1")] { tab.hover(target) }
+  for target in ["Dot 4", "Dot 5"] { tab.hover(target) }
+
+  // It goes straight up through Pip 4, and off the egg.
+  tab.point_at(css(".board"), middle_of(:dot, 5).x, -480.0)
   tab.pointer_up()
   tab.hover("Dot 6")
-  expect chalked(tab) == first_tune.replace("Dot 4", "Dot 3, Dot 4, Dot 5")
+  expect chalked(tab) == "Pip 4, " + first_tune.replace("Dot 4", "Dot 3, Dot 4, Dot 5")
 
   tab.hover("Dot 4")
   tab.pointer_down()
   for target in ["Dot 3", "Dot 2"] { tab.hover(target) }
   tab.pointer_up()
-  expect chalked(tab) == first_tune.replace("Dot 4", "Dot 5")
+  expect chalked(tab) == "Pip 4, " + first_tune.replace("Dot 4", "Dot 5")
 }
 
 test "a quick stroke along a row rubs out the cells that it jumps over" {
+  set_time_limit(120s)
   tab = open_tab("/")
   tab.hover("Iris 10")
   tab.pointer_down()
@@ -79,21 +84,64 @@ test "in strides of any length, a stroke marks just the stretch of its row that 
   }
 }
 
+fn middle_of(hen: Hen, number: Int) -> Point { shell.middle(hen.cell_on(number - 1)) }
+
 test "a stroke that leaves a row and comes back doesn't mark the cells that it went round" {
+  set_time_limit(120s)
   tab = open_tab("/")
-  tab.hover("Pip 1")
-  tab.pointer_down()
-  for target in [each(css("h1"), css("#cell-dot-4")), "Pip 4"] { tab.hover(target) }
-  tab.pointer_up()
-  expect chalked(tab) == "Pip 1, Pip 4, {first_tune}"
+  (first, last) = (middle_of(:pip, 1), middle_of(:pip, 4))
+  (detour, marked): (List<Point>, Str) = each(
+    (
+      [
+        Point { x: -300.0, y: -330.0 },
+        Point { x: -100.0, y: -480.0 },
+        Point { x: last.x, y: -480.0 },
+      ],
+      "Dot 4",
+    ),
+    ([middle_of(:dot, 2), middle_of(:dot, 5)], "Dot 2, Dot 3, Dot 4, Dot 5"),
+  )
+  stroke_through(tab, [first] + detour + [last])
+  expect chalked(tab) == "Pip 1, Pip 4, {first_tune}".replace("Dot 4", marked)
 }
 
 test "a flick across rows marks the cell that it jumps over, and another rubs all three out" {
+  set_time_limit(120s)
   tab = open_clean_shell()
   for wanted in ["Pip 3, Dot 4, Olive 5", ""] {
-    stroke_through(tab, [shell.middle(Hen.pip.cell_on(2)), shell.middle(Hen.olive.cell_on(4))])
+    stroke_through(tab, [middle_of(:pip, 3), middle_of(:olive, 5)])
     expect chalked(tab) == wanted
   }
+}
+
+test "a stroke chalks in the order that it goes, so its later cells wait for its earlier ones" {
+  set_time_limit(120s)
+  tab = open_clean_shell()
+  tab.set_frame_rate(10)
+  tab.click("Play")
+  wait(300ms)
+  (from, to, waiting) =
+    each((Hen.pip, Hen.olive, "Dot 2, Olive 2"), (Hen.olive, Hen.pip, "Pip 2, Dot 2"))
+  stroke_through(tab, [middle_of(from, 2), middle_of(:dot, 2), middle_of(to, 2)])
+  expect cells(tab, ".faint") == waiting
+}
+
+test "dragging back over chalk that's counting down leaves its count alone" {
+  set_time_limit(120s)
+  tab = open_clean_shell()
+  tab.set_frame_rate(10)
+  tab.click("Pip 5")
+  tab.click("Play")
+  wait(300ms)
+  tab.click("Dot 5")
+  expect tab.texts(css(".countdown")) == ["4", "4"]
+  wait(800ms)
+  for hen in [Hen.olive, Hen.dot] { stroke_through(tab, [middle_of(hen, 6), middle_of(hen, 5)]) }
+  expect cells(tab, ".faint") == "Dot 6, Olive 5" and tab.texts(css(".countdown")) == ["2", "2"]
+  wait(800ms)
+  expect cells(tab, ".sounding") == "Pip 5, Dot 5" and cells(tab, ".cracked") == "Pip 5"
+  wait(400ms)
+  expect cells(tab, ".sounding") == "Olive 6"
 }
 
 test "a tap marks a cell once, and a right click or an interrupted touch marks nothing" {

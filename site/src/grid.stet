@@ -6,12 +6,7 @@ import ./shell
 
 pub view Grid() {
   for hen in Hen.all {
-    <g
-      role="group"
-      aria-label="{hen.title}'s row"
-      style.color={hen.color}
-      on.pointerleave={chalk.leave_row()}
-    >
+    <g role="group" aria-label="{hen.title}'s row" style.color={hen.color}>
       for cell in hen.row() key cell.step { <Patch cell={cell}/> }
     </g>
   }
@@ -50,7 +45,9 @@ view Patch(cell: Cell) {
     on.pointerdown={chalk.press(cell, event)}
     // The focus stays on Play, so that Space still pauses after some chalking.
     on.mousedown={event.prevent_default()}
-    on.pointerenter={chalk.enter(cell)}
+    // The cell that was pressed follows the pointer, even off the egg.
+    on.pointermove={chalk.drag(event)}
+    on.pointerup={chalk.release(event)}
     on.click={chalk.click(cell, event)}
     on.focusin={chalk.focus(cell)}
     on.keydown={chalk.press_key(cell, event)}

@@ -3,6 +3,10 @@
 import math { pi, tau }
 import ./hens { Cell, Hen }
 
+// The whole drawing, which has room round the egg for the dragon and the nest.
+pub const board_width = 940.0
+pub const board_height = 1000.0
+
 const half_width = 325.0
 const half_height = 415.0
 
@@ -59,9 +63,37 @@ pub fn outline() -> Text {
 }
 
 // All of the cell, so that the pointer can't fall between two of them.
-pub fn area(cell: Cell) -> Text {
-  corners = [(-1.0, -1.0), (1.0, -1.0), (1.0, 0.0), (1.0, 1.0), (-1.0, 1.0), (-1.0, 0.0)]
-  line_through(corners.map(((x, y)) => in_cell(cell, x, y))) + "Z"
+pub fn area(cell: Cell) -> Text { line_through(corners(cell)) + "Z" }
+
+fn corners(cell: Cell) -> List<Point> {
+  around = [(-1.0, -1.0), (1.0, -1.0), (1.0, 0.0), (1.0, 1.0), (-1.0, 1.0), (-1.0, 0.0)]
+  around.map(((x, y)) => in_cell(cell, x, y))
+}
+
+// The cells that a straight line goes into or out of, in the order that it meets them.
+pub fn cells_crossed(from: Point, to: Point) -> List<Cell> {
+  var met = List<(F64, Cell)>()
+  for cell in Hen.all.flat_map(hen => hen.row()) {
+    points = corners(cell)
+    crossings =
+      List.filled_by(points.size, i => crossing(from, to, points[i], points[(i + 1) % points.size]))
+    if crossings.filter_map(it => it).min() is some(first) { met.push((first, cell)) }
+  }
+
+  met.sorted_by(it => it.0).map(it => it.1)
+}
+
+// How far along a line it crosses an edge, from 0 to 1. A corner that's right on the line counts as
+// being to one side, so a line that runs between two cells is in one of them.
+fn crossing(from: Point, to: Point, corner: Point, next_corner: Point) -> F64? {
+  if (side(from, to, corner) > 0.0) == (side(from, to, next_corner) > 0.0) { return none }
+  (before, after) = (side(corner, next_corner, from), side(corner, next_corner, to))
+  if (before > 0.0) == (after > 0.0) { none } else { before / (before - after) }
+}
+
+// This grows with a point's distance from a line, and is negative on one side of it.
+fn side(from: Point, to: Point, point: Point) -> F64 {
+  (to.x - from.x) * (point.y - from.y) - (to.y - from.y) * (point.x - from.x)
 }
 
 // A box with round corners, drawn by hand.
