@@ -29,6 +29,7 @@ Serve it over https or from localhost. Anywhere else a browser has no audio thre
 - Cold only muffles. A cold egg can still crack and hatch.
 - The hatchling sings every chalked cell, cracked or not, and you can go on editing.
 - Hiding the tab or pressing New egg pauses the tune, so that nothing cracks unseen. After any pause, Play sounds the next beat at once.
+- A note is spelled by its degree in the scale and key, or by its plain name where that would need a double sharp or flat. The blue note is a flat fifth, and the whole-tone scale has a sharp fourth, fifth and sixth. The octave goes with the letter, so C♭5 sounds as B4.
 - If you change a hen's voice while it's paused, she tries it out. No other note comes from anything but chalk.
 - Until the sound has loaded, the hens wait and you can go on editing. If it won't start they mime, and it's tried again at the next Play.
 - A stroke marks every cell on the straight lines between the places where the mouse is reported, even off the egg, in the order that it meets them.
@@ -56,7 +57,7 @@ A save's limits are checked each time that it's read, and a page that opens on o
 
 The rest is only tested.
 
-- **The sound.** Every scale and key is compared with notes that are spelled by hand. Tests measure the samples: each row's pitch in each kind of call, each voice's loudness, the sample on which a note begins, and the dragon's growth. In both channels they measure the headroom, and the muffling and the volume as those change during a tune. They can't say whether it sounds good.
+- **The sound.** Every scale is compared with notes that are spelled by hand, and in every key each name is read back to its pitch and its degree. Tests measure the samples: each row's pitch in each kind of call, each voice's loudness, the sample on which a note begins, and the dragon's growth. In both channels they measure the headroom, and the muffling and the volume as those change during a tune. They can't say whether it sounds good.
 - **The page.** That a press marks the right cell, and that the picture, the gauges and the next sixteen beats match the egg. Page tests run without sound, on a simulated clock.
 - **The two together.** The scripts in test/ play the built page in real time, one browser at a time.
 

@@ -67,8 +67,29 @@ pub fn Settings.pitch(self, hen: Hen) -> Int {
 
 pub fn Settings.hertz(self, hen: Hen) -> F64 { 440.0 * (F64(@pitch(hen) - 69) / 12.0).exp2() }
 
+// Each note's degree, in the order of `semitones`. The key's own letter is the first degree.
+table degrees(scale: Scale) -> [Int; 7] {
+  :pentatonic or :hirajoshi   => [1, 2, 3, 5, 6, 8, 9]
+  :minor_pentatonic           => [1, 3, 4, 5, 7, 8, 10]
+  :major or :dorian or :hijaz => [1, 2, 3, 4, 5, 6, 7]
+  :blues                      => [1, 3, 4, 5, 5, 7, 8]
+  :whole_tone                 => [1, 2, 3, 4, 5, 6, 8]
+}
+
+const naturals: [Tonic; 7] = [:c, :d, :e, :f, :g, :a, :b]
+
+// An octave's number goes with the letter, so C♭5 is the same note as B4.
 pub fn Settings.note_name(self, hen: Hen) -> Text {
   pitch = @pitch(hen)
+  first =
+    naturals.find_where(it => @tonic.title.starts_with(it.title)) else panic("a key has no letter")
+  letter = naturals[(first + degrees(@scale)[Hen.all.size - 1 - Int(hen)] - 1) % naturals.size]
+  for (sign, semitones) in [("♭", -1), ("", 0), ("♯", 1)] {
+    natural = pitch - semitones
+    if natural % 12 == Int(letter) { return "{letter.title}{sign}{natural / 12 - 1}" }
+  }
+
+  // Her degree would need a double sharp or flat.
   "{Tonic.all[pitch % 12].title}{pitch / 12 - 1}"
 }
 
