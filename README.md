@@ -25,7 +25,7 @@ Serve it over https or from localhost. Anywhere else a browser has no audio thre
 - A clash cracks one cell, however many hens are in it. It's the turn of the hen with the fewest cracks, and in a tie, of the higher row.
 - Late chalk waits. That's new chalk on an uncracked cell, while the tune is playing and before the egg has hatched, which its hen reaches on one of the next three beats just as another hen is due to sit. She walks over it once, as over an empty cell, and it then becomes ordinary. Only that walk or a rubbing out ends the wait, so it outlasts a pause, its rival and the hatching. Chalking over chalk changes nothing. A note over the egg says why it's waiting, until three seconds after the last wait ends.
 - Play doesn't count in. Chalk that's made during a pause never waits, so a cell that shows 1 then cracks as Play is pressed.
-- Scrolling doesn't pause the tune.
+- Scrolling doesn't pause the tune. On a phone, Play or Pause stays in a bar at the top, and if it's held sideways, the whole egg stays in sight too.
 - Cold only muffles. A cold egg can still crack and hatch.
 - The hatchling sings every chalked cell, cracked or not, and you can go on editing.
 - Hiding the tab or pressing New egg pauses the tune, so that nothing cracks unseen. After any pause, Play sounds the next beat at once.

@@ -69,18 +69,43 @@ button.primary { min-height: 3rem; background: var(--yolk); color: var(--slate);
   .telling .alert { grid-column: 1 / -1 }
 }
 
-@media (max-width: 40rem) {
-  main { grid-template: "telling" "stage" "gauges" "choices" / minmax(0, 1fr) }
+/* A phone, held either way. The title and Play stay in a bar at the top as the rest scrolls. */
+@media (max-width: 40rem), (max-width: 68rem) and (max-height: 32rem) {
+  :root { --bar-left: 0px; --title-width: 7.5rem; scroll-padding-top: 5rem }
+  main { grid-template: "telling" "stage" "gauges" "choices" / minmax(0, 1fr); padding-top: 4.8rem }
 
-  .telling { grid-template-columns: 7.5rem 1fr; column-gap: .8rem; font-size: .95rem }
-  .telling h1 { grid-row: 1 }
-  .telling p { grid-column: 1 / -1 }
-  .transport { grid-area: 1 / 2 }
+  .telling { grid-template-columns: 1fr; font-size: .95rem }
+  .telling h1 { position: fixed; top: 2.1rem; left: calc(var(--bar-left) + 1rem); z-index: 3; width: var(--title-width); translate: 0 -50% }
+  .transport {
+    position: fixed;
+    inset: 0 0 auto var(--bar-left);
+    z-index: 2;
+    padding: .6rem 1rem .6rem calc(var(--title-width) + 1.8rem);
+    background: var(--slate);
+    box-shadow: 0 .4rem .4rem -.2rem var(--slate);
+  }
   .transport .primary { padding-inline: .5rem; font-size: 1.05rem }
   .gauges { grid-template-columns: 1fr 1fr }
 
   /* The egg fills the width so that a finger fits its cells, even though that crops the wings. */
   .stage { margin-inline: calc(-1rem - 15vw) }
+}
+
+/* Held sideways, the egg fills the height and stays put, and the rest scrolls beside it. */
+@media (max-width: 68rem) and (max-height: 32rem) and (orientation: landscape) {
+  :root { --bar-left: min(100dvh, 46vw); --title-width: min(7.5rem, 15vw) }
+  main { grid-template: "telling" "gauges" "choices" / minmax(0, 1fr); padding-left: calc(var(--bar-left) + 1rem) }
+
+  .stage {
+    position: fixed;
+    top: -3dvh;
+    left: calc(var(--bar-left) / 2 - 50dvh);
+    width: 100dvh;
+    margin: 0;
+    pointer-events: none;
+    --note-top: 3.5dvh;
+    --note-size: .8rem;
+  }
 }
 
 @media (prefers-reduced-motion: reduce) {

@@ -2,7 +2,7 @@
 .narration { min-height: var(--narration-height, 5.4em); margin: 0; line-height: 1.35 }
 
 /* It lies over the tip of the egg, where there are no cells. */
-.waiting-note { position: absolute; inset: 0 0 auto; z-index: 1; pointer-events: none }
+.waiting-note { position: absolute; inset: var(--note-top, 0) 0 auto; z-index: 1; pointer-events: none }
 .waiting-note p {
   max-width: 15rem;
   margin: 0 auto;
@@ -10,7 +10,7 @@
   border: 1px dashed var(--dust);
   border-radius: 8px;
   background: var(--slate);
-  font-size: .95rem;
+  font-size: var(--note-size, .95rem);
   line-height: 1.15;
   text-align: center;
 }
