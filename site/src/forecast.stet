@@ -22,6 +22,18 @@ pub view Forecast() {
       <rect class="soon" width={warning_beats * column_width} height={height} rx="7"/>
       for index, beat in @beats key beat.number { <Column index={index} beat={beat}/> }
     </svg>
+    <Key/>
+  </div>
+}
+
+// Like the picture that it explains, it's of no use to a screen reader.
+view Key() {
+  <div class="key" aria-hidden="true">
+    <span>
+      <i class="dot"></i>{if henhouse.latest.egg.is_hatched() { "Song" } else { "Cluck" }}
+    </span>
+    <span><i class="ring"></i>"Growl"</span>
+    <span><i class="bar"></i>"Clash"</span>
   </div>
 }
 

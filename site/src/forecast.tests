@@ -25,3 +25,9 @@ test "it shows the coming beats, with a clash and the growls that will follow" {
   expect coming(tab, "growl") == ". . . . . . . . . . . . P . . ."
   expect tab.is_visible("Clash in 8") and tab.count(css("#coming-8 .clash")) == 1
 }
+
+test "a key says what the dots, the rings and the red bars are" {
+  tab = open_tab("/")
+  meanings = ["dot", "ring", "bar"].flat_map(mark => tab.texts(css(".key span:has(.{mark})")))
+  expect meanings == ["Cluck", "Growl", "Clash"]
+}
