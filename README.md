@@ -73,6 +73,7 @@ The rest is only tested.
 | interruptions | A hidden tab or a lost speaker pauses the tune, and the hens mime if the audio thread won't load. |
 | sound_returns | Whichever step of starting the sound fails, a later Play gets it back. |
 | strokes | Random strokes mark just the cells that the browser finds along them, in five sizes of window. |
+| hatched_cells | In a screenshot of a hatched egg, every empty cell's edge stands out. |
 | motion | Just the threatened cells shake, a hop takes one beat, and no hen hides a countdown. |
 
 ## The code

@@ -28,6 +28,7 @@
 .nest path:nth-child(4n) { stroke: #f5e3a6; stroke-width: 2 }
 
 .fissures { stroke: #ffc58a; stroke-width: 2.2; stroke-linejoin: miter; opacity: .8 }
+.thin ~ .fissures { opacity: .3; transition: opacity 2s }
 
 .shard { fill: var(--chalk); opacity: 0; animation: scatter var(--beat) ease-out }
 @keyframes scatter { from, 60% { opacity: 1 } to { translate: 120px 0; rotate: 200deg } }

@@ -3,6 +3,11 @@
 .marks { pointer-events: none; transform-box: fill-box; transform-origin: center }
 
 .border { stroke: currentColor; stroke-width: 2; stroke-opacity: .5; fill: currentColor; fill-opacity: .04 }
+
+/* Once it has hatched, an edge is bright on a dark band, which shows on both the scales and the eye. */
+.casing { stroke: #170404; stroke-width: 6.5; stroke-opacity: .8 }
+.casing + .border { stroke-width: 2.5; stroke-opacity: 1 }
+
 .cell[aria-checked="true"] .border { stroke-opacity: 1; fill-opacity: .2 }
 .cell:focus-visible .area { stroke: white; stroke-width: 5 }
 @media (hover: hover) {

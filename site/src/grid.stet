@@ -4,6 +4,8 @@ import ./henhouse
 import ./hens { Cell, Hen }
 import ./shell
 
+live is_hatched = henhouse.egg.is_hatched()
+
 pub view Grid() {
   for hen in Hen.all {
     <g role="group" aria-label="{hen.title}'s row" style.color={hen.color}>
@@ -17,6 +19,7 @@ view Patch(cell: Cell) {
   live is_waiting = henhouse.latest.egg.waiting.has(cell)
   live look = henhouse.look(cell)
   live is_cracked = henhouse.egg.cracked.has(cell)
+  live edge = if @is_cracked { shell.hole(cell) } else { shell.border(cell) }
   live warning = henhouse.warning(cell)
   live is_sounding = henhouse.scene.heard?.sounds(cell) else false
   live condition = match @warning {
@@ -54,15 +57,14 @@ view Patch(cell: Cell) {
   >
     <path class="area" d={shell.area(cell)}/>
     <g class="marks">
-      <path class="border" d={if @is_cracked { shell.hole(cell) } else { shell.border(cell) }}/>
+      if @is_hatched { <path class="casing" d={@edge}/> }
+      <path class="border" d={@edge}/>
       if @look is not :empty { <Chalk cell={cell} is_rubbed_out={@look is :fading}/> }
     </g>
   </g>
 }
 
 view Chalk(cell: Cell, is_rubbed_out: Bool) {
-  live is_hatched = henhouse.egg.is_hatched()
-
   <g class="chalk" class.shrunk={@is_hatched}>
     if @is_hatched { <path class="shadow" d={shell.scribble(cell)}/> }
     <path
