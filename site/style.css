@@ -92,7 +92,7 @@ button.primary { min-height: 3rem; background: var(--yolk); color: var(--slate);
 }
 
 /* Held sideways, the egg fills the height and stays put, and the rest scrolls beside it. */
-@media (max-width: 68rem) and (max-height: 32rem) and (orientation: landscape) {
+@media (max-width: 68rem) and (max-height: 32rem) and (min-aspect-ratio: 8 / 5) {
   :root { --bar-left: min(100dvh, 46vw); --title-width: min(7.5rem, 15vw) }
   main { grid-template: "telling" "gauges" "choices" / minmax(0, 1fr); padding-left: calc(var(--bar-left) + 1rem) }
 
@@ -102,6 +102,7 @@ button.primary { min-height: 3rem; background: var(--yolk); color: var(--slate);
     left: calc(var(--bar-left) / 2 - 50dvh);
     width: 100dvh;
     margin: 0;
+    clip-path: inset(0 calc(50dvh - var(--bar-left) / 2));
     pointer-events: none;
     --note-top: 3.5dvh;
     --note-size: .8rem;

@@ -60,7 +60,7 @@ fn is_in_sight(box: BoundingBox, width: Int, height: Int) -> Bool {
 test "however a phone is scrolled, the tune goes on, Pause stays in sight, and all can be reached" {
   set_time_limit(180s)
   tab = open_tab("/")
-  (width, height) = each((390, 740), (320, 568), (844, 390), (568, 320))
+  (width, height) = each((390, 740), (320, 568), (844, 390), (568, 320), (600, 500))
   tab.set_frame_rate(4)
   tab.resize(width, height)
   tab.click("Play")
