@@ -2,7 +2,7 @@
 
 A sequencer in the shape of a chalk egg. Seven hens pace rows of 5 to 11 cells, and cluck where you chalk. When two sit on the same beat they squawk, a cell cracks, and a little more dragon gets out. At the 21st crack its eye opens, and it sings your loop alone. The page synthesizes every sound itself.
 
-- **Press a cell** to chalk it or rub it out. With a mouse you can drag across several.
+- **Press a cell** to chalk it or rub it out. With a mouse you can drag across several, in any direction.
 - **A red, trembling cell** is counting down to a clash. Rub it out to save it, or let it crack.
 - **Faint chalk** came too late to warn of its clash, so it waits a lap.
 - **Keep a sound on one beat in three,** or the egg cools and everything is muffled.
@@ -45,7 +45,7 @@ These are proved, for every egg and every call that returns. The claims are in p
 - **What's chalked is what plays.** A row is silent on a beat exactly when its cell has no chalk, or chalk that's waiting. Otherwise it clucks if its hen sits alone, squawks if she has company, growls if the cell is cracked, and sings if the egg has hatched. For every such call the synth starts a tone of that kind, and gives it that row's note. The scales' notes, and turning a tone into samples, are only tested.
 - **Just late chalk waits,** by the rule above, and it's passed over exactly once unless it's rubbed out first. Until then it gives no warmth, never trembles, and is no company for another hen.
 - **Cracks come only from clashes,** and every clash cracks exactly one of its own cells, that of the hen whose turn it is. No beat or edit mends a crack, and there are none after the 21st.
-- **Every clash is warned of.** Left alone, a cell counts down 4, 3, 2, 1 and then squawks, unless the egg hatches first. None squawks or cracks unless its count had reached 1. While it's playing, no chalk, rubbing out or setting starts a count below 4 or changes its number. So a cell that squawks has counted all four, unless it has been trembling since Play was pressed. A 4 that new chalk starts lasts only for what's left of that beat. Drawing the count is only tested.
+- **Every clash is warned of.** Left alone, a cell counts down 4, 3, 2, 1 and then squawks, unless the egg hatches first. None squawks or cracks unless its count had reached 1. While it's playing, no chalk, rubbing out or setting starts a count below 4 or changes its number. So a cell that squawks has counted all four, unless it has been trembling since Play was pressed. A 4 that new chalk starts lasts only for what's left of that beat. Drawing the count is only tested, and so is pausing when another tab's save would start one partway.
 - **A quick hand saves a cell.** Once the sequencer hears that it's rubbed out, it stops counting and doesn't crack, and no other cell begins to count because of that. The trip between the page and the audio thread is only tested. It took up to about 30 ms when measured, however slow the speakers were, so a press in the last 30 ms of a 1 can be too late. A page that's stalled adds to that.
 - **A press shows, and the picture doesn't lie.** However far behind the picture is, a cell's look changes once the sequencer has heard the press. It's never ordinary chalk where a hen is shown silent, nor empty where she's shown to sound, and it's faint only if it's waiting or she's shown or about to be shown on it. Drawing each look, and how soon it shows, are only tested.
 - **Nothing else changes the egg.** The sequencer changes it only by a beat, by a mark on one cell, or by laying a new one. A setting changes just itself, and leaves the chalk, the cracks and the warmth alone. That each control sends the right command is only tested, and so is replacing the sequencer with another tab's save.
@@ -58,7 +58,7 @@ A save's limits are checked each time that it's read, and a page that opens on o
 The rest is only tested.
 
 - **The sound.** Every scale is compared with notes that are spelled by hand, and in every key each name is read back to its pitch and its degree. Tests measure the samples: each row's pitch in each kind of call, each voice's loudness, the sample on which a note begins, and the dragon's growth. In both channels they measure the headroom, and the muffling and the volume as those change during a tune. They can't say whether it sounds good.
-- **The page.** That a press marks the right cell, and that the picture, the gauges and the next sixteen beats match the egg. Page tests run without sound, on a simulated clock.
+- **The page.** That a press marks the right cell, and that the picture, the gauges and the next sixteen beats match the egg. That the egg and Play fit the screen, and that everything can be reached as a phone's is scrolled, though no real phone was tried. Page tests run without sound, on a simulated clock.
 - **The two together.** The scripts in test/ play the built page in real time, one browser at a time.
 
 | Script | What it checks |
