@@ -7,6 +7,8 @@ A sequencer in the shape of a chalk egg. Seven hens pace rows of 5 to 11 cells, 
 - **Faint chalk** came too late to warn of its clash, so it waits a lap.
 - **Keep a sound on one beat in three,** or the egg cools and everything is muffled.
 - **Choose** the scale, the key, the tempo and each hen's voice. New egg starts again from one of four tunes.
+- **Replay** plays the egg's life again. Slide to any position, and carry on from there if you like.
+- **Copy link** copies an address that holds the whole life.
 - **By keyboard,** P plays and pauses, the arrows move over the egg, and Enter or Space chalks.
 
 It's written in Stet, whose pages are experimental. It has been tried only in Chromium. It needs Node 22.15 or later, and its tests need Chromium too.
@@ -18,6 +20,17 @@ It's written in Stet, whose pages are experimental. It has been tried only in Ch
 
 Serve it over https or from localhost. Anywhere else a browser has no audio thread to give it, so the hens mime, and the page says so.
 
+## The egg's life
+
+- An egg remembers each beat since it was laid, with its chalk, waits, scale, key, voices and tempo, but not the volume or the length of pauses. Position N is the egg after N beats, with every change made before the next.
+- The life is saved with the egg. New egg starts an empty one, and an old save starts one as it stands. It's full at 3,000 beats: the last position stays as that beat left it, the page says so, and the egg plays on unremembered.
+- Replay pauses your egg and plays its life from position 0. The gap before each beat goes by that beat's tempo, and the next sixteen beats stop at the end. It pauses there, and Play starts it again. Hiding the tab pauses it too.
+- The slider marks the cracks and the hatching. Moving it pauses, and starts no note.
+- In a replay the cells, the settings and New egg are locked, but the volume isn't. It holds the life as it was when it opened, so it neither disturbs another window nor is disturbed by one.
+- Back to my egg shows your newest egg, paused. Carry on from here asks first, and then lays the shown position as your egg, with its settings and its life up to there. Nothing else in a replay or a link changes your egg or its life.
+- A link needs nothing on a server, and copying one doesn't pause. If the browser won't copy, the address is shown. A life of 300 beats and 100 marks fits in 2,000 characters.
+- A link opens as a replay, paused at position 0. One that's cut short, unreadable or beyond the limits is refused whole, and your own egg opens.
+
 ## Where the brief was silent
 
 - A hen doesn't sit on a crack, so the dragon never clashes with anyone. To hatch most eggs, you have to keep chalking.
@@ -27,7 +40,7 @@ Serve it over https or from localhost. Anywhere else a browser has no audio thre
 - Play doesn't count in. Chalk that's made during a pause never waits, so a cell that shows 1 then cracks as Play is pressed.
 - Scrolling doesn't pause the tune. On a phone, Play or Pause stays in a bar at the top, and if it's held sideways, the whole egg stays in sight too.
 - Cold only muffles. A cold egg can still crack and hatch.
-- The hatchling sings every chalked cell, cracked or not, and you can go on editing.
+- The hatchling sings every chalked cell, cracked or not, and you can go on editing. The key to the next sixteen beats then has only Song.
 - Hiding the tab or pressing New egg pauses the tune, so that nothing cracks unseen. After any pause, Play sounds the next beat at once.
 - A note is spelled by its degree in the scale and key, or by its plain name where that would need a double sharp or flat. The blue note is a flat fifth, and the whole-tone scale has a sharp fourth, fifth and sixth. The octave goes with the letter, so C♭5 sounds as B4.
 - If you change a hen's voice while it's paused, she tries it out. No other note comes from anything but chalk.
