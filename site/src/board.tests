@@ -54,7 +54,8 @@ test "the picture follows an egg that's edited on every beat, before and after i
     expect are_just(tab, ".trembling", cell => egg.beats_to_clash(cell) is not none)
     counts = Hen.all.flat_map(hen => hen.row().filter_map(cell => egg.beats_to_clash(cell)))
     expect tab.texts(css(".countdown")) == counts.map(count => "{count}")
-    expect tab.has_text(css(".key"), if egg.is_hatched() { "Song" } else { "Cluck" })
+    key = tab.texts(css(".key span")).join(", ")
+    expect key == (if egg.is_hatched() { "Song" } else { "Cluck, Growl, Clash" })
     for hen in Hen.all {
       pose = match beat.call(hen) {
         :song => ".flame.singing"

@@ -29,11 +29,13 @@ pub view Forecast() {
 // Like the picture that it explains, it's of no use to a screen reader.
 view Key() {
   <div class="key" aria-hidden="true">
-    <span>
-      <i class="dot"></i>{if henhouse.latest.egg.is_hatched() { "Song" } else { "Cluck" }}
-    </span>
-    <span><i class="ring"></i>"Growl"</span>
-    <span><i class="bar"></i>"Clash"</span>
+    if henhouse.latest.egg.is_hatched() {
+      <span><i class="dot"></i>"Song"</span>
+    } else {
+      <span><i class="dot"></i>"Cluck"</span>
+      <span><i class="ring"></i>"Growl"</span>
+      <span><i class="bar"></i>"Clash"</span>
+    }
   </div>
 }
 
