@@ -42,3 +42,8 @@ pub fn Cell.wait_from(self, beat: Int) -> Int {
   ahead = @step - @hen.cell_on(beat).step
   if ahead < 0 { ahead + @hen.row_length } else { ahead }
 }
+
+pub const cell_count = 56
+
+// Every cell, row by row from the top left.
+pub const all_cells: List<Cell> = Hen.all.flat_map(hen => hen.row())
