@@ -17,6 +17,11 @@ claim every a: Hen {
   every b: Hen { a == b or a.row_length != b.row_length }
 }
 
+// After this many beats, all the hens are back where they started.
+pub const full_cycle = 27_720
+
+claim every hen: Hen { full_cycle % hen.row_length == 0 }
+
 // One cell of the egg. `step` counts from the left of the hen's row.
 pub data Cell { hen: Hen, step: Int } where 0 <= step < hen.row_length
 

@@ -24,6 +24,15 @@ pub data Position {
   tempo: Tempo,
 } where patches.size == cell_count and cracks_in(patches) <= cracks_to_hatch
 
+pub const blank = Position {
+  patches: List.filled(cell_count, Patch.empty),
+  warmth: 0,
+  scale: :pentatonic,
+  tonic: :c,
+  voices: [:cluck; 7],
+  tempo: 60,
+}
+
 pub fn cracks_in(patches: [Patch]) -> Int { patches.count(patch => patch.is_cracked) }
 
 pub fn Position.new(egg: Egg, settings: Settings) -> Position {

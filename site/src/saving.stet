@@ -1,15 +1,10 @@
 // What's kept in the browser between visits. Its limits are tested as it's read back.
 import json { Json }
 import ./egg { Egg, cracks_to_hatch }
-import ./hens { Cell, Hen }
+import ./hens { Cell, Hen, full_cycle }
 import ./sequencer { Scene, Sequencer }
 import ./settings { Settings }
 import ./warmth { Warmth }
-
-// After this many beats, all the hens are back where they started.
-const full_cycle = 27_720
-
-claim every hen: Hen { full_cycle % hen.row_length == 0 }
 
 pub data Saved {
   chalked: Set<Cell>,
