@@ -18,7 +18,7 @@ html, body { background: var(--slate) }
 
 main {
   display: grid;
-  grid-template: "telling stage choices" auto "gauges stage choices" auto / 16.5rem minmax(0, 100dvh) 15.5rem;
+  grid-template: "telling stage choices" auto "memory stage choices" min-content "gauges stage choices" auto / 16.5rem minmax(0, 100dvh) 15.5rem;
   align-items: center;
   justify-content: center;
   gap: 1.3rem .5rem;
@@ -30,6 +30,7 @@ main {
 }
 
 .telling { grid-area: telling; align-self: end; display: grid; gap: .8rem }
+.memory { grid-area: memory }
 .gauges { grid-area: gauges; align-self: start; display: grid; gap: 1.1rem }
 .choices { grid-area: choices; display: grid; gap: 1.1rem }
 .stage { grid-area: stage }
@@ -56,7 +57,7 @@ button.primary { min-height: 3rem; background: var(--yolk); color: var(--slate);
 
 @media (max-width: 68rem) {
   main {
-    grid-template: "telling telling" "stage stage" "gauges choices" / minmax(0, 22rem) minmax(0, 22rem);
+    grid-template: "telling telling" "stage stage" "memory choices" auto "gauges choices" 1fr / minmax(0, 22rem) minmax(0, 22rem);
     align-items: start;
     align-content: start;
     gap: .8rem 2.5rem;
@@ -72,7 +73,7 @@ button.primary { min-height: 3rem; background: var(--yolk); color: var(--slate);
 /* A phone, held either way. The title and Play stay in a bar at the top as the rest scrolls. */
 @media (max-width: 40rem), (max-width: 68rem) and (max-height: 32rem) {
   :root { --bar-left: 0px; --title-width: 7.5rem; scroll-padding-top: 5rem }
-  main { grid-template: "telling" "stage" "gauges" "choices" / minmax(0, 1fr); padding-top: 4.8rem }
+  main { grid-template: "telling" "stage" "memory" "gauges" "choices" / minmax(0, 1fr); padding-top: 4.8rem }
 
   .telling { grid-template-columns: 1fr; font-size: .95rem }
   .telling h1 { position: fixed; top: 2.1rem; left: calc(var(--bar-left) + 1rem); z-index: 3; width: var(--title-width); translate: 0 -50% }
@@ -94,7 +95,7 @@ button.primary { min-height: 3rem; background: var(--yolk); color: var(--slate);
 /* Held sideways, the egg fills the height and stays put, and the rest scrolls beside it. */
 @media (max-width: 68rem) and (max-height: 32rem) and (min-aspect-ratio: 8 / 5) {
   :root { --bar-left: min(100dvh, 46vw); --title-width: min(7.5rem, 15vw) }
-  main { grid-template: "telling" "gauges" "choices" / minmax(0, 1fr); padding-left: calc(var(--bar-left) + 1rem) }
+  main { grid-template: "telling" "memory" "gauges" "choices" / minmax(0, 1fr); padding-left: calc(var(--bar-left) + 1rem) }
 
   .stage {
     position: fixed;

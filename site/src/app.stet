@@ -5,6 +5,7 @@ import ./board { Board }
 import ./choices { Choices }
 import ./forecast { Forecast }
 import ./henhouse
+import ./memory { Memory }
 import ./new_egg { NewEgg }
 import ./speakers { BrowserSpeakers, Speakers }
 import ./story { Gauges, Narration, WaitingNote }
@@ -33,6 +34,7 @@ view Page() {
         </p>
       }
     </div>
+    <div class="memory"><Memory/></div>
     <div class="stage"><Board/><WaitingNote/></div>
     <div class="gauges"><Gauges/><Forecast/></div>
     <div class="choices"><Choices/></div>

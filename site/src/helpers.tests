@@ -1,5 +1,9 @@
-import test_tabs { BrowserTab, css }
+import json
+import test_tabs { BrowserTab, css, open_tab, wait }
 import ./hens { Cell, Hen }
+import ./life { Life }
+import ./saving { Saved, packed_life }
+import ./sequencer { Scene }
 import ./speakers { Speakers }
 
 pub data NoSpeakers {}
@@ -35,3 +39,32 @@ pub fn chalked(tab: BrowserTab) -> Text { cells(tab, " .scribble") }
 pub const first_tune = "Pip 5, Dot 4, Olive 9, Mabel 2, Iris 8, Rosie 6, Bertha 1"
 
 pub const slot_key = "whose-turn-on-the-egg"
+
+// Opens the page on a save of this life, at its last position.
+pub fn open_on(life: Life, browser: Str = "tab") -> BrowserTab {
+  settings = life.positions[life.beats()].settings(80)
+  save = Saved(Scene { egg: life.egg_at(life.beats()), settings }, life: packed_life(life))
+  tab = open_tab("/", browser: browser)
+  tab.store(:unsent, slot_key, json.encode(save))
+  tab.reload()
+  tab.set_frame_rate(10)
+  tab
+}
+
+pub fn saved_in(tab: BrowserTab) -> Saved {
+  text = tab.stored(:unsent, slot_key) else panic("nothing was saved")
+  json.try_decode<Saved>(text) else panic("the save can't be read")
+}
+
+// Plays some beats and pauses. The tab has ten frames a second.
+pub fn play_beats(tab: BrowserTab, count: Int, each_one: Duration = 400ms) {
+  tab.click("Play")
+  wait(each_one * (count - 1) + 300ms)
+  tab.click("Pause")
+}
+
+pub fn lay(tab: BrowserTab, tune: Str) {
+  tab.set_frame_rate(10)
+  tab.click("New egg")
+  tab.click(tune)
+}

@@ -7,8 +7,9 @@ import browser
 import sound
 import storage
 import ./hens { Cell }
+import ./life { Life }
 import ./looks { Look, look_of }
-import ./saving { Saved }
+import ./saving { Saved, packed_life }
 import ./sequencer { Change, Command, Scene, Sequencer, longest_stretch, sample_rate }
 import ./settings { Settings }
 import ./speakers { Speakers }
@@ -37,6 +38,10 @@ var output = Output.not_started
 // The sequencer, or once that's handed over, the last copy of it that came back.
 var newest = @saved.value.restore()
 var is_handed_over = false
+
+// The beats that led to that one. The page remembers them, so the audio thread has no more to do.
+pub var life = @saved.value.restore_life()
+var packed = @saved.value.life
 
 // The scenes before that one which slow speakers haven't got past, from the oldest.
 var held: List<Scene> = []
@@ -67,10 +72,27 @@ pub fn send(command: Command) {
   @asked.obey(command)
   if command is :play | :change(:voice(_, _)) { start_sound() }
   if @is_handed_over { return @outbox.push(command) }
-  @newest.obey(command)
+  obey_here(command)
 
   // The audio thread hears a voice again, so that the hen still tries it out.
   if @output is :aloud(_) and command is :change(:voice(_, _)) { @outbox.push(command) }
+}
+
+fn obey_here(command: Command) {
+  @newest.obey(command)
+  if command is :lay(_) { keep(Life {}) }
+}
+
+// No change comes between beats unless the page sends it, so `before` is all that's needed.
+fn remember(before: Scene, beats: Size) {
+  if beats == 0 or @life.is_full() { return }
+  @life.remember(before.egg, before.settings, beats)
+  @packed = packed_life(@life)
+}
+
+fn keep(take other: Life) {
+  @packed = packed_life(other)
+  @life = other
 }
 
 pub fn change(what: Change) { send(:change(what)) }
@@ -111,7 +133,7 @@ action go_silent() {
 // Makes `newest` the sequencer again, in place of the audio thread's.
 fn take_back() {
   @is_handed_over = false
-  for command in replace(edit @outbox, []) { @newest.obey(command) }
+  for command in replace(edit @outbox, []) { obey_here(command) }
 }
 
 task play_aloud {
@@ -142,6 +164,12 @@ task play_aloud {
     // If the page took the sequencer back meanwhile, this reply is out of date.
     if not @is_handed_over { continue }
     @outbox.remove_range(0, commands.size)
+    if commands.any(command => command is :lay(_)) {
+      keep(Life {})
+    } else {
+      remember(@latest, reply.scene.egg.next_beat - @latest.egg.next_beat)
+    }
+
     if reply.scene != @latest {
       // What's done during a pause has no sound to wait for.
       delay = if @latest.is_playing or reply.scene.is_playing { lag(context) } else { 0ms }
@@ -176,16 +204,17 @@ task play_silently {
   loop {
     now = await Window.next_frame()
     samples = ((now - last_frame) * F64(sample_rate) / 1000.0).round()
-    _ = @newest.pass(samples.to_int_clamped(0, longest_stretch))
+    before = @latest
+    if @newest.pass(samples.to_int_clamped(0, longest_stretch)) is not none { remember(before, 1) }
     last_frame = now
   }
 }
 
 task save {
-  restart on @latest
+  restart on @latest, @packed
 
   // Writing back what another tab saved could undo what that tab has done since.
-  current = Saved(@latest)
+  current = Saved(@latest, life: @packed)
   if current != @saved.value { @saved.set(current) }
 }
 
@@ -198,6 +227,7 @@ fn follow_save() {
     and @latest.heard is none
     and not springs_a_clash(@latest.egg, restored.scene.egg)
   @newest = restored
+  if found.life != @packed { (@life, @packed) = (found.restore_life(), found.life) }
   if keeps_play { @newest.obey(:play) }
   take_back()
   @asked = @newest

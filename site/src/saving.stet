@@ -2,10 +2,13 @@
 import json { Json }
 import ./egg { Egg, cracks_to_hatch }
 import ./hens { Cell, Hen, full_cycle }
+import ./life { Life }
+import ./packing
 import ./sequencer { Scene, Sequencer }
 import ./settings { Settings }
 import ./warmth { Warmth }
 
+// `life` is kept packed, so that a press costs little however long that is.
 pub data Saved {
   chalked: Set<Cell>,
   waiting: Set<Cell> = Set(),
@@ -13,6 +16,7 @@ pub data Saved {
   next_beat: Int,
   warmth: Warmth,
   settings: Settings,
+  life: Text = "",
 }
   where cracked.size <= cracks_to_hatch
     and 0 <= next_beat < full_cycle
@@ -20,7 +24,7 @@ pub data Saved {
 
 pub Saved is Json
 
-pub fn Saved.new(scene: Scene) -> Saved {
+pub fn Saved.new(scene: Scene, life: Str = "") -> Saved {
   Saved {
     chalked: scene.egg.chalked,
     waiting: scene.egg.waiting,
@@ -28,12 +32,21 @@ pub fn Saved.new(scene: Scene) -> Saved {
     next_beat: scene.egg.next_beat.floor_mod(full_cycle),
     warmth: scene.egg.warmth,
     settings: scene.settings,
+    life,
   }
 }
 
 pub fn Saved.restore(self) -> Sequencer {
   Sequencer(Egg.restore(@chalked, @cracked, @next_beat, @warmth, waiting: @waiting), @settings)
 }
+
+// A life with no beats is just the egg as it stands, as in a save from before there were lives.
+pub fn packed_life(life: Life) -> Text {
+  if life.beats() == 0 { "" } else { packing.pack(life) }
+}
+
+// A damaged life isn't worth losing the egg for, so that starts again too.
+pub fn Saved.restore_life(self) -> Life { packing.unpack(@life) else Life {} }
 
 // This stops short of the JSON and the browser's storage, which henhouse.tests covers.
 pub proof fn a_save_brings_back_the_same_egg_paused(scene: Scene, hen: Hen) {
