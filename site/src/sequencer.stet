@@ -133,6 +133,17 @@ pub fn Sequencer.pass(edit self, samples: Samples) -> Beat? {
   @scene.heard
 }
 
+// Whether a beat would fall in this much time.
+pub fn Sequencer.is_due(self, samples: Samples) -> Bool {
+  @scene.is_playing and @countdown < samples * @scene.settings.tempo
+}
+
+// Only a replay calls this, to put in the changes that were made after a beat.
+pub fn Sequencer.turn_to(edit self, take egg: Egg, settings: Settings) {
+  @scene.egg = egg
+  @scene.settings = settings
+}
+
 // How far the tune has got. Each sample adds the tempo, and a beat is a minute's samples.
 pub spec fn progress(sequencer: Sequencer) -> Int {
   sequencer.scene.egg.next_beat * 60 * 48_000 - sequencer.countdown

@@ -1,6 +1,8 @@
 // All that runs on the audio thread: the sequencer, and the sound of its beats.
 import ./egg { Beat, cracks_to_hatch }
 import ./hens { Hen }
+import ./life { Life }
+import ./replay
 import ./reverb { Reverb }
 import ./sequencer { Command, Scene, Sequencer, progress }
 import ./signal { LowPass, Noise, saturate }
@@ -30,6 +32,7 @@ fn Mood.glide(edit self, target: Mood) {
 
 pub type Synth {
   pub readonly sequencer: Sequencer,
+  replaying: Life?,
   mood: Mood,
   ringing: List<Ringing> = [],
   noise: Noise = Noise(),
@@ -38,10 +41,11 @@ pub type Synth {
   right_muffler: LowPass = LowPass(0.0),
 }
 
-pub fn Synth.new(take start: Sequencer) -> Synth {
+pub fn Synth.new(take start: Sequencer, take replaying: Life? = none) -> Synth {
   claim identical(result.sequencer, start) and result.ringing.is_empty()
+  claim identical(result.replaying, replaying)
 
-  Synth { mood: mood_of(start.scene), sequencer: start }
+  Synth { mood: mood_of(start.scene), sequencer: start, replaying }
 }
 
 fn obeyed(before: Sequencer, command: Command) -> Sequencer {
@@ -78,8 +82,11 @@ spec fn has_played_on(before: Sequencer, after: Sequencer, samples: Int) -> Bool
 
 // Fills a block in which the left and right samples alternate.
 pub fn Synth.fill(edit self, edit block: [F32]) {
-  claim has_played_on(old @sequencer, @sequencer, block.size / 2)
-  claim Sequencer.obey never called
+  claim identical(@replaying, old @replaying)
+  claim if old @replaying is none { has_played_on(old @sequencer, @sequencer, block.size / 2) }
+  claim if old @replaying is none {
+    Sequencer.obey never called and Sequencer.turn_to never called
+  }
 
   // Every beat is sounded, and no tone starts between beats.
   claim after Sequencer.pass(_, _) returned some(beat) { Synth.sound(beat: beat) called }
@@ -92,7 +99,12 @@ pub fn Synth.fill(edit self, edit block: [F32]) {
   @right_muffler.set_cutoff(cutoff)
 
   for frame in 0..block.size / 2 {
-    if @sequencer.pass(1) is some(beat) { @sound(beat) }
+    if @replaying is some(life) { replay.stop_at_end(life, edit @sequencer, 1) }
+    if @sequencer.pass(1) is some(beat) {
+      @sound(beat)
+      if @replaying is some(life) { replay.move_on(life, edit @sequencer) }
+    }
+
     (left, right) = @mix()
     block[2 * frame] = F32(@mood.volume * saturate(@left_muffler.next(left)))
     block[2 * frame + 1] = F32(@mood.volume * saturate(@right_muffler.next(right)))

@@ -1,7 +1,9 @@
 import ./ears { hertz_of, loudness, pitch_of, strength }
 import ./egg { Egg }
 import ./sequencer { Change }
+import ./sessions { random_session }
 import ./settings { Settings }
+import ./tunes { Tune }
 
 // At the usual tempo, a beat is 150 blocks of 128 samples.
 const beat_blocks = 150
@@ -228,4 +230,54 @@ test "the busiest egg at full volume stays short of clipping" {
   var synth = playing(after(14, full_egg()), chosen: Settings { tempo: 300, volume: 100 })
   heard = listen(edit synth, 4 * beat_blocks, side: each(Side.left, Side.right))
   expect heard.all(sample => sample.abs() < 0.97) and 0.2 < loudness(heard) < 0.5
+}
+
+fn replaying(life: Life, from: Int) -> Synth {
+  var synth = Synth(replay.open_at(life, from, 80), replaying: life)
+  synth.obey(:play)
+  synth
+}
+
+// The tones that start from now until a number of beats are over, each with its sample.
+fn tones_of(edit synth: Synth, beats: Int) -> List<(Int, Timbre, F64)> {
+  var found = List<(Int, Timbre, F64)>(), frame = List.filled(2, F32(0.0)), at = 0
+  last = synth.sequencer.scene.egg.next_beat + beats
+  while synth.sequencer.scene.is_playing and synth.sequencer.scene.egg.next_beat < last {
+    synth.ringing.clear()
+    synth.fill(edit frame)
+    for it in synth.ringing { found.push((at, it.tone.timbre, it.tone.hertz)) }
+    at += 1
+  }
+
+  found
+}
+
+test "a replayed beat has the tones that it first had, whatever was changed just after it" {
+  session = random_session(after(12, Tune.squabble.egg()), 8, each(1, 2, 3))
+  from = each(0, 5)
+  var again = replaying(session.life, from)
+  for scene in session.scenes[from..8] {
+    var first = playing(scene.egg, chosen: scene.settings)
+    (wanted, heard) = (tones_of(edit first, 1), tones_of(edit again, 1))
+
+    // A growl's size glides to that of the egg.
+    expect heard.map(it => it.2) == wanted.map(it => it.2)
+    for index, tone in heard {
+      expect tone.1 == wanted[index].1 or (tone.1, wanted[index].1) is (:growl(_), :growl(_))
+    }
+  }
+
+  expect tones_of(edit again, 1).is_empty() and not again.sequencer.scene.is_playing
+}
+
+test "in a replay, the gap before each beat goes by that beat's tempo" {
+  var life = Life {}
+  life.remember(Egg([Hen.bertha.cell_on(0)]), Settings { tempo: 120 }, 4)
+  later = Settings { tempo: 60, tonic: :d, voices: [:bell; 7] }
+  life.remember(life.egg_at(4), later, 3)
+  var synth = replaying(life, 0)
+
+  // That's 4.5 seconds. The sample on which a beat falls is already counted at the old tempo.
+  expect tones_of(edit synth, 8)
+    == [(0, :hen(:cluck), hertz_of(60)), (215_999, :hen(:bell), hertz_of(62))]
 }
