@@ -23,7 +23,7 @@ view Page() {
     if not event.repeat { henhouse.play_or_pause() }
   }
 
-  <main class="dark" on.keydown={press_key(event)}>
+  <main class="dark" class.replaying={henhouse.is_replaying} on.keydown={press_key(event)}>
     <div class="telling">
       <Title/>
       <Narration/>

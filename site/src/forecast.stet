@@ -9,7 +9,7 @@ const row_height = 13
 const height = 7 * row_height + 8
 
 pub view Forecast() {
-  live beats = henhouse.latest.egg.coming(beats_shown)
+  live beats = henhouse.coming(beats_shown)
   live summary = match @beats.find_where(beat => beat.crack is not none) {
     some(index) => "Clash in {index + 1}"
     none => "No clash"

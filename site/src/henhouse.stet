@@ -6,12 +6,14 @@
 import browser
 import sound
 import storage
+import ./egg { Beat }
 import ./hens { Cell }
 import ./life { Life }
 import ./looks { Look, look_of }
+import ./replay
 import ./saving { Saved, packed_life }
-import ./sequencer { Change, Command, Scene, Sequencer, longest_stretch, sample_rate }
-import ./settings { Settings }
+import ./sequencer { Change, Command, Samples, Scene, Sequencer, longest_stretch, sample_rate }
+import ./settings { Percent, Settings }
 import ./speakers { Speakers }
 import ./synth { Synth }
 import ./tunes { Tune }
@@ -46,21 +48,44 @@ var packed = @saved.value.life
 // The scenes before that one which slow speakers haven't got past, from the oldest.
 var held: List<Scene> = []
 
-// This copy hears each command at once, but plays no beats. The controls go by it, so that a second
-// press builds on the first even before that has come back from the audio thread.
-var asked = @newest
-
 // Commands that the audio thread hasn't answered yet.
 var outbox: List<Command> = []
 live has_news = not @is_handed_over or not @outbox.is_empty()
+
+// This copy has heard them already. The controls go by it, so that a second press builds on the
+// first even before that has come back from the audio thread.
+live asked = after_hearing(@newest, @outbox)
+
+// While a replay is open, the sequencer plays that, and the person's own egg is put aside. `volume`
+// is what that was as the replay opened.
+data Aside { save: Saved, volume: Percent }
+pub var replayed: Life? = none
+var aside: Aside? = none
+live own = @aside?.save else Saved(@latest, life: @packed)
 
 // The picture keeps time with the ear, but the chalk and the warnings of a clash go by `latest`.
 pub live latest = @newest.scene
 pub live scene = @held.first() else @latest
 pub live egg = @scene.egg
-pub live chosen = @asked.scene.settings
+pub live is_replaying = @replayed is not none
+pub live shown_position = if @replayed is some(it) { replay.number_of(it, @scene) } else { 0 }
+pub live chosen = if @is_replaying {
+  Settings { ..@scene.settings, volume: @asked.scene.settings.volume }
+} else {
+  @asked.scene.settings
+}
 pub live is_asked_to_play = @asked.scene.is_playing
 pub live is_silent = @output is :silent
+
+fn after_hearing(take sequencer: Sequencer, commands: [Command]) -> Sequencer {
+  for command in commands { sequencer.obey(command) }
+  sequencer
+}
+
+pub fn coming(count: Size) -> List<Beat> {
+  it = @replayed else return @latest.egg.coming(count)
+  it.coming(replay.number_of(it, @latest), count)
+}
 
 pub fn has_chalked(cell: Cell) -> Bool { @asked.scene.egg.chalked.has(cell) }
 
@@ -69,7 +94,7 @@ pub fn look(cell: Cell) -> Look { look_of(cell, @held, @latest) }
 pub fn warning(cell: Cell) -> Warning { warning_for(cell, @held, @latest) }
 
 pub fn send(command: Command) {
-  @asked.obey(command)
+  if @is_replaying and not replay.allows(command) { return }
   if command is :play | :change(:voice(_, _)) { start_sound() }
   if @is_handed_over { return @outbox.push(command) }
   obey_here(command)
@@ -85,7 +110,7 @@ fn obey_here(command: Command) {
 
 // No change comes between beats unless the page sends it, so `before` is all that's needed.
 fn remember(before: Scene, beats: Size) {
-  if beats == 0 or @life.is_full() { return }
+  if beats == 0 or @is_replaying or @life.is_full() { return }
   @life.remember(before.egg, before.settings, beats)
   @packed = packed_life(@life)
 }
@@ -98,7 +123,69 @@ fn keep(take other: Life) {
 pub fn change(what: Change) { send(:change(what)) }
 
 pub fn play_or_pause() {
-  send(if @is_asked_to_play { :pause } else { :play })
+  if @is_asked_to_play { return send(:pause) }
+  if @replayed is some(it) and replay.number_of(it, @latest) == it.beats() {
+    if it.beats() == 0 { return }
+    seek(0)
+  }
+
+  send(:play)
+}
+
+// The egg's whole life, with the changes that have been made since its last beat.
+fn whole_life() -> Life {
+  var whole = copy @life
+  whole.catch_up(@latest.egg, @latest.settings)
+  whole
+}
+
+// A beat may be on its way back from the audio thread, and that belongs to the egg and its life.
+fn come_to_rest() {
+  loop {
+    send(:pause)
+    await until not @is_handed_over or @outbox.is_empty()
+    if not @latest.is_playing { return }
+  }
+}
+
+pub action replay_own() {
+  skip if running
+
+  await come_to_rest()
+  open_replay(whole_life())
+  play_or_pause()
+}
+
+fn open_replay(take opened: Life) {
+  if @aside is none { @aside = Aside { save: @own, volume: @chosen.volume } }
+  cut_to(replay.open_at(opened, 0, @chosen.volume))
+  @replayed = opened
+}
+
+pub fn seek(number: Int) {
+  if @replayed is some(it) { cut_to(replay.open_at(it, number, @chosen.volume)) }
+}
+
+// A new volume is saved only now, since any save pauses the other windows.
+pub fn close_replay() {
+  Aside { save, volume } = @aside else return
+  new_volume = @chosen.volume
+  cut_to(save.restore())
+  (@replayed, @aside) = (none, none)
+  take_up_life(save)
+  if new_volume != volume { change(:volume(new_volume)) }
+}
+
+// Puts in another sequencer, and shows it at once.
+fn cut_to(take sequencer: Sequencer) {
+  take_back()
+  move_on_at.stop()
+  @held = []
+  @newest = sequencer
+}
+
+fn take_up_life(save: Saved) {
+  if save.life != @packed { (@life, @packed) = (save.restore_life(), save.life) }
 }
 
 // A browser allows sound only after a click or a key press. If it has failed before, it's tried
@@ -152,11 +239,11 @@ task play_aloud {
 
   loop {
     await until @latest.is_playing or @has_news
-    handed: Sequencer? = if @is_handed_over { none } else { @newest }
+    handed: (Sequencer, Life?)? = if @is_handed_over { none } else { (@newest, @replayed) }
     @is_handed_over = true
     commands = copy @outbox
     reply = await kept.run((edit it) => {
-      if handed is some(sequencer) { it = Synth(sequencer) }
+      if handed is some((sequencer, replaying)) { it = Synth(sequencer, replaying: replaying) }
       for command in commands { it.obey(command) }
       it.sequencer
     })
@@ -204,33 +291,41 @@ task play_silently {
   loop {
     now = await Window.next_frame()
     samples = ((now - last_frame) * F64(sample_rate) / 1000.0).round()
-    before = @latest
-    if @newest.pass(samples.to_int_clamped(0, longest_stretch)) is not none { remember(before, 1) }
+    pass_here(samples.to_int_clamped(0, longest_stretch))
     last_frame = now
   }
 }
 
+fn pass_here(samples: Samples) {
+  if @replayed is some(it) { return replay.pass(it, edit @newest, samples) }
+  before = @latest
+  if @newest.pass(samples) is not none { remember(before, 1) }
+}
+
 task save {
-  restart on @latest, @packed
+  restart on @own
 
   // Writing back what another tab saved could undo what that tab has done since.
-  current = Saved(@latest, life: @packed)
-  if current != @saved.value { @saved.set(current) }
+  if @own != @saved.value { @saved.set(@own) }
 }
 
 // There's one egg, so a tab takes up what another has saved, and leaves the playing to that one. A
 // Play that hasn't had its first beat yet still stands, unless the save would spring a clash on it.
 fn follow_save() {
   found = @saved.found else return
+  if edit @aside is some(it) {
+    it.save = found
+    return
+  }
+
   restored = found.restore()
   keeps_play = @is_asked_to_play
     and @latest.heard is none
     and not springs_a_clash(@latest.egg, restored.scene.egg)
   @newest = restored
-  if found.life != @packed { (@life, @packed) = (found.restore_life(), found.life) }
+  take_up_life(found)
   if keeps_play { @newest.obey(:play) }
   take_back()
-  @asked = @newest
 }
 
 // Nobody can see a cell tremble in a hidden tab, so nothing should crack there. A browser may

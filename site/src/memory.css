@@ -1,2 +1,25 @@
 .life { display: grid; grid-template-columns: 1fr auto; align-items: baseline }
-.life > p { grid-column: 1 / -1; margin: 0; color: var(--yolk); font-size: .9rem; line-height: 1.2 }
+.life > :not(h2, b) { grid-column: 1 / -1 }
+.life > p { margin: .3rem 0 0; color: var(--yolk); font-size: .9rem; line-height: 1.2 }
+
+.buttons { display: flex; flex-wrap: wrap; gap: .4rem }
+.buttons > :global(button) { flex: 1 1 auto; padding-inline: .5rem; border: 1px solid #66736f; background: none }
+
+.replay h2 {
+  justify-self: start;
+  padding: 0 .6rem;
+  border-radius: 8px;
+  background: var(--frost);
+  color: var(--slate);
+  font-weight: 700;
+}
+
+.slider { display: flex; align-items: center; gap: .2rem; margin-bottom: .4rem }
+.slider button { flex: none; border: 0; background: none }
+.track { position: relative; flex: 1; min-width: 0 }
+.track input { display: block; width: 100%; height: 2.4rem; margin: 0; accent-color: var(--frost) }
+
+/* The middle of the thumb stops half a thumb short of each end. */
+.marks { position: absolute; inset: auto 8px 0; pointer-events: none }
+.marks i { position: absolute; bottom: 0; width: 2px; height: .6rem; translate: -50%; background: var(--ember) }
+.marks .hatching { bottom: -.15rem; width: .7rem; height: .9rem; border: 2px solid var(--ember); border-radius: 50% / 60% 60% 40% 40%; background: var(--yolk) }

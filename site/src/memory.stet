@@ -1,12 +1,78 @@
-// The controls for the egg's life.
+// The controls for the egg's life, and for a replay of it.
+import icons { Icon }
+import ./egg { cracks_to_hatch }
 import ./henhouse
+import ./life { Life }
 
 pub view Memory() {
-  <div class="life" id="life">
+  if henhouse.replayed is some(it) { <Replay replayed={it}/> } else { <Own/> }
+}
+
+view Own() {
+  <section class="life" id="life" aria-label="The egg's life">
     <h2>"Life"</h2>
     <b>{henhouse.life.beats().with_noun("beat", "beats")}</b>
+    <div class="buttons">
+      <button id="replay" on.click={henhouse.replay_own()}>"Replay"</button>
+    </div>
     <p aria-live="polite">
       if henhouse.life.is_full() { "The life is full. The egg plays on, unremembered." }
     </p>
+  </section>
+}
+
+view Replay(replayed: Life) {
+  fn go_back() {
+    henhouse.close_replay()
+    Window.focus("replay")
+  }
+
+  <section class="life replay" id="life" aria-label="The replay">
+    <h2>"Replaying"</h2>
+    <b>"{henhouse.shown_position.with_commas()} of {replayed.beats().with_commas()}"</b>
+    <Slider replayed={replayed}/>
+    <div class="buttons">
+      <button on.click={go_back()}>"Back to my egg"</button>
+    </div>
+    if replayed.is_full() { <p>"This life is full."</p> }
+  </section>
+}
+
+// A long life has more positions than the slider has pixels, so there's a button at each end.
+view Slider(replayed: Life) {
+  live at = henhouse.shown_position
+  live last = replayed.beats()
+  live cracks = replayed.cracks()
+
+  <div class="slider">
+    <button class="icon" aria-label="One beat back" on.click={henhouse.seek(max(@at - 1, 0))}>
+      <Icon name={icons.chevron_left}/>
+    </button>
+    <div class="track">
+      <input
+        type="range"
+        aria-label="Position"
+        aria-valuetext="{@at} of {@last}"
+        autofocus
+        min="0"
+        max={@last}
+        value={@at}
+        on.input={henhouse.seek(value)}
+      />
+      <div class="marks">
+        for (beat, count) in @cracks key beat {
+          is_hatching = count == cracks_to_hatch
+          <i
+            class.hatching={is_hatching}
+            role="img"
+            aria-label="{if is_hatching { "Hatches" } else { "Cracks" }} on beat {beat}"
+            style.left="{F64(beat) * 100.0 / F64(@last)}%"
+          ></i>
+        }
+      </div>
+    </div>
+    <button class="icon" aria-label="One beat on" on.click={henhouse.seek(min(@at + 1, @last))}>
+      <Icon name={icons.chevron_right}/>
+    </button>
   </div>
 }

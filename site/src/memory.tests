@@ -1,5 +1,8 @@
-import test_tabs { BrowserTab, css, open_tab }
-import ./helpers { NoSpeakers, lay, open_on, play_beats, saved_in, slot_key }
+import test_tabs { BrowserTab, css, open_tab, wait }
+import ./helpers {
+  NoSpeakers, cells, chalked, first_tune, lay, open_on, play_beats, saved_in, slot_key,
+}
+import ./hens { Hen }
 import ./sessions { life_of }
 import ./speakers { Speakers }
 import ./tunes { Tune }
@@ -40,4 +43,166 @@ test "the page says when the life is full, and the egg plays on" {
   play_beats(tab, 3)
   tab.reload()
   expect tab.is_visible(full) and length(tab) == "3,000 beats" and saved_in(tab).next_beat == 3002
+}
+
+fn slide(tab: BrowserTab, position: Int) { tab.type("Position", "{position}") }
+
+fn warmth_in(tab: BrowserTab) -> Text? { tab.attribute(css(".tube"), "aria-valuenow") }
+
+fn has_marks(tab: BrowserTab, labels: [Str]) -> Bool {
+  tab.count(css(".track i")) == labels.size
+    and labels.all(label => tab.count(css(".track i[aria-label='{label}']")) == 1)
+}
+
+const four_cracks = "Pip 5, Dot 4, Mabel 2, Iris 8"
+
+test "case 1: a replay slides, plays on from there, and leaves the egg as it was" {
+  set_time_limit(120s)
+  tab = open_tab("/")
+  tab.set_frame_rate(10)
+  play_beats(tab, 26)
+  tab.reload()
+  tab.set_frame_rate(10)
+  save = tab.stored(:unsent, slot_key)
+  tab.click("Replay")
+  expect tab.is_visible("Replaying") and tab.is_visible("Pause")
+  expect tab.attribute("Position", "min") == "0" and tab.attribute("Position", "max") == "26"
+  expect has_marks(tab, [18, 19, 22, 25].map(beat => "Cracks on beat {beat}").map(it => it[..]))
+
+  slide(tab, 17)
+  expect tab.is_visible("Play") and length(tab) == "17 of 26"
+  expect cells(tab, ".cracked") == "" and warmth_in(tab) == "22"
+  expect cells(tab, ".trembling") == "Dot 4, Olive 9, Iris 8, Bertha 1"
+  expect tab.texts(css(".countdown")) == ["1", "1", "2", "2"]
+  tab.click("Dot 4")
+  expect chalked(tab) == first_tune
+
+  tab.click("Play")
+  for cracked in ["Dot 4", "Dot 4, Iris 8"] {
+    wait(if cracked == "Dot 4" { 300ms } else { 400ms })
+    expect cells(tab, ".cracked") == cracked
+  }
+
+  wait(4s)
+  expect cells(tab, ".cracked") == four_cracks and length(tab) == "26 of 26"
+  expect tab.is_visible("Play") and tab.value("Position") == "26"
+
+  slide(tab, 3)
+  tab.click("Back to my egg")
+  expect cells(tab, ".cracked") == four_cracks and warmth_in(tab) == "23"
+  expect tab.is_visible("Play") and tab.stored(:unsent, slot_key) == save
+  play_beats(tab, 1)
+  expect saved_in(tab).restore_life() == life_of(Tune.strut.egg(), 27)
+}
+
+// Each coming beat's callers, by their initials.
+fn forecast(tab: BrowserTab) -> Text {
+  columns = List.filled_by(tab.count(css("[id^=coming-]")), index => {
+    callers = Hen.all.filter(
+      hen => tab.count(css("#coming-{index + 1} [data-hen={hen.name}]:not(.call-rest)")) == 1
+    )
+    if callers.is_empty() { "." } else { callers.map(hen => hen.title.first_bytes(1)).join("") }
+  })
+
+  columns.join(" ")
+}
+
+fn replay_late_chalk(is_paused: Bool) -> BrowserTab {
+  tab = open_tab("/")
+  lay(tab, "Clean shell")
+  tab.press_in("Pip 4", "enter")
+  tab.click("Play")
+  wait(400ms * 2 + 300ms)
+  if is_paused { tab.click("Pause") }
+  tab.press_in("Dot 4", "enter")
+  if is_paused { tab.click("Play") }
+  wait(400ms * 9 - (if is_paused { 100ms } else { 0ms }))
+  tab.click("Pause")
+  tab.click("Replay")
+  tab
+}
+
+test "case 3: late chalk comes at its position, waits, and cracks nothing" {
+  set_time_limit(120s)
+  tab = replay_late_chalk(false)
+  slide(tab, 2)
+  expect chalked(tab) == "Pip 4" and forecast(tab) == ". P . . . . P . D ."
+  slide(tab, 3)
+  expect cells(tab, ".faint") == "Dot 4" and cells(tab, ".trembling") == ""
+  slide(tab, each(0, 3))
+  tab.click("Play")
+  wait(6s)
+  expect length(tab) == "12 of 12" and cells(tab, ".cracked") == "" and forecast(tab) == ""
+}
+
+test "case 3: chalk from a pause doesn't wait, and cracks as it did" {
+  tab = replay_late_chalk(true)
+  slide(tab, 3)
+  expect cells(tab, ".trembling") == "Pip 4, Dot 4" and tab.texts(css(".countdown")) == ["1", "1"]
+  tab.click("Play")
+  wait(300ms)
+  expect length(tab) == "4 of 12" and cells(tab, ".cracked") == "Pip 4"
+}
+
+test "case 6: a replay and another window's tune don't disturb each other" {
+  set_time_limit(120s)
+  first = open_on(life_of(Tune.strut.egg(), 26))
+  second = open_tab("/")
+  second.set_frame_rate(10)
+  first.click("Replay")
+  second.click("Pip 1")
+  second.click("Play")
+  wait(2s)
+  first.type("Volume", "30")
+  wait(2s)
+  expect first.is_visible("Pause") and second.is_visible("Pause")
+  first.type("Volume", "80")
+  wait(7s)
+  expect length(first) == "26 of 26" and not first.is_checked("Pip 1")
+  first.click("Back to my egg")
+  wait(1s)
+  expect first.is_checked("Pip 1") and length(first) == length(second)
+  expect first.is_visible("Play") and second.is_visible("Pause")
+}
+
+test "Replay pauses the egg, Play at the end starts again, and hiding the tab pauses" {
+  tab = open_on(life_of(Tune.strut.egg(), 2))
+  tab.click("Play")
+  wait(300ms)
+  tab.click("Replay")
+  wait(400ms * 2 + 300ms)
+
+  // The last beat is seen like any other.
+  expect length(tab) == "3 of 3" and tab.count(css(".hopping")) == 7
+  wait(400ms)
+  tab.click("Play")
+  wait(300ms)
+  tab.hide()
+  tab.show()
+  wait(1s)
+  expect length(tab) == "1 of 3" and tab.is_visible("Play") and saved_in(tab).next_beat == 3
+}
+
+test "the keys and the buttons move one beat, and stop at the ends" {
+  tab = open_on(life_of(Tune.strut.egg(), 2))
+  tab.click("Replay")
+  expect tab.is_focused("Position")
+  tab.press("right")
+  expect length(tab) == "1 of 2" and tab.is_visible("Play")
+  for (button, positions) in [("One beat on", [2, 2, 2]), ("One beat back", [1, 0, 0])] {
+    for position in positions {
+      tab.click(button)
+      expect length(tab) == "{position} of 2"
+    }
+  }
+}
+
+test "a volume that's chosen in a replay is kept" {
+  tab = open_on(life_of(Tune.strut.egg(), 2))
+  tab.click("Replay")
+  tab.type("Volume", "30")
+  slide(tab, 1)
+  tab.click("Back to my egg")
+  tab.reload()
+  expect tab.value("Volume") == "30" and length(tab) == "2 beats"
 }

@@ -1,5 +1,4 @@
 import ./egg { Egg }
-import ./hens { all_cells }
 import ./sessions { life_of, random_session }
 import ./settings { Settings }
 import ./tunes { Tune }

@@ -17,7 +17,13 @@ table narration(crack_count: Int, is_muffled: Bool) -> Str {
 }
 
 pub view Narration() {
-  <p class="narration" role="status">{narration(@cracks, @is_cool)}</p>
+  <p class="narration" role="status">
+    if henhouse.is_replaying {
+      "This is a replay. Your own egg is as you left it, unless you carry on from here."
+    } else {
+      {narration(@cracks, @is_cool)}
+    }
+  </p>
 }
 
 pub view WaitingNote() {
