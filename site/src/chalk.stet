@@ -20,7 +20,18 @@ pub var cursor = Hen.pip.cell_on(0)
 
 pub fn id_of(cell: Cell) -> HtmlName { "cell-{cell.hen.name}-{cell.step + 1}" }
 
-pub fn toggle(cell: Cell) { henhouse.change(:mark(cell, not henhouse.has_chalked(cell))) }
+pub live is_lock_explained = explain_lock.running and henhouse.is_replaying
+
+action explain_lock() {
+  restart if running
+
+  await sleep(4s)
+}
+
+pub fn toggle(cell: Cell) {
+  if henhouse.is_replaying { return explain_lock() }
+  henhouse.change(:mark(cell, not henhouse.has_chalked(cell)))
+}
 
 pub fn note_covered_press(event: PointerEvent) { @covered = event }
 

@@ -5,6 +5,7 @@ import ./hens { Hen }
 import ./settings { Scale, Tonic, Voice, fastest, slowest }
 
 live chosen = henhouse.chosen
+live is_locked = henhouse.is_replaying
 
 pub view Choices() {
   <section aria-labelledby="hens-heading">
@@ -16,13 +17,13 @@ pub view Choices() {
   <section class="tuning" aria-label="Tuning">
     <label>
       "Scale"
-      <select value={@chosen.scale} on.change={change(:scale(value))}>
+      <select disabled={@is_locked} value={@chosen.scale} on.change={change(:scale(value))}>
         for scale in Scale.all { <option value={scale.name}>{scale.title}</option> }
       </select>
     </label>
     <label>
       "Key"
-      <select value={@chosen.tonic} on.change={change(:tonic(value))}>
+      <select disabled={@is_locked} value={@chosen.tonic} on.change={change(:tonic(value))}>
         for tonic in Tonic.all { <option value={tonic.name}>{tonic.title}</option> }
       </select>
     </label>
@@ -34,6 +35,7 @@ pub view Choices() {
         min={slowest}
         max={fastest}
         step="5"
+        disabled={@is_locked}
         value={@chosen.tempo}
         on.input={change(:tempo(value))}
       />
@@ -64,6 +66,7 @@ view Singer(hen: Hen) {
     <span class="note">{@chosen.note_name(hen)}</span>
     <select
       aria-label="{hen.title}'s voice"
+      disabled={@is_locked}
       value={@chosen.voice(hen)}
       on.change={change(:voice(hen, value))}
     >

@@ -1,4 +1,5 @@
 .cell { pointer-events: auto; cursor: pointer; outline: none; -webkit-tap-highlight-color: transparent }
+.cell[aria-readonly="true"] { cursor: not-allowed }
 .area { fill: transparent }
 .marks { pointer-events: none; transform-box: fill-box; transform-origin: center }
 

@@ -44,6 +44,7 @@ view Patch(cell: Cell) {
     aria-label="{cell.hen.title} {cell.step + 1}"
     aria-description={@condition}
     aria-checked={@is_chalked}
+    aria-readonly={henhouse.is_replaying}
     tabindex={if chalk.cursor == cell { 0 } else { -1 }}
     on.pointerdown={chalk.press(cell, event)}
     // The focus stays on Play, so that Space still pauses after some chalking.

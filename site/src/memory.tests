@@ -206,3 +206,21 @@ test "a volume that's chosen in a replay is kept" {
   tab.reload()
   expect tab.value("Volume") == "30" and length(tab) == "2 beats"
 }
+
+const why_locked = "A replay can't be chalked. Go back, or carry on from here."
+
+test "all is locked in a replay but the volume, and pressing a cell says why" {
+  tab = open_on(life_of(Tune.strut.egg(), 2))
+  locked = Hen.all.map(hen => "{hen.title}'s voice") + ["Scale", "Key", "Tempo", "New egg"]
+  tab.click("Replay")
+  expect locked.all(label => tab.is_disabled(label)) and tab.is_enabled("Volume")
+  for is_by_key in [false, true] {
+    wait(5s)
+    expect not tab.is_visible(why_locked)
+    if is_by_key { tab.press_in("Pip 1", "enter") } else { tab.click("Pip 1") }
+    expect tab.is_visible(why_locked) and chalked(tab) == first_tune
+  }
+
+  tab.click("Back to my egg")
+  expect locked.all(label => tab.is_enabled(label)) and not tab.is_visible(why_locked)
+}

@@ -18,7 +18,7 @@ pub view NewEgg() {
     @is_choosing = false
   }
 
-  <button class="opener" on.click={open()}>"New egg"</button>
+  <button class="opener" disabled={henhouse.is_replaying} on.click={open()}>"New egg"</button>
   if @is_choosing {
     <dialog.Dialog
       class="chooser"

@@ -1,4 +1,5 @@
 // How the egg is doing, in words and gauges.
+import ./chalk
 import ./egg { cracks_to_hatch }
 import ./henhouse
 import ./warmth { chill, warmest }
@@ -43,7 +44,9 @@ pub view WaitingNote() {
     for cell in @waiting key cell {
       <span class="sr-only">"{cell.hen.title} {cell.step + 1} is waiting."</span>
     }
-    if @is_shown {
+    if chalk.is_lock_explained {
+      <p>"A replay can't be chalked. Go back, or carry on from here."</p>
+    } else if @is_shown {
       <p>"Faint chalk waits a lap: it came too late to warn of a clash."</p>
     }
   </div>
