@@ -44,6 +44,7 @@ view Page() {
 
 view PlayButton() {
   <button
+    id="play"
     class="primary"
     data-tip="Play or pause"
     data-tip-keys="P"

@@ -176,6 +176,14 @@ pub fn close_replay() {
   if new_volume != volume { change(:volume(new_volume)) }
 }
 
+// The one way that a replay changes the person's egg.
+pub fn carry_on() {
+  it = @replayed else return
+  keep(it.up_to(@shown_position))
+  seek(@shown_position)
+  (@replayed, @aside) = (none, none)
+}
+
 // Puts in another sequencer, and shows it at once.
 fn cut_to(take sequencer: Sequencer) {
   take_back()

@@ -5,6 +5,10 @@
 .buttons { display: flex; flex-wrap: wrap; gap: .4rem }
 .buttons > :global(button) { flex: 1 1 auto; padding-inline: .5rem; border: 1px solid #66736f; background: none }
 
+.question { background: #243030; color: var(--chalk) }
+h3 { margin: 0; font-size: 1.5rem; font-style: italic; font-weight: 400 }
+.question p { margin: .4rem 0 1rem }
+
 .replay h2 {
   justify-self: start;
   padding: 0 .6rem;

@@ -1,5 +1,7 @@
 // The controls for the egg's life, and for a replay of it.
 import icons { Icon }
+import widgets/dialog
+import ./chalk
 import ./egg { cracks_to_hatch }
 import ./henhouse
 import ./life { Life }
@@ -33,9 +35,44 @@ view Replay(replayed: Life) {
     <Slider replayed={replayed}/>
     <div class="buttons">
       <button on.click={go_back()}>"Back to my egg"</button>
+      <CarryOn/>
     </div>
     if replayed.is_full() { <p>"This life is full."</p> }
   </section>
+}
+
+view CarryOn() {
+  var is_asking = false
+
+  // Slow speakers keep the picture behind, and it's the position that's shown that is meant.
+  fn ask() {
+    henhouse.seek(henhouse.shown_position)
+    @is_asking = true
+  }
+
+  fn accept() {
+    henhouse.carry_on()
+    Window.focus("play")
+  }
+
+  <button on.click={ask()}>"Carry on from here"</button>
+  if @is_asking {
+    <dialog.Dialog
+      class="question"
+      aria-labelledby="carry-on-heading"
+      on.close={@is_asking = false}
+      on.pointerdown={chalk.note_covered_press(event)}
+    >
+      <h3 id="carry-on-heading">
+        "Carry on from position {henhouse.shown_position.with_commas()}?"
+      </h3>
+      <p>"It takes the place of your egg and its life. Later beats and their cracks are gone."</p>
+      <div class="buttons">
+        <button autofocus on.click={@is_asking = false}>"Cancel"</button>
+        <button on.click={accept()}>"Carry on"</button>
+      </div>
+    </dialog.Dialog>
+  }
 }
 
 // A long life has more positions than the slider has pixels, so there's a button at each end.

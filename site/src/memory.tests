@@ -1,9 +1,13 @@
+import json
 import test_tabs { BrowserTab, css, open_tab, wait }
 import ./helpers {
   NoSpeakers, cells, chalked, first_tune, lay, open_on, play_beats, saved_in, slot_key,
 }
 import ./hens { Hen }
+import ./saving { Saved }
+import ./sequencer { Scene }
 import ./sessions { life_of }
+import ./settings { Settings }
 import ./speakers { Speakers }
 import ./tunes { Tune }
 
@@ -223,4 +227,113 @@ test "all is locked in a replay but the volume, and pressing a cell says why" {
 
   tab.click("Back to my egg")
   expect locked.all(label => tab.is_enabled(label)) and not tab.is_visible(why_locked)
+}
+
+fn carry_on_from(tab: BrowserTab, position: Int) {
+  slide(tab, position)
+  tab.click("Carry on from here")
+  tab.click("Carry on")
+}
+
+test "case 2: carrying on asks first, and then the later beats and their cracks are gone" {
+  set_time_limit(120s)
+  tab = open_on(life_of(Tune.strut.egg(), 26))
+  save = tab.stored(:unsent, slot_key)
+  tab.click("Replay")
+  slide(tab, 17)
+  tab.click("Carry on from here")
+  tab.click("Cancel")
+  expect length(tab) == "17 of 26" and tab.stored(:unsent, slot_key) == save
+
+  carry_on_from(tab, 17)
+  expect length(tab) == "17 beats" and cells(tab, ".cracked") == "" and tab.is_focused("Play")
+  tab.press_in("Dot 4", "enter")
+  play_beats(tab, 9)
+  expect cells(tab, ".cracked") == "Pip 5, Mabel 2, Iris 8" and length(tab) == "26 beats"
+  tab.click("Replay")
+  expect has_marks(tab, ["Cracks on beat 19", "Cracks on beat 22", "Cracks on beat 25"])
+  slide(tab, 16)
+  expect tab.is_checked("Dot 4") and tab.texts(css("#cell-dot-4-count")) == ["2"]
+  slide(tab, 17)
+  expect not tab.is_checked("Dot 4")
+}
+
+fn sound_of(tab: BrowserTab) -> Text {
+  ["Key", "Tempo", "Bertha's voice", "Volume"].map(label => tab.value(label)).join(" ")
+}
+
+test "case 4: the settings come and go as they did, but the volume is today's" {
+  set_time_limit(120s)
+  tab = open_tab("/")
+  lay(tab, "Clean shell")
+  tab.type("Tempo", "120")
+  tab.press_in("Bertha 1", "enter")
+  play_beats(tab, 4, each_one: 500ms)
+  wait(10s)
+  for (label, choice) in [("Key", "D"), ("Tempo", "60"), ("Bertha's voice", "Bell")] {
+    tab.type(label, choice)
+  }
+
+  play_beats(tab, 3, each_one: 1s)
+  tab.type("Volume", "45")
+  tab.click("Replay")
+  wait(300ms)
+  expect cells(tab, ".sounding") == "Bertha 1" and sound_of(tab) == "c 120 cluck 45"
+  wait(4200ms)
+  expect length(tab) == "6 of 7"
+  wait(300ms)
+  expect cells(tab, ".sounding") == "Bertha 1" and sound_of(tab) == "d 60 bell 45"
+  tab.type("Volume", "55")
+  carry_on_from(tab, 2)
+  tab.reload()
+  expect sound_of(tab) == "c 120 cluck 55" and length(tab) == "2 beats"
+}
+
+test "case 7: an old save starts a life as it stands" {
+  tab = open_tab("/")
+  old_egg = life_of(Tune.strut.egg(), 26).egg_at(26)
+  text = json.encode(Saved(Scene { egg: old_egg, settings: Settings {} }))
+  tab.store(:unsent, slot_key, text.replace(`,"life":""`, ""))
+  tab.reload()
+  places = Hen.all.map(hen => tab.attribute(css("#pacer-{hen.name}"), "transform"))
+  tab.click("Replay")
+  tab.click("Play")
+  expect length(tab) == "0 of 0" and cells(tab, ".cracked") == four_cracks
+  expect Hen.all.map(hen => tab.attribute(css("#pacer-{hen.name}"), "transform")) == places
+  expect tab.is_visible("Play") and tab.stored(:unsent, slot_key)?.contains("life") == false
+}
+
+// The first 2,995 of its 3,010 beats are played beside the page.
+test "case 7: a full life keeps its last position, and has room again once it's cut back" {
+  set_time_limit(120s)
+  tab = open_on(life_of(life_of(Tune.strut.egg(), 26).egg_at(26), 2995))
+  play_beats(tab, 15)
+  tab.click("Bertha 1")
+  tab.reload()
+  tab.set_frame_rate(10)
+  expect tab.is_visible(full)
+  tab.click("Replay")
+  slide(tab, 3000)
+  expect tab.attribute("Position", "max") == "3000" and tab.is_checked("Bertha 1")
+  tab.click("Back to my egg")
+  expect not tab.is_checked("Bertha 1")
+
+  tab.click("Replay")
+  carry_on_from(tab, 2990)
+  play_beats(tab, 2)
+  expect not tab.is_visible(full) and length(tab) == "2,992 beats"
+}
+
+test "other windows take up an egg that's carried on, and one that's replaying does so later" {
+  tab = open_on(life_of(Tune.strut.egg(), 26))
+  (playing, replaying) = (open_tab("/"), open_tab("/"))
+  for other in [tab, replaying] { other.click("Replay") }
+  playing.click("Play")
+  wait(1s)
+  carry_on_from(tab, 18)
+  wait(1s)
+  expect playing.is_visible("Play") and length(playing) == "18 beats"
+  expect cells(playing, ".cracked") == "Dot 4" and replaying.is_visible("Pause")
+  replaying.click("Back to my egg")
+  expect length(replaying) == "18 beats"
 }

@@ -138,8 +138,13 @@ pub fn Sequencer.is_due(self, samples: Samples) -> Bool {
   @scene.is_playing and @countdown < samples * @scene.settings.tempo
 }
 
-// Only a replay calls this, to put in the changes that were made after a beat.
+// Only a replay calls this, to put in the changes that were made just after a beat. The whole gap
+// to the next goes by the new tempo, even the bit that has already passed.
 pub fn Sequencer.turn_to(edit self, take egg: Egg, settings: Settings) {
+  require beat_length - @countdown <= longest_stretch * @scene.settings.tempo
+
+  passed = ((beat_length - @countdown) * settings.tempo).ceil_div(@scene.settings.tempo)
+  @countdown = beat_length - passed
   @scene.egg = egg
   @scene.settings = settings
 }

@@ -277,7 +277,7 @@ test "in a replay, the gap before each beat goes by that beat's tempo" {
   life.remember(life.egg_at(4), later, 3)
   var synth = replaying(life, 0)
 
-  // That's 4.5 seconds. The sample on which a beat falls is already counted at the old tempo.
+  // That's 4.5 seconds.
   expect tones_of(edit synth, 8)
-    == [(0, :hen(:cluck), hertz_of(60)), (215_999, :hen(:bell), hertz_of(62))]
+    == [(0, :hen(:cluck), hertz_of(60)), (216_000, :hen(:bell), hertz_of(62))]
 }
