@@ -27,7 +27,7 @@ view Page() {
     <div class="telling">
       <Title/>
       <Narration/>
-      <div class="transport"><PlayButton/><NewEgg/></div>
+      <div class="transport"><PlayButton/><NewEgg key={henhouse.is_replaying}/></div>
       if henhouse.is_silent {
         <p class="alert warning" role="alert">
           "The hens are miming: the sound wouldn't start. Pause and play to try again. It may need an https address."

@@ -132,15 +132,16 @@ pub fn play_or_pause() {
   send(:play)
 }
 
-// The egg's whole life, with the changes that have been made since its last beat.
-fn whole_life() -> Life {
+// The life that's being replayed, or else the egg's, with the changes since its last beat.
+pub fn whole_life() -> Life {
+  if @replayed is some(it) { return it }
   var whole = copy @life
   whole.catch_up(@latest.egg, @latest.settings)
   whole
 }
 
 // A beat may be on its way back from the audio thread, and that belongs to the egg and its life.
-fn come_to_rest() {
+pub fn come_to_rest() {
   loop {
     send(:pause)
     await until not @is_handed_over or @outbox.is_empty()
@@ -156,7 +157,7 @@ pub action replay_own() {
   play_or_pause()
 }
 
-fn open_replay(take opened: Life) {
+pub fn open_replay(take opened: Life) {
   if @aside is none { @aside = Aside { save: @own, volume: @chosen.volume } }
   cut_to(replay.open_at(opened, 0, @chosen.volume))
   @replayed = opened

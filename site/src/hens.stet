@@ -52,3 +52,6 @@ pub const cell_count = 56
 
 // Every cell, row by row from the top left.
 pub const all_cells: List<Cell> = Hen.all.flat_map(hen => hen.row())
+
+// Its place in `all_cells`.
+pub fn Cell.index(self) -> Int { Hen.all[..Int(@hen)].sum(hen => hen.row_length) + @step }

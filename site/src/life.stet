@@ -49,6 +49,17 @@ pub fn Life.coming(self, from: Int, count: Size) -> List<Beat> {
   List.filled_by(min(count, @beats() - from), later => @egg_at(from + later).coming(1)[0])
 }
 
+// Whether each position has just the cracks and the warmth that the beat before it would leave.
+pub fn Life.could_be_lived(self) -> Bool {
+  for number in 0..@beats() {
+    var egg = @egg_at(number)
+    _ = egg.step()
+    if not @positions[number + 1].could_be_chalked_from(egg) { return false }
+  }
+
+  true
+}
+
 // The beats that cracked the egg, each with how many cracks it then had.
 pub fn Life.cracks(self) -> List<(Int, Int)> {
   var found = List<(Int, Int)>(), before = cracks_in(@positions[0].patches)

@@ -1,4 +1,4 @@
-import ./hens { Hen }
+import ./hens { Hen, all_cells }
 import ./sessions { life_of, random_session }
 import ./tunes { Tune }
 
@@ -13,6 +13,7 @@ test "each position is the egg just before the next beat, however it was changed
     expect session.life.positions[number].settings(scene.settings.volume) == scene.settings
   }
 
+  expect session.life.could_be_lived()
   for from in [0, 33, 34, 35, 50] {
     expect session.life.coming(from, 16) == session.beats[from..min(from + 16, 50)]
   }
@@ -50,3 +51,18 @@ test "a full life stays as its last beat left it, until it's cut back" {
   life.remember(life.egg_at(2990), Settings {}, 1)
   expect not life.is_full() and life == full.up_to(2991)
 }
+
+test "no life could have a crack that comes from nowhere, mends or moves, or the wrong warmth" {
+  var life = life_of(Tune.strut.egg(), 26)
+  (pip, dot) = (Hen.pip.cell_on(0).index(), Hen.dot.cell_on(3).index())
+  var patches = copy life.positions[26].patches, warmth = life.positions[26].warmth
+  harm = each("added", "mended", "moved", "warmed")
+  if harm is "added" | "moved" { patches[pip] = :quiet_crack }
+  if harm is "mended" | "moved" { patches[dot] = :chalk }
+  if harm == "warmed" { warmth += 1 }
+  expect life.could_be_lived()
+  life.positions[26] = Position { ..life.positions[26], patches, warmth }
+  expect not life.could_be_lived()
+}
+
+expect all_cells.map(cell => cell.index()) == List.filled_by(56, index => index)

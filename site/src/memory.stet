@@ -1,13 +1,15 @@
 // The controls for the egg's life, and for a replay of it.
 import icons { Icon }
+import router
 import widgets/dialog
 import ./chalk
 import ./egg { cracks_to_hatch }
 import ./henhouse
 import ./life { Life }
+import ./links
 
 pub view Memory() {
-  if henhouse.replayed is some(it) { <Replay replayed={it}/> } else { <Own/> }
+  if henhouse.replayed is some(it) { <Replay key={router.fragment()} replayed={it}/> } else { <Own/> }
 }
 
 view Own() {
@@ -26,6 +28,7 @@ view Own() {
 view Replay(replayed: Life) {
   fn go_back() {
     henhouse.close_replay()
+    links.forget()
     Window.focus("replay")
   }
 
@@ -52,6 +55,7 @@ view CarryOn() {
 
   fn accept() {
     henhouse.carry_on()
+    links.forget()
     Window.focus("play")
   }
 

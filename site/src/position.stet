@@ -61,6 +61,13 @@ pub fn Position.egg(self, next_beat: Int) -> Egg {
   Egg.restore(chalked, cracked, next_beat, @warmth, waiting: waiting)
 }
 
+// Whether changes to the chalk and the settings could turn this egg into this position.
+pub fn Position.could_be_chalked_from(self, egg: Egg) -> Bool {
+  @warmth == egg.warmth
+    and cracks_in(@patches) == egg.cracked.size
+    and egg.cracked.all(cell => @patches[cell.index()].is_cracked)
+}
+
 pub fn Position.settings(self, volume: Percent) -> Settings {
   Settings { scale: @scale, tonic: @tonic, voices: @voices, tempo: @tempo, volume }
 }

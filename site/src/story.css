@@ -1,5 +1,6 @@
 /* It has room for its longest text, so that nothing moves under the pointer when that changes. */
 .narration { min-height: var(--narration-height, 5.4em); margin: 0; line-height: 1.35 }
+.refusal { color: var(--yolk) }
 
 /* It lies over the tip of the egg, where there are no cells. */
 .waiting-note { position: absolute; inset: var(--note-top, 0) 0 auto; z-index: 1; pointer-events: none }

@@ -2,6 +2,7 @@
 import ./chalk
 import ./egg { cracks_to_hatch }
 import ./henhouse
+import ./links
 import ./warmth { chill, warmest }
 
 live cracks = henhouse.egg.cracked.size
@@ -21,6 +22,8 @@ pub view Narration() {
   <p class="narration" role="status">
     if henhouse.is_replaying {
       "This is a replay. Your own egg is as you left it, unless you carry on from here."
+    } else if links.was_refused {
+      <b class="refusal">"That link is cut short or can't be read, so this is your own egg."</b>
     } else {
       {narration(@cracks, @is_cool)}
     }

@@ -1,0 +1,47 @@
+// A link holds a whole life after its #, which a browser never sends to the server.
+import browser
+import router
+import ./henhouse
+import ./life { Life }
+import ./packing
+
+// Whether the last link was refused. That's said until something is played or replayed.
+pub var was_refused = false
+
+pub fn address_of(it: Life) -> Text { "{window.origin}/#{packing.pack(it)}" }
+
+// So that a reload opens the person's own egg.
+pub fn forget() {
+  if not router.fragment().is_empty() { router.replace("/") }
+}
+
+task follow_address {
+  restart on router.fragment()
+
+  loop {
+    await open(router.fragment())
+
+    // The same link may be pasted again.
+    await Window.wait_for(["popstate"])
+  }
+}
+
+fn open(text: Text) {
+  if text.is_empty() { return henhouse.close_replay() }
+  await henhouse.come_to_rest()
+  if packing.unpack(text) is some(linked) and linked.could_be_lived() {
+    henhouse.open_replay(linked)
+  } else {
+    henhouse.close_replay()
+    @was_refused = true
+    forget()
+  }
+
+  Window.scroll("html", 0, 0)
+}
+
+task drop_refusal {
+  run while @was_refused and (henhouse.is_asked_to_play or henhouse.is_replaying)
+
+  @was_refused = false
+}

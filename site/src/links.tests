@@ -1,0 +1,105 @@
+import test_tabs { BrowserTab, css, open_tab, role, wait }
+import ./helpers { NoSpeakers, cells, chalked, open_on, saved_in, slot_key }
+import ./position { Position }
+import ./sessions { life_of }
+import ./speakers { Speakers }
+import ./tunes { Tune }
+
+with test_tabs, Speakers = NoSpeakers {}
+
+fn length(tab: BrowserTab) -> Text { tab.texts(css("#life b")).join("") }
+
+fn link_to(it: Life) -> Text { "/#{packing.pack(it)}" }
+
+fn squabble() -> Life { life_of(Tune.squabble.egg(), 40) }
+
+fn open_lullaby() -> BrowserTab { open_on(life_of(Tune.lullaby.egg(), 10), browser: "visitor") }
+
+fn shows_lullaby(tab: BrowserTab) -> Bool {
+  length(tab) == "10 beats"
+    and chalked(tab) == "Dot 5, Olive 2, Mabel 4, Iris 10, Rosie 7"
+    and tab.is_visible("Play")
+}
+
+// A tab that has the page isn't loaded again when only the part after the # changes.
+fn follow(tab: BrowserTab, link: Str, is_fresh: Bool) {
+  if is_fresh { tab.visit("/?elsewhere") }
+  tab.visit(link)
+  tab.set_frame_rate(10)
+}
+
+test "case 5: a link opens as a paused replay, and the visitor's own egg stays" {
+  set_time_limit(120s)
+  tab = open_lullaby()
+  save = tab.stored(:unsent, slot_key)
+  follow(tab, link_to(squabble()), each(false, true))
+  wait(1s)
+  expect length(tab) == "0 of 40" and tab.is_visible("Play")
+  expect tab.count(css(".track i")) == 21
+  expect tab.attribute(css(".track .hatching"), "aria-label") == "Hatches on beat 35"
+
+  tab.type("Position", "34")
+  expect tab.is_visible("20 of 21") and not cells(tab, ".cracked").contains("Dot 7")
+  tab.click("Play")
+  wait(300ms)
+  expect tab.is_visible("Hatched") and cells(tab, ".cracked").contains("Dot 7")
+  wait(400ms)
+  expect cells(tab, ".sounding") == "Pip 1, Iris 3, Bertha 6" and tab.count(css(".singing")) == 3
+
+  tab.click("Back to my egg")
+  expect shows_lullaby(tab)
+  tab.reload()
+  expect shows_lullaby(tab) and tab.stored(:unsent, slot_key) == save
+}
+
+const refusal = "That link is cut short or can't be read, so this is your own egg."
+
+test "case 5: a link that's cut short, unreadable or impossible is refused whole" {
+  set_time_limit(120s)
+  tab = open_lullaby()
+  whole = link_to(squabble())
+  var forged = squabble()
+  forged.positions[40] = Position { ..forged.positions[0] }
+  for link in [whole[..whole.size - 5], "/#%E0%A4%A", link_to(forged)] {
+    for start in ["fresh", "playing", "replaying"] {
+      if start != "fresh" {
+        tab.click(if start == "playing" { "Play" } else { "Replay" })
+      }
+
+      expect start == "fresh" or not tab.is_visible(refusal)
+      follow(tab, link, start == "fresh")
+      expect tab.has_text(role(:status), refusal) and shows_lullaby(tab) and tab.address() == "/"
+    }
+  }
+}
+
+test "carrying on from a link makes it the visitor's egg, after a reload too" {
+  tab = open_lullaby()
+  follow(tab, link_to(squabble()), true)
+  tab.type("Position", "34")
+  tab.click("Carry on from here")
+  tab.click("Carry on")
+  tab.reload()
+  expect length(tab) == "34 beats" and saved_in(tab).restore_life() == squabble().up_to(34)
+}
+
+test "a link takes the place of a dialog or another replay, and the browser's Back leaves it" {
+  tab = open_lullaby()
+  tab.click("New egg")
+  follow(tab, link_to(squabble()), false)
+  tab.click("Carry on from here")
+  follow(tab, link_to(squabble().up_to(7)), false)
+  expect length(tab) == "0 of 7" and tab.count(css("dialog")) == 0
+  tab.back()
+  expect length(tab) == "0 of 40"
+  tab.back()
+  expect shows_lullaby(tab)
+}
+
+test "a first visit by a link saves nothing" {
+  tab = open_tab(link_to(squabble()))
+  tab.click("Play")
+  wait(1s)
+  tab.click("Back to my egg")
+  expect length(tab) == "0 beats" and tab.stored(:unsent, slot_key) is none
+}
