@@ -2,13 +2,37 @@
 import browser
 import router
 import ./henhouse
-import ./life { Life }
 import ./packing
 
 // Whether the last link was refused. That's said until something is played or replayed.
 pub var was_refused = false
 
-pub fn address_of(it: Life) -> Text { "{window.origin}/#{packing.pack(it)}" }
+// The address to show, if the browser wouldn't copy it.
+pub var uncopied: Text? = none
+pub live is_just_copied = confirm_copy.running
+
+pub action copy_link() {
+  restart if running
+
+  address = "{window.origin}/#{packing.pack(henhouse.whole_life())}"
+  is_copied = await Clipboard.write(address)
+  @uncopied = if is_copied { none } else { address }
+  if is_copied { confirm_copy() }
+}
+
+action confirm_copy() {
+  restart if running
+
+  await sleep(3s)
+}
+
+pub fn hide_address() { @uncopied = none }
+
+task drop_address {
+  restart on henhouse.is_replaying, router.fragment()
+
+  hide_address()
+}
 
 // So that a reload opens the person's own egg.
 pub fn forget() {

@@ -1,7 +1,11 @@
 import test_tabs { BrowserTab, css, open_tab, role, wait }
-import ./helpers { NoSpeakers, cells, chalked, open_on, saved_in, slot_key }
+import ./egg { Egg }
+import ./helpers { NoSpeakers, cells, chalked, lay, open_on, saved_in, slot_key }
+import ./hens { all_cells }
+import ./life { Life }
 import ./position { Position }
 import ./sessions { life_of }
+import ./settings { Settings }
 import ./speakers { Speakers }
 import ./tunes { Tune }
 
@@ -102,4 +106,61 @@ test "a first visit by a link saves nothing" {
   wait(1s)
   tab.click("Back to my egg")
   expect length(tab) == "0 beats" and tab.stored(:unsent, slot_key) is none
+}
+
+// Presses Copy link, and gives the address without its origin.
+fn copy_from(tab: BrowserTab) -> Text {
+  tab.click("Copy link")
+  address = tab.copied() else panic("nothing was copied")
+  (origin, rest) = address.cut_text("/#")
+  expect origin.starts_with("http") and tab.is_visible("Copied")
+  "/#{rest else ""}"
+}
+
+test "case 5: Copy link holds the whole life that's being played or replayed, and doesn't pause" {
+  set_time_limit(120s)
+  tab = open_tab("/")
+  lay(tab, "Squabble")
+  tab.click("Play")
+  wait(400ms * 39 + 300ms)
+  expect copy_from(tab) == link_to(squabble()) and tab.is_visible("Pause")
+
+  visitor = open_lullaby()
+  follow(visitor, link_to(squabble()), true)
+  visitor.click("Play")
+  wait(1s)
+  expect copy_from(visitor) == link_to(squabble()) and visitor.is_visible("Pause")
+  wait(3s)
+  expect not visitor.is_visible("Copied")
+}
+
+test "case 5: a link to an egg that was never played has its chalk and settings, but no volume" {
+  tab = open_tab("/")
+  lay(tab, "Clean shell")
+  tab.press_in("Iris 3", "enter")
+  tab.type("Scale", "Blues")
+  tab.type("Volume", "5")
+  visitor = open_tab(copy_from(tab), browser: "visitor")
+  expect length(visitor) == "0 of 0" and chalked(visitor) == "Iris 3"
+  expect visitor.value("Scale") == "blues" and visitor.value("Volume") == "80"
+}
+
+// A mark costs the most if it waits, since its cell then changes twice.
+test "300 beats and 100 marks fit in 2,000 characters, with room for the site's name" {
+  var egg = Egg(all_cells), it = Life {}
+  for beat in 0..300 {
+    it.remember(egg, Settings { tempo: 60 + beat / 3 }, 1)
+    _ = egg.step()
+  }
+
+  // Whether or not it could be lived, no life of that size has more changes than this.
+  for mark in 0..100 {
+    number = 3 * mark + 1
+    var patches = copy it.positions[number].patches
+    index = patches.find_last_where(patch => not patch.is_cracked) else panic("35 cells are whole")
+    patches[index] = :waiting
+    it.positions[number] = Position { ..it.positions[number], patches }
+  }
+
+  expect it.cracks().size == 21 and link_to(it).size < 1600
 }

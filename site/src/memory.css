@@ -1,9 +1,13 @@
-.life { display: grid; grid-template-columns: 1fr auto; align-items: baseline }
-.life > :not(h2, b) { grid-column: 1 / -1 }
+.life { display: grid; grid-template-columns: auto 1fr auto; align-items: baseline }
+.life > :is(div, p) { grid-column: 1 / -1 }
 .life > p { margin: .3rem 0 0; color: var(--yolk); font-size: .9rem; line-height: 1.2 }
 
 .buttons { display: flex; flex-wrap: wrap; gap: .4rem }
 .buttons > :global(button) { flex: 1 1 auto; padding-inline: .5rem; border: 1px solid #66736f; background: none }
+.copied { color: var(--yolk); font-size: .9rem; text-align: center }
+
+.address { display: grid; grid-template-columns: minmax(0, 1fr) auto; gap: .3rem; margin-top: .4rem }
+.address label { grid-column: 1 / -1; color: var(--yolk); font-size: .9rem; font-weight: 400; line-height: 1.2 }
 
 .question { background: #243030; color: var(--chalk) }
 h3 { margin: 0; font-size: 1.5rem; font-style: italic; font-weight: 400 }

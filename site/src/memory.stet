@@ -1,4 +1,5 @@
 // The controls for the egg's life, and for a replay of it.
+import browser
 import icons { Icon }
 import router
 import widgets/dialog
@@ -10,14 +11,39 @@ import ./links
 
 pub view Memory() {
   if henhouse.replayed is some(it) { <Replay key={router.fragment()} replayed={it}/> } else { <Own/> }
+  if links.uncopied is some(address) { <Address address={address}/> }
+}
+
+view CopyLink() {
+  <button id="copy-link" on.click={links.copy_link()}>"Copy link"</button>
+}
+
+view Copied() {
+  <span class="copied" aria-live="polite">if links.is_just_copied { "Copied" }</span>
+}
+
+// It isn't a dialog, since the tune goes on and nothing may hide the egg.
+view Address(address: Str) {
+  fn hide() {
+    links.hide_address()
+    Window.focus("copy-link")
+  }
+
+  <div class="address">
+    <label for="address">"This browser won't copy the link, so here it is."</label>
+    <input id="address" readonly autofocus value={address} on.focus={document.element("input#address").select()}/>
+    <button on.click={hide()}>"Done"</button>
+  </div>
 }
 
 view Own() {
   <section class="life" id="life" aria-label="The egg's life">
     <h2>"Life"</h2>
+    <Copied/>
     <b>{henhouse.life.beats().with_noun("beat", "beats")}</b>
     <div class="buttons">
       <button id="replay" on.click={henhouse.replay_own()}>"Replay"</button>
+      <CopyLink/>
     </div>
     <p aria-live="polite">
       if henhouse.life.is_full() { "The life is full. The egg plays on, unremembered." }
@@ -34,10 +60,12 @@ view Replay(replayed: Life) {
 
   <section class="life replay" id="life" aria-label="The replay">
     <h2>"Replaying"</h2>
+    <Copied/>
     <b>"{henhouse.shown_position.with_commas()} of {replayed.beats().with_commas()}"</b>
     <Slider replayed={replayed}/>
     <div class="buttons">
       <button on.click={go_back()}>"Back to my egg"</button>
+      <CopyLink/>
       <CarryOn/>
     </div>
     if replayed.is_full() { <p>"This life is full."</p> }
