@@ -35,6 +35,8 @@ main {
 .choices { grid-area: choices; display: grid; gap: 1.1rem }
 .stage { grid-area: stage }
 
+main.replaying::after { content: ""; position: fixed; inset: 0; z-index: 4; border: 3px solid var(--frost); pointer-events: none }
+
 /* Specks of slate over the drawing make its lines look like chalk. A filter would do that too, but
    would have to run again on every frame. */
 .stage, h1 { position: relative }
@@ -55,6 +57,11 @@ button.primary { min-height: 3rem; background: var(--yolk); color: var(--slate);
 .transport { display: flex; gap: .6rem }
 .transport .primary { flex: 1 }
 
+/* The egg stays in the middle of the window, even if the column beside it grows too long for that. */
+@media not (max-width: 68rem) {
+  .stage { align-self: start; top: max(50dvh - .5rem, 16rem); translate: 0 -50% }
+}
+
 @media (max-width: 68rem) {
   main {
     grid-template: "telling telling" "stage stage" "memory choices" auto "gauges choices" 1fr / minmax(0, 22rem) minmax(0, 22rem);
@@ -63,6 +70,11 @@ button.primary { min-height: 3rem; background: var(--yolk); color: var(--slate);
     gap: .8rem 2.5rem;
     padding: 1rem 1rem 2rem;
     --above-board: 11rem;
+  }
+
+  main.replaying {
+    grid-template: "telling telling" "memory memory" "stage stage" "gauges choices" / minmax(0, 22rem) minmax(0, 22rem);
+    --above-board: 19rem;
   }
 
   .telling { grid-template-columns: 2fr 3fr; align-items: center; gap: .6rem 1.2rem; --narration-height: 4.05em }
@@ -74,6 +86,9 @@ button.primary { min-height: 3rem; background: var(--yolk); color: var(--slate);
 @media (max-width: 40rem), (max-width: 68rem) and (max-height: 32rem) {
   :root { --bar-left: 0px; --title-width: 7.5rem; scroll-padding-top: 5rem }
   main { grid-template: "telling" "stage" "memory" "gauges" "choices" / minmax(0, 1fr); padding-top: 4.8rem }
+
+  /* A replay's controls take the place of the words above the egg, so that both are in sight. */
+  main.replaying { grid-template: "memory" "stage" "telling" "gauges" "choices" / minmax(0, 1fr) }
 
   .telling { grid-template-columns: 1fr; font-size: .95rem }
   .telling h1 { position: fixed; top: 2.1rem; left: calc(var(--bar-left) + 1rem); z-index: 3; width: var(--title-width); translate: 0 -50% }
@@ -96,6 +111,7 @@ button.primary { min-height: 3rem; background: var(--yolk); color: var(--slate);
 @media (max-width: 68rem) and (max-height: 32rem) and (min-aspect-ratio: 8 / 5) {
   :root { --bar-left: min(100dvh, 46vw); --title-width: min(7.5rem, 15vw) }
   main { grid-template: "telling" "memory" "gauges" "choices" / minmax(0, 1fr); padding-left: calc(var(--bar-left) + 1rem) }
+  main.replaying { grid-template: "memory" "telling" "gauges" "choices" / minmax(0, 1fr) }
 
   .stage {
     position: fixed;

@@ -1,6 +1,8 @@
 import test_tabs { BoundingBox, css, open_tab, wait }
-import ./helpers { NoSpeakers }
+import ./helpers { NoSpeakers, open_on }
 import ./hens { Hen }
+import ./sessions { life_of }
+import ./tunes { Tune }
 
 with test_tabs, Speakers = NoSpeakers {}
 
@@ -42,11 +44,62 @@ test "wherever Tab takes the focus, P plays or pauses and changes no choice" {
 test "the egg and Play fit on the first screen, with cells that can be hit" {
   set_time_limit(120s)
   tab = open_tab("/")
-  (width, height) = each((360, 700), (844, 390), (932, 430), (820, 1100), (1024, 768), (1280, 720))
+  (width, height) = each(
+    (360, 700),
+    (390, 740),
+    (844, 390),
+    (932, 430),
+    (820, 1100),
+    (1024, 768),
+    (1280, 720),
+    (1280, 800),
+  )
   tab.resize(width, height)
   expect not tab.overflows_horizontally(css("html"))
   for box in tab.bounding_boxes(css(".cell, .transport button")) {
     expect box.width >= 24.0 and is_in_sight(box, width, height)
+  }
+}
+
+// The life is full and the hens are miming, so the page has all that it can have to say.
+test "case 8: in a replay the cells, Play, the slider and Back are in sight, and none is covered" {
+  set_time_limit(180s)
+  tab = open_on(life_of(Tune.squabble.egg(), 3000))
+  (width, height) = each((1280, 800), (390, 740), (844, 390))
+  tab.resize(width, height)
+  tab.scroll_by("Play", 0.0, 300.0)
+  tab.click("Replay")
+  tab.click("Pause")
+  tab.press_in("Dot 4", "enter")
+  cells = tab.bounding_boxes(css(".cell"))
+  others = tab.bounding_boxes(css(".transport, .track input, .memory button, .waiting-note p"))
+  expect cells.size == 56 and others.size == 8 and not tab.overflows_horizontally(css("html"))
+  for box in cells { expect box.width >= 24.0 and is_in_sight(box, width, height) }
+  for index, box in others {
+    expect is_in_sight(box, width, height)
+    expect not (cells + others[..index]).any(other => other.overlaps(box))
+  }
+}
+
+test "the slider follows the mouse and a finger" {
+  set_time_limit(120s)
+  tab = open_on(life_of(Tune.strut.egg(), 26))
+  tab.resize(390, 740)
+  tab.click("Replay")
+  track = tab.bounding_box("Position")
+  for (beat, is_finger) in [(18, false), (22, true)] {
+    mark = tab.bounding_box(css("[aria-label='Cracks on beat {beat}']"))
+    (x, y) = (mark.x + mark.width / 2.0 - track.x, track.height / 2.0)
+    if is_finger {
+      tab.finger_down("Position", x, y)
+      tab.finger_up()
+    } else {
+      tab.point_at("Position", x, y)
+      tab.pointer_down()
+      tab.pointer_up()
+    }
+
+    expect tab.texts(css("#life b")) == ["{beat} of 26"] and tab.is_visible("Play")
   }
 }
 

@@ -12,7 +12,7 @@ var stroke: Stroke? = none
 // A mouse or a pen marks a cell as it's pressed, so the click that follows mustn't mark it again.
 var is_click_spent = false
 
-// The last press on a dialog that covered the egg.
+// The last press on a dialog that covered the egg, or on a button that the egg may move under.
 var covered: PointerEvent? = none
 
 // The one cell that Tab stops at. The arrow keys move it.

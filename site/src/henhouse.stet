@@ -69,11 +69,13 @@ pub live scene = @held.first() else @latest
 pub live egg = @scene.egg
 pub live is_replaying = @replayed is not none
 pub live shown_position = if @replayed is some(it) { replay.number_of(it, @scene) } else { 0 }
+
 pub live chosen = if @is_replaying {
   Settings { ..@scene.settings, volume: @asked.scene.settings.volume }
 } else {
   @asked.scene.settings
 }
+
 pub live is_asked_to_play = @asked.scene.is_playing
 pub live is_silent = @output is :silent
 

@@ -59,9 +59,8 @@ fn open(text: Text) {
     henhouse.close_replay()
     @was_refused = true
     forget()
+    Window.scroll("html", 0, 0)
   }
-
-  Window.scroll("html", 0, 0)
 }
 
 task drop_refusal {

@@ -25,9 +25,17 @@ h3 { margin: 0; font-size: 1.5rem; font-style: italic; font-weight: 400 }
 .slider { display: flex; align-items: center; gap: .2rem; margin-bottom: .4rem }
 .slider button { flex: none; border: 0; background: none }
 .track { position: relative; flex: 1; min-width: 0 }
-.track input { display: block; width: 100%; height: 2.4rem; margin: 0; accent-color: var(--frost) }
+.track input { display: block; width: 100%; height: 2.4rem; margin: 0 }
 
 /* The middle of the thumb stops half a thumb short of each end. */
 .marks { position: absolute; inset: auto 8px 0; pointer-events: none }
 .marks i { position: absolute; bottom: 0; width: 2px; height: .6rem; translate: -50%; background: var(--ember) }
 .marks .hatching { bottom: -.15rem; width: .7rem; height: .9rem; border: 2px solid var(--ember); border-radius: 50% / 60% 60% 40% 40%; background: var(--yolk) }
+
+@media (max-width: 40rem), (max-width: 68rem) and (max-height: 32rem) {
+  .buttons > :global(button) { font-size: .9rem }
+
+  /* One line, so that it fits under the nest on the first screen. */
+  .own { grid-template-columns: auto 1fr auto auto }
+  .own > .buttons { grid-column: auto; margin-left: .6rem }
+}

@@ -10,7 +10,11 @@ import ./life { Life }
 import ./links
 
 pub view Memory() {
-  if henhouse.replayed is some(it) { <Replay key={router.fragment()} replayed={it}/> } else { <Own/> }
+  if henhouse.replayed is some(it) {
+    <Replay key={router.fragment()} replayed={it}/>
+  } else {
+    <Own/>
+  }
   if links.uncopied is some(address) { <Address address={address}/> }
 }
 
@@ -19,7 +23,9 @@ view CopyLink() {
 }
 
 view Copied() {
-  <span class="copied" aria-live="polite">if links.is_just_copied { "Copied" }</span>
+  <span class="copied" aria-live="polite">
+    if links.is_just_copied { "Copied" }
+  </span>
 }
 
 // It isn't a dialog, since the tune goes on and nothing may hide the egg.
@@ -31,13 +37,19 @@ view Address(address: Str) {
 
   <div class="address">
     <label for="address">"This browser won't copy the link, so here it is."</label>
-    <input id="address" readonly autofocus value={address} on.focus={document.element("input#address").select()}/>
+    <input
+      id="address"
+      readonly
+      autofocus
+      value={address}
+      on.focus={document.element("input#address").select()}
+    />
     <button on.click={hide()}>"Done"</button>
   </div>
 }
 
 view Own() {
-  <section class="life" id="life" aria-label="The egg's life">
+  <section class="life own" id="life" aria-label="The egg's life">
     <h2>"Life"</h2>
     <Copied/>
     <b>{henhouse.life.beats().with_noun("beat", "beats")}</b>
@@ -52,6 +64,8 @@ view Own() {
 }
 
 view Replay(replayed: Life) {
+  task bring_into_sight { Window.scroll("html", 0, 0) }
+
   fn go_back() {
     henhouse.close_replay()
     links.forget()
@@ -64,7 +78,9 @@ view Replay(replayed: Life) {
     <b>"{henhouse.shown_position.with_commas()} of {replayed.beats().with_commas()}"</b>
     <Slider replayed={replayed}/>
     <div class="buttons">
-      <button on.click={go_back()}>"Back to my egg"</button>
+      <button on.pointerdown={chalk.note_covered_press(event)} on.click={go_back()}>
+        "Back to my egg"
+      </button>
       <CopyLink/>
       <CarryOn/>
     </div>

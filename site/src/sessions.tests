@@ -27,7 +27,10 @@ pub fn random_session(start: Egg, beats: Size, seed: u64) -> Session {
   var sequencer = Sequencer(start, Settings {}), dice = random.new(seed)
   var session = Session { life: Life {}, scenes: [], beats: [] }
   loop {
-    for _ in 0..dice.below(4) { sequencer.obey(meddling(edit dice, sequencer.scene.egg.next_beat)) }
+    for _ in 0..dice.below(4) {
+      sequencer.obey(meddling(edit dice, sequencer.scene.egg.next_beat))
+    }
+
     before = copy sequencer.scene
     if session.beats.size == beats {
       session.life.catch_up(before.egg, before.settings)

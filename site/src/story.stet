@@ -21,7 +21,7 @@ table narration(crack_count: Int, is_muffled: Bool) -> Str {
 pub view Narration() {
   <p class="narration" role="status">
     if henhouse.is_replaying {
-      "This is a replay. Your own egg is as you left it, unless you carry on from here."
+      "This is a replay. It won't change your own egg unless you carry on from here."
     } else if links.was_refused {
       <b class="refusal">"That link is cut short or can't be read, so this is your own egg."</b>
     } else {
