@@ -8,7 +8,7 @@ await withPage(async ({ run, call }) => {
     navigator.clipboard.writeText = () => Promise.reject(new DOMException("No.", "NotAllowedError"));
     document.execCommand = () => false;
     playOrPause();
-    await until(() => parseInt(one("#life b").textContent) >= 2);
+    await until(() => position() >= 2);
     click("#copy-link");
     await until(() => one("#address") === document.activeElement);
     const { value, selectionStart, selectionEnd } = one("#address");

@@ -12,6 +12,11 @@ export function addHands() {
 
   window.playOrPause = () => click(".transport .primary");
 
+  window.pressButton = (words) => all("button").find((it) => it.textContent === words).click();
+
+  // The beats of the egg's life, or in a replay, the position.
+  window.position = () => parseInt(one("#life b").textContent.replace(",", ""));
+
   window.slide = (label, value) => {
     const slider = one(`[aria-label=${label}]`);
     slider.value = value;
