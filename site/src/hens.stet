@@ -54,4 +54,9 @@ pub const cell_count = 56
 pub const all_cells: List<Cell> = Hen.all.flat_map(hen => hen.row())
 
 // Its place in `all_cells`.
-pub fn Cell.index(self) -> Int { Hen.all[..Int(@hen)].sum(hen => hen.row_length) + @step }
+pub fn Cell.index(self) -> Int {
+  claim 0 <= result < cell_count and all_cells[result] == self
+  claim every index, cell in all_cells { cell != self or index == result }
+
+  Hen.all[..Int(@hen)].sum(hen => hen.row_length) + @step
+}

@@ -3,6 +3,7 @@
 import ./egg { Beat, Egg }
 import ./hens { full_cycle }
 import ./position { Position, cracks_in }
+import ./promises { stepped }
 import ./settings { Settings }
 
 pub const most_beats = 3000
@@ -17,15 +18,37 @@ pub fn Life.is_full(self) -> Bool { @beats() == most_beats }
 
 pub fn Life.egg_at(self, number: Int) -> Egg { @positions[number].egg(@first_beat + number) }
 
+// A position that a beat was played from never changes, and nor does a full life.
+spec fn keeps_its_past(before: Life, after: Life) -> Bool {
+  after.beats() >= before.beats()
+    and (before.beats() == 0 or after.first_beat == before.first_beat)
+    and (before.beats() < 3000 or after == before)
+    and every number in 0..before.beats() { after.positions[number] == before.positions[number] }
+}
+
 // Takes in the changes that have been made since the last beat.
 pub fn Life.catch_up(edit self, egg: Egg, settings: Settings) {
+  claim keeps_its_past(old self, self) and @beats() == old @beats()
+  claim old @beats() == 3000 or @positions[@beats()] == Position(egg, settings)
+  claim if old @beats() == 0 { @first_beat == egg.next_beat.floor_mod(full_cycle) }
+
   if @is_full() { return }
   if @beats() == 0 { @first_beat = egg.next_beat.floor_mod(full_cycle) }
   @positions[@beats()] = Position(egg, settings)
 }
 
-// Remembers that this egg played one beat.
+// Plays one beat of this egg, and remembers it.
 fn Life.remember_one(edit self, edit egg: Egg, settings: Settings) {
+  spec number = old @beats()
+  claim identical(egg, stepped(old egg).0)
+  claim keeps_its_past(old self, self) and @beats() == min(number + 1, 3000)
+  claim if number == 0 { @first_beat == (old egg).next_beat.floor_mod(full_cycle) }
+  claim if number < 3000 {
+    @positions[number] == Position(old egg, settings)
+      and @positions[number + 1] == Position(egg, settings)
+  }
+
+  proof maps_go_by_entries()
   @catch_up(egg, settings)
   _ = egg.step()
   if not @is_full() { @positions.push(Position(egg, settings)) }
@@ -33,11 +56,15 @@ fn Life.remember_one(edit self, edit egg: Egg, settings: Settings) {
 
 // Remembers that this egg played some beats, with no change between them.
 pub fn Life.remember(edit self, take egg: Egg, settings: Settings, beats: Size) {
+  claim keeps_its_past(old self, self) and @beats() == min(old @beats() + beats, 3000)
+
   for _ in 0..beats { @remember_one(edit egg, settings) }
 }
 
 pub fn Life.up_to(self, number: Int) -> Life {
   require 0 <= number <= @beats()
+  claim result.beats() == number and result.first_beat == @first_beat
+  claim every kept in 0..=number { result.positions[kept] == @positions[kept] }
 
   Life { first_beat: @first_beat, positions: @positions[..=number] }
 }

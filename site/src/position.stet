@@ -35,7 +35,20 @@ pub const blank = Position {
 
 pub fn cracks_in(patches: [Patch]) -> Int { patches.count(patch => patch.is_cracked) }
 
+// Whether it has just this egg's chalk, waits, cracks and warmth.
+pub spec fn holds(it: Position, egg: Egg) -> Bool {
+  it.warmth == egg.warmth and every cell: Cell {
+    patch = it.patches[cell.index()]
+    egg.chalked.has(cell) == patch.is_chalked
+      and egg.waiting.has(cell) == (patch is :waiting)
+      and egg.cracked.has(cell) == patch.is_cracked
+  }
+}
+
 pub fn Position.new(egg: Egg, settings: Settings) -> Position {
+  claim holds(result, egg)
+  claim every volume: Percent { result.settings(volume) == Settings { ..settings, volume } }
+
   Settings { scale, tonic, voices, tempo, .. } = settings
   patches = all_cells.map(cell => patch_of(egg, cell))
   Position { patches, warmth: egg.warmth, scale, tonic, voices, tempo }
@@ -51,8 +64,17 @@ fn patch_of(egg: Egg, cell: Cell) -> Patch {
 }
 
 pub fn Position.egg(self, next_beat: Int) -> Egg {
+  claim holds(self, result) and result.next_beat == next_beat
+
   var chalked = Set<Cell>(), waiting = Set<Cell>(), cracked = Set<Cell>()
   for index, patch in @patches {
+    invariant every cell: Cell {
+      done = if cell.index() < index { @patches[cell.index()] } else { Patch.empty }
+      chalked.has(cell) == done.is_chalked
+        and waiting.has(cell) == (done is :waiting)
+        and cracked.has(cell) == done.is_cracked
+    }
+
     if patch.is_chalked { chalked.add(all_cells[index]) }
     if patch is :waiting { waiting.add(all_cells[index]) }
     if patch.is_cracked { cracked.add(all_cells[index]) }

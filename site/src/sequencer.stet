@@ -142,6 +142,7 @@ pub fn Sequencer.is_due(self, samples: Samples) -> Bool {
 // to the next goes by the new tempo, even the bit that has already passed.
 pub fn Sequencer.turn_to(edit self, take egg: Egg, settings: Settings) {
   require beat_length - @countdown <= longest_stretch * @scene.settings.tempo
+  claim identical(@scene, Scene { ..old @scene, egg: old egg, settings })
 
   passed = ((beat_length - @countdown) * settings.tempo).ceil_div(@scene.settings.tempo)
   @countdown = beat_length - passed
