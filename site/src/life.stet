@@ -48,7 +48,6 @@ fn Life.remember_one(edit self, edit egg: Egg, settings: Settings) {
       and @positions[number + 1] == Position(egg, settings)
   }
 
-  proof maps_go_by_entries()
   @catch_up(egg, settings)
   _ = egg.step()
   if not @is_full() { @positions.push(Position(egg, settings)) }

@@ -23,12 +23,9 @@ pub proof fn a_position_plays_the_calls_and_the_crack_that_it_first_did(
   claim stepped(again).1.call(row) == stepped(first).1.call(row)
   claim (stepped(again).1.crack == cracked) == (stepped(first).1.crack == cracked)
 
-  prove every hen: Hen { hen.cell_on(first.next_beat) == hen.cell_on(again.next_beat) } by {
-    cases hen
-  }
+  prove every hen: Hen { hen.cell_on(first.next_beat) == hen.cell_on(again.next_beat) }
 
   prove every cell: Cell { first.cracked.has(cell) == again.cracked.has(cell) }
-  prove first.cracked == again.cracked
   prove first.cracked.size == again.cracked.size
   prove every hen: Hen {
     first.sits(hen, first.next_beat) == again.sits(hen, again.next_beat)
