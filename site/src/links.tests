@@ -1,3 +1,4 @@
+import random
 import test_tabs { BrowserTab, css, open_tab, role, wait }
 import ./egg { Egg }
 import ./helpers { NoSpeakers, cells, chalked, lay, open_on, saved_in, slot_key }
@@ -163,4 +164,37 @@ test "300 beats and 100 marks fit in 2,000 characters, with room for the site's 
   }
 
   expect it.cracks().size == 21 and link_to(it).size < 1600
+}
+
+type Deed = play | slide | press | turn_down | copy_it | decline | look_away | open_another
+
+test "nothing that's done in a replay changes the saved egg or its life" {
+  set_time_limit(120s)
+  tab = open_lullaby()
+  save = tab.stored(:unsent, slot_key)
+  var dice = random.new(each(1, 2)), deeds = Deed.all.flat_map(deed => [deed, deed])
+  dice.shuffle(edit deeds)
+  tab.click("Replay")
+  for deed in deeds {
+    match deed {
+      :play => tab.click(css("#play"))
+      :slide => tab.type("Position", "{dice.below(11)}")
+      :press => tab.press_in("Iris {1 + dice.below(11)}", "enter")
+      :turn_down => tab.type("Volume", "{5 * dice.below(16)}")
+      :copy_it => tab.click("Copy link")
+      :decline => for button in ["Carry on from here", "Cancel"] { tab.click(button) }
+      :look_away => {
+        tab.hide()
+        tab.show()
+      }
+      :open_another => follow(tab, link_to(squabble().up_to(10 + dice.below(30))), false)
+    }
+
+    wait(600ms)
+    expect tab.is_visible("Replaying") and tab.stored(:unsent, slot_key) == save
+  }
+
+  tab.type("Volume", "80")
+  tab.click("Back to my egg")
+  expect shows_lullaby(tab) and tab.stored(:unsent, slot_key) == save
 }
