@@ -31,6 +31,15 @@ Serve it over https or from localhost. Anywhere else a browser has no audio thre
 - A link needs nothing on a server, and copying one doesn't pause. If the browser won't copy, the address is shown. A life of 300 beats and 100 marks fits in 2,000 characters.
 - A link opens as a replay, paused at position 0. One that's cut short, unreadable or beyond the limits is refused whole, and your own egg opens.
 
+Where the ticket was silent:
+
+- A replay shows each position from its beat on, so a change appears with the beat before it, and one that was taken back before the next beat doesn't appear. The last beat lasts its full length before the replay pauses. Play does nothing at 0 of 0.
+- The slider has a button at each end that moves one beat, since a long life has more positions than it has pixels. Moving it, or opening or leaving a replay, cuts off any note that's still ringing.
+- A volume that's chosen in a replay is saved as you go back or carry on, and not before, since any save pauses the other windows.
+- Carry on from here pauses the replay while it asks. The browser's Back leaves a link's replay, and a reload before that opens the link again.
+- A link is also refused if its cracks or its warmth aren't what its own beats would leave. The sentence that says so stays until something is played or replayed.
+- If just the life in a save is damaged, the egg is kept and starts another. So does an egg that an earlier version has saved over.
+
 ## Where the brief was silent
 
 - A hen doesn't sit on a crack, so the dragon never clashes with anyone. To hatch most eggs, you have to keep chalking.
@@ -53,7 +62,7 @@ Serve it over https or from localhost. Anywhere else a browser has no audio thre
 
 ## The rules, and how they're checked
 
-These are proved, for every egg and every call that returns. The claims are in promises.stet, and beside the code in egg, warmth, sequencer, warnings, looks, synth and saving. Each rule says where its proof stops.
+These are proved, for every egg and every call that returns. The claims are in promises.stet and life_promises.stet, and beside the code in egg, warmth, sequencer, warnings, looks, synth, saving, position, life and replay. Each rule says where its proof stops.
 
 - **What's chalked is what plays.** A row is silent on a beat exactly when its cell has no chalk, or chalk that's waiting. Otherwise it clucks if its hen sits alone, squawks if she has company, growls if the cell is cracked, and sings if the egg has hatched. For every such call the synth starts a tone of that kind, and gives it that row's note. The scales' notes, and turning a tone into samples, are only tested.
 - **Just late chalk waits,** by the rule above, and it's passed over exactly once unless it's rubbed out first. Until then it gives no warmth, never trembles, and is no company for another hen.
@@ -61,10 +70,12 @@ These are proved, for every egg and every call that returns. The claims are in p
 - **Every clash is warned of.** Left alone, a cell counts down 4, 3, 2, 1 and then squawks, unless the egg hatches first. None squawks or cracks unless its count had reached 1. While it's playing, no chalk, rubbing out or setting starts a count below 4 or changes its number. So a cell that squawks has counted all four, unless it has been trembling since Play was pressed. A 4 that new chalk starts lasts only for what's left of that beat. Drawing the count is only tested, and so is pausing when another tab's save would start one partway.
 - **A quick hand saves a cell.** Once the sequencer hears that it's rubbed out, it stops counting and doesn't crack, and no other cell begins to count because of that. The trip between the page and the audio thread is only tested. It took up to about 30 ms when measured, however slow the speakers were, so a press in the last 30 ms of a 1 can be too late. A page that's stalled adds to that.
 - **A press shows, and the picture doesn't lie.** However far behind the picture is, a cell's look changes once the sequencer has heard the press. It's never ordinary chalk where a hen is shown silent, nor empty where she's shown to sound, and it's faint only if it's waiting or she's shown or about to be shown on it. Drawing each look, and how soon it shows, are only tested.
-- **Nothing else changes the egg.** The sequencer changes it only by a beat, by a mark on one cell, or by laying a new one. A setting changes just itself, and leaves the chalk, the cracks and the warmth alone. That each control sends the right command is only tested, and so is replacing the sequencer with another tab's save.
-- **Editing never moves the beat.** Chalking or changing a setting doesn't skip a beat, repeat one or touch the countdown to the next, and while it's playing, doesn't start or end a tone. Nor does it cut off the echo. Each block of sound moves the tune on by exactly its own length, and only the tempo changes how fast. That the audio thread keeps up is only tested.
+- **Nothing else changes the egg.** Outside a replay, the sequencer changes it only by a beat, by a mark on one cell, or by laying a new one. A setting changes just itself, and leaves the chalk, the cracks and the warmth alone. That each control sends the right command is only tested, and so is replacing the sequencer with another tab's save or a replay's position.
+- **Editing never moves the beat.** Chalking or changing a setting doesn't skip a beat, repeat one or touch the countdown to the next, and while it's playing, doesn't start or end a tone. Nor does it cut off the echo. Outside a replay, each block of sound moves the tune on by exactly its own length, and only the tempo changes how fast. That the audio thread keeps up is only tested.
 - **An empty beat cools the egg** by one of its 24 degrees, and any other beat warms it by two. It's chilled below 16, and more with each degree. A new egg with a sound in every three beats never is. That a chill muffles the sound is only tested.
 - **A save loses nothing.** It gives back the chalk, which of it is waiting, the cracks, the warmth, the settings and each hen's place, paused. Writing it to the browser, reading it back and sharing it between tabs are only tested.
+- **A life keeps what was played.** Remembering a beat adds one position, until there are 3,000 beats, and keeps the chalk, the waits, the cracks, the warmth and every setting but the volume. It changes no position that a beat was played from, and nothing in a full life. Cutting a life back keeps every position up to the cut. That the page remembers each beat once, with the hens in their places, is only tested.
+- **A replay plays what was first played.** With the hens in the same places, a position gives the same calls and the same crack as the egg that it was made from. From wherever a replay is opened, each beat is played from one position and brings in the next, with its settings, until it pauses at the end. No command that a replay allows changes the egg, or any setting but the volume. The audio thread takes the same steps with the sound between them, and that's only tested, as are the gaps between beats.
 
 A save's limits are checked each time that it's read, and a page that opens on one that breaks them starts from the first tune. Nothing proves that the page can't panic: an index or a sum that isn't proved safe is checked as it runs.
 
@@ -72,6 +83,7 @@ The rest is only tested.
 
 - **The sound.** Every scale is compared with notes that are spelled by hand, and in every key each name is read back to its pitch and its degree. Tests measure the samples: each row's pitch in each kind of call, each voice's loudness, the sample on which a note begins, and the dragon's growth. In both channels they measure the headroom, and the muffling and the volume as those change during a tune. They can't say whether it sounds good.
 - **The page.** That a press marks the right cell, and that the picture, the gauges and the next sixteen beats match the egg. That the egg and Play fit the screen, and that everything can be reached as a phone's is scrolled, though no real phone was tried. Page tests run without sound, on a simulated clock.
+- **Saves and links.** That a life comes back from its text, how long that is, and that one that's cut, changed or beyond a limit is refused. That nothing done in a replay changes your own egg or its life, or disturbs another window.
 - **The two together.** The scripts in test/ play the built page in real time, one browser at a time.
 
 | Script | What it checks |
@@ -87,18 +99,22 @@ The rest is only tested.
 | sound_returns | Whichever step of starting the sound fails, a later Play gets it back. |
 | strokes | Random strokes mark just the cells that the browser finds along them, in five sizes of window. |
 | hatched_cells | In a screenshot of a hatched egg, every empty cell's edge stands out. |
+| replays | A replay has the notes and the gaps that were first heard, and ends on the same egg, though the page stalls, the speakers lag and another window plays. Sliding starts no note. |
+| copying | The address is shown if the browser won't copy, and opens each time that it's pasted. |
+| long_life | With the largest life, in which all that can change does so on every beat, no beat moves, and at least nine presses in ten show within a tenth of a second. When measured they all did, most in about 20 ms. Its link has 440,000 characters, and took about half a second to open. |
 | motion | Just the threatened cells shake, a hop takes one beat, and no hen hides a countdown. |
 
 ## The code
 
-It's in site/src. The sequencer runs on the audio thread, counts in samples, and sends the page copies of itself to draw. So a busy page can't make it stumble.
+It's in site/src. The sequencer runs on the audio thread, counts in samples, and sends the page copies of itself to draw. So a busy page can't make it stumble. The page remembers the life from those copies, and for a replay hands the audio thread all of it.
 
 | Part | Files |
 |-|-|
 | The rules | hens, egg, warmth, sequencer, warnings, looks, settings, tunes, promises |
+| The life | position, life, replay, packing, life_promises |
 | The sound | signal, tones, reverb, synth |
-| The page's state | henhouse, chalk, saving, speakers |
+| The page's state | henhouse, chalk, saving, links, speakers |
 | The drawing | shell, board, grid, flock, hen_picture, dragon |
-| Around it | app, title, story, forecast, choices, new_egg |
+| Around it | app, title, story, forecast, choices, new_egg, memory |
 
-Of Stet's own parts, it uses the look, the icons, and the dialog, shortcuts and tooltips widgets. It leaves out widgets/list_keys, which moves along one list where the egg has rows of unequal lengths, widgets/toasts, which keeps its own time and could cover cells where the note on waiting chalk mustn't, and extra/undo, since a second press takes back a mark and a crack is meant to last.
+Of Stet's own parts, it uses the look, the icons, and the dialog, shortcuts and tooltips widgets. It leaves out widgets/list_keys, which moves along one list where the egg has rows of unequal lengths, widgets/toasts, which keeps its own time and could cover cells where the note on waiting chalk mustn't, widgets/range_slider, which has two thumbs where a replay needs one, and extra/undo, since a second press takes back a mark and a crack is meant to last. Carry on asks in a plain dialog and not by `dialog.confirm`, so that a double click on its answer can't chalk the egg behind it.

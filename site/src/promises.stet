@@ -3,7 +3,7 @@
 import ./egg { Beat, Egg, goes_first }
 import ./hens { Cell, Hen }
 
-// The claims in sequencer.stet say that the page changes an egg in just these two ways.
+// The claims in sequencer.stet say that the page changes a person's egg in just these two ways.
 pub fn stepped(before: Egg) -> (Egg, Beat) {
   var egg = before
   beat = egg.step()
