@@ -3,13 +3,14 @@
 A sequencer in the shape of a chalk egg. Seven hens pace rows of 5 to 11 cells, and cluck where you chalk. When two sit on the same beat they squawk, a cell cracks, and a little more dragon gets out. At the 21st crack its eye opens, and it sings your loop alone. The page synthesizes every sound itself.
 
 - **Press a cell** to chalk it or rub it out. With a mouse you can drag across several, in any direction.
+- **Nudge** a hen's rhythm a beat earlier or later with the two buttons beside her name.
 - **A red, trembling cell** is counting down to a clash. Rub it out to save it, or let it crack.
 - **Faint chalk** came too late to warn of its clash, so it waits a lap.
 - **Keep a sound on one beat in three,** or the egg cools and everything is muffled.
 - **Choose** the scale, the key, the tempo and each hen's voice. New egg starts again from one of four tunes.
 - **Replay** plays the egg's life again. Slide to any position, and carry on from there if you like.
 - **Copy link** copies an address that holds the whole life.
-- **By keyboard,** P plays and pauses, the arrows move over the egg, and Enter or Space chalks.
+- **By keyboard,** P plays and pauses, the arrows move over the egg, Enter or Space chalks, and Shift with the left or right arrow nudges the row.
 
 It's written in Stet, whose pages are experimental. It has been tried only in Chromium. It needs Node 22.15 or later, and its tests need Chromium too.
 
@@ -20,13 +21,27 @@ It's written in Stet, whose pages are experimental. It has been tried only in Ch
 
 Serve it over https or from localhost. Anywhere else a browser has no audio thread to give it, so the hens mime, and the page says so.
 
+## Nudging
+
+- A nudge moves all the chalk in one row by one cell, in one go, and chalk that leaves one end comes in at the other. A nudge the other way puts it back. An empty row or a full one doesn't change.
+- It works while playing or paused, and after the hatching. The beat, the hens, the cracks and the other rows stay as they are, so chalk growls while it's on a crack. It makes no sound of its own, and every press counts.
+- From the keyboard, the focus stays on the same cell.
+- It's saved and remembered like any other change, and locked in a replay.
+
+Where the ticket was silent:
+
+- Every clash is still warned of. A nudge rubs out the cells that lose their chalk and chalks those that gain it, just as a hand would. So while it's playing, chalk that's nudged into a clash on one of the next three beats is late, and waits a lap, even if it has just been nudged out of that clash.
+- A wait belongs to its cell, and doesn't travel with the chalk. A cell that has chalk both before and after a nudge keeps its wait or its countdown.
+- Holding Shift and an arrow goes on nudging, as holding an arrow goes on moving. In a replay it says why it can't, as pressing a cell does.
+- In a link, a nudge takes the room of one mark for each cell that it changes.
+
 ## The egg's life
 
 - An egg remembers each beat since it was laid, with its chalk, waits, scale, key, voices and tempo, but not the volume or the length of pauses. Position N is the egg after N beats, with every change made before the next.
 - The life is saved with the egg. New egg starts an empty one, and an old save starts one as it stands. It's full at 3,000 beats: the last position stays as that beat left it, the page says so, and the egg plays on unremembered.
 - Replay pauses your egg and plays its life from position 0. The gap before each beat goes by that beat's tempo, and the next sixteen beats stop at the end. It pauses there, and Play starts it again. Hiding the tab pauses it too.
 - The slider marks the cracks and the hatching. Moving it pauses, and starts no note.
-- In a replay the cells, the settings and New egg are locked, but the volume isn't. It holds the life as it was when it opened, so it neither disturbs another window nor is disturbed by one.
+- In a replay the cells, the nudges, the settings and New egg are locked, but the volume isn't. It holds the life as it was when it opened, so it neither disturbs another window nor is disturbed by one.
 - Back to my egg shows your newest egg, paused. Carry on from here asks first, and then lays the shown position as your egg, with its settings and its life up to there. Nothing else in a replay or a link changes your egg or its life.
 - A link needs nothing on a server, and copying one doesn't pause. If the browser won't copy, the address is shown. A life of 300 beats and 100 marks fits in 2,000 characters.
 - A link opens as a replay, paused at position 0. One that's cut short, unreadable or beyond the limits is refused whole, and your own egg opens.
@@ -45,7 +60,7 @@ Where the ticket was silent:
 - A hen doesn't sit on a crack, so the dragon never clashes with anyone. To hatch most eggs, you have to keep chalking.
 - A crack is for good, but its chalk isn't. Rub it out and it's quiet. Chalk it again and it growls, two octaves below its hen.
 - A clash cracks one cell, however many hens are in it. It's the turn of the hen with the fewest cracks, and in a tie, of the higher row.
-- Late chalk waits. That's new chalk on an uncracked cell, while the tune is playing and before the egg has hatched, which its hen reaches on one of the next three beats just as another hen is due to sit. She walks over it once, as over an empty cell, and it then becomes ordinary. Only that walk or a rubbing out ends the wait, so it outlasts a pause, its rival and the hatching. Chalking over chalk changes nothing. A note over the egg says why it's waiting, until three seconds after the last wait ends.
+- Late chalk waits. That's new chalk on an uncracked cell, while the tune is playing and before the egg has hatched, which its hen reaches on one of the next three beats just as another hen is due to sit. She walks over it once, as over an empty cell, and it then becomes ordinary. Only that walk, a rubbing out or a nudge that empties the cell ends the wait, so it outlasts a pause, its rival and the hatching. Chalking over chalk changes nothing. A note over the egg says why it's waiting, until three seconds after the last wait ends.
 - Play doesn't count in. Chalk that's made during a pause never waits, so a cell that shows 1 then cracks as Play is pressed.
 - Scrolling doesn't pause the tune. On a phone, Play or Pause stays in a bar at the top, and if it's held sideways, the whole egg stays in sight too.
 - Cold only muffles. A cold egg can still crack and hatch.
