@@ -1,5 +1,5 @@
 // The rules of the egg: what each beat plays, when a cell cracks, and when the egg hatches.
-import ./hens { Cell, Hen }
+import ./hens { Cell, Direction, Hen }
 import ./warmth { Warmth, after_beat, warmest }
 
 // A hen's egg takes 21 days.
@@ -70,6 +70,15 @@ pub fn Egg.mark(edit self, cell: Cell, is_chalked: Bool, is_playing: Bool = fals
     must_wait = is_playing and @would_clash_unwarned(cell)
     @chalked.add(cell)
     if must_wait { @waiting.add(cell) }
+  }
+}
+
+// Moves a row's chalk along by one cell. It's made of marks, so chalk that lands too late to warn
+// of its clash waits, and a cell that still has chalk afterward is left as it was.
+pub fn Egg.nudge(edit self, hen: Hen, direction: Direction, is_playing: Bool = false) {
+  before = copy @chalked
+  for cell in hen.row() {
+    @mark(cell, before.has(hen.cell_on(cell.step - direction.steps)), is_playing: is_playing)
   }
 }
 

@@ -158,3 +158,60 @@ test "chalk that's waiting as the egg hatches is still passed over once" {
   expect egg.is_hatched() and numbers_of(beats, :olive, :song) == [1]
   expect numbers_of(beats, :bertha, :song) == [7]
 }
+
+// A row with an x for each chalked cell.
+fn Egg.drawn(self, hen: Hen) -> Text {
+  hen.row().map(cell => if @chalked.has(cell) { "x" } else { "." }).join("")
+}
+
+test "a nudge turns one row round by a cell, and a nudge the other way turns it back" (
+  before: Egg,
+  hen: Hen,
+  direction: Direction,
+  is_playing: Bool,
+) {
+  var egg = Egg { ..before, next_beat: before.next_beat.floor_mod(1000) }
+  egg.nudge(hen, direction, is_playing: is_playing)
+  for other in Hen.all {
+    row = before.drawn(other)
+    cut = if other != hen { 0 } else if direction == :left { 1 } else { row.size - 1 }
+    expect egg.drawn(other) == row[cut..] + row[..cut]
+  }
+
+  egg.nudge(hen, if direction == :left { :right } else { :left }, is_playing: is_playing)
+  expect egg.chalked == before.chalked and egg.cracked == before.cracked
+}
+
+test "chalk that's nudged into a near clash waits, but only while it's playing" {
+  (beats, is_playing, waits, counts): (Size, Bool, Bool, List<Int>) = each(
+    (0, true, false, [4, 4]),
+    (1, true, true, []),
+    (3, true, true, []),
+    (3, false, false, [1, 1]),
+  )
+  var egg = Egg([at(:pip, 4), at(:dot, 5)])
+  _ = play(edit egg, beats)
+  egg.nudge(:dot, :left, is_playing: is_playing)
+  expect egg.waiting.has(at(:dot, 4)) == waits and egg.counts() == counts
+  _ = play(edit egg, 4)
+  expect egg.cracked.is_empty() == waits
+}
+
+test "a wait doesn't travel with the chalk, and lasts while its cell has any" {
+  var egg = chalked_late(2)
+  egg.chalk_in_play([at(:dot, 3)])
+  egg.nudge(:dot, :right, is_playing: true)
+  expect egg.drawn(:dot) == "...xx.." and egg.waiting.keys() == [at(:dot, 4)]
+  egg.nudge(:dot, :right, is_playing: true)
+  expect egg.drawn(:dot) == "....xx." and egg.waiting.is_empty()
+}
+
+test "nudging a full row or an empty one changes nothing, not even a wait or a countdown" {
+  var egg = Egg([at(:pip, 3), at(:pip, 4), at(:dot, 3)])
+  _ = egg.step()
+  egg.chalk_in_play(Hen.dot.row())
+  before = copy egg
+  expect egg.waiting.has(at(:dot, 4)) and egg.counts() == [2, 2]
+  egg.nudge(each(Hen.dot, Hen.iris), each(Direction.left, Direction.right), is_playing: true)
+  expect egg == before
+}

@@ -28,6 +28,12 @@ pub data Cell { hen: Hen, step: Int } where 0 <= step < hen.row_length
 pub Hen is Json
 pub Cell is Json
 
+// A way along a row.
+pub table Direction | steps: Int {
+  left | -1
+  right | 1
+}
+
 // The cell that she reaches on this beat. All the hens set out from the left on beat 0.
 pub fn Hen.cell_on(self, beat: Int) -> Cell {
   claim result.hen == self and result.step == beat.floor_mod(@row_length)

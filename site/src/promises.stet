@@ -1,9 +1,9 @@
 // What the brief promises about the egg, proved for every egg there can be. None of this is built
 // into the page. It's worded in chalk and cracks, so that it doesn't lean on the code's helpers.
 import ./egg { Beat, Egg, goes_first }
-import ./hens { Cell, Hen }
+import ./hens { Cell, Direction, Hen }
 
-// The claims in sequencer.stet say that the page changes a person's egg in just these two ways.
+// The claims in sequencer.stet say that the page changes a person's egg in just these three ways.
 pub fn stepped(before: Egg) -> (Egg, Beat) {
   var egg = before
   beat = egg.step()
@@ -13,6 +13,12 @@ pub fn stepped(before: Egg) -> (Egg, Beat) {
 pub fn marked(before: Egg, cell: Cell, is_chalked: Bool, is_playing: Bool) -> Egg {
   var egg = before
   egg.mark(cell, is_chalked, is_playing: is_playing)
+  egg
+}
+
+pub fn nudged(before: Egg, hen: Hen, direction: Direction, is_playing: Bool) -> Egg {
+  var egg = before
+  egg.nudge(hen, direction, is_playing: is_playing)
   egg
 }
 

@@ -1,8 +1,10 @@
 // Keeps the beat, and takes commands between beats. It counts time in samples of sound, so that it
 // can run on the audio thread, where nothing that the page does can hold it up.
 import ./egg { Beat, Egg }
-import ./hens { Cell, Hen }
-import ./promises { a_mark_in_play_cuts_no_warning_short, cuts_no_warning_short, marked, stepped }
+import ./hens { Cell, Direction, Hen }
+import ./promises {
+  a_mark_in_play_cuts_no_warning_short, cuts_no_warning_short, marked, nudged, stepped,
+}
 import ./settings { Percent, Scale, Settings, Tempo, Tonic, Voice }
 
 pub const sample_rate = 48_000
@@ -20,6 +22,7 @@ pub data Scene { egg: Egg, settings: Settings, is_playing: Bool = false, heard: 
 
 pub type Change =
   | mark(cell: Cell, is_chalked: Bool)
+  | nudge(hen: Hen, direction: Direction)
   | scale(Scale)
   | tonic(Tonic)
   | voice(hen: Hen, voice: Voice)
@@ -46,10 +49,13 @@ pub fn Sequencer.obey(edit self, command: Command) {
 
   claim command is :change(:tempo(_)) or @scene.settings.tempo == old @scene.settings.tempo
 
-  // Only a mark or a new egg touches the egg, so what's promised of `Egg.mark` holds for the page.
+  // Only a mark, a nudge or a new egg touches the egg, so what's promised of `Egg.mark` and
+  // `Egg.nudge` holds for the page.
   claim match command {
     :change(:mark(cell, is_chalked)) =>
       identical(@scene.egg, marked(old @scene.egg, cell, is_chalked, old @scene.is_playing))
+    :change(:nudge(hen, direction)) =>
+      identical(@scene.egg, nudged(old @scene.egg, hen, direction, old @scene.is_playing))
     :lay(fresh) => identical(@scene.egg, fresh)
     else => identical(@scene.egg, old @scene.egg)
   }
@@ -102,6 +108,7 @@ spec fn sets_only_what_is_asked(command: Command, before: Settings, after: Setti
 fn Scene.apply(edit self, change: Change) {
   match change {
     :mark(cell, is_chalked) => @egg.mark(cell, is_chalked, is_playing: @is_playing)
+    :nudge(hen, direction) => @egg.nudge(hen, direction, is_playing: @is_playing)
     :scale(scale) => @settings.scale = scale
     :tonic(tonic) => @settings.tonic = tonic
     :voice(hen, voice) => @settings.voices[Int(hen)] = voice

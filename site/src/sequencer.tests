@@ -53,9 +53,10 @@ fn play_a_beat(edit sequencer: Sequencer) -> Beat {
 // Most of the marks are just ahead of a hen, where they can do harm.
 fn meddling(edit dice: random.Rng, next_beat: Int) -> Command {
   cell = Hen.all[dice.below(Hen.all.size)].cell_on(next_beat + dice.below(6))
-  match dice.below(20) {
+  match dice.below(24) {
     0 => :pause
     1..=3 => :play
+    20..=23 => :change(:nudge(cell.hen, Direction.all[dice.below(2)]))
     roll => :change(:mark(cell, roll % 2 == 0))
   }
 }

@@ -1,7 +1,7 @@
 // Sessions at the egg for tests to use, each with a plain record of what happened in it.
 import random
 import ./egg { Beat, Egg }
-import ./hens { Hen }
+import ./hens { Direction, Hen }
 import ./life { Life }
 import ./sequencer { Command, Scene, Sequencer, longest_stretch }
 import ./settings { Scale, Settings, Tonic, Voice }
@@ -12,13 +12,14 @@ pub data Session { life: Life, scenes: List<Scene>, beats: List<Beat> }
 // Most of the marks are just ahead of a hen, where they may have to wait.
 fn meddling(edit dice: random.Rng, next_beat: Int) -> Command {
   hen = Hen.all[dice.below(Hen.all.size)]
-  match dice.below(20) {
+  match dice.below(24) {
     0 => :pause
     1 => :change(:scale(Scale.all[dice.below(Scale.all.size)]))
     2 => :change(:tonic(Tonic.all[dice.below(Tonic.all.size)]))
     3 => :change(:voice(hen, Voice.all[dice.below(Voice.all.size)]))
     4 => :change(:tempo(60 + dice.below(241)))
     5 => :change(:volume(dice.below(101)))
+    20..=23 => :change(:nudge(hen, Direction.all[dice.below(2)]))
     roll => :change(:mark(hen.cell_on(next_beat + dice.below(6)), roll % 3 != 0))
   }
 }

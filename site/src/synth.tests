@@ -43,6 +43,8 @@ test "a chalked cell sounds on the very sample of its beat, however much is edit
   var synth = playing(Egg([Hen.olive.cell_on(2)])), heard = List<F64>()
   for block in 0..3 * beat_blocks {
     synth.obey(:change(:mark(Hen.iris.cell_on(9), block % 2 == 0)))
+    synth.obey(:change(:nudge(:olive, :left)))
+    synth.obey(:change(:nudge(:olive, :right)))
     synth.obey(:change(:voice(:iris, :bell)))
     heard.extend(listen(edit synth, 1))
   }
