@@ -18,7 +18,7 @@ html, body { background: var(--slate) }
 
 main {
   display: grid;
-  grid-template: "telling stage choices" auto "memory stage choices" min-content "gauges stage choices" auto / 16.5rem minmax(0, 100dvh) 15.5rem;
+  grid-template: "telling stage choices" auto "memory stage choices" min-content "gauges stage choices" auto / 16.5rem minmax(0, 100dvh) 16.5rem;
   align-items: center;
   justify-content: center;
   gap: 1.3rem .5rem;

@@ -1,5 +1,5 @@
 import test_tabs { BoundingBox, css, open_tab, wait }
-import ./helpers { NoSpeakers, open_on }
+import ./helpers { NoSpeakers, chalked, open_on }
 import ./hens { Hen }
 import ./sessions { life_of }
 import ./tunes { Tune }
@@ -61,6 +61,27 @@ test "the egg and Play fit on the first screen, with cells that can be hit" {
   }
 }
 
+test "case 8: each nudge is big enough, covers nothing, and takes a press" {
+  set_time_limit(180s)
+  tab = open_tab("/")
+  (width, height) = each((1280, 800), (390, 740), (844, 390), (320, 568))
+  tab.resize(width, height)
+  tab.scroll_by("Play", 0.0, 2000.0)
+  nudges = tab.bounding_boxes(css(".nudge"))
+  others = tab.bounding_boxes(css(".cell, .name *, li > svg, select, input"))
+  expect nudges.size == 14 and not tab.overflows_horizontally(css("html"))
+  for index, box in nudges {
+    expect box.width >= 24.0 and box.height >= 24.0
+    expect not (others + nudges[..index]).any(other => other.overlaps(box))
+  }
+
+  for hen in Hen.all {
+    for side in ["left", "right", "right"] { tab.click("Nudge {hen.title} {side}") }
+  }
+
+  expect chalked(tab) == "Pip 1, Dot 5, Olive 1, Mabel 3, Iris 9, Rosie 7, Bertha 2"
+}
+
 // The life is full and the hens are miming, so the page has all that it can have to say.
 test "case 8: in a replay the cells, Play, the slider and Back are in sight, and none is covered" {
   set_time_limit(180s)
@@ -119,7 +140,7 @@ test "however a phone is scrolled, the tune goes on, Pause stays in sight, and a
   tab.click("Play")
 
   // The bar covers whatever is behind it.
-  controls = css(".cell, select, input")
+  controls = css(".cell, .nudge, select, input")
   var reached = Set<Int>()
   for _ in 0..14 {
     expect is_in_sight(tab.bounding_box("Pause"), width, height)
@@ -131,7 +152,7 @@ test "however a phone is scrolled, the tune goes on, Pause stays in sight, and a
     tab.scroll_by("Pause", 0.0, 100.0)
   }
 
-  expect reached.size == 56 + 11 and not tab.overflows_horizontally(css("html"))
+  expect reached.size == 56 + 14 + 11 and not tab.overflows_horizontally(css("html"))
   volume = tab.bounding_box("Volume")
   expect is_in_sight(volume, width, height)
     and not volume.overlaps(tab.bounding_box(css(".transport")))

@@ -1,10 +1,22 @@
-ul { display: grid; gap: .3rem; margin: 0; padding: 0 }
-li { display: grid; grid-template-columns: 2.1rem 1fr auto 6.9rem; align-items: center; gap: .45rem; margin: 0 }
+ul { display: grid; gap: .5rem; margin: 0; padding: 0 }
+li {
+  display: grid;
+  grid-template-columns: 2.1rem 3.5rem repeat(2, minmax(1.5rem, 2.5rem)) minmax(6.9rem, 1fr);
+  align-items: center;
+  gap: .25rem;
+  margin: 0;
+}
 svg { overflow: visible; fill: none; stroke-linecap: round }
 svg :global(.noise) { display: none }
-.note, .slider span { color: var(--dust); font-size: .9rem; text-align: end }
+.note, .slider span { color: var(--dust); font-size: .9rem }
+.slider span { text-align: end }
+.name { display: grid; line-height: 1 }
+
+/* A quick second tap is another nudge, and mustn't zoom the page. */
+.nudge { width: 100%; min-width: 0; padding: 0; border: 1px solid #66736f; background: none; color: inherit; touch-action: manipulation }
 
 select { width: 100%; min-width: 0; border-color: #66736f; background-color: #243030 }
+li select { width: 6.9rem; justify-self: end }
 input { accent-color: var(--yolk); min-width: 0 }
 
 .tuning { display: grid; grid-template-columns: 1fr 4.4rem; gap: .7rem .45rem }

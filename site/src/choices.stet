@@ -1,7 +1,8 @@
-// The controls for the sound.
+// The controls for the sound, and for each hen's rhythm.
+import icons { Icon }
 import ./hen_picture { HenPicture }
 import ./henhouse { change }
-import ./hens { Hen }
+import ./hens { Direction, Hen }
 import ./settings { Scale, Tonic, Voice, fastest, slowest }
 
 live chosen = henhouse.chosen
@@ -62,8 +63,11 @@ view Singer(hen: Hen) {
     <svg viewBox="-38 -68 76 72" aria-hidden="true">
       <HenPicture hen={hen} call={henhouse.scene.heard?.call(hen) else :rest}/>
     </svg>
-    <b>{hen.title}</b>
-    <span class="note">{@chosen.note_name(hen)}</span>
+    <div class="name">
+      <b>{hen.title}</b>
+      <span class="note">{@chosen.note_name(hen)}</span>
+    </div>
+    for direction in Direction.all { <Nudge hen={hen} direction={direction}/> }
     <select
       aria-label="{hen.title}'s voice"
       disabled={@is_locked}
@@ -73,4 +77,15 @@ view Singer(hen: Hen) {
       for voice in Voice.all { <option value={voice.name}>{voice.title}</option> }
     </select>
   </li>
+}
+
+view Nudge(hen: Hen, direction: Direction) {
+  <button
+    class="icon nudge"
+    aria-label="Nudge {hen.title} {direction.name}"
+    disabled={@is_locked}
+    on.click={change(:nudge(hen, direction))}
+  >
+    <Icon name={if direction == :left { icons.arrow_left } else { icons.arrow_right }}/>
+  </button>
 }

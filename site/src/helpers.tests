@@ -68,3 +68,12 @@ pub fn lay(tab: BrowserTab, tune: Str) {
   tab.click("New egg")
   tab.click(tune)
 }
+
+// Presses Copy link, and gives the address without its origin.
+pub fn copy_from(tab: BrowserTab) -> Text {
+  tab.click("Copy link")
+  address = tab.copied() else panic("nothing was copied")
+  (origin, rest) = address.cut_text("/#")
+  expect origin.starts_with("http") and tab.is_visible("Copied")
+  "/#{rest else ""}"
+}

@@ -37,7 +37,7 @@ test "going back to an old tab doesn't throw away what was made in a newer one" 
   expect older.is_checked("Pip 3") and older.value("Volume") == "50"
 }
 
-type Deed = press | turn_down | play_a_beat | lay | look_away | reload
+type Deed = press | nudge | turn_down | play_a_beat | lay | look_away | reload
 
 // Tabs are slow to open, so this draws a few long sessions.
 test "whichever tab each thing is done in, they all show the one egg" {
@@ -54,6 +54,11 @@ test "whichever tab each thing is done in, they all show the one egg" {
         cell = hen.cell_on(model.next_beat)
         tab.press_in("{hen.title} {cell.step + 1}", "enter")
         model.mark(cell, not model.chalked.has(cell))
+      }
+      :nudge => {
+        hen = Hen.all[dice.below(Hen.all.size)]
+        tab.click("Nudge {hen.title} left")
+        model.nudge(hen, :left)
       }
       :turn_down => {
         volume -= 5

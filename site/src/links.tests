@@ -1,7 +1,7 @@
 import random
 import test_tabs { BrowserTab, css, open_tab, role, wait }
 import ./egg { Egg }
-import ./helpers { NoSpeakers, cells, chalked, lay, open_on, saved_in, slot_key }
+import ./helpers { NoSpeakers, cells, chalked, copy_from, lay, open_on, saved_in, slot_key }
 import ./hens { all_cells }
 import ./life { Life }
 import ./position { Position }
@@ -107,15 +107,6 @@ test "a first visit by a link saves nothing" {
   wait(1s)
   tab.click("Back to my egg")
   expect length(tab) == "0 beats" and tab.stored(:unsent, slot_key) is none
-}
-
-// Presses Copy link, and gives the address without its origin.
-fn copy_from(tab: BrowserTab) -> Text {
-  tab.click("Copy link")
-  address = tab.copied() else panic("nothing was copied")
-  (origin, rest) = address.cut_text("/#")
-  expect origin.starts_with("http") and tab.is_visible("Copied")
-  "/#{rest else ""}"
 }
 
 test "case 5: Copy link holds the whole life that's being played or replayed, and doesn't pause" {
