@@ -1,7 +1,7 @@
 // Turns the pointer and the keys into chalk marks.
 import page
 import ./henhouse
-import ./hens { Cell, Hen }
+import ./hens { Cell, Direction, Hen }
 import ./shell { Point }
 
 // It lasts while a mouse or a pen is held down. Once that has moved, `tip` is where on the egg.
@@ -31,6 +31,11 @@ action explain_lock() {
 pub fn toggle(cell: Cell) {
   if henhouse.is_replaying { return explain_lock() }
   henhouse.change(:mark(cell, not henhouse.has_chalked(cell)))
+}
+
+fn nudge(hen: Hen, direction: Direction) {
+  if henhouse.is_replaying { return explain_lock() }
+  henhouse.change(:nudge(hen, direction))
 }
 
 pub fn note_covered_press(event: PointerEvent) { @covered = event }
@@ -94,6 +99,8 @@ pub fn press_key(cell: Cell, event: KeyEvent) {
   if event.ctrl or event.alt or event.meta { return }
   match event.key {
     "Enter" | " " => if not event.repeat { toggle(cell) }
+    "ArrowLeft" if event.shift => nudge(cell.hen, :left)
+    "ArrowRight" if event.shift => nudge(cell.hen, :right)
     "ArrowLeft" => Window.focus(id_of(cell.hen.cell_on(cell.step - 1)))
     "ArrowRight" => Window.focus(id_of(cell.hen.cell_on(cell.step + 1)))
     "ArrowUp" => Window.focus(id_of(nearest(cell, rows_down: -1)))

@@ -157,7 +157,7 @@ test "300 beats and 100 marks fit in 2,000 characters, with room for the site's 
   expect it.cracks().size == 21 and link_to(it).size < 1600
 }
 
-type Deed = play | slide | press | turn_down | copy_it | decline | look_away | open_another
+type Deed = play | slide | press | nudge | turn_down | copy_it | decline | look_away | open_another
 
 test "nothing that's done in a replay changes the saved egg or its life" {
   set_time_limit(120s)
@@ -171,6 +171,7 @@ test "nothing that's done in a replay changes the saved egg or its life" {
       :play => tab.click(css("#play"))
       :slide => tab.type("Position", "{dice.below(11)}")
       :press => tab.press_in("Iris {1 + dice.below(11)}", "enter")
+      :nudge => tab.press_in("Iris 1", "shift+right")
       :turn_down => tab.type("Volume", "{5 * dice.below(16)}")
       :copy_it => tab.click("Copy link")
       :decline => for button in ["Carry on from here", "Cancel"] { tab.click(button) }

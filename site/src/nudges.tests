@@ -99,7 +99,37 @@ test "cases 4 and 5: nudges in play are heard, and are replayed here or from a l
     expect row(tab, :bertha) == [if position < 2 { 1 } else if position < 8 { 2 } else { 3 }]
   }
 
+  for key in ["shift+left", "shift+right"] {
+    tab.press_in("Bertha 1", key)
+    expect chalked(tab) == "Bertha 1" and tab.is_focused("Bertha 1")
+  }
+
+  expect tab.is_visible("A replay can't be chalked. Go back, or carry on from here.")
   expect is_locked(tab) and watch(tab, _ => {}) == played
+}
+
+test "case 6: Shift and an arrow nudge the hatchling's row, and the focus stays" {
+  set_time_limit(120s)
+  tab = open_tune("Squabble")
+  play_beats(tab, 40)
+  expect tab.is_visible("Hatched") and row(tab, :bertha) == [1, 4, 6]
+  tab.press_in("Bertha 2", "shift+left")
+  expect row(tab, :bertha) == [3, 5, 6] and row(tab, :bertha, selector: ".cracked") == [4, 6]
+  expect tab.is_focused("Bertha 2")
+  songs = [41, 42, 43, 44, 45, 46].filter(beat => is_coming(tab, beat - 40, :bertha, "song"))
+  expect songs == [41, 42, 45]
+  tab.press("shift+right")
+  expect row(tab, :bertha) == [1, 4, 6] and tab.is_focused("Bertha 2")
+}
+
+test "a held arrow goes on nudging, and Shift with up or down still moves the focus" {
+  tab = open_tab("/")
+  tab.focus("Pip 1")
+  for key in ["shift", "right"] { tab.key_down(key) }
+  tab.key_repeat("right")
+  for key in ["right", "shift"] { tab.key_up(key) }
+  tab.press("shift+down")
+  expect chalked(tab) == first_tune.replace("Pip 5", "Pip 2") and tab.is_focused("Dot 1")
 }
 
 test "case 7: a full row and an empty one don't change, and every quick press counts" {
