@@ -60,6 +60,10 @@ button.primary { min-height: 3rem; background: var(--yolk); color: var(--slate);
 /* The egg stays in the middle of the window, even if the column beside it grows too long for that. */
 @media not (max-width: 68rem) {
   .stage { align-self: start; top: max(50dvh - .5rem, 16rem); translate: 0 -50% }
+
+  /* A replay has more in that column, and a full life's has to fit a window that's 800 high. */
+  main.replaying { row-gap: .8rem }
+  .replaying .gauges { gap: .8rem }
 }
 
 @media (max-width: 68rem) {

@@ -1,6 +1,7 @@
 import test_tabs { BoundingBox, css, open_tab, wait }
 import ./helpers { NoSpeakers, chalked, open_on }
 import ./hens { Hen }
+import ./packing
 import ./sessions { life_of }
 import ./tunes { Tune }
 
@@ -99,6 +100,21 @@ test "case 8: in a replay the cells, Play, the slider and Back are in sight, and
   for index, box in others {
     expect is_in_sight(box, width, height)
     expect not (cells + others[..index]).any(other => other.overlaps(box))
+  }
+}
+
+// It's opened paused, since in these tabs Play would add the notice that the hens are miming.
+test "case 8: at 1280 by 800 a full life's replay needs no scrolling, and is clear of its frame" {
+  set_time_limit(180s)
+  tab = open_tab("/#{packing.pack(life_of(Tune.strut.egg(), 3000))}")
+  tab.resize(1280, 800)
+  for position in ["0", "17", "2,999", "3,000"] {
+    tab.type("Position", position.replace(",", ""))
+    tab.click("Copy link")
+    expect tab.is_visible("{position} of 3,000") and tab.is_visible("Copied")
+    expect tab.bounding_box(css("main")).height == 800.0
+    key = tab.bounding_box(css(".key"))
+    expect key.y + key.height <= 790.0
   }
 }
 
