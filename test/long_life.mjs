@@ -33,7 +33,7 @@ async function slideAndCarryOn() {
   return slides;
 }
 
-// Pip's notes are the only ones, since Iris's cell is pressed twice and she's never near it.
+// Pip's notes are the only ones, since Iris's chalk is nudged, put back and rubbed out before she's near.
 async function playAndMeddle() {
   let address;
   navigator.clipboard.writeText = async (text) => (address = text);
@@ -41,7 +41,11 @@ async function playAndMeddle() {
   playOrPause();
   while (position() < 3000 || onsets.length < first + 14) {
     const cell = one(`#cell-iris-${((2990 + onsets.length - first + 5) % 11) + 1}`);
-    for (const wanted of ["true", "false"]) presses.push(await time(() => click(`#${cell.id}`), () => cell.ariaChecked === wanted));
+    const mark = () => click(`#${cell.id}`);
+    for (const press of [mark, () => nudge("Iris", "right"), () => nudge("Iris", "left"), mark]) {
+      const was = cell.ariaChecked;
+      presses.push(await time(press, () => cell.ariaChecked !== was));
+    }
     click("#copy-link");
     await sleep(150);
   }

@@ -17,17 +17,21 @@ function addEyes(delay) {
     return strokeOpacity === "1" ? "ordinary" : `faint ${strokeOpacity} ${strokeWidth}`;
   };
 
-  // Presses a cell, and gives its chalk before and a tenth of a second after. That's counted in
-  // short sleeps, so that the page isn't blamed for time when the machine didn't run it.
+  // It's counted in short sleeps, so that the page isn't blamed for time when the machine didn't run it.
+  window.sleepATenth = async () => {
+    for (let waited = 0; waited < 100; waited += 5) await sleep(5);
+  };
+
+  // Presses a cell, and gives its chalk before and a tenth of a second after.
   window.press = async (cell) => {
     const before = chalkOn(cell);
     click(`#${cell.id}`);
-    for (let waited = 0; waited < 100; waited += 5) await sleep(5);
+    await sleepATenth();
     return [before, chalkOn(cell)];
   };
 }
 
-// Presses cells near the hens, some of them twice, and returns all that was wrong meanwhile.
+// Presses cells near the hens, some of them twice, nudges their rows, and returns all that was wrong meanwhile.
 async function pressAroundTheHens(seed) {
   const pick = (choices) => choices[(seed = (seed * 48271) % 2147483647) % choices.length];
   const hens = all("[id^=pacer-]").map(({ id }) => id.replace("pacer-", ""));
@@ -57,6 +61,12 @@ async function pressAroundTheHens(seed) {
     for (let presses = pick([1, 2]); presses > 0; presses--) {
       const [before, after] = await press(cell);
       if (before === after) faults.add("no answer");
+    }
+    if (round % 3 === 0 && new Set(row.map((it) => it.ariaChecked)).size === 2) {
+      const before = row.map(chalkOn).join();
+      nudge(hen, pick(["left", "right"]));
+      await sleepATenth();
+      if (before === row.map(chalkOn).join()) faults.add("no answer to a nudge");
     }
     if (round % 8 >= 6) playOrPause();
   }

@@ -12,6 +12,8 @@ export function addHands() {
 
   window.playOrPause = () => click(".transport .primary");
 
+  window.nudge = (hen, side) => one(`[aria-label="Nudge ${hen} ${side}" i]`).click();
+
   window.pressButton = (words) => all("button").find((it) => it.textContent === words).click();
 
   // The beats of the egg's life, or in a replay, the position.

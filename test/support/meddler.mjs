@@ -19,6 +19,15 @@ export async function meddle(work, seed, presses) {
     click(`#${id}`);
     work[id] = !work[id];
   };
+  const turnRow = () => {
+    const [hen, side] = [pick(all(".cell")).id.split("-")[1], pick(["left", "right"])];
+    nudge(hen, side);
+    const ids = all(`.cell[id^=cell-${hen}]`).map(({ id }) => id);
+    const chalk = ids.map((id) => work[id]);
+    if (side === "left") chalk.push(chalk.shift());
+    else chalk.unshift(chalk.pop());
+    for (const [step, id] of ids.entries()) work[id] = chalk[step];
+  };
   const select = () => {
     const field = pick(all("select"));
     choose(labelOf(field), (work[labelOf(field)] = pick(field.options).value));
@@ -37,7 +46,7 @@ export async function meddle(work, seed, presses) {
   };
 
   for (let press = 0; press < presses; press++) {
-    await pick([mark, mark, select, move, playOrStop])();
+    await pick([mark, mark, turnRow, select, move, playOrStop])();
     await sleep(pick([0, 5, 40]));
   }
   return work;
