@@ -76,10 +76,53 @@ pub fn Egg.mark(edit self, cell: Cell, is_chalked: Bool, is_playing: Bool = fals
 // Moves a row's chalk along by one cell. It's made of marks, so chalk that lands too late to warn
 // of its clash waits, and a cell that still has chalk afterward is left as it was.
 pub fn Egg.nudge(edit self, hen: Hen, direction: Direction, is_playing: Bool = false) {
+  claim identical(self, Egg { ..old self, chalked: @chalked, waiting: @waiting })
+  claim every cell: Cell {
+    source = if cell.hen == hen { hen.cell_on(cell.step - direction.steps) } else { cell }
+    @chalked.has(cell) == (old @chalked).has(source)
+  }
+
+  claim every cell: Cell {
+    @waiting.has(cell) == (@chalked.has(cell) and waits_once_chalked(old self, cell, is_playing))
+  }
+
+  claim if is_uniform(old self, hen) { identical(self, old self) }
+
   before = copy @chalked
-  for cell in hen.row() {
+  for step, cell in hen.row() {
+    invariant identical(self, Egg { ..old self, chalked: @chalked, waiting: @waiting })
+    invariant if is_uniform(old self, hen) { identical(self, old self) }
+    invariant every it: Cell {
+      is_done = it.hen == hen and it.step < step
+      source = if is_done { hen.cell_on(it.step - direction.steps) } else { it }
+      @chalked.has(it) == before.has(source)
+    }
+
+    invariant every it: Cell {
+      @waiting.has(it) == (@chalked.has(it) and waits_once_chalked(old self, it, is_playing))
+    }
+
+    // Whether it's late goes by the other rows, which haven't changed.
+    prove every other: Hen {
+      every beat: Int {
+        other == hen or @sits(other, beat) == (old self).sits(other, beat)
+      }
+    }
+
     @mark(cell, before.has(hen.cell_on(cell.step - direction.steps)), is_playing: is_playing)
   }
+}
+
+// Whether her row is empty or full.
+spec fn is_uniform(egg: Egg, hen: Hen) -> Bool {
+  every cell: Cell {
+    cell.hen != hen or egg.chalked.has(cell) == egg.chalked.has(hen.cell_on(0))
+  }
+}
+
+spec fn waits_once_chalked(egg: Egg, cell: Cell, is_playing: Bool) -> Bool {
+  if egg.chalked.has(cell) { return egg.waiting.has(cell) }
+  is_playing and egg.would_clash_unwarned(cell)
 }
 
 // Whether chalk on this cell would be in a clash that's too near for a whole countdown.

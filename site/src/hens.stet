@@ -30,8 +30,8 @@ pub Cell is Json
 
 // A way along a row.
 pub table Direction | steps: Int {
-  left | -1
-  right | 1
+  left              | -1
+  right             | 1
 }
 
 // The cell that she reaches on this beat. All the hens set out from the left on beat 0.

@@ -220,3 +220,91 @@ pub proof fn a_quick_hand_saves_a_cell_and_endangers_no_other(
   claim stepped(egg).0.cracked.has(cell) == before.cracked.has(cell)
   claim if before.beats_to_clash(other) is none { egg.beats_to_clash(other) is none }
 }
+
+pub proof fn a_nudge_moves_its_row_by_one_cell_and_no_other_row(
+  before: Egg,
+  hen: Hen,
+  is_playing: Bool,
+  cell: Cell,
+) {
+  spec left = nudged(before, hen, :left, is_playing)
+  spec right = nudged(before, hen, :right, is_playing)
+  spec next = Cell {
+    hen: cell.hen,
+    step: if cell.step == cell.hen.row_length - 1 { 0 } else { cell.step + 1 },
+  }
+
+  claim if cell.hen == hen { right.chalked.has(next) == before.chalked.has(cell) }
+  claim if cell.hen == hen { left.chalked.has(cell) == before.chalked.has(next) }
+  claim if cell.hen != hen {
+    left.chalked.has(cell) == before.chalked.has(cell)
+      and right.chalked.has(cell) == before.chalked.has(cell)
+  }
+}
+
+pub proof fn a_nudge_the_other_way_puts_the_chalk_back(
+  before: Egg,
+  hen: Hen,
+  there: Direction,
+  back: Direction,
+  was_playing: Bool,
+  is_playing: Bool,
+  cell: Cell,
+) {
+  require there != back
+
+  spec egg = nudged(nudged(before, hen, there, was_playing), hen, back, is_playing)
+  claim egg.chalked.has(cell) == before.chalked.has(cell)
+}
+
+pub proof fn nudging_an_empty_row_or_a_full_one_changes_nothing(
+  before: Egg,
+  hen: Hen,
+  direction: Direction,
+  is_playing: Bool,
+  is_full: Bool,
+) {
+  require every cell: Cell { cell.hen != hen or before.chalked.has(cell) == is_full }
+  claim identical(nudged(before, hen, direction, is_playing), before)
+}
+
+// A cell that has chalk after a nudge waits just if it would after being chalked by hand. So by
+// `just_late_chalk_waits`, one that had chalk already keeps its wait, or its lack of one.
+pub proof fn nudged_chalk_waits_as_any_other_does(
+  before: Egg,
+  hen: Hen,
+  direction: Direction,
+  is_playing: Bool,
+  cell: Cell,
+) {
+  spec egg = nudged(before, hen, direction, is_playing)
+  spec by_hand = marked(before, cell, true, is_playing)
+
+  claim egg.waiting.has(cell) == (egg.chalked.has(cell) and by_hand.waiting.has(cell))
+}
+
+pub proof fn a_nudge_in_play_cuts_no_warning_short(
+  before: Egg,
+  hen: Hen,
+  direction: Direction,
+  cell: Cell,
+) {
+  spec egg = nudged(before, hen, direction, true)
+  claim cuts_no_warning_short(before, egg, cell)
+
+  spec wait = cell.wait_from(before.next_beat)
+  spec later = before.next_beat + wait
+  if wait < 3 and later <= Int.max_value() {
+    // Like a mark, it seats at most its own hen on that beat, and only if she'd be alone.
+    prove hen.cell_on(later).wait_from(before.next_beat) == wait
+    prove every other: Hen {
+      other == hen or egg.sits(other, later) == before.sits(other, later)
+    }
+
+    prove if egg.sits(hen, later) and not before.sits(hen, later) {
+      every other: Hen { not before.sits(other, later) }
+    }
+
+    prove if egg.clashes(cell.hen, later) { before.clashes(cell.hen, later) }
+  }
+}

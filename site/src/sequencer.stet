@@ -3,7 +3,8 @@
 import ./egg { Beat, Egg }
 import ./hens { Cell, Direction, Hen }
 import ./promises {
-  a_mark_in_play_cuts_no_warning_short, cuts_no_warning_short, marked, nudged, stepped,
+  a_mark_in_play_cuts_no_warning_short, a_nudge_in_play_cuts_no_warning_short,
+  cuts_no_warning_short, marked, nudged, stepped,
 }
 import ./settings { Percent, Scale, Settings, Tempo, Tonic, Voice }
 
@@ -80,6 +81,14 @@ pub fn Sequencer.obey(edit self, command: Command) {
       cuts_no_warning_short(@scene.egg, marked(@scene.egg, pressed, is_chalked, true), cell)
     } by {
       a_mark_in_play_cuts_no_warning_short(@scene.egg, pressed, is_chalked, cell)
+    }
+  }
+
+  if command is :change(:nudge(hen, direction)) {
+    prove every cell: Cell {
+      cuts_no_warning_short(@scene.egg, nudged(@scene.egg, hen, direction, true), cell)
+    } by {
+      a_nudge_in_play_cuts_no_warning_short(@scene.egg, hen, direction, cell)
     }
   }
 
