@@ -80,13 +80,14 @@ Where the ticket was silent:
 These are proved, for every egg and every call that returns. The claims are in promises.stet and life_promises.stet, and beside the code in egg, warmth, sequencer, warnings, looks, synth, saving, position, life and replay. Each rule says where its proof stops.
 
 - **What's chalked is what plays.** A row is silent on a beat exactly when its cell has no chalk, or chalk that's waiting. Otherwise it clucks if its hen sits alone, squawks if she has company, growls if the cell is cracked, and sings if the egg has hatched. For every such call the synth starts a tone of that kind, and gives it that row's note. The scales' notes, and turning a tone into samples, are only tested.
-- **Just late chalk waits,** by the rule above, and it's passed over exactly once unless it's rubbed out first. Until then it gives no warmth, never trembles, and is no company for another hen.
+- **Just late chalk waits,** by the rule above, and it's passed over exactly once unless it's rubbed out or nudged away first. Until then it gives no warmth, never trembles, and is no company for another hen.
 - **Cracks come only from clashes,** and every clash cracks exactly one of its own cells, that of the hen whose turn it is. No beat or edit mends a crack, and there are none after the 21st.
-- **Every clash is warned of.** Left alone, a cell counts down 4, 3, 2, 1 and then squawks, unless the egg hatches first. None squawks or cracks unless its count had reached 1. While it's playing, no chalk, rubbing out or setting starts a count below 4 or changes its number. So a cell that squawks has counted all four, unless it has been trembling since Play was pressed. A 4 that new chalk starts lasts only for what's left of that beat. Drawing the count is only tested, and so is pausing when another tab's save would start one partway.
+- **Every clash is warned of.** Left alone, a cell counts down 4, 3, 2, 1 and then squawks, unless the egg hatches first. None squawks or cracks unless its count had reached 1. While it's playing, no chalk, rubbing out, nudge or setting starts a count below 4 or changes its number. So a cell that squawks has counted all four, unless it has been trembling since Play was pressed. A 4 that new chalk starts lasts only for what's left of that beat. Drawing the count is only tested, and so is pausing when another tab's save would start one partway.
 - **A quick hand saves a cell.** Once the sequencer hears that it's rubbed out, it stops counting and doesn't crack, and no other cell begins to count because of that. The trip between the page and the audio thread is only tested. It took up to about 30 ms when measured, however slow the speakers were, so a press in the last 30 ms of a 1 can be too late. A page that's stalled adds to that.
+- **A nudge keeps the rhythm.** It moves each of its row's marks one cell that way, round the ends, and a nudge the other way puts them back. It changes no other row's chalk, no crack, no hen's place and no warmth, and nothing at all if the row is empty or full. A cell that has chalk after it waits just if it would after being chalked by hand. That each button and key nudges its own row the right way, once for each press, and how soon that shows, are only tested.
 - **A press shows, and the picture doesn't lie.** However far behind the picture is, a cell's look changes once the sequencer has heard the press. It's never ordinary chalk where a hen is shown silent, nor empty where she's shown to sound, and it's faint only if it's waiting or she's shown or about to be shown on it. Drawing each look, and how soon it shows, are only tested.
-- **Nothing else changes the egg.** Outside a replay, the sequencer changes it only by a beat, by a mark on one cell, or by laying a new one. A setting changes just itself, and leaves the chalk, the cracks and the warmth alone. That each control sends the right command is only tested, and so is replacing the sequencer with another tab's save or a replay's position.
-- **Editing never moves the beat.** Chalking or changing a setting doesn't skip a beat, repeat one or touch the countdown to the next, and while it's playing, doesn't start or end a tone. Nor does it cut off the echo. Outside a replay, each block of sound moves the tune on by exactly its own length, and only the tempo changes how fast. That the audio thread keeps up is only tested.
+- **Nothing else changes the egg.** Outside a replay, the sequencer changes it only by a beat, by a mark on one cell, by a nudge of one row, or by laying a new one. A setting changes just itself, and leaves the chalk, the cracks and the warmth alone. That each control sends the right command is only tested, and so is replacing the sequencer with another tab's save or a replay's position.
+- **Editing never moves the beat.** Chalking, nudging or changing a setting doesn't skip a beat, repeat one or touch the countdown to the next, and while it's playing, doesn't start or end a tone. Nor does it cut off the echo. Outside a replay, each block of sound moves the tune on by exactly its own length, and only the tempo changes how fast. That the audio thread keeps up is only tested.
 - **An empty beat cools the egg** by one of its 24 degrees, and any other beat warms it by two. It's chilled below 16, and more with each degree. A new egg with a sound in every three beats never is. That a chill muffles the sound is only tested.
 - **A save loses nothing.** It gives back the chalk, which of it is waiting, the cracks, the warmth, the settings and each hen's place, paused. Writing it to the browser, reading it back and sharing it between tabs are only tested.
 - **A life keeps what was played.** Remembering a beat adds one position, until there are 3,000 beats, and keeps the chalk, the waits, the cracks, the warmth and every setting but the volume. It changes no position that a beat was played from, and nothing in a full life. Cutting a life back keeps every position up to the cut. That the page remembers each beat once, with the hens in their places, is only tested.
@@ -97,26 +98,27 @@ A save's limits are checked each time that it's read, and a page that opens on o
 The rest is only tested.
 
 - **The sound.** Every scale is compared with notes that are spelled by hand, and in every key each name is read back to its pitch and its degree. Tests measure the samples: each row's pitch in each kind of call, each voice's loudness, the sample on which a note begins, and the dragon's growth. In both channels they measure the headroom, and the muffling and the volume as those change during a tune. They can't say whether it sounds good.
-- **The page.** That a press marks the right cell, and that the picture, the gauges and the next sixteen beats match the egg. That the egg and Play fit the screen, and that everything can be reached as a phone's is scrolled, though no real phone was tried. Page tests run without sound, on a simulated clock.
-- **Saves and links.** That a life comes back from its text, how long that is, and that one that's cut, changed or beyond a limit is refused. That nothing done in a replay changes your own egg or its life, or disturbs another window.
+- **The page.** That a press marks the right cell, and that the picture, the gauges and the next sixteen beats match the egg. That the egg and Play fit the screen, and that everything can be reached as a phone's is scrolled, though no real phone was tried. That a full life's replay needs no scrolling at 1280 by 800, which holds unless the page also has to say that the hens are miming, or show a link's address. Page tests run without sound, on a simulated clock.
+- **Saves and links.** That a life comes back from its text, how long that is, and that one that's cut, changed or beyond a limit is refused. That a save and a link from before there were nudges still open. That nothing done in a replay changes your own egg or its life, or disturbs another window.
 - **The two together.** The scripts in test/ play the built page in real time, one browser at a time.
 
 | Script | What it checks |
 |-|-|
 | steady_beat | No beat moves while cells are edited and the page is frozen for a second. |
 | quick_hands | Presses all count, even if they come faster than the audio thread answers. |
+| nudges | Nudged chalk is heard on the right beats, evenly spaced, and again in a replay. Quick nudges all count, and make no sound. |
 | every_press | Random presses all show and are saved, while the sound is loading, playing, slow or lost. |
 | kept_work | Two windows build on each other's work, and a killed browser brings it back. |
 | controls | The voices, the scale, the key, the tempo, the volume and New egg reach the sound. |
 | slow_speakers | With 250 ms of delay reported, the picture waits, the countdown doesn't, and a cell that shows 1 can be saved. No real headphones were tried. |
-| quick_answers | With up to a second of delay reported, each press shows in a tenth of a second, and no hen is seen to play a cell otherwise than it looks. |
+| quick_answers | With up to a second of delay reported, each press or nudge shows in a tenth of a second, and no hen is seen to play a cell otherwise than it looks. |
 | interruptions | A hidden tab or a lost speaker pauses the tune, and the hens mime if the audio thread won't load. |
 | sound_returns | Whichever step of starting the sound fails, a later Play gets it back. |
 | strokes | Random strokes mark just the cells that the browser finds along them, in five sizes of window. |
 | hatched_cells | In a screenshot of a hatched egg, every empty cell's edge stands out. |
 | replays | A replay has the notes and the gaps that were first heard, and ends on the same egg, though the page stalls, the speakers lag and another window plays. Sliding starts no note. |
 | copying | The address is shown if the browser won't copy, and opens each time that it's pasted. |
-| long_life | With the largest life, in which all that can change does so on every beat, no beat moves, and at least nine presses in ten show within a tenth of a second. When measured they all did, most in about 20 ms. Its link has 440,000 characters, and took about half a second to open. |
+| long_life | With the largest life, in which all that can change does so on every beat, no beat moves, and at least nine presses and nudges in ten show within a tenth of a second. When measured they all did, most in about 20 ms. Its link has 440,000 characters, and took about half a second to open. |
 | motion | Just the threatened cells shake, a hop takes one beat, and no hen hides a countdown. |
 
 ## The code
@@ -132,4 +134,4 @@ It's in site/src. The sequencer runs on the audio thread, counts in samples, and
 | The drawing | shell, board, grid, flock, hen_picture, dragon |
 | Around it | app, title, story, forecast, choices, new_egg, memory |
 
-Of Stet's own parts, it uses the look, the icons, and the dialog, shortcuts and tooltips widgets. It leaves out widgets/list_keys, which moves along one list where the egg has rows of unequal lengths, widgets/toasts, which keeps its own time and could cover cells where the note on waiting chalk mustn't, widgets/range_slider, which has two thumbs where a replay needs one, and extra/undo, since a second press takes back a mark and a crack is meant to last. Carry on asks in a plain dialog and not by `dialog.confirm`, so that a double click on its answer can't chalk the egg behind it.
+Of Stet's own parts, it uses the look, the icons, and the dialog, shortcuts and tooltips widgets. It leaves out widgets/list_keys, which moves along one list where the egg has rows of unequal lengths, widgets/toasts, which keeps its own time and could cover cells where the note on waiting chalk mustn't, widgets/range_slider, which has two thumbs where a replay needs one, and extra/undo, since a second press takes back a mark and a crack is meant to last. The nudge buttons have no tooltips, since one would cover the next hen's buttons. Carry on asks in a plain dialog and not by `dialog.confirm`, so that a double click on its answer can't chalk the egg behind it.
