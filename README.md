@@ -77,21 +77,23 @@ Where the ticket was silent:
 
 ## The rules, and how they're checked
 
-These are proved, for every egg and every call that returns. The claims are in promises.stet and life_promises.stet, and beside the code in egg, warmth, sequencer, warnings, looks, synth, saving, position, life and replay. Each rule says where its proof stops.
+These rules are proved, for every egg and every call that returns. The claims are in promises.stet and life_promises.stet, and beside the code in egg, warmth, sequencer, warnings, looks, synth, saving, position, life and replay.
 
-- **What's chalked is what plays.** A row is silent on a beat exactly when its cell has no chalk, or chalk that's waiting. Otherwise it clucks if its hen sits alone, squawks if she has company, growls if the cell is cracked, and sings if the egg has hatched. For every such call the synth starts a tone of that kind, and gives it that row's note. The scales' notes, and turning a tone into samples, are only tested.
-- **Just late chalk waits,** by the rule above, and it's passed over exactly once unless it's rubbed out or nudged away first. Until then it gives no warmth, never trembles, and is no company for another hen.
+The proofs are about the egg and the sequencer, which keeps the beat and takes the page's commands. The page around them is only tested: that each press sends the right command just once, that the right egg is drawn as these rules say, and how soon it shows. So is swapping in another window's save or a replay's position. A rule that has a further gap names it.
+
+- **What's chalked is what plays.** A row is silent on a beat exactly when its cell has no chalk, or chalk that's waiting. Otherwise it sings if the egg has hatched. Until then it growls if the cell is cracked, clucks if its hen sits alone, and squawks if she has company. Each of those calls starts a tone of its kind, on that row's note. The scales' notes, and how a tone sounds, are only tested.
+- **Only late chalk waits,** as "Where the brief was silent" defines it. It's passed over exactly once, unless it's rubbed out or nudged away first. Until then it gives no warmth, never trembles, and is no company for another hen.
 - **Cracks come only from clashes,** and every clash cracks exactly one of its own cells, that of the hen whose turn it is. No beat or edit mends a crack, and there are none after the 21st.
-- **Every clash is warned of.** Left alone, a cell counts down 4, 3, 2, 1 and then squawks, unless the egg hatches first. None squawks or cracks unless its count had reached 1. While it's playing, no chalk, rubbing out, nudge or setting starts a count below 4 or changes its number. So a cell that squawks has counted all four, unless it has been trembling since Play was pressed. A 4 that new chalk starts lasts only for what's left of that beat. Drawing the count is only tested, and so is pausing when another tab's save would start one partway.
-- **A quick hand saves a cell.** Once the sequencer hears that it's rubbed out, it stops counting and doesn't crack, and no other cell begins to count because of that. The trip between the page and the audio thread is only tested. It took up to about 30 ms when measured, however slow the speakers were, so a press in the last 30 ms of a 1 can be too late. A page that's stalled adds to that.
-- **A nudge keeps the rhythm.** It moves each of its row's marks one cell that way, round the ends, and a nudge the other way puts them back. It changes no other row's chalk, no crack, no hen's place and no warmth, and nothing at all if the row is empty or full. A cell that has chalk after it waits just if it would after being chalked by hand. That each button and key nudges its own row the right way, once for each press, and how soon that shows, are only tested.
-- **A press shows, and the picture doesn't lie.** However far behind the picture is, a cell's look changes once the sequencer has heard the press. It's never ordinary chalk where a hen is shown silent, nor empty where she's shown to sound, and it's faint only if it's waiting or she's shown or about to be shown on it. Drawing each look, and how soon it shows, are only tested.
-- **Nothing else changes the egg.** Outside a replay, the sequencer changes it only by a beat, by a mark on one cell, by a nudge of one row, or by laying a new one. A setting changes just itself, and leaves the chalk, the cracks and the warmth alone. That each control sends the right command is only tested, and so is replacing the sequencer with another tab's save or a replay's position.
-- **Editing never moves the beat.** Chalking, nudging or changing a setting doesn't skip a beat, repeat one or touch the countdown to the next, and while it's playing, doesn't start or end a tone. Nor does it cut off the echo. Outside a replay, each block of sound moves the tune on by exactly its own length, and only the tempo changes how fast. That the audio thread keeps up is only tested.
-- **An empty beat cools the egg** by one of its 24 degrees, and any other beat warms it by two. It's chilled below 16, and more with each degree. A new egg with a sound in every three beats never is. That a chill muffles the sound is only tested.
-- **A save loses nothing.** It gives back the chalk, which of it is waiting, the cracks, the warmth, the settings and each hen's place, paused. Writing it to the browser, reading it back and sharing it between tabs are only tested.
-- **A life keeps what was played.** Remembering a beat adds one position, until there are 3,000 beats, and keeps the chalk, the waits, the cracks, the warmth and every setting but the volume. It changes no position that a beat was played from, and nothing in a full life. Cutting a life back keeps every position up to the cut. That the page remembers each beat once, with the hens in their places, is only tested.
-- **A replay plays what was first played.** With the hens in the same places, a position gives the same calls and the same crack as the egg that it was made from. From wherever a replay is opened, each beat is played from one position and brings in the next, with its settings, until it pauses at the end. No command that a replay allows changes the egg, or any setting but the volume. The audio thread takes the same steps with the sound between them, and that's only tested, as are the gaps between beats.
+- **A clash is counted down.** Left alone, a cell counts 4, 3, 2, 1 and then squawks, unless the egg hatches first. None squawks or cracks unless its count had reached 1. While it's playing, no chalk, rubbing out, nudge or setting starts a count below 4 or changes its number, though a 4 that it starts lasts only for the rest of that beat. During a pause, chalk or a nudge can start a count as low as 1, and a replay then gives that same short warning.
+- **A quick hand saves a cell.** Once the sequencer hears that it's rubbed out, it stops counting and doesn't crack, and no other cell begins to count because of that. A press took up to about 30 ms to get there when measured, however slow the speakers were, so one in the last 30 ms of a 1 can be too late. A page that's stalled adds to that.
+- **A nudge keeps the rhythm.** It moves each of its row's marks one cell that way, round the ends, and a nudge the other way puts them back. It changes no other row's chalk, no crack, no hen's place and no warmth, and nothing at all if the row is empty or full. Nudged chalk waits just when chalk made by hand would, even if it's only being put back.
+- **A press shows, and the chalk matches the hens.** However far the picture is held back for slow speakers, a cell's look changes once the sequencer has heard the press. No hen is shown silent on ordinary chalk, or sounding on an empty cell. Chalk is faint only if it's waiting, or its hen is shown or about to be shown on it.
+- **The egg changes in just four ways.** Outside a replay, the sequencer changes it only by a beat, by a mark on one cell, by a nudge of one row, or by laying a new one. A setting changes just itself, and leaves the chalk, the cracks and the warmth alone.
+- **Editing never moves the beat.** Chalking, nudging or changing a setting doesn't skip a beat, repeat one or touch the time to the next, except that the tempo sets how fast that passes. It doesn't cut off the echo, and while it's playing, it starts and ends no tone. Outside a replay, the tune keeps exact time with the sound that's made. That the computer makes the sound fast enough is only tested.
+- **An empty beat cools the egg** by one of its 24 degrees, and any other beat warms it by two. It's chilled below 16, and more with each degree. A new egg with a sound in every three beats is never chilled. That a chill muffles the sound is only tested.
+- **A save holds the whole egg.** It gives back the chalk, which of it is waiting, the cracks, the warmth, the settings and each hen's place, paused. Saving the egg's life is only tested, as are writing a save to the browser, reading it back and sharing it between windows.
+- **A life keeps its past.** Each remembered beat adds one position, up to 3,000 beats. That changes no position that a beat was played from, and nothing in a full life. A position holds the chalk, the waits, the cracks, the warmth and every setting but the volume of the egg that it's made from. Cutting a life back keeps every position up to the cut. That each beat is remembered once, from the very egg and settings that played it, is only tested.
+- **A replay plays what was remembered.** With the hens in the same places, a position gives the same calls and the same crack as the egg that it was made from. Play, Pause and the volume are all that a replay allows, and they change neither the egg nor any other setting. A replay in which the hens mime plays each position in turn, with its settings, from wherever it starts, and pauses at the end. That a replay with sound does the same is only tested, as are the gaps between its beats.
 
 A save's limits are checked each time that it's read, and a page that opens on one that breaks them starts from the first tune. Nothing proves that the page can't panic: an index or a sum that isn't proved safe is checked as it runs.
 
