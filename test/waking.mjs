@@ -1,0 +1,67 @@
+#!/usr/bin/env node
+// A window that's frozen in mid-tune wakes paused, on whatever was saved while it slept.
+import assert from "node:assert/strict";
+import { setTimeout as wait } from "node:timers/promises";
+import { withUnpaintedPage } from "./support/browser.mjs";
+import { expectEgg, lay, playFast, readEgg } from "./support/windows.mjs";
+
+const newEgg = { chalk: "Pip 3, Dot 5, Olive 2, Mabel 4, Iris 10, Rosie 7", cracks: "", beats: 0 };
+
+async function layAndChalk(page) {
+  await page.run(lay, "Lullaby");
+  await page.run(() => click("#cell-pip-3"));
+}
+
+// The worst moment to be stopped at is just before a beat's save, with no word that it happened.
+function sleepAtNextSave(ms) {
+  const { setItem } = Storage.prototype;
+  return new Promise((go) => {
+    Storage.prototype.setItem = function (...args) {
+      Storage.prototype.setItem = setItem;
+      for (const end = Date.now() + ms; Date.now() < end; );
+      setItem.apply(this, args);
+      setTimeout(go);
+    };
+  });
+}
+
+// The other window has gone by the time that it wakes, so that can't put anything right.
+await withUnpaintedPage(async ({ openWindow, ...first }) => {
+  const second = await openWindow();
+  for (const playsOn of [false, true]) {
+    await first.run(lay, "Morning strut");
+    await first.run(playFast);
+    const woken = first.run(sleepAtNextSave, 3500);
+    await wait(400);
+    await layAndChalk(second);
+    if (playsOn) {
+      await second.run(playFast);
+      await second.run(() => (playOrPause(), until(() => !one(".hopping"))));
+    }
+    const left = await expectEgg([second], playsOn ? { chalk: newEgg.chalk } : newEgg, "in the second window");
+    await second.call("Page.navigate", { url: "about:blank" });
+    await woken;
+    await expectEgg([first], left, "after waking");
+    for (const page of [first, second]) await page.reload();
+    await expectEgg([first, second], left, "after a reload");
+  }
+});
+
+// Case 1, with the browser's own freeze at several moments of a beat. That hides the tab too.
+await withUnpaintedPage(async ({ openWindow, ...first }) => {
+  const second = await openWindow();
+  for (const [ms, isIdle] of [[0, false], [185, false], [195, false], [100, true], [190, true]]) {
+    await first.run(lay, "Morning strut");
+    await first.run(playFast);
+    await wait(ms);
+    const shown = await first.run(readEgg);
+    await first.call("Page.setWebLifecycleState", { state: "frozen" });
+    await (isIdle ? wait(500) : layAndChalk(second));
+    await first.call("Page.setWebLifecycleState", { state: "active" });
+    await wait(300);
+    const egg = await expectEgg([first, second], isIdle ? { chalk: shown.chalk } : newEgg, `frozen at ${ms} ms`);
+    assert(!isIdle || egg.beats >= shown.beats, `it had shown ${shown.beats} beats, and has ${egg.beats}`);
+    for (const page of [first, second]) await page.reload();
+    await expectEgg([first, second], egg, `frozen at ${ms} ms, and reloaded`);
+  }
+});
