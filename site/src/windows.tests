@@ -1,7 +1,9 @@
 // Two windows on one egg, when they're slow to hear of each other's saves.
 import json
+import random
 import test_tabs { BrowserTab, css, open_tab, wait }
-import ./helpers { NoSpeakers, cells, chalked, slot_key }
+import ./helpers { NoSpeakers, cells, chalked, copy_from, lay, play_beats, slot_key }
+import ./packing
 import ./saving { Saved }
 import ./sequencer { Scene }
 import ./settings { Settings }
@@ -70,5 +72,62 @@ test "a press counts, though the window that's playing saves a beat before it he
   pair.settle(0)
   for tab in pair.tabs {
     expect tab.is_checked("Bertha 3") and length(tab) == "2 beats" and tab.is_visible("Play")
+  }
+}
+
+// A link holds the egg, its settings and its life. Only the volume is left out.
+fn work_in(tab: BrowserTab) -> Text {
+  link = copy_from(tab)
+  expect packing.unpack(link[2..])?.could_be_lived() == true
+  "{link} {tab.value("Volume")}"
+}
+
+type Deed = nothing | press | nudge | choose | turn_down | lay | carry_on
+
+fn do_by_hand(tab: BrowserTab, deed: Deed, edit dice: random.Rng) {
+  match deed {
+    :nothing => {}
+    :press => tab.press_in("Iris {1 + dice.below(11)}", "enter")
+    :nudge => tab.click("Nudge Dot right")
+    :choose => tab.type("Key", if tab.value("Key") == "d" { "E" } else { "D" })
+    :turn_down => tab.type("Volume", if tab.value("Volume") == "20" { "25" } else { "20" })
+    :lay => lay(tab, Tune.all[dice.below(3)].title)
+    :carry_on => {
+      tab.click("Replay")
+      tab.type("Position", "1")
+      for button in ["Carry on from here", "Carry on"] { tab.click(button) }
+    }
+  }
+}
+
+// In each round, one window only plays, and neither hears from the other until the end.
+test "however late a window hears, its beats undo nothing, and both end on one egg and life" {
+  set_time_limit(180s)
+  var pair = open_pair(), dice = random.new(each(1, 2, 3))
+  var deeds = Deed.all.flat_map(deed => [deed, deed])
+  dice.shuffle(edit deeds)
+  for deed in deeds {
+    side = dice.below(2)
+    (player, worker) = (pair.tabs[side], pair.tabs[1 - side])
+    play_beats(player, 2)
+    pair.settle(side)
+
+    (unheard, played_on) = (1 + dice.below(3), dice.below(4))
+    do_by_hand(worker, deed, edit dice)
+    if played_on > 0 { play_beats(worker, played_on) }
+    player.click("Play")
+    wait(400ms * (unheard - 1) + 300ms)
+    if deed == :nothing { player.click("Pause") }
+
+    // Without a change by hand there's just one tune, and no beat of it may be lost.
+    wanted = work_in(if deed == :nothing and unheard > played_on { player } else { worker })
+    pair.settle(dice.below(2))
+    reloaded = pair.tabs[dice.below(2)]
+    if dice.below(3) == 0 {
+      reloaded.reload()
+      reloaded.set_frame_rate(10)
+    }
+
+    for tab in pair.tabs { expect work_in(tab) == wanted and tab.is_visible("Play") }
   }
 }
