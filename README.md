@@ -73,7 +73,19 @@ Where the ticket was silent:
 - A finger marks a cell as it lifts, since it may be starting to scroll.
 - The picture is held back by the delay that the browser reports for its speakers, up to 0.4 seconds, so that it keeps time on wireless headphones. With slower speakers, the picture is early. The countdowns and the next sixteen beats follow the hand, and aren't held back, since they say how long you really have. Once it's too late, a cell stops trembling and loses its number, and stays red until you hear the squawk.
 - Chalk follows the hand too, so a cell answers a press within a tenth of a second. If its hen is yet to be seen playing the cell as it was, or is standing on it, the answer is faint: new chalk firms up as she leaves, and rubbed chalk stays as a smudge until she has. Otherwise the chalk itself comes or goes.
-- The browser keeps one egg, and every tab shows it. Playing or changing it in one window pauses any other. If two windows save within a few milliseconds, the later save wins. The egg outlasts a browser that's killed.
+
+## Several windows
+
+- The browser keeps one egg, and every window outside a replay shows it, with the same life. Playing or changing it in one window pauses any other. The egg outlasts a browser that's killed.
+- A change by hand always wins over another window's beat. That's a mark, a nudge, a setting, New egg or Carry on. Beats that the other played before it heard are taken back, with their cracks, from both the egg and its life.
+- **If two changes by hand in different windows meet within a few milliseconds, the later may still win,** and the earlier is lost. A window that's stalled when it's pressed adds the stall to that time.
+- A window that's frozen pauses. It wakes on whatever was saved while it slept, or else on its own egg, with every beat that it had shown.
+
+Where the ticket was silent:
+
+- Play and Pause aren't changes, and nor is a press that changes nothing, such as a nudge of an empty row. If two windows play at once, the one that has got further is kept.
+- A Play that's still waiting for its sound is stopped by another window's change. It outlasts another's beats, unless they'd cut a warning short.
+- Beats are saved apart from the last change by hand. If they can't be saved, the page says so, and if just they are damaged, the egg opens as that change left it. So does an earlier version of the page.
 
 ## The rules, and how they're checked
 
@@ -102,6 +114,7 @@ The rest is only tested.
 - **The sound.** Every scale is compared with notes that are spelled by hand, and in every key each name is read back to its pitch and its degree. Tests measure the samples: each row's pitch in each kind of call, each voice's loudness, the sample on which a note begins, and the dragon's growth. In both channels they measure the headroom, and the muffling and the volume as those change during a tune. They can't say whether it sounds good.
 - **The page.** That a press marks the right cell, and that the picture, the gauges and the next sixteen beats match the egg. That the egg and Play fit the screen, and that everything can be reached as a phone's is scrolled, though no real phone was tried. That a full life's replay needs no scrolling at 1280 by 800, which holds unless the page also has to say that the hens are miming, or show a link's address. Page tests run without sound, on a simulated clock.
 - **Saves and links.** That a life comes back from its text, how long that is, and that one that's cut, changed or beyond a limit is refused. That a save and a link from before there were nudges still open. That nothing done in a replay changes your own egg or its life, or disturbs another window.
+- **Several windows.** That however late one hears of another's saves, its beats undo no change by hand and no beat that's further on, and both end on one egg and life.
 - **The two together.** The scripts in test/ play the built page in real time, one browser at a time.
 
 | Script | What it checks |
@@ -111,6 +124,8 @@ The rest is only tested.
 | nudges | Nudged chalk is heard on the right beats, evenly spaced, and again in a replay. Quick nudges all count, and make no sound. |
 | every_press | Random presses all show and are saved, while the sound is loading, playing, slow or lost. |
 | kept_work | Two windows build on each other's work, and a killed browser brings it back. |
+| waking | A window that's stopped just before it saves a beat, or frozen at any moment of one, wakes paused on the newer egg. That outlasts a reload and a crash. |
+| second_window | Each kind of change wins over another window's beat at tempo 300, with the processor slowed four times. slow/second_window.mjs, which is run by hand, does so for 180 presses. |
 | controls | The voices, the scale, the key, the tempo, the volume and New egg reach the sound. |
 | slow_speakers | With 250 ms of delay reported, the picture waits, the countdown doesn't, and a cell that shows 1 can be saved. No real headphones were tried. |
 | quick_answers | With up to a second of delay reported, each press or nudge shows in a tenth of a second, and no hen is seen to play a cell otherwise than it looks. |
@@ -132,7 +147,7 @@ It's in site/src. The sequencer runs on the audio thread, counts in samples, and
 | The rules | hens, egg, warmth, sequencer, warnings, looks, settings, tunes, promises |
 | The life | position, life, replay, packing, life_promises |
 | The sound | signal, tones, reverb, synth |
-| The page's state | henhouse, chalk, saving, links, speakers |
+| The page's state | henhouse, chalk, saving, shelf, links, speakers |
 | The drawing | shell, board, grid, flock, hen_picture, dragon |
 | Around it | app, title, story, forecast, choices, new_egg, memory |
 

@@ -68,4 +68,11 @@ await withUnpaintedPage(async ({ crashAndReopen, ...first }) => {
   const later = await page.run(meddle, work, 7, 40);
   await page.run(pause);
   await outlastCrash(later);
+
+  // Beats are saved apart from the change before them.
+  await page.run(play);
+  await page.run(pause);
+  const beats = await page.run(() => position());
+  await outlastCrash(later);
+  await page.run((wanted) => until(() => position() === wanted), beats);
 });

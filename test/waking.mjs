@@ -47,10 +47,25 @@ await withUnpaintedPage(async ({ openWindow, ...first }) => {
   }
 });
 
-// Case 1, with the browser's own freeze at several moments of a beat. That hides the tab too.
-await withUnpaintedPage(async ({ openWindow, ...first }) => {
+// Nor does the old egg come back if the browser is killed before it has written its storage out.
+await withUnpaintedPage(async ({ openWindow, crashAndReopen, ...first }) => {
   const second = await openWindow();
-  for (const [ms, isIdle] of [[0, false], [185, false], [195, false], [100, true], [190, true]]) {
+  await first.run(playFast);
+  const woken = first.run(sleepAtNextSave, 1500);
+  await wait(400);
+  await layAndChalk(second);
+  await woken;
+  await wait(1500);
+  await expectEgg([await crashAndReopen()], newEgg, "after a crash");
+});
+
+// Case 1, with the browser's own freeze at several moments of a beat. That hides the tab for good,
+// so each try has a new one, but for the last, which is frozen with no hiding to warn it.
+await withUnpaintedPage(async ({ openWindow, ...second }) => {
+  const tries = [{ ms: 0 }, { ms: 185 }, { ms: 195 }, { ms: 190, isIdle: true }, { ms: 0, isIdle: true, isHidden: true }];
+  let first;
+  for (const { ms, isIdle, isHidden } of tries) {
+    if (!isHidden) first = await openWindow();
     await first.run(lay, "Morning strut");
     await first.run(playFast);
     await wait(ms);

@@ -7,6 +7,7 @@ import ./forecast { Forecast }
 import ./henhouse
 import ./memory { Memory }
 import ./new_egg { NewEgg }
+import ./shelf
 import ./speakers { BrowserSpeakers, Speakers }
 import ./story { Gauges, Narration, WaitingNote }
 import ./title { Title }
@@ -31,6 +32,11 @@ view Page() {
       if henhouse.is_silent {
         <p class="alert warning" role="alert">
           "The hens are miming: the sound wouldn't start. Pause and play to try again. It may need an https address."
+        </p>
+      }
+      if shelf.has_unsaved_beats {
+        <p class="alert warning" role="alert">
+          "The latest beats couldn't be saved on this device."
         </p>
       }
     </div>

@@ -51,8 +51,15 @@ pub fn open_on(life: Life, browser: Str = "tab") -> BrowserTab {
   tab
 }
 
+pub fn storage_of(tab: BrowserTab) -> Map<Text, Text> {
+  Map.of(tab.stored_keys(:unsent), key => (key, tab.stored(:unsent, key) else panic("it's listed")))
+}
+
+// The last change by hand, or the one save of the beats since, whose key sorts after it.
 pub fn saved_in(tab: BrowserTab) -> Saved {
-  text = tab.stored(:unsent, slot_key) else panic("nothing was saved")
+  keys = tab.stored_keys(:unsent)
+  expect 1 <= keys.size <= 2
+  text = tab.stored(:unsent, keys[keys.size - 1]) else panic("it's listed")
   json.try_decode<Saved>(text) else panic("the save can't be read")
 }
 

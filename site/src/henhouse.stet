@@ -14,36 +14,24 @@ import ./replay
 import ./saving { Saved, packed_life }
 import ./sequencer { Change, Command, Samples, Scene, Sequencer, longest_stretch, sample_rate }
 import ./settings { Percent, Settings }
+import ./shelf
 import ./speakers { Speakers }
 import ./synth { Synth }
-import ./tunes { Tune }
 import ./warnings { Warning, springs_a_clash, warning_for }
 
 type Output = not_started | aloud(AudioContext) | silent
 
-// Earlier versions saved here, so it's read until `saved` has an egg of its own.
-live older_save = storage.slot("whose-turn-on-the-egg", Saved(Scene {
-  egg: Tune.strut.egg(),
-  settings: Settings {},
-}))
-
-// `:unsent` is the one area that outlasts a killed browser.
-live saved = storage.slot(
-  "whose-turn-on-the-egg",
-  @older_save.value,
-  area: :unsent,
-  on.outside_change: follow_save(),
-)
+live other_windows = storage.watch(shelf.slot_key, on.outside_change: follow_save())
 
 var output = Output.not_started
 
 // The sequencer, or once that's handed over, the last copy of it that came back.
-var newest = @saved.value.restore()
+var newest = shelf.newest.restore()
 var is_handed_over = false
 
 // The beats that led to that one. The page remembers them, so the audio thread has no more to do.
-pub var life = @saved.value.restore_life()
-var packed = @saved.value.life
+pub var life = shelf.newest.restore_life()
+var packed = shelf.newest.life
 
 // The scenes before that one which slow speakers haven't got past, from the oldest.
 var held: List<Scene> = []
@@ -56,12 +44,12 @@ live has_news = not @is_handed_over or not @outbox.is_empty()
 // first even before that has come back from the audio thread.
 live asked = after_hearing(@newest, @outbox)
 
-// While a replay is open, the sequencer plays that, and the person's own egg is put aside. `volume`
-// is what that was as the replay opened.
-data Aside { save: Saved, volume: Percent }
+// A change is saved as it's made, so each later save has to have it too.
+live own = Saved(@asked.scene, life: @packed)
+
+// While a replay is open, the sequencer plays that, and the person's own egg waits on the shelf.
 pub var replayed: Life? = none
-var aside: Aside? = none
-live own = @aside?.save else Saved(@latest, life: @packed)
+var volume_before_replay: Percent? = none
 
 // The picture keeps time with the ear, but the chalk and the warnings of a clash go by `latest`.
 pub live latest = @newest.scene
@@ -97,24 +85,34 @@ pub fn warning(cell: Cell) -> Warning { warning_for(cell, @held, @latest) }
 
 pub fn send(command: Command) {
   if @is_replaying and not replay.allows(command) { return }
+  if @is_replaying or command is :pause { return deliver(command) }
+
+  // It builds on the newest egg, and is saved before this window has any chance to be frozen.
+  follow_save()
+  before = copy @own
+  deliver(command)
+  if command is :lay(_) { keep(Life {}) }
+  if @own != before or command is :lay(_) or not shelf.can_save_beats { shelf.save_change(@own) }
+}
+
+fn deliver(command: Command) {
   if command is :play | :change(:voice(_, _)) { start_sound() }
   if @is_handed_over { return @outbox.push(command) }
-  obey_here(command)
+  @newest.obey(command)
 
   // The audio thread hears a voice again, so that the hen still tries it out.
   if @output is :aloud(_) and command is :change(:voice(_, _)) { @outbox.push(command) }
 }
 
-fn obey_here(command: Command) {
-  @newest.obey(command)
-  if command is :lay(_) { keep(Life {}) }
-}
-
 // No change comes between beats unless the page sends it, so `before` is all that's needed.
 fn remember(before: Scene, beats: Size) {
-  if beats == 0 or @is_replaying or @life.is_full() { return }
-  @life.remember(before.egg, before.settings, beats)
-  @packed = packed_life(@life)
+  if beats == 0 or @is_replaying { return }
+  if not @life.is_full() {
+    @life.remember(before.egg, before.settings, beats)
+    @packed = packed_life(@life)
+  }
+
+  shelf.save_beats(@own, beats)
 }
 
 fn keep(take other: Life) {
@@ -138,7 +136,7 @@ pub fn play_or_pause() {
 pub fn whole_life() -> Life {
   if @replayed is some(it) { return it }
   var whole = copy @life
-  whole.catch_up(@latest.egg, @latest.settings)
+  whole.catch_up(@asked.scene.egg, @asked.scene.settings)
   whole
 }
 
@@ -160,7 +158,7 @@ pub action replay_own() {
 }
 
 pub fn open_replay(take opened: Life) {
-  if @aside is none { @aside = Aside { save: @own, volume: @chosen.volume } }
+  if not @is_replaying { @volume_before_replay = @chosen.volume }
   cut_to(replay.open_at(opened, 0, @chosen.volume))
   @replayed = opened
 }
@@ -171,11 +169,12 @@ pub fn seek(number: Int) {
 
 // A new volume is saved only now, since any save pauses the other windows.
 pub fn close_replay() {
-  Aside { save, volume } = @aside else return
+  volume = @volume_before_replay else return
   new_volume = @chosen.volume
-  cut_to(save.restore())
-  (@replayed, @aside) = (none, none)
-  take_up_life(save)
+  follow_save()
+  cut_to(shelf.newest.restore())
+  (@replayed, @volume_before_replay) = (none, none)
+  take_up_life(shelf.newest)
   if new_volume != volume { change(:volume(new_volume)) }
 }
 
@@ -184,7 +183,8 @@ pub fn carry_on() {
   it = @replayed else return
   keep(it.up_to(@shown_position))
   seek(@shown_position)
-  (@replayed, @aside) = (none, none)
+  (@replayed, @volume_before_replay) = (none, none)
+  shelf.save_change(@own)
 }
 
 // Puts in another sequencer, and shows it at once.
@@ -231,7 +231,7 @@ action go_silent() {
 // Makes `newest` the sequencer again, in place of the audio thread's.
 fn take_back() {
   @is_handed_over = false
-  for command in replace(edit @outbox, []) { obey_here(command) }
+  for command in replace(edit @outbox, []) { @newest.obey(command) }
 }
 
 task play_aloud {
@@ -259,21 +259,22 @@ task play_aloud {
       it.sequencer
     })
 
-    // If the page took the sequencer back meanwhile, this reply is out of date.
+    // If the page took the sequencer back meanwhile, or does so now, this reply is out of date.
+    if reply.scene != @latest { follow_save() }
     if not @is_handed_over { continue }
+    before = copy @latest
+    is_replaced = @outbox.any(command => command is :lay(_))
     @outbox.remove_range(0, commands.size)
-    if commands.any(command => command is :lay(_)) {
-      keep(Life {})
-    } else {
-      remember(@latest, reply.scene.egg.next_beat - @latest.egg.next_beat)
-    }
-
     if reply.scene != @latest {
       // What's done during a pause has no sound to wait for.
       delay = if @latest.is_playing or reply.scene.is_playing { lag(context) } else { 0ms }
       @held.push(@latest)
       @newest = reply
       move_on_at(Clock.monotonic() + delay)
+    }
+
+    if not is_replaced {
+      remember(before, reply.scene.egg.next_beat - before.egg.next_beat)
     }
 
     // A command doesn't wait for the timer, which can take a second or more in a hidden tab.
@@ -309,41 +310,37 @@ task play_silently {
 
 fn pass_here(samples: Samples) {
   if @replayed is some(it) { return replay.pass(it, edit @newest, samples) }
+  if @newest.is_due(samples) { follow_save() }
   before = @latest
   if @newest.pass(samples) is not none { remember(before, 1) }
 }
 
-task save {
-  restart on @own
-
-  // Writing back what another tab saved could undo what that tab has done since.
-  if @own != @saved.value { @saved.set(@own) }
-}
-
 // There's one egg, so a tab takes up what another has saved, and leaves the playing to that one. A
-// Play that hasn't had its first beat yet still stands, unless the save would spring a clash on it.
+// Play that hasn't had its first beat yet outlasts another's beats, unless they spring a clash on
+// it.
 fn follow_save() {
-  found = @saved.found else return
-  if edit @aside is some(it) {
-    it.save = found
-    return
-  }
-
-  restored = found.restore()
-  keeps_play = @is_asked_to_play
+  news = shelf.look() else return
+  if @is_replaying { return }
+  restored = shelf.newest.restore()
+  keeps_play = news == :beats
+    and @is_asked_to_play
     and @latest.heard is none
     and not springs_a_clash(@latest.egg, restored.scene.egg)
-  @newest = restored
-  take_up_life(found)
-  if keeps_play { @newest.obey(:play) }
+
+  // Any changes in the outbox have been saved already, so this save has them or came after them.
   take_back()
+  @newest = restored
+  take_up_life(shelf.newest)
+  if keeps_play { @newest.obey(:play) }
 }
 
 // Nobody can see a cell tremble in a hidden tab, so nothing should crack there. A browser may
 // freeze it too, and it then misses what other tabs save.
 task watch_visibility {
+  document.on("freeze", _ => send(:pause))
+  document.on("resume", _ => follow_save())
   loop {
     await Window.wait_for(["visibilitychange"])
-    if Window.is_visible() { @saved.read_again() } else { send(:pause) }
+    if Window.is_visible() { follow_save() } else { send(:pause) }
   }
 }

@@ -3,6 +3,7 @@ import random
 import test_tabs { css, open_blank_tab, open_tab, role, wait }
 import ./helpers { NoSpeakers, are_just, cells, chalked, first_tune, slot_key }
 import ./hens { Hen }
+import ./tunes { Tune }
 
 with test_tabs, Speakers = NoSpeakers {}
 
@@ -118,12 +119,12 @@ test "late chalk from another tab cracks nothing in one that's about to play its
   starting.set_frame_rate(1)
   starting.click("Play")
 
-  // These would clash on the first beat, the second and the fourth, which is time enough.
-  (cell, button) = each(("Pip 1", "Play"), ("Pip 2", "Play"), ("Pip 4", "Pause"))
+  // These would clash on the first beat, the second and the fourth. Any change by hand pauses it.
+  cell = each("Pip 1", "Pip 2", "Pip 4")
   other.press_in(cell, "enter")
   expect starting.is_checked(cell) and starting.count(css(".hopping")) == 0
   wait(3s)
-  expect cells(starting, ".cracked") == "" and starting.is_visible(button)
+  expect cells(starting, ".cracked") == "" and starting.is_visible("Play")
 }
 
 test "an egg that an earlier version saved is carried on" {

@@ -1,7 +1,7 @@
 import random
 import test_tabs { BrowserTab, css, open_tab, role, wait }
 import ./egg { Egg }
-import ./helpers { NoSpeakers, cells, chalked, copy_from, lay, open_on, saved_in, slot_key }
+import ./helpers { NoSpeakers, cells, chalked, copy_from, lay, open_on, saved_in, storage_of }
 import ./hens { all_cells }
 import ./life { Life }
 import ./position { Position }
@@ -36,7 +36,7 @@ fn follow(tab: BrowserTab, link: Str, is_fresh: Bool) {
 test "case 5: a link opens as a paused replay, and the visitor's own egg stays" {
   set_time_limit(120s)
   tab = open_lullaby()
-  save = tab.stored(:unsent, slot_key)
+  save = storage_of(tab)
   follow(tab, link_to(squabble()), each(false, true))
   wait(1s)
   expect length(tab) == "0 of 40" and tab.is_visible("Play")
@@ -54,7 +54,7 @@ test "case 5: a link opens as a paused replay, and the visitor's own egg stays" 
   tab.click("Back to my egg")
   expect shows_lullaby(tab)
   tab.reload()
-  expect shows_lullaby(tab) and tab.stored(:unsent, slot_key) == save
+  expect shows_lullaby(tab) and storage_of(tab) == save
 }
 
 const refusal = "That link is cut short or can't be read, so this is your own egg."
@@ -106,7 +106,7 @@ test "a first visit by a link saves nothing" {
   tab.click("Play")
   wait(1s)
   tab.click("Back to my egg")
-  expect length(tab) == "0 beats" and tab.stored(:unsent, slot_key) is none
+  expect length(tab) == "0 beats" and storage_of(tab).is_empty()
 }
 
 test "case 5: Copy link holds the whole life that's being played or replayed, and doesn't pause" {
@@ -162,7 +162,7 @@ type Deed = play | slide | press | nudge | turn_down | copy_it | decline | look_
 test "nothing that's done in a replay changes the saved egg or its life" {
   set_time_limit(120s)
   tab = open_lullaby()
-  save = tab.stored(:unsent, slot_key)
+  save = storage_of(tab)
   var dice = random.new(each(1, 2)), deeds = Deed.all.flat_map(deed => [deed, deed])
   dice.shuffle(edit deeds)
   tab.click("Replay")
@@ -183,10 +183,10 @@ test "nothing that's done in a replay changes the saved egg or its life" {
     }
 
     wait(600ms)
-    expect tab.is_visible("Replaying") and tab.stored(:unsent, slot_key) == save
+    expect tab.is_visible("Replaying") and storage_of(tab) == save
   }
 
   tab.type("Volume", "80")
   tab.click("Back to my egg")
-  expect shows_lullaby(tab) and tab.stored(:unsent, slot_key) == save
+  expect shows_lullaby(tab) and storage_of(tab) == save
 }

@@ -1,7 +1,7 @@
 import json
 import test_tabs { BrowserTab, css, open_tab, wait }
 import ./helpers {
-  NoSpeakers, cells, chalked, first_tune, lay, open_on, play_beats, saved_in, slot_key,
+  NoSpeakers, cells, chalked, first_tune, lay, open_on, play_beats, saved_in, slot_key, storage_of,
 }
 import ./hens { Hen }
 import ./saving { Saved }
@@ -67,7 +67,7 @@ test "case 1: a replay slides, plays on from there, and leaves the egg as it was
   play_beats(tab, 26)
   tab.reload()
   tab.set_frame_rate(10)
-  save = tab.stored(:unsent, slot_key)
+  save = storage_of(tab)
   tab.click("Replay")
   expect tab.is_visible("Replaying") and tab.is_visible("Pause")
   expect tab.attribute("Position", "min") == "0" and tab.attribute("Position", "max") == "26"
@@ -94,7 +94,7 @@ test "case 1: a replay slides, plays on from there, and leaves the egg as it was
   slide(tab, 3)
   tab.click("Back to my egg")
   expect cells(tab, ".cracked") == four_cracks and warmth_in(tab) == "23"
-  expect tab.is_visible("Play") and tab.stored(:unsent, slot_key) == save
+  expect tab.is_visible("Play") and storage_of(tab) == save
   play_beats(tab, 1)
   expect saved_in(tab).restore_life() == life_of(Tune.strut.egg(), 27)
 }
@@ -238,12 +238,12 @@ fn carry_on_from(tab: BrowserTab, position: Int) {
 test "case 2: carrying on asks first, and then the later beats and their cracks are gone" {
   set_time_limit(120s)
   tab = open_on(life_of(Tune.strut.egg(), 26))
-  save = tab.stored(:unsent, slot_key)
+  save = storage_of(tab)
   tab.click("Replay")
   slide(tab, 17)
   tab.click("Carry on from here")
   tab.click("Cancel")
-  expect length(tab) == "17 of 26" and tab.stored(:unsent, slot_key) == save
+  expect length(tab) == "17 of 26" and storage_of(tab) == save
 
   carry_on_from(tab, 17)
   expect length(tab) == "17 beats" and cells(tab, ".cracked") == "" and tab.is_focused("Play")

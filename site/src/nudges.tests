@@ -2,6 +2,7 @@
 import test_tabs { BrowserTab, css, open_tab, wait }
 import ./helpers {
   NoSpeakers, cells, chalked, copy_from, first_tune, lay, play_beats, saved_in, slot_key,
+  storage_of,
 }
 import ./hens { Hen }
 import ./speakers { Speakers }
@@ -139,10 +140,10 @@ test "case 7: a full row and an empty one don't change, and every quick press co
     tab.press_in(label, "enter")
   }
 
-  (before, save) = (chalked(tab), tab.stored(:unsent, slot_key))
+  (before, save) = (chalked(tab), storage_of(tab))
   for label in ["Pip left", "Pip right", "Dot left", "Dot right"] {
     tab.click("Nudge {label}")
-    expect chalked(tab) == before and tab.stored(:unsent, slot_key) == save
+    expect chalked(tab) == before and storage_of(tab) == save
   }
 
   for _ in 0..11 { tab.click("Nudge Iris right") }

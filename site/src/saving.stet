@@ -8,7 +8,8 @@ import ./sequencer { Scene, Sequencer }
 import ./settings { Settings }
 import ./warmth { Warmth }
 
-// `life` is kept packed, so that a press costs little however long that is.
+// `life` is kept packed, so that a press costs little however long that is. `stamp` tells one
+// change by hand from another, and earlier versions wrote none.
 pub data Saved {
   chalked: Set<Cell>,
   waiting: Set<Cell> = Set(),
@@ -17,6 +18,7 @@ pub data Saved {
   warmth: Warmth,
   settings: Settings,
   life: Text = "",
+  stamp: Text = "",
 }
   where cracked.size <= cracks_to_hatch
     and 0 <= next_beat < full_cycle

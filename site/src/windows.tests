@@ -2,7 +2,7 @@
 import json
 import random
 import test_tabs { BrowserTab, css, open_tab, wait }
-import ./helpers { NoSpeakers, cells, chalked, copy_from, lay, play_beats, slot_key }
+import ./helpers { NoSpeakers, cells, chalked, copy_from, lay, play_beats, slot_key, storage_of }
 import ./packing
 import ./saving { Saved }
 import ./sequencer { Scene }
@@ -38,10 +38,6 @@ fn open_pair() -> Pair {
   Pair { tabs }
 }
 
-fn storage_of(tab: BrowserTab) -> Map<Text, Text> {
-  Map.of(tab.stored_keys(:unsent), key => (key, tab.stored(:unsent, key) else panic("it's listed")))
-}
-
 // Lets all the writes arrive. Where both windows have written one key, `last` has the last word.
 fn Pair.settle(edit self, last: Int) {
   before = copy @settled
@@ -73,6 +69,22 @@ test "a press counts, though the window that's playing saves a beat before it he
   for tab in pair.tabs {
     expect tab.is_checked("Bertha 3") and length(tab) == "2 beats" and tab.is_visible("Play")
   }
+}
+
+test "a Play that's yet to start outlasts another window's beats, unless they spring a clash on it" {
+  set_time_limit(120s)
+  var pair = open_pair()
+  (playing, starting) = (pair.tabs[0], pair.tabs[1])
+  play_beats(playing, 1)
+  pair.settle(0)
+
+  // The first clash is on beat 18.
+  (beats, button) = each((14, "Pause"), (15, "Play"))
+  play_beats(playing, beats - 1)
+  starting.set_frame_rate(1)
+  starting.click("Play")
+  pair.settle(0)
+  expect length(starting) == "{beats} beats" and starting.texts(css("#play")) == [button]
 }
 
 // A link holds the egg, its settings and its life. Only the volume is left out.
