@@ -1,0 +1,91 @@
+// What a finger does on a phone's screen, where any touch may be the start of a scroll.
+import test_tabs { BrowserTab, css, open_tab, wait }
+import ./helpers { NoSpeakers, open_on }
+import ./sessions { life_of }
+import ./speakers { Speakers }
+import ./tunes { Tune }
+
+with test_tabs, Speakers = NoSpeakers {}
+
+fn top_of_page(tab: BrowserTab) -> F64 { tab.bounding_box(css("main")).y }
+
+// Where a slider's thumb is when it's this far along. It stops 8 pixels short of each end.
+fn spot_on(tab: BrowserTab, slider: Str, share: F64) -> (F64, F64) {
+  box = tab.bounding_box(slider)
+  (8.0 + (box.width - 16.0) * share, box.height / 2.0)
+}
+
+fn tap_at(tab: BrowserTab, slider: Str, share: F64) {
+  (x, y) = spot_on(tab, slider, share)
+  tab.finger_down(slider, x, y)
+  tab.finger_up()
+}
+
+fn reads(tab: BrowserTab, tempo: Str, volume: Str) -> Bool {
+  tab.texts(css(".slider span")) == [tempo, volume]
+    and tab.value("Tempo") == tempo
+    and tab.value("Volume") == volume
+}
+
+test "case 3: a swipe from Tempo or Volume only scrolls, and a tap or a sideways drag sets it" {
+  set_time_limit(180s)
+  tab = open_tab("/")
+  tab.set_frame_rate(10)
+  tab.resize(390, 740)
+  tab.type("Volume", "20")
+  tab.click("Play")
+  swipes = [
+    ("Volume", 0.95, 0.0), ("Tempo", 0.95, 0.0), ("Volume", 0.2, 5.0), ("Tempo", 0.375, -5.0),
+  ]
+  for (slider, share, wander) in swipes {
+    tab.scroll_by("Pause", 0.0, 2000.0)
+    (top, (x, y)) = (top_of_page(tab), spot_on(tab, slider, share))
+    tab.finger_down(slider, x, y)
+    expect reads(tab, "150", "20")
+    tab.finger_move(slider, x + wander, y)
+    expect reads(tab, "150", "20")
+    tab.finger_move(slider, x + wander, y + 40.0)
+    tab.finger_up()
+    expect reads(tab, "150", "20") and top_of_page(tab) > top and tab.is_visible("Pause")
+  }
+
+  tab.scroll_by("Pause", 0.0, 2000.0)
+  tap_at(tab, "Volume", 1.0)
+  expect reads(tab, "150", "100")
+  (x, y) = spot_on(tab, "Tempo", 0.375)
+  tab.finger_down("Tempo", x, y)
+  tab.finger_move("Tempo", 0.0, y)
+  expect reads(tab, "60", "100")
+  tab.finger_up()
+  expect reads(tab, "60", "100") and tab.is_visible("Pause")
+}
+
+fn is_at(tab: BrowserTab, position: Int) -> Bool {
+  tab.texts(css("#life b")) == ["{position} of 20"] and tab.value("Position") == "{position}"
+}
+
+test "case 4: a replay plays on through a swipe from its slider, and a tap there pauses it" {
+  set_time_limit(180s)
+  tab = open_on(life_of(Tune.lullaby.egg(), 20))
+  tab.resize(390, 740)
+  tab.click("Replay")
+  wait(400ms * 2 + 300ms)
+  (x, y) = spot_on(tab, "Position", 0.8)
+  tab.finger_down("Position", x, y)
+  for position in 3..=8 {
+    expect is_at(tab, position) and tab.is_visible("Pause")
+    if position == 4 { tab.finger_move("Position", x, y - 40.0) }
+    if position == 6 { tab.finger_up() }
+    wait(400ms)
+  }
+
+  expect top_of_page(tab) < 0.0
+  tab.scroll_by("Pause", 0.0, -2000.0)
+  tap_at(tab, "Position", 0.8)
+  expect is_at(tab, 16) and tab.is_visible("Play")
+
+  // The thumb follows the replay again.
+  tab.press("p")
+  wait(700ms)
+  expect is_at(tab, 18)
+}
