@@ -1,6 +1,7 @@
 // What a finger does on a phone's screen, where any touch may be the start of a scroll.
+import random
 import test_tabs { BrowserTab, css, open_tab, wait }
-import ./helpers { NoSpeakers, open_on }
+import ./helpers { NoSpeakers, open_on, storage_of }
 import ./sessions { life_of }
 import ./speakers { Speakers }
 import ./tunes { Tune }
@@ -88,4 +89,40 @@ test "case 4: a replay plays on through a swipe from its slider, and a tap there
   tab.press("p")
   wait(700ms)
   expect is_at(tab, 18)
+}
+
+// All that can be pressed, but only one cell in each row.
+const controls = "main :is(input, select, button, .cell[id$='-3'])"
+
+// This finds the controls on the page, so it covers any that are added.
+test "whatever control a scroll starts on, it changes nothing in the egg, its settings or a replay" {
+  set_time_limit(240s)
+  tab = open_on(life_of(Tune.strut.egg(), 3000))
+  tab.resize(390, 740)
+  if each(false, true) {
+    tab.click("Replay")
+    tab.type("Position", "17")
+  }
+
+  (screen, save) = (tab.screen(), storage_of(tab))
+  var dice = random.new(1), scrolls = 0
+  count = tab.count(css(controls))
+  for index in 0..count {
+    // It's brought toward the middle of the window. The bar stays put, and needs room to swipe
+    // down.
+    height = tab.bounding_boxes(css(controls))[index].y
+    tab.scroll_by("Play", 0.0, if 0.0 < height < 20.0 { 100.0 } else { height - 370.0 })
+    (box, top) = (tab.bounding_boxes(css(controls))[index], top_of_page(tab))
+    x = box.x + box.width * (0.2 + 0.6 * dice.float())
+    y = box.y + box.height / 2.0 - top
+    (across, down) = (20.0 * dice.float() - 10.0, if top < -40.0 { 35.0 } else { -35.0 })
+    tab.finger_down(css("main"), x, y)
+    expect tab.screen() == screen
+    tab.finger_move(css("main"), x + across, y + down)
+    tab.finger_up()
+    expect tab.screen() == screen and storage_of(tab) == save
+    if top_of_page(tab) != top { scrolls += 1 }
+  }
+
+  expect scrolls == count
 }
