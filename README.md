@@ -63,6 +63,7 @@ Where the ticket was silent:
 - Late chalk waits. That's new chalk on an uncracked cell, while the tune is playing and before the egg has hatched, which its hen reaches on one of the next three beats just as another hen is due to sit. She walks over it once, as over an empty cell, and it then becomes ordinary. Only that walk, a rubbing out or a nudge that empties the cell ends the wait, so it outlasts a pause, its rival and the hatching. Chalking over chalk changes nothing. A note over the egg says why it's waiting, until three seconds after the last wait ends.
 - Play doesn't count in. Chalk that's made during a pause never waits, so a cell that shows 1 then cracks as Play is pressed.
 - Scrolling doesn't pause the tune. On a phone, Play or Pause stays in a bar at the top, and if it's held sideways, the whole egg stays in sight too.
+- A finger sets a slider as it lifts from a tap, or once it has gone 10 pixels and more sideways than up or down. One that scrolls, or lands on a page that's still gliding and lifts again, leaves it alone.
 - Cold only muffles. A cold egg can still crack and hatch.
 - The hatchling sings every chalked cell, cracked or not, and you can go on editing. The key to the next sixteen beats then has only Song.
 - Hiding the tab or pressing New egg pauses the tune, so that nothing cracks unseen. After any pause, Play sounds the next beat at once.
@@ -112,7 +113,7 @@ A save's limits are checked each time that it's read, and a page that opens on o
 The rest is only tested.
 
 - **The sound.** Every scale is compared with notes that are spelled by hand, and in every key each name is read back to its pitch and its degree. Tests measure the samples: each row's pitch in each kind of call, each voice's loudness, the sample on which a note begins, and the dragon's growth. In both channels they measure the headroom, and the muffling and the volume as those change during a tune. They can't say whether it sounds good.
-- **The page.** That a press marks the right cell, and that the picture, the gauges and the next sixteen beats match the egg. That the egg and Play fit the screen, and that everything can be reached as a phone's is scrolled, though no real phone was tried. That a full life's replay needs no scrolling at 1280 by 800, which holds unless the page also has to say that the hens are miming, or show a link's address. Page tests run without sound, on a simulated clock.
+- **The page.** That a press marks the right cell, and that the picture, the gauges and the next sixteen beats match the egg. That a scroll changes nothing, whichever control it starts on. That the egg and Play fit the screen, and that everything can be reached as a phone's is scrolled, though no real phone was tried. That a full life's replay needs no scrolling at 1280 by 800, which holds unless the page also has to say that the hens are miming, or show a link's address. Page tests run without sound, on a simulated clock.
 - **Saves and links.** That a life comes back from its text, how long that is, and that one that's cut, changed or beyond a limit is refused. That a save and a link from before there were nudges still open. That nothing done in a replay changes your own egg or its life, or disturbs another window.
 - **Several windows.** That however late one hears of another's saves, its beats undo no change by hand and no beat that's further on, and both end on one egg and life.
 - **The two together.** The scripts in test/ play the built page in real time, one browser at a time.
@@ -149,6 +150,6 @@ It's in site/src. The sequencer runs on the audio thread, counts in samples, and
 | The sound | signal, tones, reverb, synth |
 | The page's state | henhouse, chalk, saving, shelf, links, speakers |
 | The drawing | shell, board, grid, flock, hen_picture, dragon |
-| Around it | app, title, story, forecast, choices, new_egg, memory |
+| Around it | app, title, story, forecast, choices, new_egg, memory, slider |
 
 Of Stet's own parts, it uses the look, the icons, and the dialog, shortcuts and tooltips widgets. It leaves out widgets/list_keys, which moves along one list where the egg has rows of unequal lengths, widgets/toasts, which keeps its own time and could cover cells where the note on waiting chalk mustn't, widgets/range_slider, which has two thumbs where a replay needs one, and extra/undo, since a second press takes back a mark and a crack is meant to last. The nudge buttons have no tooltips, since one would cover the next hen's buttons. Carry on asks in a plain dialog and not by `dialog.confirm`, so that a double click on its answer can't chalk the egg behind it.

@@ -17,7 +17,7 @@ svg :global(.noise) { display: none }
 
 select { width: 100%; min-width: 0; border-color: #66736f; background-color: #243030 }
 li select { width: 6.9rem; justify-self: end }
-input { accent-color: var(--yolk); min-width: 0 }
+.range { accent-color: var(--yolk); min-width: 0 }
 
 .tuning { display: grid; grid-template-columns: 1fr 4.4rem; gap: .7rem .45rem }
 .slider { grid-column: 1 / -1; grid-template-columns: 3.6rem 1fr 1.7rem; align-items: center }

@@ -4,6 +4,7 @@ import ./hen_picture { HenPicture }
 import ./henhouse { change }
 import ./hens { Direction, Hen }
 import ./settings { Scale, Tonic, Voice, fastest, slowest }
+import ./slider { Slider }
 
 live chosen = henhouse.chosen
 live is_locked = henhouse.is_replaying
@@ -30,28 +31,28 @@ pub view Choices() {
     </label>
     <label class="slider">
       "Tempo"
-      <input
-        type="range"
+      <Slider
+        class="range"
         aria-label="Tempo"
         min={slowest}
         max={fastest}
         step="5"
         disabled={@is_locked}
-        value={@chosen.tempo}
-        on.input={change(:tempo(value))}
+        at={@chosen.tempo}
+        on.slide={change(:tempo(value))}
       />
       <span>{@chosen.tempo}</span>
     </label>
     <label class="slider">
       "Volume"
-      <input
-        type="range"
+      <Slider
+        class="range"
         aria-label="Volume"
         min="0"
         max="100"
         step="5"
-        value={@chosen.volume}
-        on.input={change(:volume(value))}
+        at={@chosen.volume}
+        on.slide={change(:volume(value))}
       />
       <span>{@chosen.volume}</span>
     </label>

@@ -25,7 +25,7 @@ h3 { margin: 0; font-size: 1.5rem; font-style: italic; font-weight: 400 }
 .slider { display: flex; align-items: center; gap: .2rem; margin-bottom: .4rem }
 .slider button { flex: none; border: 0; background: none }
 .track { position: relative; flex: 1; min-width: 0 }
-.track input { display: block; width: 100%; height: 2.4rem; margin: 0 }
+.range { display: block; width: 100%; height: 2.4rem; margin: 0 }
 
 /* The middle of the thumb stops half a thumb short of each end. */
 .marks { position: absolute; inset: auto 8px 0; pointer-events: none }

@@ -8,6 +8,7 @@ import ./egg { cracks_to_hatch }
 import ./henhouse
 import ./life { Life }
 import ./links
+import ./slider { Slider }
 
 pub view Memory() {
   if henhouse.replayed is some(it) {
@@ -76,7 +77,7 @@ view Replay(replayed: Life) {
     <h2>"Replaying"</h2>
     <Copied/>
     <b>"{henhouse.shown_position.with_commas()} of {replayed.beats().with_commas()}"</b>
-    <Slider replayed={replayed}/>
+    <Timeline replayed={replayed}/>
     <div class="buttons">
       <button on.pointerdown={chalk.note_covered_press(event)} on.click={go_back()}>
         "Back to my egg"
@@ -124,7 +125,7 @@ view CarryOn() {
 }
 
 // A long life has more positions than the slider has pixels, so there's a button at each end.
-view Slider(replayed: Life) {
+view Timeline(replayed: Life) {
   live at = henhouse.shown_position
   live last = replayed.beats()
   live cracks = replayed.cracks()
@@ -134,15 +135,15 @@ view Slider(replayed: Life) {
       <Icon name={icons.chevron_left}/>
     </button>
     <div class="track">
-      <input
-        type="range"
+      <Slider
+        class="range"
         aria-label="Position"
         aria-valuetext="{@at} of {@last}"
         autofocus
         min="0"
         max={@last}
-        value={@at}
-        on.input={henhouse.seek(value)}
+        at={@at}
+        on.slide={henhouse.seek(value)}
       />
       <div class="marks">
         for (beat, count) in @cracks key beat {
