@@ -43,7 +43,7 @@ Where the ticket was silent:
 - The slider marks the cracks and the hatching. Moving it pauses, and starts no note.
 - In a replay the cells, the nudges, the settings and New egg are locked, but the volume isn't. It holds the life as it was when it opened, so it neither disturbs another window nor is disturbed by one.
 - Back to my egg shows your newest egg, paused. Carry on from here asks first, and then lays the shown position as your egg, with its settings and its life up to there. Nothing else in a replay or a link changes your egg or its life.
-- A link needs nothing on a server, and copying one doesn't pause. If the browser won't copy, the address is shown. A life of 300 beats and 100 marks fits in 2,000 characters.
+- A link needs nothing on a server, and copying one doesn't pause. Copying a full life, in a replay or out of one, says that the link ends at beat 3,000. If the browser won't copy, the address is shown. A life of 300 beats and 100 marks fits in 2,000 characters.
 - A link opens as a replay, paused at position 0. One that's cut short, unreadable or beyond the limits is refused whole, and your own egg opens.
 
 Where the ticket was silent:

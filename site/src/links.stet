@@ -11,11 +11,16 @@ pub var was_refused = false
 pub var uncopied: Text? = none
 pub live is_just_copied = confirm_copy.running
 
+// Whether the last link was to a full life, which leaves out all that came after.
+pub var was_full = false
+
 pub action copy_link() {
   restart if running
 
-  address = "{window.origin}/#{packing.pack(henhouse.whole_life())}"
+  linked = henhouse.whole_life()
+  address = "{window.origin}/#{packing.pack(linked)}"
   is_copied = await Clipboard.write(address)
+  @was_full = linked.is_full()
   @uncopied = if is_copied { none } else { address }
   if is_copied { confirm_copy() }
 }

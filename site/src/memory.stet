@@ -6,9 +6,14 @@ import widgets/dialog
 import ./chalk
 import ./egg { cracks_to_hatch }
 import ./henhouse
-import ./life { Life }
+import ./life { Life, most_beats }
 import ./links
 import ./slider { Slider }
+
+const link_ends = "The link ends at beat {most_beats.with_commas()}."
+
+// That's said in place of other words, so that nothing moves and a full life still fits the window.
+live has_copied_full_life = links.is_just_copied and links.was_full
 
 pub view Memory() {
   if henhouse.replayed is some(it) {
@@ -37,7 +42,10 @@ view Address(address: Str) {
   }
 
   <div class="address">
-    <label for="address">"This browser won't copy the link, so here it is."</label>
+    <label for="address">
+      "This browser won't copy the link, so here it is."
+      if links.was_full { " {link_ends}" }
+    </label>
     <input
       id="address"
       readonly
@@ -59,7 +67,10 @@ view Own() {
       <CopyLink/>
     </div>
     <p aria-live="polite">
-      if henhouse.life.is_full() { "The life is full. The egg plays on, unremembered." }
+      if henhouse.life.is_full() {
+        "The life is full. "
+        if @has_copied_full_life { {link_ends} } else { "The egg plays on, unremembered." }
+      }
     </p>
   </section>
 }
@@ -85,7 +96,11 @@ view Replay(replayed: Life) {
       <CopyLink/>
       <CarryOn/>
     </div>
-    if replayed.is_full() { <p>"This life is full."</p> }
+    if replayed.is_full() {
+      <p aria-live="polite">
+        if @has_copied_full_life { {link_ends} } else { "This life is full." }
+      </p>
+    }
   </section>
 }
 
