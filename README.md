@@ -10,6 +10,7 @@ A sequencer in the shape of a chalk egg. Seven hens pace rows of 5 to 11 cells, 
 - **Choose** the scale, the key, the tempo and each hen's voice. New egg starts again from one of four tunes.
 - **Replay** plays the egg's life again. Slide to any position, and carry on from there if you like.
 - **Copy link** copies an address that holds the whole life.
+- **Start a new life** once the old one is full, and the egg can be sent as it stands.
 - **By keyboard,** P plays and pauses, the arrows move over the egg, Enter or Space chalks, and Shift with the left or right arrow nudges the row.
 
 It's written in Stet, whose pages are experimental. It has been tried only in Chromium. It needs Node 22.15 or later, and its tests need Chromium too.
@@ -39,6 +40,7 @@ Where the ticket was silent:
 
 - An egg remembers each beat since it was laid, with its chalk, waits, scale, key, voices and tempo, but not the volume or the length of pauses. Position N is the egg after N beats, with every change made before the next.
 - The life is saved with the egg. New egg starts an empty one, and an old save starts one as it stands. It's full at 3,000 beats: the last position stays as that beat left it, the page says so, and the egg plays on unremembered.
+- While your own life is full, outside a replay, Start a new life is offered. It pauses and asks first, since the old life is gone unless its link was copied. Accepting keeps the egg and its settings just as they stand, paused, and starts an empty life there. Cancel keeps the full one.
 - Replay pauses your egg and plays its life from position 0. The gap before each beat goes by that beat's tempo, and the next sixteen beats stop at the end. It pauses there, and Play starts it again. Hiding the tab pauses it too.
 - The slider marks the cracks and the hatching. Moving it pauses, and starts no note.
 - In a replay the cells, the nudges, the settings and New egg are locked, but the volume isn't. It holds the life as it was when it opened, so it neither disturbs another window nor is disturbed by one.
@@ -53,6 +55,7 @@ Where the ticket was silent:
 - A volume that's chosen in a replay is saved as you go back or carry on, and not before, since any save pauses the other windows.
 - Carry on from here pauses the replay while it asks. The browser's Back leaves a link's replay, and a reload before that opens the link again.
 - A link is also refused if its cracks or its warmth aren't what its own beats would leave. The sentence that says so stays until something is played or replayed.
+- The question about a new life goes away if another window does away with the full one. If that only plays or edits, the new life starts on the egg as it then stands.
 - If just the life in a save is damaged, the egg is kept and starts another. So does an egg that an earlier version has saved over.
 
 ## Where the brief was silent
@@ -78,7 +81,7 @@ Where the ticket was silent:
 ## Several windows
 
 - The browser keeps one egg, and every window outside a replay shows it, with the same life. Playing or changing it in one window pauses any other. The egg outlasts a browser that's killed.
-- A change by hand always wins over another window's beat. That's a mark, a nudge, a setting, New egg or Carry on. Beats that the other played before it heard are taken back, with their cracks, from both the egg and its life.
+- A change by hand always wins over another window's beat. That's a mark, a nudge, a setting, New egg, Carry on or a new life. Beats that the other played before it heard are taken back, with their cracks, from both the egg and its life.
 - **If two changes by hand in different windows meet within a few milliseconds, the later may still win,** and the earlier is lost. A window that's stalled when it's pressed adds the stall to that time.
 - A window that's frozen pauses. It wakes on whatever was saved while it slept, or else on its own egg, with every beat that it had shown.
 
@@ -113,8 +116,8 @@ A save's limits are checked each time that it's read, and a page that opens on o
 The rest is only tested.
 
 - **The sound.** Every scale is compared with notes that are spelled by hand, and in every key each name is read back to its pitch and its degree. Tests measure the samples: each row's pitch in each kind of call, each voice's loudness, the sample on which a note begins, and the dragon's growth. In both channels they measure the headroom, and the muffling and the volume as those change during a tune. They can't say whether it sounds good.
-- **The page.** That a press marks the right cell, and that the picture, the gauges and the next sixteen beats match the egg. That a scroll changes nothing, whichever control it starts on. That the egg and Play fit the screen, and that everything can be reached as a phone's is scrolled, though no real phone was tried. That a full life's replay needs no scrolling at 1280 by 800, which holds unless the page also has to say that the hens are miming, or show a link's address. Page tests run without sound, on a simulated clock.
-- **Saves and links.** That a life comes back from its text, how long that is, and that one that's cut, changed or beyond a limit is refused. That a save and a link from before there were nudges still open. That nothing done in a replay changes your own egg or its life, or disturbs another window.
+- **The page.** That a press marks the right cell, and that the picture, the gauges and the next sixteen beats match the egg. That a scroll changes nothing, whichever control it starts on. That the egg and Play fit the screen, and that everything can be reached as a phone's is scrolled, though no real phone was tried. That a full life needs no scrolling at 1280 by 800, in a replay or out of one, which holds unless the page also has to say that the hens are miming, or show a link's address. Page tests run without sound, on a simulated clock.
+- **Saves and links.** That a life comes back from its text, how long that is, and that one that's cut, changed or beyond a limit is refused. That a save and a link from before there were nudges still open. That a link ends on the egg as it stands unless the page says otherwise, and that starting a new life changes nothing but the life. That nothing done in a replay changes your own egg or its life, or disturbs another window.
 - **Several windows.** That however late one hears of another's saves, its beats undo no change by hand and no beat that's further on, and both end on one egg and life.
 - **The two together.** The scripts in test/ play the built page in real time, one browser at a time.
 
@@ -152,4 +155,4 @@ It's in site/src. The sequencer runs on the audio thread, counts in samples, and
 | The drawing | shell, board, grid, flock, hen_picture, dragon |
 | Around it | app, title, story, forecast, choices, new_egg, memory, slider |
 
-Of Stet's own parts, it uses the look, the icons, and the dialog, shortcuts and tooltips widgets. It leaves out widgets/list_keys, which moves along one list where the egg has rows of unequal lengths, widgets/toasts, which keeps its own time and could cover cells where the note on waiting chalk mustn't, widgets/range_slider, which has two thumbs where a replay needs one, and extra/undo, since a second press takes back a mark and a crack is meant to last. The nudge buttons have no tooltips, since one would cover the next hen's buttons. Carry on asks in a plain dialog and not by `dialog.confirm`, so that a double click on its answer can't chalk the egg behind it.
+Of Stet's own parts, it uses the look, the icons, and the dialog, shortcuts and tooltips widgets. It leaves out widgets/list_keys, which moves along one list where the egg has rows of unequal lengths, widgets/toasts, which keeps its own time and could cover cells where the note on waiting chalk mustn't, widgets/range_slider, which has two thumbs where a replay needs one, and extra/undo, since a second press takes back a mark and a crack is meant to last. The nudge buttons have no tooltips, since one would cover the next hen's buttons. Carry on and Start a new life ask in a plain dialog and not by `dialog.confirm`, so that a double click on the answer can't chalk the egg behind it.

@@ -61,9 +61,12 @@ button.primary { min-height: 3rem; background: var(--yolk); color: var(--slate);
 @media not (max-width: 68rem) {
   .stage { align-self: start; top: max(50dvh - .5rem, 16rem); translate: 0 -50% }
 
-  /* A replay has more in that column, and a full life's has to fit a window that's 800 high. */
-  main.replaying { row-gap: .8rem }
-  .replaying .gauges { gap: .8rem }
+  /* Nor does it move when that brings on a scroll bar, which takes its room from the padding. */
+  main { padding-right: calc(1.5rem - (100vw - 100%)) }
+
+  /* A replay or a full life has more in that column, and has to fit a window that's 800 high. */
+  main:is(.replaying, :has(.offer)) { row-gap: .8rem }
+  :is(.replaying, main:has(.offer)) .gauges { gap: .8rem }
 }
 
 @media (max-width: 68rem) {

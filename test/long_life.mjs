@@ -1,5 +1,6 @@
 #!/usr/bin/env node
-// The largest life that there can be is opened from a link, replayed, carried on, filled and copied.
+// The largest life that there can be is opened from a link, replayed, carried on, filled, copied
+// and started again.
 // No beat may move, and each press has to show within a tenth of a second.
 import assert from "node:assert/strict";
 import { withUnpaintedPage } from "./support/browser.mjs";
@@ -54,6 +55,19 @@ async function playAndMeddle() {
   return { beats, presses, replaying, size: address.length };
 }
 
+// It's asked for in mid-tune, and answered at once.
+async function startNewLife() {
+  pressButton("Back to my egg");
+  await until(() => one(".offer"));
+  playOrPause();
+  await until(() => one(".hopping"));
+  pressButton("Start a new life");
+  await until(() => one("dialog"));
+  pressButton("Start it");
+  await sleep(1000);
+  return [position(), one("#play").textContent, all(".cell[aria-checked=true]").length];
+}
+
 await withUnpaintedPage(async ({ run, call }) => {
   await run(addEars);
   const opening = await run(openLink, busiestLife(3000));
@@ -62,6 +76,7 @@ await withUnpaintedPage(async ({ run, call }) => {
   await call("Input.dispatchKeyEvent", { type: "keyDown", key: "Shift" });
   const slides = await run(slideAndCarryOn);
   const { beats, presses, replaying, size } = await run(playAndMeddle);
+  assert.deepEqual(await run(startNewLife), [0, "Play", 5]);
   console.log(`A link of ${size} characters opened in ${opening} ms, and Replay in ${replaying}.`);
   console.log(`Slides took ${slides.join(", ")} ms, and presses ${presses.join(", ")}.`);
   for (const [beat, onset] of beats.entries()) {

@@ -118,6 +118,35 @@ test "case 8: at 1280 by 800 a full life's replay needs no scrolling, and is cle
   }
 }
 
+test "case 7: no cell moves as the life fills, and the offer can be reached and covers nothing" {
+  set_time_limit(180s)
+  tab = open_on(life_of(Tune.strut.egg(), 2998))
+  (width, height) = each((1280, 800), (390, 740), (844, 390))
+  tab.resize(width, height)
+  tab.click("Play")
+  wait(300ms)
+  cells = tab.bounding_boxes(css(".area"))
+  wait(800ms)
+  expect tab.is_visible("3,000 beats") and tab.bounding_boxes(css(".area")) == cells
+
+  tab.scroll_by("Pause", 0.0, tab.bounding_box("Start a new life").y - 200.0)
+  offer = tab.bounding_box("Start a new life")
+  others = tab.bounding_boxes(css(".cell, .transport, .life > :not(.offer), .gauge, .choices"))
+  expect is_in_sight(offer, width, height) and not others.any(other => other.overlaps(offer))
+  tab.click("Start a new life")
+  for box in tab.bounding_boxes(css("dialog button")) { expect is_in_sight(box, width, height) }
+}
+
+test "case 7: at 1280 by 800 a full life needs no scrolling, and Copy link moves nothing" {
+  set_time_limit(180s)
+  tab = open_on(life_of(Tune.strut.egg(), 3000))
+  tab.resize(1280, 800)
+  offer = tab.bounding_box("Start a new life")
+  tab.click("Copy link")
+  expect tab.is_visible("Copied") and tab.bounding_box("Start a new life") == offer
+  expect tab.bounding_box(css("main")).height == 800.0
+}
+
 test "the slider follows the mouse and a finger" {
   set_time_limit(120s)
   tab = open_on(life_of(Tune.strut.egg(), 26))

@@ -187,6 +187,18 @@ pub fn carry_on() {
   shelf.save_change(@own)
 }
 
+// The egg stays just as it stands. Another window may have done away with the full life already.
+pub fn start_new_life() {
+  follow_save()
+  if @is_replaying or not @life.is_full() { return }
+  send(:pause)
+
+  // A beat that's on its way back from the audio thread would be taken for the new life's first.
+  if @latest.is_playing { take_back() }
+  keep(Life {})
+  shelf.save_change(@own)
+}
+
 // Puts in another sequencer, and shows it at once.
 fn cut_to(take sequencer: Sequencer) {
   take_back()

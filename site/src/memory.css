@@ -4,6 +4,8 @@
 
 .buttons { display: flex; flex-wrap: wrap; gap: .4rem }
 .buttons > :global(button) { flex: 1 1 auto; padding-inline: .5rem; border: 1px solid #66736f; background: none }
+.offer { margin-top: .4rem }
+.life > p:has(+ .offer) { min-height: 2.5em }
 .copied { color: var(--yolk); font-size: .9rem; text-align: center }
 
 .address { display: grid; grid-template-columns: minmax(0, 1fr) auto; gap: .3rem; margin-top: .4rem }
@@ -37,5 +39,6 @@ h3 { margin: 0; font-size: 1.5rem; font-style: italic; font-weight: 400 }
 
   /* One line, so that it fits under the nest on the first screen. */
   .own { grid-template-columns: auto 1fr auto auto }
-  .own > .buttons { grid-column: auto; margin-left: .6rem }
+  .own > .buttons:not(.offer) { grid-column: auto; margin-left: .6rem }
+  .life > p:has(+ .offer) { min-height: 0 }
 }

@@ -72,7 +72,34 @@ view Own() {
         if @has_copied_full_life { {link_ends} } else { "The egg plays on, unremembered." }
       }
     </p>
+    if henhouse.life.is_full() { <NewLife/> }
   </section>
+}
+
+view NewLife() {
+  var is_asking = false
+
+  fn ask() {
+    henhouse.send(:pause)
+    @is_asking = true
+  }
+
+  fn accept() {
+    henhouse.start_new_life()
+    Window.focus("play")
+  }
+
+  <div class="buttons offer"><button on.click={ask()}>"Start a new life"</button></div>
+  if @is_asking {
+    <Question
+      heading="Start a new life?"
+      answer="Start it"
+      on.accept={accept()}
+      on.cancel={@is_asking = false}
+    >
+      "Your egg stays as it is. Its old life will be gone unless you've copied its link."
+    </Question>
+  }
 }
 
 view Replay(replayed: Life) {
@@ -121,22 +148,31 @@ view CarryOn() {
 
   <button on.click={ask()}>"Carry on from here"</button>
   if @is_asking {
-    <dialog.Dialog
-      class="question"
-      aria-labelledby="carry-on-heading"
-      on.close={@is_asking = false}
-      on.pointerdown={chalk.note_covered_press(event)}
+    <Question
+      heading="Carry on from position {henhouse.shown_position.with_commas()}?"
+      answer="Carry on"
+      on.accept={accept()}
+      on.cancel={@is_asking = false}
     >
-      <h3 id="carry-on-heading">
-        "Carry on from position {henhouse.shown_position.with_commas()}?"
-      </h3>
-      <p>"It takes the place of your egg and its life. Later beats and their cracks are gone."</p>
-      <div class="buttons">
-        <button autofocus on.click={@is_asking = false}>"Cancel"</button>
-        <button on.click={accept()}>"Carry on"</button>
-      </div>
-    </dialog.Dialog>
+      "It takes the place of your egg and its life. Later beats and their cracks are gone."
+    </Question>
   }
+}
+
+view Question(heading: Str, answer: Str, children: view(), on.accept, on.cancel) {
+  <dialog.Dialog
+    class="question"
+    aria-labelledby="question-heading"
+    on.close={on.cancel()}
+    on.pointerdown={chalk.note_covered_press(event)}
+  >
+    <h3 id="question-heading">{heading}</h3>
+    <p>children()</p>
+    <div class="buttons">
+      <button autofocus on.click={on.cancel()}>"Cancel"</button>
+      <button on.click={on.accept()}>{answer}</button>
+    </div>
+  </dialog.Dialog>
 }
 
 // A long life has more positions than the slider has pixels, so there's a button at each end.

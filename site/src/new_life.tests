@@ -1,11 +1,18 @@
 // Sending an egg whose life is full.
+import json
 import random
 import test_tabs { BrowserTab, css, open_tab, wait }
-import ./helpers { NoSpeakers, chalked, copy_from, first_tune, open_on, play_beats, saved_in }
+import ./egg { Beat }
+import ./helpers {
+  NoSpeakers, cells, chalked, copy_from, first_tune, lay, open_on, play_beats, saved_in, slot_key,
+  storage_of,
+}
+import ./hens { Hen }
 import ./packing
 import ./position { Position }
+import ./saving { Saved, packed_life }
 import ./sequencer { Scene }
-import ./sessions { life_of }
+import ./sessions { life_of, random_session }
 import ./speakers { Speakers }
 import ./tunes { Tune }
 
@@ -30,6 +37,92 @@ test "case 5: copying a full life says where the link ends, and that's before a 
   visitor.type("Position", "3000")
   expect chalked(visitor) == first_tune
   expect copy_from(visitor) == link and visitor.has_text(css(".memory"), link_ends)
+}
+
+fn length(tab: BrowserTab) -> Text { tab.texts(css("#life b")).join("") }
+
+const offer = "Start a new life"
+
+fn has_case_5s_egg(tab: BrowserTab) -> Bool {
+  chalked(tab) == "Pip 5, Dot 4, Olive 9, Mabel 2, Iris 9, Rosie 6, Bertha 1"
+    and cells(tab, ".cracked") == "Pip 5, Dot 4, Olive 9, Mabel 2, Iris 8"
+    and tab.texts(css("#cell-iris-9-count, #cell-bertha-1-count")) == ["1", "1"]
+    and tab.is_visible("Play")
+}
+
+test "cases 5 and 6: a new life starts on the egg as it stands, which can then be sent" {
+  set_time_limit(180s)
+  tab = open_full_and_nudge()
+  second = open_tab("/")
+  (old_link, save) = (copy_from(tab), storage_of(tab))
+  tab.click(offer)
+  expect tab.has_text(css("dialog"), "old life will be gone unless you've copied its link")
+  tab.click("Cancel")
+  expect length(tab) == "3,000 beats" and storage_of(tab) == save
+
+  tab.click(offer)
+  tab.double_click("Start it")
+  expect tab.is_focused("Play") and length(tab) == "0 beats" and has_case_5s_egg(tab)
+  tab.reload()
+  for it in [tab, second] {
+    expect length(it) == "0 beats" and not it.is_visible(offer) and has_case_5s_egg(it)
+  }
+
+  tab.set_frame_rate(10)
+  play_beats(tab, 7)
+  link = copy_from(tab)
+  visitor = open_tab(link, browser: "visitor")
+  expect length(visitor) == "0 of 7" and has_case_5s_egg(visitor)
+  beats = (packing.unpack(link[2..]) else panic("the link can't be read")).coming(0, 7)
+  expect calls_of(beats[0]) == "Iris squawk, Bertha squawk"
+    and beats[0].crack == Hen.bertha.cell_on(0)
+  expect calls_of(beats[5]) == "Olive growl, Rosie cluck"
+  expect calls_of(beats[6]) == "Dot growl, Bertha growl"
+  visitor.visit(old_link)
+  expect length(visitor) == "0 of 3,000"
+}
+
+fn calls_of(beat: Beat) -> Text {
+  callers = Hen.all.filter(hen => beat.call(hen) != :rest)
+  callers.map(hen => "{hen.title} {beat.call(hen).name}").join(", ")
+}
+
+test "case 7: it's offered only for a full life of one's own, and pauses the tune to ask" {
+  set_time_limit(120s)
+  tab = open_on(life_of(Tune.strut.egg(), 2999))
+  expect not tab.is_visible(offer)
+  tab.click("Play")
+  wait(700ms)
+  tab.click(offer)
+  wait(2s)
+  tab.click("Cancel")
+  expect tab.is_visible("Play") and saved_in(tab).next_beat == 3001
+  tab.click("Replay")
+  expect length(tab) == "0 of 3,000" and not tab.is_visible(offer)
+}
+
+test "the question goes if another window does away with the full life" {
+  set_time_limit(120s)
+  tab = open_on(life_of(Tune.strut.egg(), 3000))
+  other = open_tab("/")
+  tab.click(offer)
+  lay(other, "Lullaby")
+  play_beats(other, 2)
+  expect tab.count(css("dialog")) == 0 and length(tab) == "2 beats"
+}
+
+// The egg has gone on from the end of its life, with waits, settings and a chill of its own.
+test "whatever the egg, starting a new life changes nothing but the life" {
+  set_time_limit(180s)
+  full = life_of(Tune.blank.egg(), 3000)
+  tab = open_on(full)
+  for seed in 1..=8 {
+    scene = random_session(full.egg_at(3000), 6 * seed, u64(seed)).scenes[6 * seed]
+    tab.store(:unsent, slot_key, json.encode(Saved(scene, life: packed_life(full))))
+    for button in [offer, "Start it"] { tab.click(button) }
+    expect Saved { ..saved_in(tab), stamp: "" } == Saved(scene)
+    expect length(tab) == "0 beats" and tab.is_visible("Play")
+  }
 }
 
 type Deed = nothing | press | nudge | choose

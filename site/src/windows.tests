@@ -2,10 +2,13 @@
 import json
 import random
 import test_tabs { BrowserTab, css, open_tab, wait }
-import ./helpers { NoSpeakers, cells, chalked, copy_from, lay, play_beats, slot_key, storage_of }
+import ./helpers {
+  NoSpeakers, cells, chalked, copy_from, lay, open_on, play_beats, slot_key, storage_of,
+}
 import ./packing
 import ./saving { Saved }
 import ./sequencer { Scene }
+import ./sessions { life_of }
 import ./settings { Settings }
 import ./speakers { Speakers }
 import ./tunes { Tune }
@@ -68,6 +71,23 @@ test "a press counts, though the window that's playing saves a beat before it he
   pair.settle(0)
   for tab in pair.tabs {
     expect tab.is_checked("Bertha 3") and length(tab) == "2 beats" and tab.is_visible("Play")
+  }
+}
+
+test "a new life wins over another window's beats, as any change by hand does" {
+  set_time_limit(120s)
+  full = life_of(Tune.strut.egg(), 3000)
+  var pair = Pair { tabs: [open_on(full, browser: "first"), open_on(full, browser: "second")] }
+  (playing, asked) = (pair.tabs[0], pair.tabs[1])
+  playing.click("Play")
+  wait(700ms)
+  pair.settle(0)
+  for button in ["Start a new life", "Start it"] { asked.click(button) }
+  wanted = work_in(asked)
+  wait(800ms)
+  pair.settle(0)
+  for tab in pair.tabs {
+    expect work_in(tab) == wanted and length(tab) == "0 beats" and tab.is_visible("Play")
   }
 }
 
