@@ -1,0 +1,48 @@
+#!/usr/bin/env node
+// With forced colors, light or dark, all that can ordinarily be seen still can. This goes by pixels.
+import assert from "node:assert/strict";
+import { withPage } from "./support/browser.mjs";
+import { addEyes, fadedParts, picture, setTheme } from "./support/ink.mjs";
+import { lay } from "./support/windows.mjs";
+
+async function playTo(beat) {
+  playOrPause();
+  await until(() => position() >= beat);
+  playOrPause();
+  await until(() => !one(".hopping"));
+}
+
+// Whether the empty corner at the foot of an element is all one shade.
+async function isSmooth(png, selector) {
+  const [light, { left, bottom }] = [await lightsOf(png), one(selector).getBoundingClientRect()];
+  const lights = Array.from({ length: 100 }, (_, i) => light(Math.ceil(left) + 8 + (i % 10), Math.floor(bottom) - 2 - Math.floor(i / 10)));
+  return Math.max(...lights) / Math.min(...lights) < 1.1;
+}
+
+const resize = (page, width, height) => page.call("Emulation.setDeviceMetricsOverride", { width, height, deviceScaleFactor: 1, mobile: false });
+
+// Case 8.
+await withPage(async (page) => {
+  const faults = [];
+  await resize(page, 1280, 800);
+  await page.run(addEyes);
+  await page.run(lay, "Squabble");
+  await page.run(playTo, 12);
+  faults.push(...(await fadedParts(page, "h1 path, .tube div, .key i")));
+
+  await setTheme(page, "light");
+  for (const drawing of ["h1", ".stage"]) {
+    if (!(await page.run(isSmooth, await picture(page), drawing))) faults.push(`${drawing} is speckled`);
+  }
+
+  for (const key of await page.run(() => [...all("select").at(-1).options].map((option) => option.value))) {
+    await page.run((it) => choose("Key", it), key);
+    if ((await fadedParts(page, ".tuning label:nth-child(2) select")).length > 0) faults.push(`the key ${key} is cut`);
+  }
+
+  await page.run(() => (pressButton("Replay"), until(() => one(".track")).then(() => slide("Position", 12))));
+  const marks = await page.run(() => all(".marks i").map((mark) => Number(mark.ariaLabel.split(" ").at(-1))));
+  assert.deepEqual(marks, [1, 2, 3, 4, 5, 6, 7, 8, 10, 12]);
+  faults.push(...(await fadedParts(page, ".marks i")));
+  assert.deepEqual(faults, []);
+});
