@@ -46,3 +46,32 @@ await withPage(async (page) => {
   faults.push(...(await fadedParts(page, ".marks i")));
   assert.deepEqual(faults, []);
 });
+
+// Every word, shape and field on the page, so this covers any that are added. The boxes of the
+// fields are the theme's own to draw.
+const everyPart = "main :is(:not(:has(*), option, input, .sr-only), select)";
+
+await withPage(async (page) => {
+  await page.run(addEyes);
+  const faults = [];
+  const look = async (what, width, height, selector = everyPart) => {
+    await resize(page, width, height);
+    faults.push(...(await fadedParts(page, selector)).map((part) => `${what}, ${part}`));
+  };
+
+  await page.run(lay, "Clean shell");
+  await page.run(() => (click("#cell-pip-1"), slide("Tempo", 300)));
+  await page.run(playTo, 20);
+  await look("a cold egg", 1280, 800);
+
+  await page.run(() => (click(".opener"), until(() => one("dialog"))));
+  await look("New egg", 1280, 800, "dialog :not(:has(*))");
+  await page.run(() => click("[aria-label=Squabble]"));
+  await page.run(() => until(() => !one("dialog")));
+  await page.run(playTo, 36);
+  await look("a hatched egg", 1280, 800);
+
+  await page.run(() => (pressButton("Replay"), until(() => one(".track")).then(() => slide("Position", 12))));
+  await look("a replay on a phone", 390, 1700);
+  assert.deepEqual(faults, []);
+});
