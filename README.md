@@ -67,6 +67,7 @@ Where the ticket was silent:
 - Play doesn't count in. Chalk that's made during a pause never waits, so a cell that shows 1 then cracks as Play is pressed.
 - Scrolling doesn't pause the tune. On a phone, Play or Pause stays in a bar at the top, and if it's held sideways, the whole egg stays in sight too.
 - A finger sets a slider as it lifts from a tap, or once it has gone 10 pixels and more sideways than up or down. One that scrolls, or lands on a page that's still gliding and lifts again, leaves it alone.
+- With forced colors, as in a high-contrast theme, the title, the words, the warmth gauge and a replay's marks take the theme's colors. The drawings and their signs keep their own, on slate.
 - Cold only muffles. A cold egg can still crack and hatch.
 - The hatchling sings every chalked cell, cracked or not, and you can go on editing. The key to the next sixteen beats then has only Song.
 - Hiding the tab or pressing New egg pauses the tune, so that nothing cracks unseen. After any pause, Play sounds the next beat at once.
@@ -140,6 +141,7 @@ The rest is only tested.
 | replays | A replay has the notes and the gaps that were first heard, and ends on the same egg, though the page stalls, the speakers lag and another window plays. Sliding starts no note. |
 | copying | The address is shown if the browser won't copy, and opens each time that it's pasted. |
 | long_life | With the largest life, in which all that can change does so on every beat, no beat moves, and at least nine presses and nudges in ten show within a tenth of a second. When measured they all did, most in about 20 ms. Its link has 440,000 characters, and took about half a second to open. |
+| high_contrast | With forced colors, light and dark, each word, shape and chosen key has most of the ink that it ordinarily does. No real theme was tried, just Chromium's two. |
 | motion | Just the threatened cells shake, a hop takes one beat, and no hen hides a countdown. |
 
 ## The code

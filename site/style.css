@@ -136,3 +136,14 @@ button.primary { min-height: 3rem; background: var(--yolk); color: var(--slate);
 @media (prefers-reduced-motion: reduce) {
   .stage * { animation: none !important; transition: none !important }
 }
+
+/* A high-contrast theme replaces backgrounds, but not the colors of a drawing. So a drawing keeps the
+   slate that it's drawn for, and the title, which is words, takes the theme's color. */
+@media (forced-colors: active) {
+  .stage, main svg:not(h1 svg, .glyph, .board) { forced-color-adjust: none; border-radius: 7px; background: var(--slate) }
+  .waiting-note { forced-color-adjust: auto }
+  h1::after { content: none }
+
+  /* The theme has a color of its own for what's locked. */
+  main :disabled { opacity: 1 }
+}

@@ -35,6 +35,8 @@ await withPage(async (page) => {
     if (!(await page.run(isSmooth, await picture(page), drawing))) faults.push(`${drawing} is speckled`);
   }
 
+  // Pictures are much quicker without the egg.
+  await page.run(() => (one(".stage").style.display = "none"));
   for (const key of await page.run(() => [...all("select").at(-1).options].map((option) => option.value))) {
     await page.run((it) => choose("Key", it), key);
     if ((await fadedParts(page, ".tuning label:nth-child(2) select")).length > 0) faults.push(`the key ${key} is cut`);

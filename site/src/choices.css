@@ -22,3 +22,11 @@ li select { width: 6.9rem; justify-self: end }
 .tuning { display: grid; grid-template-columns: 1fr 4.4rem; gap: .7rem .45rem }
 .slider { grid-column: 1 / -1; grid-template-columns: 3.6rem 1fr 1.7rem; align-items: center }
 .slider > * { grid-column: auto }
+
+@media (forced-colors: active) {
+  /* The browser draws its own arrow, so it needs no room for ours. */
+  select { padding-inline: .5rem 0 }
+
+  /* Each line gets a backing, which would cut into the one above. */
+  .name { line-height: 1.15 }
+}

@@ -12,3 +12,14 @@ svg { grid-column: 1 / -1; overflow: visible }
 .key .dot { background: var(--chalk) }
 .key .ring { border: 2.5px solid var(--ember); background: #3d0d0a }
 .key .bar { width: .6rem; height: 1.15rem; border: 1px solid #ff6b5e; background: #6b1d18 }
+
+/* Each sign keeps its colors, on a bit of slate, as it is in the picture. */
+@media (forced-colors: active) {
+  .key span {
+    forced-color-adjust: none;
+    gap: .65rem;
+    padding-left: .35rem;
+    background: linear-gradient(to right, var(--slate) 1.4rem, transparent 0);
+    color: CanvasText;
+  }
+}

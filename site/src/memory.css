@@ -42,3 +42,8 @@ h3 { margin: 0; font-size: 1.5rem; font-style: italic; font-weight: 400 }
   .own > .buttons:not(.offer) { grid-column: auto; margin-left: .6rem }
   .life > p:has(+ .offer) { min-height: 0 }
 }
+
+@media (forced-colors: active) {
+  .replay h2 { forced-color-adjust: none; background: CanvasText; color: Canvas }
+  .marks i, .marks .hatching { background: CanvasText }
+}

@@ -26,3 +26,7 @@ path.made { stroke: var(--ember); stroke-width: 3 }
 .tube div { height: .55rem; border-radius: 1rem; background: var(--yolk); transition: width .3s, background .6s }
 .cool b { color: var(--frost) }
 .cool .tube div { background: var(--frost) }
+
+@media (forced-colors: active) {
+  .tube div, .cool .tube div { forced-color-adjust: none; background: CanvasText; transition: width .3s }
+}
