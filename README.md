@@ -56,7 +56,7 @@ Where the ticket was silent:
 - Carry on from here pauses the replay while it asks. The browser's Back leaves a link's replay, and a reload before that opens the link again.
 - A link is also refused if its cracks or its warmth aren't what its own beats would leave. The sentence that says so stays until something is played or replayed.
 - The question about a new life goes away if another window does away with the full one. If that only plays or edits, the new life starts on the egg as it then stands.
-- If just the life in a save is damaged, the egg is kept and starts another. So does an egg that an earlier version has saved over.
+- If just the life in a save is damaged, the egg is kept and starts another, without a word. So does an egg that an earlier version has saved over.
 
 ## Where the brief was silent
 
@@ -74,7 +74,7 @@ Where the ticket was silent:
 - A note is spelled by its degree in the scale and key, or by its plain name where that would need a double sharp or flat. The blue note is a flat fifth, and the whole-tone scale has a sharp fourth, fifth and sixth. The octave goes with the letter, so C♭5 sounds as B4.
 - If you change a hen's voice while it's paused, she tries it out. No other note comes from anything but chalk.
 - Until the sound has loaded, the hens wait and you can go on editing. If it won't start they mime, and it's tried again at the next Play.
-- A stroke marks every cell on the straight lines between the places where the mouse is reported, even off the egg, in the order that it meets them.
+- A stroke marks every cell on the straight lines between the places where the mouse is reported, even off the egg, in the order that it meets them. It may skip a row if the wheel scrolls the page under it.
 - A finger marks a cell as it lifts, since it may be starting to scroll.
 - The picture is held back by the delay that the browser reports for its speakers, up to 0.4 seconds, so that it keeps time on wireless headphones. With slower speakers, the picture is early. The countdowns and the next sixteen beats follow the hand, and aren't held back, since they say how long you really have. Once it's too late, a cell stops trembling and loses its number, and stays red until you hear the squawk.
 - Chalk follows the hand too, so a cell answers a press within a tenth of a second. If its hen is yet to be seen playing the cell as it was, or is standing on it, the answer is faint: new chalk firms up as she leaves, and rubbed chalk stays as a smudge until she has. Otherwise the chalk itself comes or goes.
@@ -94,7 +94,7 @@ Where the ticket was silent:
 
 ## The rules, and how they're checked
 
-These rules are proved, for every egg and every call that returns. The claims are in promises.stet and life_promises.stet, and beside the code in egg, warmth, sequencer, warnings, looks, synth, saving, position, life and replay.
+These rules are proved, for every egg and every call that returns. The claims are in promises.stet and life_promises.stet, and beside the code in egg, warmth, sequencer, warnings, looks, synth, saving, shelf, position, life and replay.
 
 The proofs are about the egg and the sequencer, which keeps the beat and takes the page's commands. The page around them is only tested: that each press sends the right command just once, that the right egg is drawn as these rules say, and how soon it shows. So is swapping in another window's save or a replay's position. A rule that has a further gap names it.
 
@@ -109,6 +109,7 @@ The proofs are about the egg and the sequencer, which keeps the beat and takes t
 - **Editing never moves the beat.** Chalking, nudging or changing a setting doesn't skip a beat, repeat one or touch the time to the next, except that the tempo sets how fast that passes. It doesn't cut off the echo, and while it's playing, it starts and ends no tone. Outside a replay, the tune keeps exact time with the sound that's made. That the computer makes the sound fast enough is only tested.
 - **An empty beat cools the egg** by one of its 24 degrees, and any other beat warms it by two. It's chilled below 16, and more with each degree. A new egg with a sound in every three beats is never chilled. That a chill muffles the sound is only tested.
 - **A save holds the whole egg.** It gives back the chalk, which of it is waiting, the cracks, the warmth, the settings and each hen's place, paused. Saving the egg's life is only tested, as are writing a save to the browser, reading it back and sharing it between windows.
+- **Saving a beat leaves a change by hand alone.** However old a window's egg is, saving its beats never writes or removes the save of the last change by hand. That every beat is saved that way, and that the windows then take up the right egg, is only tested.
 - **A life keeps its past.** Each remembered beat adds one position, up to 3,000 beats. That changes no position that a beat was played from, and nothing in a full life. A position holds the chalk, the waits, the cracks, the warmth and every setting but the volume of the egg that it's made from. Cutting a life back keeps every position up to the cut. That each beat is remembered once, from the very egg and settings that played it, is only tested.
 - **A replay plays what was remembered.** With the hens in the same places, a position gives the same calls and the same crack as the egg that it was made from. Play, Pause and the volume are all that a replay allows, and they change neither the egg nor any other setting. A replay in which the hens mime plays each position in turn, with its settings, from wherever it starts, and pauses at the end. That a replay with sound does the same is only tested, as are the gaps between its beats.
 

@@ -83,6 +83,9 @@ pub fn save_change(save: Saved) {
 
 // Call `look` first, with no wait between.
 pub fn save_beats(save: Saved, count: Size) {
+  // However old this window's egg is, its beats neither write nor remove a change by hand.
+  claim before Storage.set(_, key, _) { key != slot_key }
+
   @kept = Kept { ..@kept, beats: @kept.beats + count, save }
   if not @can_save_beats { return }
   @has_unsaved_beats =
