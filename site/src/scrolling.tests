@@ -61,6 +61,28 @@ test "case 3: a swipe from Tempo or Volume only scrolls, and a tap or a sideways
   expect reads(tab, "60", "100") and tab.is_visible("Pause")
 }
 
+test "a touch isn't a tap if it's interrupted, or if the page moves under it" {
+  set_time_limit(120s)
+  tab = open_tab("/")
+  tab.resize(390, 740)
+  for is_interrupted in [true, false] {
+    tab.scroll_by("Play", 0.0, 2000.0)
+    (x, y) = spot_on(tab, "Volume", 1.0)
+    tab.finger_down("Volume", x, y)
+    if is_interrupted {
+      tab.cancel_touch()
+    } else {
+      tab.scroll_by("Play", 0.0, -5.0)
+      tab.finger_up()
+    }
+
+    expect reads(tab, "150", "80")
+  }
+
+  tab.press_in("Volume", "left")
+  expect reads(tab, "150", "75")
+}
+
 fn is_at(tab: BrowserTab, position: Int) -> Bool {
   tab.texts(css("#life b")) == ["{position} of 20"] and tab.value("Position") == "{position}"
 }

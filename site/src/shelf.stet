@@ -64,6 +64,7 @@ pub fn look() -> News? {
   news: News = if found.change == @kept.change { :beats } else { :change }
   if news == :beats and (found.beats < @kept.beats or found == @kept) { return none }
   @kept = found
+  @has_unsaved_beats = false
 
   // Each write copies the whole area to disk, as this window sees it, for after a crash. If its
   // last beat was written too late, removing that makes a new copy, which has the news in it.
@@ -87,10 +88,10 @@ pub fn save_beats(save: Saved, count: Size) {
   claim before Storage.set(_, key, _) { key != slot_key }
 
   @kept = Kept { ..@kept, beats: @kept.beats + count, save }
-  if not @can_save_beats { return }
-  @has_unsaved_beats =
-    not Storage.set(:unsent, key_for(@kept.change, @kept.beats), json.encode(save))
-  if @has_unsaved_beats { return }
+  is_saved =
+    @can_save_beats and Storage.set(:unsent, key_for(@kept.change, @kept.beats), json.encode(save))
+  @has_unsaved_beats = not is_saved and not @last_change.has_failed
+  if not is_saved { return }
   @has_written_beats = true
   sweep()
 }

@@ -60,3 +60,17 @@ test "with the storage full, the page says so, plays on, and spoils nothing that
   tab.reload()
   expect tab.is_visible("32 beats") and tab.is_checked("Pip 3") == is_chalking
 }
+
+test "if the save is erased in mid-tune, the page says so, and the next Play saves it all again" {
+  tab = open_on(life_of(Tune.strut.egg(), 26))
+  tab.click("Play")
+  wait(300ms)
+  tab.store(:unsent, slot_key, none)
+  wait(400ms)
+  expect tab.is_visible("The latest beats couldn't be saved on this device.")
+  tab.click("Pause")
+  play_beats(tab, 1)
+  expect not tab.is_visible("The latest beats couldn't be saved on this device.")
+  tab.reload()
+  expect tab.is_visible("29 beats")
+}
