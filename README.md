@@ -109,7 +109,7 @@ The proofs are about the egg and the sequencer, which keeps the beat and takes t
 - **Editing never moves the beat.** Chalking, nudging or changing a setting doesn't skip a beat, repeat one or touch the time to the next, except that the tempo sets how fast that passes. It doesn't cut off the echo, and while it's playing, it starts and ends no tone. Outside a replay, the tune keeps exact time with the sound that's made. That the computer makes the sound fast enough is only tested.
 - **An empty beat cools the egg** by one of its 24 degrees, and any other beat warms it by two. It's chilled below 16, and more with each degree. A new egg with a sound in every three beats is never chilled. That a chill muffles the sound is only tested.
 - **A save holds the whole egg.** It gives back the chalk, which of it is waiting, the cracks, the warmth, the settings and each hen's place, paused. Saving the egg's life is only tested, as are writing a save to the browser, reading it back and sharing it between windows.
-- **Saving a beat leaves a change by hand alone.** However old a window's egg is, saving its beats never writes or removes the save of the last change by hand. That every beat is saved that way, and that the windows then take up the right egg, is only tested.
+- **Beats have their own place in the storage.** Where they're put, and what's cleared away after them, is never where the last change by hand is kept. That a beat isn't also saved as a change, and that the windows take up the right egg, is only tested.
 - **A life keeps its past.** Each remembered beat adds one position, up to 3,000 beats. That changes no position that a beat was played from, and nothing in a full life. A position holds the chalk, the waits, the cracks, the warmth and every setting but the volume of the egg that it's made from. Cutting a life back keeps every position up to the cut. That each beat is remembered once, from the very egg and settings that played it, is only tested.
 - **A replay plays what was remembered.** With the hens in the same places, a position gives the same calls and the same crack as the egg that it was made from. Play, Pause and the volume are all that a replay allows, and they change neither the egg nor any other setting. A replay in which the hens mime plays each position in turn, with its settings, from wherever it starts, and pauses at the end. That a replay with sound does the same is only tested, as are the gaps between its beats.
 

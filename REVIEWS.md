@@ -1,5 +1,7 @@
 # Reviews
 
+The owner has since settled all eight questions below, and README.md has the rules as they stand.
+
 ## 2027-01-08, of cdcdebd
 
 **No bug was found.**

@@ -84,7 +84,8 @@ pub fn save_change(save: Saved) {
 
 // Call `look` first, with no wait between.
 pub fn save_beats(save: Saved, count: Size) {
-  // However old this window's egg is, its beats neither write nor remove a change by hand.
+  // No key that it writes or sweeps away is the slot's. This doesn't see a write through the slot
+  // itself, which shelf.tests rules out.
   claim before Storage.set(_, key, _) { key != slot_key }
 
   @kept = Kept { ..@kept, beats: @kept.beats + count, save }
