@@ -66,7 +66,7 @@ Where the ticket was silent:
 - Late chalk waits. That's new chalk on an uncracked cell, while the tune is playing and before the egg has hatched, which its hen reaches on one of the next three beats just as another hen is due to sit. She walks over it once, as over an empty cell, and it then becomes ordinary. Only that walk, a rubbing out or a nudge that empties the cell ends the wait, so it outlasts a pause, its rival and the hatching. Chalking over chalk changes nothing. A note over the egg says why it's waiting, until three seconds after the last wait ends.
 - Play doesn't count in. Chalk that's made during a pause never waits, so a cell that shows 1 then cracks as Play is pressed.
 - Scrolling doesn't pause the tune. On a phone, Play or Pause stays in a bar at the top, and if it's held sideways, the whole egg stays in sight too.
-- A finger sets a slider as it lifts from a tap, or once it has gone 10 pixels and more sideways than up or down. One that scrolls, or lands on a page that's still gliding and lifts again, leaves it alone.
+- A finger sets a slider as it lifts from a tap, or once it has gone 10 pixels and more sideways than up or down. One that scrolls, or that the page moves under, leaves it alone.
 - With forced colors, as in a high-contrast theme, the title, the words, the warmth gauge and a replay's marks take the theme's colors. The drawings and their signs keep their own, on slate.
 - Cold only muffles. A cold egg can still crack and hatch.
 - The hatchling sings every chalked cell, cracked or not, and you can go on editing. The key to the next sixteen beats then has only Song.
@@ -90,7 +90,7 @@ Where the ticket was silent:
 
 - Play and Pause aren't changes, and nor is a press that changes nothing, such as a nudge of an empty row. If two windows play at once, the one that has got further is kept.
 - A Play that's still waiting for its sound is stopped by another window's change. It outlasts another's beats, unless they'd cut a warning short.
-- Beats are saved apart from the last change by hand. If they can't be saved, the page says so, and if just they are damaged, the egg opens as that change left it. So does an earlier version of the page.
+- Beats are saved apart from the last change by hand. If they can't be saved, the page says so, and if just they are damaged, the egg opens as that change left it. An earlier version of the page also sees only that change.
 
 ## The rules, and how they're checked
 
@@ -130,8 +130,8 @@ The rest is only tested.
 | nudges | Nudged chalk is heard on the right beats, evenly spaced, and again in a replay. Quick nudges all count, and make no sound. |
 | every_press | Random presses all show and are saved, while the sound is loading, playing, slow or lost. |
 | kept_work | Two windows build on each other's work, and a killed browser brings it back. |
-| waking | A window that's stopped just before it saves a beat, or frozen at any moment of one, wakes paused on the newer egg. That outlasts a reload and a crash. |
-| second_window | Each kind of change wins over another window's beat at tempo 300, with the processor slowed four times. slow/second_window.mjs, which is run by hand, does so for 180 presses. |
+| waking | A window that's stopped just before it saves a beat, or frozen at various moments of one, wakes paused on the newer egg. That outlasts a reload and a crash. |
+| second_window | A mark, a nudge, a setting, Carry on and New egg each win over another window's beat at tempo 300, with the processor slowed four times. slow/second_window.mjs, which is run by hand, does so for 180 presses. |
 | controls | The voices, the scale, the key, the tempo, the volume and New egg reach the sound. |
 | slow_speakers | With 250 ms of delay reported, the picture waits, the countdown doesn't, and a cell that shows 1 can be saved. No real headphones were tried. |
 | quick_answers | With up to a second of delay reported, each press or nudge shows in a tenth of a second, and no hen is seen to play a cell otherwise than it looks. |
