@@ -17,6 +17,20 @@ test "P plays from the egg, and Space still pauses after the mouse has chalked" 
   expect tab.is_visible("Play") and tab.is_checked("Iris 11")
 }
 
+test "holding P starts the tune, and it stays playing" {
+  tab = open_tab("/")
+  tab.focus("Pip 1")
+  tab.key_down("p")
+  for _ in 0..3 {
+    tab.key_repeat("p")
+    expect tab.is_visible("Pause")
+  }
+
+  tab.key_up("p")
+  wait(1s)
+  expect tab.is_visible("Pause") and tab.count(css(".hopping")) == 7
+}
+
 test "P pauses after a voice has been chosen, and doesn't choose Peep" {
   tab = open_tab("/")
   tab.click("Play")

@@ -160,3 +160,27 @@ test "the arrow keys go round a row and between rows, and Enter chalks" {
   expect tab.is_focused("Dot 7") and tab.is_checked("Dot 7")
   expect tab.attribute(css(".cell[tabindex='0']"), "aria-label") == "Dot 7"
 }
+
+test "holding Enter chalks a cell just once" {
+  tab = open_tab("/")
+  tab.focus("Pip 1")
+  tab.key_down("enter")
+  for _ in 0..3 {
+    tab.key_repeat("enter")
+    expect chalked(tab) == "Pip 1, {first_tune}"
+  }
+
+  tab.key_up("enter")
+  expect chalked(tab) == "Pip 1, {first_tune}"
+}
+
+test "with Ctrl, Alt or Meta held, the keys don't chalk, nudge or move the focus" {
+  tab = open_tab("/")
+  tab.focus("Pip 1")
+  for modifier in ["ctrl", "alt", "meta"] {
+    for keys in ["enter", "shift+right"] {
+      tab.press("{modifier}+{keys}")
+      expect chalked(tab) == first_tune and tab.is_focused("Pip 1")
+    }
+  }
+}

@@ -78,6 +78,18 @@ test "case 5: a link that's cut short, unreadable or impossible is refused whole
   }
 }
 
+test "a refusal outlasts chalk, a setting and a wait, and goes when Play is pressed" {
+  tab = open_lullaby()
+  whole = link_to(squabble())
+  follow(tab, whole[..whole.size - 5], each(false, true))
+  tab.click("Pip 3")
+  tab.type("Key", "D")
+  wait(5s)
+  expect tab.is_visible(refusal) and tab.is_checked("Pip 3") and tab.value("Key") == "d"
+  tab.click("Play")
+  expect not tab.is_visible(refusal)
+}
+
 test "carrying on from a link makes it the visitor's egg, after a reload too" {
   tab = open_lullaby()
   follow(tab, link_to(squabble()), true)
@@ -99,6 +111,25 @@ test "a link takes the place of a dialog or another replay, and the browser's Ba
   expect length(tab) == "0 of 40"
   tab.back()
   expect shows_lullaby(tab)
+}
+
+test "a volume goes from link to link, and is saved by the browser's Back but not by a reload" {
+  set_time_limit(120s)
+  tab = open_lullaby()
+  expect tab.value("Volume") == "80"
+  follow(tab, link_to(squabble()), false)
+  tab.type("Volume", "30")
+  follow(tab, link_to(squabble().up_to(7)), false)
+  expect length(tab) == "0 of 7" and tab.value("Volume") == "30"
+  for _ in 0..2 { tab.back() }
+  expect shows_lullaby(tab) and tab.value("Volume") == "30"
+  tab.reload()
+  expect shows_lullaby(tab) and tab.value("Volume") == "30"
+
+  tab.click("Replay")
+  tab.type("Volume", "55")
+  tab.reload()
+  expect shows_lullaby(tab) and tab.value("Volume") == "30"
 }
 
 test "a first visit by a link saves nothing" {

@@ -1,7 +1,8 @@
 import json
 import test_tabs { BrowserTab, css, open_tab, wait }
 import ./helpers {
-  NoSpeakers, cells, chalked, first_tune, lay, open_on, play_beats, saved_in, slot_key, storage_of,
+  NoSpeakers, cells, chalked, copy_from, first_tune, lay, open_on, play_beats, saved_in, slot_key,
+  storage_of,
 }
 import ./hens { Hen }
 import ./saving { Saved }
@@ -256,6 +257,21 @@ test "case 2: carrying on asks first, and then the later beats and their cracks 
   expect tab.is_checked("Dot 4") and tab.texts(css("#cell-dot-4-count")) == ["2"]
   slide(tab, 17)
   expect not tab.is_checked("Dot 4")
+}
+
+test "carrying on from position 0 leaves an egg like one that's newly laid" {
+  set_time_limit(120s)
+  tab = open_tab("/")
+  tab.set_frame_rate(10)
+  play_beats(tab, 26)
+  tab.click("Replay")
+  carry_on_from(tab, 0)
+  tab.reload()
+  expect chalked(tab) == first_tune and cells(tab, ".cracked") == "" and length(tab) == "0 beats"
+
+  other = open_tab("/", browser: "other")
+  lay(other, "Morning strut")
+  expect copy_from(tab) == copy_from(other)
 }
 
 fn sound_of(tab: BrowserTab) -> Text {

@@ -111,6 +111,20 @@ test "the question goes if another window does away with the full life" {
   expect tab.count(css("dialog")) == 0 and length(tab) == "2 beats"
 }
 
+test "the question stays if another window only chalks, and the new life has that chalk" {
+  set_time_limit(120s)
+  tab = open_on(life_of(Tune.strut.egg(), 3000))
+  other = open_tab("/")
+  tab.click(offer)
+  other.click("Pip 3")
+  expect tab.is_visible("Start a new life?")
+  tab.click("Start it")
+  for it in [tab, other] {
+    expect it.is_visible("Play") and length(it) == "0 beats" and it.count(css(".cracked")) == 5
+    expect chalked(it) == "Pip 3, Pip 5, Dot 4, Olive 9, Mabel 2, Iris 8, Rosie 6, Bertha 1"
+  }
+}
+
 // The egg has gone on from the end of its life, with waits, settings and a chill of its own.
 test "whatever the egg, starting a new life changes nothing but the life" {
   set_time_limit(180s)
