@@ -2,8 +2,8 @@
 import ./dragon
 import ./flock { Flock }
 import ./grid { Countdowns, Grid }
-import ./henhouse
 import ./hens { Cell }
+import ./picture
 import ./shell { board_height, board_width }
 import ./warmth
 
@@ -13,7 +13,7 @@ pub view Board() {
     viewBox="{-board_width / 2.0} {-board_height / 2.0} {board_width} {board_height}"
     role="group"
     aria-label="The egg"
-    style.--beat="{60_000 / henhouse.scene.settings.tempo}ms"
+    style.--beat="{60_000 / picture.scene.settings.tempo}ms"
   >
     <Weather/>
     <dragon.Limbs/>
@@ -23,16 +23,16 @@ pub view Board() {
     <Grid/>
     <Flock/>
     <Countdowns/>
-    if henhouse.scene.heard?.crack is some(cell) { <Shards key={cell} cell={cell}/> }
+    if picture.scene.heard?.crack is some(cell) { <Shards key={cell} cell={cell}/> }
   </svg>
 }
 
 // A warm egg glows, and frost gathers round a cold one.
 view Weather() {
-  live chill = warmth.chill(henhouse.egg.warmth)
+  live chill = warmth.chill(picture.egg.warmth)
 
   <radialGradient id="glow" class.cold={@chill > 0.0}>
-    <stop offset="0.6" stop-opacity={0.2 + 0.015 * F64(henhouse.egg.cracked.size)}/>
+    <stop offset="0.6" stop-opacity={0.2 + 0.015 * F64(picture.egg.cracked.size)}/>
     <stop offset="1" stop-opacity="0"/>
   </radialGradient>
   <ellipse fill="url(#glow)" cy="10" rx="450" ry="500"/>
@@ -47,11 +47,11 @@ view Weather() {
 }
 
 view Eggshell() {
-  live cracked = henhouse.egg.cracked.keys()
+  live cracked = picture.egg.cracked.keys()
 
   <path
     class="eggshell"
-    class.thin={henhouse.egg.is_hatched()}
+    class.thin={picture.egg.is_hatched()}
     d={shell.outline() + @cracked.map(shell.hole).join("")}
   />
   <path class="rim" d={shell.outline()}/>

@@ -3,6 +3,7 @@ import icons { Icon }
 import ./hen_picture { HenPicture }
 import ./henhouse { change }
 import ./hens { Direction, Hen }
+import ./picture
 import ./settings { Scale, Tonic, Voice, fastest, slowest }
 import ./slider { Slider }
 
@@ -62,7 +63,7 @@ pub view Choices() {
 view Singer(hen: Hen) {
   <li style.color={hen.color}>
     <svg viewBox="-38 -68 76 72" aria-hidden="true">
-      <HenPicture hen={hen} call={henhouse.scene.heard?.call(hen) else :rest}/>
+      <HenPicture hen={hen} call={picture.scene.heard?.call(hen) else :rest}/>
     </svg>
     <div class="name">
       <b>{hen.title}</b>

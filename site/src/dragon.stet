@@ -1,16 +1,16 @@
 // The dragon. Each crack lets out a little more of it: its tail, then its horns, then its wings.
 import ./egg { cracks_to_hatch }
-import ./henhouse
 import ./hens { Hen }
+import ./picture
 import ./shell { Point }
 
-live cracks = henhouse.egg.cracked.size
+live cracks = picture.egg.cracked.size
 
 // The middles of the cells that it's sounding on this beat.
 live voiced = voiced_cells()
 
 fn voiced_cells() -> List<Point> {
-  beat = henhouse.scene.heard else return []
+  beat = picture.scene.heard else return []
   rows = Hen.all.filter(hen => beat.call(hen) is :growl | :song)
   rows.map(hen => shell.middle(hen.cell_on(beat.number)))
 }
@@ -85,13 +85,13 @@ view Eye() {
     y: @voiced.sum(at => at.y) / @notes * 0.05,
   }
 
-  <g class="eye" class.open={henhouse.egg.is_hatched()}>
+  <g class="eye" class.open={picture.egg.is_hatched()}>
     <path class="lids" d="M-315 50Q-190-215 60-185Q230-160 315-30Q210 205-20 200Q-200 190-315 50Z"/>
     <path
       fill="url(#iris)"
       d="M-280 45Q-165-165 50-145Q200-128 280-25Q185 172-15 168Q-175 160-280 45Z"
     />
-    if henhouse.egg.is_hatched() {
+    if picture.egg.is_hatched() {
       <path
         class="pupil"
         style.translate="{@gaze.x}px {@gaze.y}px"

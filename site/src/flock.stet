@@ -1,27 +1,27 @@
 // The hens as they pace their rows. Once the egg has hatched they listen from the nest, and a flame
 // keeps the place in each row.
 import ./hen_picture { HenPicture }
-import ./henhouse
 import ./hens { Hen }
+import ./picture
 import ./shell
 
 pub view Flock() {
-  live heard = henhouse.scene.heard
+  live heard = picture.scene.heard
 
   // While it's paused, the hens wait on the cells that will play next.
-  live beat = @heard?.number else henhouse.egg.next_beat
+  live beat = @heard?.number else picture.egg.next_beat
 
   <g aria-hidden="true">
     for hen in Hen.all {
       call = @heard?.call(hen) else :rest
       <Pacer key={@beat} hen={hen} beat={@beat} is_walking={@heard is not none}>
-        if henhouse.egg.is_hatched() {
+        if picture.egg.is_hatched() {
           <Flame is_singing={call == :song}/>
         } else {
           <HenPicture hen={hen} call={call}/>
         }
       </Pacer>
-      if henhouse.egg.is_hatched() { <Listener hen={hen}/> }
+      if picture.egg.is_hatched() { <Listener hen={hen}/> }
     }
   </g>
 }

@@ -2,6 +2,7 @@
 import ./egg { Beat, warning_beats }
 import ./henhouse
 import ./hens { Hen }
+import ./relay
 
 const beats_shown = 16
 const column_width = 16
@@ -29,7 +30,7 @@ pub view Forecast() {
 // Like the picture that it explains, it's of no use to a screen reader.
 view Key() {
   <div class="key" aria-hidden="true">
-    if henhouse.latest.egg.is_hatched() {
+    if relay.reported.egg.is_hatched() {
       <span><i class="dot"></i>"Song"</span>
     } else {
       <span><i class="dot"></i>"Cluck"</span>

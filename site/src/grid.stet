@@ -2,9 +2,11 @@
 import ./chalk
 import ./henhouse
 import ./hens { Cell, Hen }
+import ./picture
+import ./relay
 import ./shell
 
-live is_hatched = henhouse.egg.is_hatched()
+live is_hatched = picture.egg.is_hatched()
 
 pub view Grid() {
   for hen in Hen.all {
@@ -15,13 +17,13 @@ pub view Grid() {
 }
 
 view Patch(cell: Cell) {
-  live is_chalked = henhouse.latest.egg.chalked.has(cell)
-  live is_waiting = henhouse.latest.egg.waiting.has(cell)
-  live look = henhouse.look(cell)
-  live is_cracked = henhouse.egg.cracked.has(cell)
+  live is_chalked = relay.reported.egg.chalked.has(cell)
+  live is_waiting = relay.reported.egg.waiting.has(cell)
+  live look = picture.look(cell)
+  live is_cracked = picture.egg.cracked.has(cell)
   live edge = if @is_cracked { shell.hole(cell) } else { shell.border(cell) }
-  live warning = henhouse.warning(cell)
-  live is_sounding = henhouse.scene.heard?.sounds(cell) else false
+  live warning = picture.warning(cell)
+  live is_sounding = picture.scene.heard?.sounds(cell) else false
   live condition = match @warning {
     _ if @is_cracked => "cracked"
     _ if @is_waiting => "waiting a lap, since it came too late to warn of a clash"
@@ -80,7 +82,7 @@ view Chalk(cell: Cell, is_rubbed_out: Bool) {
 pub view Countdowns() {
   <g aria-hidden="true">
     for cell in Hen.all.flat_map(hen => hen.row()) key cell {
-      if henhouse.warning(cell) is :counting(beats) { <Countdown cell={cell} beats={beats}/> }
+      if picture.warning(cell) is :counting(beats) { <Countdown cell={cell} beats={beats}/> }
     }
   </g>
 }

@@ -1,15 +1,12 @@
-// The page's link to the sequencer. The views draw `scene`, and change it only by commands.
-//
-// The page keeps the sequencer itself until the audio thread has loaded, and then hands it over.
-// From then on it draws only the copies that come back, so it can't show a tune that isn't the one
-// that's playing.
+// The page's link to the sequencer. The views change it only by commands.
 import browser
 import sound
 import storage
 import ./egg { Beat }
 import ./hens { Cell }
 import ./life { Life }
-import ./looks { Look, look_of }
+import ./picture
+import ./relay
 import ./replay
 import ./saving { Saved, packed_life }
 import ./sequencer { Change, Command, Samples, Scene, Sequencer, longest_stretch, sample_rate }
@@ -17,7 +14,7 @@ import ./settings { Percent, Settings }
 import ./shelf
 import ./speakers { Speakers }
 import ./synth { Synth }
-import ./warnings { Warning, springs_a_clash, warning_for }
+import ./warnings { springs_a_clash }
 
 type Output = not_started | aloud(AudioContext) | silent
 
@@ -25,63 +22,40 @@ live other_windows = storage.watch(shelf.slot_key, on.outside_change: follow_sav
 
 var output = Output.not_started
 
-// The sequencer, or once that's handed over, the last copy of it that came back.
-var newest = shelf.newest.restore()
-var is_handed_over = false
-
-// The beats that led to that one. The page remembers them, so the audio thread has no more to do.
-pub var life = shelf.newest.restore_life()
-var packed = shelf.newest.life
-
-// The scenes before that one which slow speakers haven't got past, from the oldest.
-var held: List<Scene> = []
-
-// Commands that the audio thread hasn't answered yet.
-var outbox: List<Command> = []
-live has_news = not @is_handed_over or not @outbox.is_empty()
-
-// This copy has heard them already. The controls go by it, so that a second press builds on the
-// first even before that has come back from the audio thread.
-live asked = after_hearing(@newest, @outbox)
+// The beats that led to the egg. The page remembers them, so the audio thread has no more to do.
+pub var life = shelf.last_save.restore_life()
+var packed = shelf.last_save.life
 
 // A change is saved as it's made, so each later save has to have it too.
-live own = Saved(@asked.scene, life: @packed)
+live own = Saved(relay.expected, life: @packed)
 
 // While a replay is open, the sequencer plays that, and the person's own egg waits on the shelf.
 pub var replayed: Life? = none
 var volume_before_replay: Percent? = none
 
-// The picture keeps time with the ear, but the chalk and the warnings of a clash go by `latest`.
-pub live latest = @newest.scene
-pub live scene = @held.first() else @latest
-pub live egg = @scene.egg
 pub live is_replaying = @replayed is not none
-pub live shown_position = if @replayed is some(it) { replay.number_of(it, @scene) } else { 0 }
+
+pub live shown_position = if @replayed is some(it) {
+  replay.number_of(it, picture.scene)
+} else {
+  0
+}
 
 pub live chosen = if @is_replaying {
-  Settings { ..@scene.settings, volume: @asked.scene.settings.volume }
+  Settings { ..picture.scene.settings, volume: relay.expected.settings.volume }
 } else {
-  @asked.scene.settings
+  relay.expected.settings
 }
 
-pub live is_asked_to_play = @asked.scene.is_playing
+pub live is_asked_to_play = relay.expected.is_playing
 pub live is_silent = @output is :silent
 
-fn after_hearing(take sequencer: Sequencer, commands: [Command]) -> Sequencer {
-  for command in commands { sequencer.obey(command) }
-  sequencer
-}
-
 pub fn coming(count: Size) -> List<Beat> {
-  it = @replayed else return @latest.egg.coming(count)
-  it.coming(replay.number_of(it, @latest), count)
+  it = @replayed else return relay.reported.egg.coming(count)
+  it.coming(replay.number_of(it, relay.reported), count)
 }
 
-pub fn has_chalked(cell: Cell) -> Bool { @asked.scene.egg.chalked.has(cell) }
-
-pub fn look(cell: Cell) -> Look { look_of(cell, @held, @latest) }
-
-pub fn warning(cell: Cell) -> Warning { warning_for(cell, @held, @latest) }
+pub fn has_chalked(cell: Cell) -> Bool { relay.expected.egg.chalked.has(cell) }
 
 pub fn send(command: Command) {
   if @is_replaying and not replay.allows(command) { return }
@@ -96,12 +70,10 @@ pub fn send(command: Command) {
 }
 
 fn deliver(command: Command) {
-  if command is :play | :change(:voice(_, _)) { start_sound() }
-  if @is_handed_over { return @outbox.push(command) }
-  @newest.obey(command)
-
-  // The audio thread hears a voice again, so that the hen still tries it out.
-  if @output is :aloud(_) and command is :change(:voice(_, _)) { @outbox.push(command) }
+  // A hen tries out her new voice.
+  is_voice = command is :change(:voice(_, _))
+  if is_voice or command is :play { start_sound() }
+  relay.post(command, makes_sound: is_voice and @output is :aloud(_))
 }
 
 // No change comes between beats unless the page sends it, so `before` is all that's needed.
@@ -124,7 +96,7 @@ pub fn change(what: Change) { send(:change(what)) }
 
 pub fn play_or_pause() {
   if @is_asked_to_play { return send(:pause) }
-  if @replayed is some(it) and replay.number_of(it, @latest) == it.beats() {
+  if @replayed is some(it) and replay.number_of(it, relay.reported) == it.beats() {
     if it.beats() == 0 { return }
     seek(0)
   }
@@ -136,7 +108,7 @@ pub fn play_or_pause() {
 pub fn whole_life() -> Life {
   if @replayed is some(it) { return it }
   var whole = copy @life
-  whole.catch_up(@asked.scene.egg, @asked.scene.settings)
+  whole.catch_up(relay.expected.egg, relay.expected.settings)
   whole
 }
 
@@ -144,8 +116,8 @@ pub fn whole_life() -> Life {
 pub fn come_to_rest() {
   loop {
     send(:pause)
-    await until not @is_handed_over or @outbox.is_empty()
-    if not @latest.is_playing { return }
+    await until not relay.is_awaiting_answer
+    if not relay.reported.is_playing { return }
   }
 }
 
@@ -172,9 +144,9 @@ pub fn close_replay() {
   volume = @volume_before_replay else return
   new_volume = @chosen.volume
   follow_save()
-  cut_to(shelf.newest.restore())
+  cut_to(shelf.last_save.restore())
   (@replayed, @volume_before_replay) = (none, none)
-  take_up_life(shelf.newest)
+  take_up_life(shelf.last_save)
   if new_volume != volume { change(:volume(new_volume)) }
 }
 
@@ -194,17 +166,15 @@ pub fn start_new_life() {
   send(:pause)
 
   // A beat that's on its way back from the audio thread would be taken for the new life's first.
-  if @latest.is_playing { take_back() }
+  if relay.reported.is_playing { relay.take_back() }
   keep(Life {})
   shelf.save_change(@own)
 }
 
 // Puts in another sequencer, and shows it at once.
 fn cut_to(take sequencer: Sequencer) {
-  take_back()
-  move_on_at.stop()
-  @held = []
-  @newest = sequencer
+  relay.swap_in(sequencer)
+  picture.skip_ahead()
 }
 
 fn take_up_life(save: Saved) {
@@ -216,7 +186,7 @@ fn take_up_life(save: Saved) {
 action start_sound() {
   overlap if running
 
-  if @output is not :aloud(_) and not @latest.is_playing {
+  if @output is not :aloud(_) and not relay.reported.is_playing {
     if not Speakers.are_usable() { return go_silent() }
     made = AudioContext(sample_rate: sample_rate, latency_hint: :balanced) catch _ {
       return go_silent()
@@ -234,16 +204,10 @@ action go_silent() {
   overlap if running
 
   failed = replace(edit @output, :silent)
-  take_back()
+  relay.take_back()
   if failed is :aloud(context) {
     await context.close() catch _ {}
   }
-}
-
-// Makes `newest` the sequencer again, in place of the audio thread's.
-fn take_back() {
-  @is_handed_over = false
-  for command in replace(edit @outbox, []) { @newest.obey(command) }
 }
 
 task play_aloud {
@@ -252,7 +216,7 @@ task play_aloud {
   :aloud(context) = @output else return
 
   // It's paused, so that it plays nothing before the handover.
-  start = Sequencer(@latest.egg, @latest.settings)
+  start = Sequencer(relay.reported.egg, relay.reported.settings)
   var (node, kept) =
     await sound.keep(context, () => Synth(start), Synth.fill, channels: 2) else return go_silent()
   node.connect(context.destination)
@@ -261,10 +225,9 @@ task play_aloud {
   context.on_statechange(_ => if context.state != :running { send(:pause) })
 
   loop {
-    await until @latest.is_playing or @has_news
-    handed: (Sequencer, Life?)? = if @is_handed_over { none } else { (@newest, @replayed) }
-    @is_handed_over = true
-    commands = copy @outbox
+    await until relay.reported.is_playing or relay.has_errand
+    handed = relay.hand_over().map(sequencer => (sequencer, @replayed))
+    commands = copy relay.outbox
     reply = await kept.run((edit it) => {
       if handed is some((sequencer, replaying)) { it = Synth(sequencer, replaying: replaying) }
       for command in commands { it.obey(command) }
@@ -272,25 +235,23 @@ task play_aloud {
     })
 
     // If the page took the sequencer back meanwhile, or does so now, this reply is out of date.
-    if reply.scene != @latest { follow_save() }
-    if not @is_handed_over { continue }
-    before = copy @latest
-    is_replaced = @outbox.any(command => command is :lay(_))
-    @outbox.remove_range(0, commands.size)
-    if reply.scene != @latest {
+    has_moved_on = reply.scene != relay.reported
+    if has_moved_on { follow_save() }
+    if not relay.is_handed_over { continue }
+    before = copy relay.reported
+    beats = relay.accept(reply, commands.size)
+    if has_moved_on {
       // What's done during a pause has no sound to wait for.
-      delay = if @latest.is_playing or reply.scene.is_playing { lag(context) } else { 0ms }
-      @held.push(@latest)
-      @newest = reply
-      move_on_at(Clock.monotonic() + delay)
+      picture.hold(
+        before,
+        if before.is_playing or relay.reported.is_playing { lag(context) } else { 0ms },
+      )
     }
 
-    if not is_replaced {
-      remember(before, reply.scene.egg.next_beat - before.egg.next_beat)
-    }
+    remember(before, beats)
 
     // A command doesn't wait for the timer, which can take a second or more in a hidden tab.
-    await race(() => await sleep(8ms), () => { await until @has_news })
+    await race(() => await sleep(8ms), () => { await until relay.has_errand })
   }
 }
 
@@ -301,15 +262,8 @@ fn lag(context: AudioContext) -> Duration {
   Duration.from_ms(((context.current_time - heard_until) * 1000.0 - 20.0).to_int_clamped(0, 400))
 }
 
-action move_on_at(due: MonotonicTime) {
-  queue if running
-
-  if Clock.monotonic() < due { await sleep(due - Clock.monotonic()) }
-  _ = @held.remove(0)
-}
-
 task play_silently {
-  run while @is_silent and @latest.is_playing
+  run while @is_silent and relay.reported.is_playing
 
   var last_frame = await Window.next_frame()
   loop {
@@ -321,29 +275,28 @@ task play_silently {
 }
 
 fn pass_here(samples: Samples) {
-  if @replayed is some(it) { return replay.pass(it, edit @newest, samples) }
-  if @newest.is_due(samples) { follow_save() }
-  before = @latest
-  if @newest.pass(samples) is not none { remember(before, 1) }
+  if @replayed is some(it) { return relay.pass_in_replay(it, samples) }
+  if relay.is_due(samples) { follow_save() }
+  before = relay.reported
+  if relay.pass(samples) { remember(before, 1) }
 }
 
 // There's one egg, so a tab takes up what another has saved, and leaves the playing to that one. A
 // Play that hasn't had its first beat yet outlasts another's beats, unless they spring a clash on
 // it.
 fn follow_save() {
-  news = shelf.look() else return
+  news = shelf.take_in_news() else return
   if @is_replaying { return }
-  restored = shelf.newest.restore()
+  restored = shelf.last_save.restore()
   keeps_play = news == :beats
     and @is_asked_to_play
-    and @latest.heard is none
-    and not springs_a_clash(@latest.egg, restored.scene.egg)
+    and relay.reported.heard is none
+    and not springs_a_clash(relay.reported.egg, restored.scene.egg)
 
   // Any changes in the outbox have been saved already, so this save has them or came after them.
-  take_back()
-  @newest = restored
-  take_up_life(shelf.newest)
-  if keeps_play { @newest.obey(:play) }
+  relay.swap_in(restored)
+  take_up_life(shelf.last_save)
+  if keeps_play { relay.post(:play) }
 }
 
 // Nobody can see a cell tremble in a hidden tab, so nothing should crack there. A browser may

@@ -25,9 +25,9 @@ live last_change = storage.slot(slot_key, @older_save.value, area: :unsent)
 // `save` is the egg, which is `beats` on from `change`.
 data Kept { change: Saved, beats: Int = 0, save: Saved }
 
-// The newest that this window has read or made, even if it couldn't be written.
+// The last that this window has read or made, even if it couldn't be written.
 var kept = furthest_from(@last_change.value)
-pub live newest = @kept.save
+pub live last_save = @kept.save
 
 // Whether this window has written beats since it last had news.
 var has_written_beats = false
@@ -57,8 +57,8 @@ fn furthest_from(change: Saved) -> Kept {
 
 pub type News = change | beats
 
-// Reads what other windows have saved. If there's any news, `newest` now has it.
-pub fn look() -> News? {
+// Reads what other windows have saved. If there's any news, `last_save` now has it.
+pub fn take_in_news() -> News? {
   @last_change.read_again()
   found = furthest_from(try @last_change.found)
   news: News = if found.change == @kept.change { :beats } else { :change }
@@ -82,7 +82,7 @@ pub fn save_change(save: Saved) {
   if @can_save_beats { sweep() }
 }
 
-// Call `look` first, with no wait between.
+// Call `take_in_news` first, with no wait between.
 pub fn save_beats(save: Saved, count: Size) {
   // No key that it writes or sweeps away is the slot's. This doesn't see a write through the slot
   // itself, which shelf.tests rules out.

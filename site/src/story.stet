@@ -3,10 +3,12 @@ import ./chalk
 import ./egg { cracks_to_hatch }
 import ./henhouse
 import ./links
+import ./picture
+import ./relay
 import ./warmth { chill, warmest }
 
-live cracks = henhouse.egg.cracked.size
-live is_cool = chill(henhouse.egg.warmth) > 0.0
+live cracks = picture.egg.cracked.size
+live is_cool = chill(picture.egg.warmth) > 0.0
 
 table narration(crack_count: Int, is_muffled: Bool) -> Str {
   _       | true => "Too many empty beats. The egg is cooling, and everything is muffled. Chalk more cells."
@@ -31,7 +33,7 @@ pub view Narration() {
 }
 
 pub view WaitingNote() {
-  live waiting = henhouse.latest.egg.waiting.keys()
+  live waiting = relay.reported.egg.waiting.keys()
   live is_any_waiting = not @waiting.is_empty()
   var is_shown = false
 
@@ -56,12 +58,12 @@ pub view WaitingNote() {
 }
 
 pub view Gauges() {
-  live heat = henhouse.egg.warmth
+  live heat = picture.egg.warmth
 
   <div class="gauge" id="cracks">
     <h2>"Cracks"</h2>
     <b>
-      if henhouse.egg.is_hatched() { "Hatched" } else { "{@cracks} of {cracks_to_hatch}" }
+      if picture.egg.is_hatched() { "Hatched" } else { "{@cracks} of {cracks_to_hatch}" }
     </b>
     <svg viewBox="0 0 {cracks_to_hatch * 12} 22" aria-hidden="true">
       for i in 0..cracks_to_hatch {

@@ -7,19 +7,19 @@ import ./sequencer { Scene }
 // `too_late` is for a clash that has been played, and is still on its way to the ear.
 pub type Warning = calm | counting(beats: Int) | too_late
 
-// `held` has the scenes before `latest` that the picture hasn't got past, from the one that's
+// `held` has the scenes before `reported` that the picture hasn't got past, from the one that's
 // shown.
-pub fn warning_for(cell: Cell, held: [Scene], latest: Scene) -> Warning {
-  // However far behind the picture is, the number on a cell is the newest egg's.
+pub fn warning_for(cell: Cell, held: [Scene], reported: Scene) -> Warning {
+  // However far behind the picture is, the number on a cell is the reported egg's.
   claim match result {
-    :counting(beats) => latest.egg.beats_to_clash(cell) == beats
-    else => latest.egg.beats_to_clash(cell) is none
+    :counting(beats) => reported.egg.beats_to_clash(cell) == beats
+    else => reported.egg.beats_to_clash(cell) is none
   }
 
-  if latest.egg.beats_to_clash(cell) is some(beats) { return :counting(beats) }
+  if reported.egg.beats_to_clash(cell) is some(beats) { return :counting(beats) }
   shown = held.first() else return :calm
   is_on_its_way =
-    has_new_squawk(latest, shown, cell) or held.any(scene => has_new_squawk(scene, shown, cell))
+    has_new_squawk(reported, shown, cell) or held.any(scene => has_new_squawk(scene, shown, cell))
   if is_on_its_way { :too_late } else { :calm }
 }
 

@@ -19,8 +19,8 @@ fn scenes() -> List<Scene> {
 fn warnings(hen: Hen, step: Int, behind: Size) -> Text {
   played = scenes()
   var signs = ""
-  for beat, latest in played {
-    signs.add(match warning_for(hen.cell_on(step), played[max(beat - behind, 0)..beat], latest) {
+  for beat, reported in played {
+    signs.add(match warning_for(hen.cell_on(step), played[max(beat - behind, 0)..beat], reported) {
       :calm => "."
       :counting(beats) => "{beats}"
       :too_late => "!"
