@@ -2,7 +2,7 @@ import json
 import test_tabs { BrowserTab, css, open_tab, wait }
 import ./hens { Cell, Hen }
 import ./life { Life }
-import ./saving { Saved, packed_life }
+import ./saving { PackedLife, Saved }
 import ./sequencer { Scene }
 import ./speakers { Speakers }
 
@@ -43,7 +43,7 @@ pub const slot_key = "whose-turn-on-the-egg"
 // Opens the page on a save of this life, at its last position.
 pub fn open_on(life: Life, browser: Str = "tab") -> BrowserTab {
   settings = life.positions[life.beats()].settings(80)
-  save = Saved(Scene { egg: life.egg_at(life.beats()), settings }, life: packed_life(life))
+  save = Saved(Scene { egg: life.egg_at(life.beats()), settings }, life: PackedLife(life).text)
   tab = open_tab("/", browser: browser)
   tab.store(:unsent, slot_key, json.encode(save))
   tab.reload()

@@ -2,14 +2,14 @@
 import browser
 import sound
 import storage
-import ./egg { Beat }
+import ./egg { Beat, Egg }
 import ./hens { Cell }
 import ./life { Life }
+import ./own_egg
 import ./picture
 import ./relay
 import ./replay
-import ./saving { Saved, packed_life }
-import ./sequencer { Change, Command, Samples, Scene, Sequencer, longest_stretch, sample_rate }
+import ./sequencer { Change, Command, Samples, Sequencer, longest_stretch, sample_rate }
 import ./settings { Percent, Settings }
 import ./shelf
 import ./speakers { Speakers }
@@ -21,13 +21,6 @@ type Output = not_started | aloud(AudioContext) | silent
 live other_windows = storage.watch(shelf.slot_key, on.outside_change: follow_save())
 
 var output = Output.not_started
-
-// The beats that led to the egg. The page remembers them, so the audio thread has no more to do.
-pub var life = shelf.last_save.restore_life()
-var packed = shelf.last_save.life
-
-// A change is saved as it's made, so each later save has to have it too.
-live own = Saved(relay.expected, life: @packed)
 
 // While a replay is open, the sequencer plays that, and the person's own egg waits on the shelf.
 pub var replayed: Life? = none
@@ -57,16 +50,28 @@ pub fn coming(count: Size) -> List<Beat> {
 
 pub fn has_chalked(cell: Cell) -> Bool { relay.expected.egg.chalked.has(cell) }
 
-pub fn send(command: Command) {
-  if @is_replaying and not replay.allows(command) { return }
-  if @is_replaying or command is :pause { return deliver(command) }
+pub fn change(what: Change) { send(:change(what)) }
+
+pub fn pause() { relay.post(:pause) }
+
+pub fn lay(fresh: Egg) {
+  if @is_replaying { return }
+  follow_save()
+  relay.post(:lay(fresh))
+  own_egg.replace_life(Life {})
+}
+
+fn send(command: Command) {
+  if @is_replaying {
+    if replay.allows(command) { deliver(command) }
+    return
+  }
 
   // It builds on the newest egg, and is saved before this window has any chance to be frozen.
   follow_save()
-  before = copy @own
+  before = copy own_egg.as_saved
   deliver(command)
-  if command is :lay(_) { keep(Life {}) }
-  if @own != before or command is :lay(_) or not shelf.can_save_beats { shelf.save_change(@own) }
+  if own_egg.as_saved != before or not shelf.can_save_beats { shelf.save_change(own_egg.as_saved) }
 }
 
 fn deliver(command: Command) {
@@ -76,26 +81,8 @@ fn deliver(command: Command) {
   relay.post(command, makes_sound: is_voice and @output is :aloud(_))
 }
 
-// No change comes between beats unless the page sends it, so `before` is all that's needed.
-fn remember(before: Scene, beats: Size) {
-  if beats == 0 or @is_replaying { return }
-  if not @life.is_full() {
-    @life.remember(before.egg, before.settings, beats)
-    @packed = packed_life(@life)
-  }
-
-  shelf.save_beats(@own, beats)
-}
-
-fn keep(take other: Life) {
-  @packed = packed_life(other)
-  @life = other
-}
-
-pub fn change(what: Change) { send(:change(what)) }
-
 pub fn play_or_pause() {
-  if @is_asked_to_play { return send(:pause) }
+  if @is_asked_to_play { return pause() }
   if @replayed is some(it) and replay.number_of(it, relay.reported) == it.beats() {
     if it.beats() == 0 { return }
     seek(0)
@@ -105,17 +92,12 @@ pub fn play_or_pause() {
 }
 
 // The life that's being replayed, or else the egg's, with the changes since its last beat.
-pub fn whole_life() -> Life {
-  if @replayed is some(it) { return it }
-  var whole = copy @life
-  whole.catch_up(relay.expected.egg, relay.expected.settings)
-  whole
-}
+pub fn whole_life() -> Life { @replayed else own_egg.whole_life() }
 
 // A beat may be on its way back from the audio thread, and that belongs to the egg and its life.
 pub fn come_to_rest() {
   loop {
-    send(:pause)
+    pause()
     await until not relay.is_awaiting_answer
     if not relay.reported.is_playing { return }
   }
@@ -146,39 +128,34 @@ pub fn close_replay() {
   follow_save()
   cut_to(shelf.last_save.restore())
   (@replayed, @volume_before_replay) = (none, none)
-  take_up_life(shelf.last_save)
+  own_egg.take_up_saved_life()
   if new_volume != volume { change(:volume(new_volume)) }
 }
 
 // The one way that a replay changes the person's egg.
 pub fn carry_on() {
   it = @replayed else return
-  keep(it.up_to(@shown_position))
+  lived = it.up_to(@shown_position)
   seek(@shown_position)
   (@replayed, @volume_before_replay) = (none, none)
-  shelf.save_change(@own)
+  own_egg.replace_life(lived)
 }
 
 // The egg stays just as it stands. Another window may have done away with the full life already.
 pub fn start_new_life() {
   follow_save()
-  if @is_replaying or not @life.is_full() { return }
-  send(:pause)
+  if @is_replaying or not own_egg.has_full_life { return }
+  pause()
 
   // A beat that's on its way back from the audio thread would be taken for the new life's first.
   if relay.reported.is_playing { relay.take_back() }
-  keep(Life {})
-  shelf.save_change(@own)
+  own_egg.replace_life(Life {})
 }
 
 // Puts in another sequencer, and shows it at once.
 fn cut_to(take sequencer: Sequencer) {
   relay.swap_in(sequencer)
   picture.skip_ahead()
-}
-
-fn take_up_life(save: Saved) {
-  if save.life != @packed { (@life, @packed) = (save.restore_life(), save.life) }
 }
 
 // A browser allows sound only after a click or a key press. If it has failed before, it's tried
@@ -222,7 +199,7 @@ task play_aloud {
   node.connect(context.destination)
 
   // A phone takes the sound away for a call, and Play asks for it back.
-  context.on_statechange(_ => if context.state != :running { send(:pause) })
+  context.on_statechange(_ => if context.state != :running { pause() })
 
   loop {
     await until relay.reported.is_playing or relay.has_errand
@@ -248,7 +225,7 @@ task play_aloud {
       )
     }
 
-    remember(before, beats)
+    if beats > 0 and not @is_replaying { own_egg.remember(before, beats) }
 
     // A command doesn't wait for the timer, which can take a second or more in a hidden tab.
     await race(() => await sleep(8ms), () => { await until relay.has_errand })
@@ -278,7 +255,7 @@ fn pass_here(samples: Samples) {
   if @replayed is some(it) { return relay.pass_in_replay(it, samples) }
   if relay.is_due(samples) { follow_save() }
   before = relay.reported
-  if relay.pass(samples) { remember(before, 1) }
+  if relay.pass(samples) { own_egg.remember(before, 1) }
 }
 
 // There's one egg, so a tab takes up what another has saved, and leaves the playing to that one. A
@@ -295,17 +272,17 @@ fn follow_save() {
 
   // Any changes in the outbox have been saved already, so this save has them or came after them.
   relay.swap_in(restored)
-  take_up_life(shelf.last_save)
+  own_egg.take_up_saved_life()
   if keeps_play { relay.post(:play) }
 }
 
 // Nobody can see a cell tremble in a hidden tab, so nothing should crack there. A browser may
 // freeze it too, and it then misses what other tabs save.
 task watch_visibility {
-  document.on("freeze", _ => send(:pause))
+  document.on("freeze", _ => pause())
   document.on("resume", _ => follow_save())
   loop {
     await Window.wait_for(["visibilitychange"])
-    if Window.is_visible() { follow_save() } else { send(:pause) }
+    if Window.is_visible() { follow_save() } else { pause() }
   }
 }

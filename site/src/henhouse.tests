@@ -4,6 +4,7 @@ import test_tabs { css, open_blank_tab, open_tab, role, wait }
 import ./helpers { NoSpeakers, are_just, cells, chalked, first_tune, slot_key }
 import ./hens { Hen }
 import ./tunes { Tune }
+import ./saving
 
 with test_tabs, Speakers = NoSpeakers {}
 
@@ -95,7 +96,7 @@ test "whichever tab each thing is done in, they all show the one egg" {
 test "a tab that slept through a save catches up as it wakes" {
   tab = open_tab("/")
   tab.hide()
-  lullaby = Saved(Scene { egg: Tune.lullaby.egg(), settings: Settings {} })
+  lullaby = saving.Saved(sequencer.Scene { egg: Tune.lullaby.egg(), settings: Settings {} })
   tab.store(:unsent, slot_key, json.encode(lullaby), is_heard: false)
   tab.show()
   tab.click("Pip 3")

@@ -8,6 +8,7 @@ import ./egg { cracks_to_hatch }
 import ./henhouse
 import ./life { Life, most_beats }
 import ./links
+import ./own_egg
 import ./slider { Slider }
 
 const link_ends = "The link ends at beat {most_beats.with_commas()}."
@@ -61,18 +62,18 @@ view Own() {
   <section class="life own" id="life" aria-label="The egg's life">
     <h2>"Life"</h2>
     <Copied/>
-    <b>{henhouse.life.beats().with_noun("beat", "beats")}</b>
+    <b>{own_egg.beats_lived.with_noun("beat", "beats")}</b>
     <div class="buttons">
       <button id="replay" on.click={henhouse.replay_own()}>"Replay"</button>
       <CopyLink/>
     </div>
     <p aria-live="polite">
-      if henhouse.life.is_full() {
+      if own_egg.has_full_life {
         "The life is full. "
         if @has_copied_full_life { {link_ends} } else { "The egg plays on, unremembered." }
       }
     </p>
-    if henhouse.life.is_full() { <NewLife/> }
+    if own_egg.has_full_life { <NewLife/> }
   </section>
 }
 
@@ -80,7 +81,7 @@ view NewLife() {
   var is_asking = false
 
   fn ask() {
-    henhouse.send(:pause)
+    henhouse.pause()
     @is_asking = true
   }
 

@@ -9,12 +9,12 @@ pub view NewEgg() {
   var is_choosing = false
 
   fn open() {
-    henhouse.send(:pause)
+    henhouse.pause()
     @is_choosing = true
   }
 
   fn lay(tune: Tune) {
-    henhouse.send(:lay(tune.egg()))
+    henhouse.lay(tune.egg())
     @is_choosing = false
   }
 

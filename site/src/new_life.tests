@@ -10,7 +10,7 @@ import ./helpers {
 import ./hens { Hen }
 import ./packing
 import ./position { Position }
-import ./saving { Saved, packed_life }
+import ./saving { PackedLife, Saved }
 import ./sequencer { Scene }
 import ./sessions { life_of, random_session }
 import ./speakers { Speakers }
@@ -132,7 +132,7 @@ test "whatever the egg, starting a new life changes nothing but the life" {
   tab = open_on(full)
   for seed in 1..=8 {
     scene = random_session(full.egg_at(3000), 6 * seed, u64(seed)).scenes[6 * seed]
-    tab.store(:unsent, slot_key, json.encode(Saved(scene, life: packed_life(full))))
+    tab.store(:unsent, slot_key, json.encode(Saved(scene, life: PackedLife(full).text)))
     for button in [offer, "Start it"] { tab.click(button) }
     expect Saved { ..saved_in(tab), stamp: "" } == Saved(scene)
     expect length(tab) == "0 beats" and tab.is_visible("Play")

@@ -42,13 +42,29 @@ pub fn Saved.restore(self) -> Sequencer {
   Sequencer(Egg.restore(@chalked, @cracked, @next_beat, @warmth, waiting: @waiting), @settings)
 }
 
-// A life with no beats is just the egg as it stands, as in a save from before there were lives.
-pub fn packed_life(life: Life) -> Text {
-  if life.beats() == 0 { "" } else { packing.pack(life) }
-}
-
 // A damaged life isn't worth losing the egg for, so that starts again too.
 pub fn Saved.restore_life(self) -> Life { packing.unpack(@life) else Life {} }
+
+// A life together with its text, so that a press needn't pack it again. The two can only change
+// together.
+pub type PackedLife { pub readonly life: Life, pub readonly text: Text }
+
+pub fn PackedLife.new(take life: Life) -> PackedLife { PackedLife { text: text_of(life), life } }
+
+pub fn PackedLife.from_save(save: Saved) -> PackedLife {
+  PackedLife { life: save.restore_life(), text: save.life }
+}
+
+pub fn PackedLife.remember(edit self, egg: Egg, settings: Settings, beats: Size) {
+  if @life.is_full() { return }
+  @life.remember(egg, settings, beats)
+  @text = text_of(@life)
+}
+
+// A life with no beats is just the egg as it stands, as in a save from before there were lives.
+fn text_of(life: Life) -> Text {
+  if life.beats() == 0 { "" } else { packing.pack(life) }
+}
 
 // This stops short of the JSON and the browser's storage, which henhouse.tests covers.
 pub proof fn a_save_brings_back_the_same_egg_paused(scene: Scene, hen: Hen) {
