@@ -7,6 +7,7 @@ import ./forecast { Forecast }
 import ./henhouse
 import ./memory { Memory }
 import ./new_egg { NewEgg }
+import ./replayer
 import ./shelf
 import ./speakers { BrowserSpeakers, Speakers }
 import ./story { Gauges, Narration, WaitingNote }
@@ -24,11 +25,11 @@ view Page() {
     if not event.repeat { henhouse.play_or_pause() }
   }
 
-  <main class="dark" class.replaying={henhouse.is_replaying} on.keydown={press_key(event)}>
+  <main class="dark" class.replaying={replayer.is_open} on.keydown={press_key(event)}>
     <div class="telling">
       <Title/>
       <Narration/>
-      <div class="transport"><PlayButton/><NewEgg key={henhouse.is_replaying}/></div>
+      <div class="transport"><PlayButton/><NewEgg key={replayer.is_open}/></div>
       if henhouse.is_silent {
         <p class="alert warning" role="alert">
           "The hens are miming: the sound wouldn't start. Pause and play to try again. It may need an https address."

@@ -2,6 +2,8 @@
 import page
 import ./henhouse
 import ./hens { Cell, Direction, Hen }
+import ./relay
+import ./replayer
 import ./shell { Point }
 
 // It lasts while a mouse or a pen is held down. Once that has moved, `tip` is where on the egg.
@@ -20,7 +22,7 @@ pub var cursor = Hen.pip.cell_on(0)
 
 pub fn id_of(cell: Cell) -> HtmlName { "cell-{cell.hen.name}-{cell.step + 1}" }
 
-pub live is_lock_explained = explain_lock.running and henhouse.is_replaying
+pub live is_lock_explained = explain_lock.running and replayer.is_open
 
 action explain_lock() {
   restart if running
@@ -28,13 +30,15 @@ action explain_lock() {
   await sleep(4s)
 }
 
+fn is_chalked(cell: Cell) -> Bool { relay.expected.egg.chalked.has(cell) }
+
 pub fn toggle(cell: Cell) {
-  if henhouse.is_replaying { return explain_lock() }
-  henhouse.change(:mark(cell, not henhouse.has_chalked(cell)))
+  if replayer.is_open { return explain_lock() }
+  henhouse.change(:mark(cell, not is_chalked(cell)))
 }
 
 fn nudge(hen: Hen, direction: Direction) {
-  if henhouse.is_replaying { return explain_lock() }
+  if replayer.is_open { return explain_lock() }
   henhouse.change(:nudge(hen, direction))
 }
 
@@ -52,7 +56,7 @@ pub fn press(cell: Cell, event: PointerEvent) {
   is_stray = doubles_covered_press(event)
   @is_click_spent = is_stray or not event.touch
   if is_stray or event.touch or event.button != 0 { return }
-  @stroke = Stroke { is_chalking: not henhouse.has_chalked(cell), began: event }
+  @stroke = Stroke { is_chalking: not is_chalked(cell), began: event }
   toggle(cell)
 }
 

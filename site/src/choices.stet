@@ -4,11 +4,19 @@ import ./hen_picture { HenPicture }
 import ./henhouse { change }
 import ./hens { Direction, Hen }
 import ./picture
-import ./settings { Scale, Tonic, Voice, fastest, slowest }
+import ./relay
+import ./replayer
+import ./settings { Scale, Settings, Tonic, Voice, fastest, slowest }
 import ./slider { Slider }
 
-live chosen = henhouse.chosen
-live is_locked = henhouse.is_replaying
+// A replay's settings come and go with its picture, but the volume is still the person's own.
+live chosen = if replayer.is_open {
+  Settings { ..picture.scene.settings, volume: relay.expected.settings.volume }
+} else {
+  relay.expected.settings
+}
+
+live is_locked = replayer.is_open
 
 pub view Choices() {
   <section aria-labelledby="hens-heading">

@@ -1,16 +1,23 @@
 // The coming beats side by side, since rows of different lengths don't show what will line up.
 import ./egg { Beat, warning_beats }
-import ./henhouse
 import ./hens { Hen }
 import ./relay
+import ./replay
+import ./replayer
 
 const beats_shown = 16
 const column_width = 16
 const row_height = 13
 const height = 7 * row_height + 8
 
+// In a replay they're the beats that were played, with the changes that were made between them.
+fn coming_beats() -> List<Beat> {
+  it = replayer.current else return relay.reported.egg.coming(beats_shown)
+  it.life.coming(replay.number_of(it.life, relay.reported), beats_shown)
+}
+
 pub view Forecast() {
-  live beats = henhouse.coming(beats_shown)
+  live beats = coming_beats()
   live summary = match @beats.find_where(beat => beat.crack is not none) {
     some(index) => "Clash in {index + 1}"
     none => "No clash"

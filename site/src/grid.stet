@@ -1,9 +1,9 @@
 // The cells of the egg, each of which is a checkbox.
 import ./chalk
-import ./henhouse
 import ./hens { Cell, Hen }
 import ./picture
 import ./relay
+import ./replayer
 import ./shell
 
 live is_hatched = picture.egg.is_hatched()
@@ -46,7 +46,7 @@ view Patch(cell: Cell) {
     aria-label="{cell.hen.title} {cell.step + 1}"
     aria-description={@condition}
     aria-checked={@is_chalked}
-    aria-readonly={henhouse.is_replaying}
+    aria-readonly={replayer.is_open}
     tabindex={if chalk.cursor == cell { 0 } else { -1 }}
     on.pointerdown={chalk.press(cell, event)}
     // The focus stays on Play, so that Space still pauses after some chalking.

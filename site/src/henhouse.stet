@@ -2,15 +2,14 @@
 import browser
 import sound
 import storage
-import ./egg { Beat, Egg }
-import ./hens { Cell }
+import ./egg { Egg }
 import ./life { Life }
 import ./own_egg
 import ./picture
 import ./relay
 import ./replay
+import ./replayer
 import ./sequencer { Change, Command, Samples, Sequencer, longest_stretch, sample_rate }
-import ./settings { Percent, Settings }
 import ./shelf
 import ./speakers { Speakers }
 import ./synth { Synth }
@@ -22,47 +21,22 @@ live other_windows = storage.watch(shelf.slot_key, on.outside_change: follow_sav
 
 var output = Output.not_started
 
-// While a replay is open, the sequencer plays that, and the person's own egg waits on the shelf.
-pub var replayed: Life? = none
-var volume_before_replay: Percent? = none
-
-pub live is_replaying = @replayed is not none
-
-pub live shown_position = if @replayed is some(it) {
-  replay.number_of(it, picture.scene)
-} else {
-  0
-}
-
-pub live chosen = if @is_replaying {
-  Settings { ..picture.scene.settings, volume: relay.expected.settings.volume }
-} else {
-  relay.expected.settings
-}
-
 pub live is_asked_to_play = relay.expected.is_playing
 pub live is_silent = @output is :silent
-
-pub fn coming(count: Size) -> List<Beat> {
-  it = @replayed else return relay.reported.egg.coming(count)
-  it.coming(replay.number_of(it, relay.reported), count)
-}
-
-pub fn has_chalked(cell: Cell) -> Bool { relay.expected.egg.chalked.has(cell) }
 
 pub fn change(what: Change) { send(:change(what)) }
 
 pub fn pause() { relay.post(:pause) }
 
 pub fn lay(fresh: Egg) {
-  if @is_replaying { return }
+  if replayer.is_open { return }
   follow_save()
   relay.post(:lay(fresh))
   own_egg.replace_life(Life {})
 }
 
 fn send(command: Command) {
-  if @is_replaying {
+  if replayer.is_open {
     if replay.allows(command) { deliver(command) }
     return
   }
@@ -83,16 +57,16 @@ fn deliver(command: Command) {
 
 pub fn play_or_pause() {
   if @is_asked_to_play { return pause() }
-  if @replayed is some(it) and replay.number_of(it, relay.reported) == it.beats() {
-    if it.beats() == 0 { return }
-    seek(0)
+  if replayer.current is some(it) and replay.number_of(it.life, relay.reported) == it.life.beats() {
+    if it.life.beats() == 0 { return }
+    replayer.seek(0)
   }
 
   send(:play)
 }
 
 // The life that's being replayed, or else the egg's, with the changes since its last beat.
-pub fn whole_life() -> Life { @replayed else own_egg.whole_life() }
+pub fn whole_life() -> Life { replayer.current?.life else own_egg.whole_life() }
 
 // A beat may be on its way back from the audio thread, and that belongs to the egg and its life.
 pub fn come_to_rest() {
@@ -107,55 +81,24 @@ pub action replay_own() {
   skip if running
 
   await come_to_rest()
-  open_replay(whole_life())
+  replayer.open(whole_life())
   play_or_pause()
-}
-
-pub fn open_replay(take opened: Life) {
-  if not @is_replaying { @volume_before_replay = @chosen.volume }
-  cut_to(replay.open_at(opened, 0, @chosen.volume))
-  @replayed = opened
-}
-
-pub fn seek(number: Int) {
-  if @replayed is some(it) { cut_to(replay.open_at(it, number, @chosen.volume)) }
 }
 
 // A new volume is saved only now, since any save pauses the other windows.
 pub fn close_replay() {
-  volume = @volume_before_replay else return
-  new_volume = @chosen.volume
-  follow_save()
-  cut_to(shelf.last_save.restore())
-  (@replayed, @volume_before_replay) = (none, none)
-  own_egg.take_up_saved_life()
-  if new_volume != volume { change(:volume(new_volume)) }
-}
-
-// The one way that a replay changes the person's egg.
-pub fn carry_on() {
-  it = @replayed else return
-  lived = it.up_to(@shown_position)
-  seek(@shown_position)
-  (@replayed, @volume_before_replay) = (none, none)
-  own_egg.replace_life(lived)
+  if replayer.close() is some(volume) { change(:volume(volume)) }
 }
 
 // The egg stays just as it stands. Another window may have done away with the full life already.
 pub fn start_new_life() {
   follow_save()
-  if @is_replaying or not own_egg.has_full_life { return }
+  if replayer.is_open or not own_egg.has_full_life { return }
   pause()
 
   // A beat that's on its way back from the audio thread would be taken for the new life's first.
   if relay.reported.is_playing { relay.take_back() }
   own_egg.replace_life(Life {})
-}
-
-// Puts in another sequencer, and shows it at once.
-fn cut_to(take sequencer: Sequencer) {
-  relay.swap_in(sequencer)
-  picture.skip_ahead()
 }
 
 // A browser allows sound only after a click or a key press. If it has failed before, it's tried
@@ -203,7 +146,7 @@ task play_aloud {
 
   loop {
     await until relay.reported.is_playing or relay.has_errand
-    handed = relay.hand_over().map(sequencer => (sequencer, @replayed))
+    handed = relay.hand_over().map(sequencer => (sequencer, replayer.current?.life))
     commands = copy relay.outbox
     reply = await kept.run((edit it) => {
       if handed is some((sequencer, replaying)) { it = Synth(sequencer, replaying: replaying) }
@@ -225,7 +168,7 @@ task play_aloud {
       )
     }
 
-    if beats > 0 and not @is_replaying { own_egg.remember(before, beats) }
+    if beats > 0 and not replayer.is_open { own_egg.remember(before, beats) }
 
     // A command doesn't wait for the timer, which can take a second or more in a hidden tab.
     await race(() => await sleep(8ms), () => { await until relay.has_errand })
@@ -252,7 +195,7 @@ task play_silently {
 }
 
 fn pass_here(samples: Samples) {
-  if @replayed is some(it) { return relay.pass_in_replay(it, samples) }
+  if replayer.current is some(it) { return relay.pass_in_replay(it.life, samples) }
   if relay.is_due(samples) { follow_save() }
   before = relay.reported
   if relay.pass(samples) { own_egg.remember(before, 1) }
@@ -263,7 +206,7 @@ fn pass_here(samples: Samples) {
 // it.
 fn follow_save() {
   news = shelf.take_in_news() else return
-  if @is_replaying { return }
+  if replayer.is_open { return }
   restored = shelf.last_save.restore()
   keeps_play = news == :beats
     and @is_asked_to_play

@@ -5,6 +5,7 @@ import ./helpers { NoSpeakers, are_just, cells, chalked, first_tune, slot_key }
 import ./hens { Hen }
 import ./tunes { Tune }
 import ./saving
+import ./settings
 
 with test_tabs, Speakers = NoSpeakers {}
 
@@ -96,7 +97,8 @@ test "whichever tab each thing is done in, they all show the one egg" {
 test "a tab that slept through a save catches up as it wakes" {
   tab = open_tab("/")
   tab.hide()
-  lullaby = saving.Saved(sequencer.Scene { egg: Tune.lullaby.egg(), settings: Settings {} })
+  lullaby =
+    saving.Saved(sequencer.Scene { egg: Tune.lullaby.egg(), settings: settings.Settings {} })
   tab.store(:unsent, slot_key, json.encode(lullaby), is_heard: false)
   tab.show()
   tab.click("Pip 3")

@@ -3,6 +3,7 @@ import browser
 import router
 import ./henhouse
 import ./packing
+import ./replayer
 
 // Whether the last link was refused. That's said until something is played or replayed.
 pub var was_refused = false
@@ -34,7 +35,7 @@ action confirm_copy() {
 pub fn hide_address() { @uncopied = none }
 
 task drop_address {
-  restart on henhouse.is_replaying, router.fragment()
+  restart on replayer.is_open, router.fragment()
 
   hide_address()
 }
@@ -59,7 +60,7 @@ fn open(text: Text) {
   if text.is_empty() { return henhouse.close_replay() }
   await henhouse.come_to_rest()
   if packing.unpack(text) is some(linked) and linked.could_be_lived() {
-    henhouse.open_replay(linked)
+    replayer.open(linked)
   } else {
     henhouse.close_replay()
     @was_refused = true
@@ -69,7 +70,7 @@ fn open(text: Text) {
 }
 
 task drop_refusal {
-  run while @was_refused and (henhouse.is_asked_to_play or henhouse.is_replaying)
+  run while @was_refused and (henhouse.is_asked_to_play or replayer.is_open)
 
   @was_refused = false
 }

@@ -9,6 +9,7 @@ import ./henhouse
 import ./life { Life, most_beats }
 import ./links
 import ./own_egg
+import ./replayer
 import ./slider { Slider }
 
 const link_ends = "The link ends at beat {most_beats.with_commas()}."
@@ -17,8 +18,8 @@ const link_ends = "The link ends at beat {most_beats.with_commas()}."
 live has_copied_full_life = links.is_just_copied and links.was_full
 
 pub view Memory() {
-  if henhouse.replayed is some(it) {
-    <Replay key={router.fragment()} replayed={it}/>
+  if replayer.current is some(it) {
+    <Replay key={router.fragment()} replayed={it.life}/>
   } else {
     <Own/>
   }
@@ -115,7 +116,7 @@ view Replay(replayed: Life) {
   <section class="life replay" id="life" aria-label="The replay">
     <h2>"Replaying"</h2>
     <Copied/>
-    <b>"{henhouse.shown_position.with_commas()} of {replayed.beats().with_commas()}"</b>
+    <b>"{replayer.shown_position.with_commas()} of {replayed.beats().with_commas()}"</b>
     <Timeline replayed={replayed}/>
     <div class="buttons">
       <button on.pointerdown={chalk.note_covered_press(event)} on.click={go_back()}>
@@ -137,12 +138,12 @@ view CarryOn() {
 
   // Slow speakers keep the picture behind, and it's the position that's shown that is meant.
   fn ask() {
-    henhouse.seek(henhouse.shown_position)
+    replayer.seek(replayer.shown_position)
     @is_asking = true
   }
 
   fn accept() {
-    henhouse.carry_on()
+    replayer.carry_on()
     links.forget()
     Window.focus("play")
   }
@@ -150,7 +151,7 @@ view CarryOn() {
   <button on.click={ask()}>"Carry on from here"</button>
   if @is_asking {
     <Question
-      heading="Carry on from position {henhouse.shown_position.with_commas()}?"
+      heading="Carry on from position {replayer.shown_position.with_commas()}?"
       answer="Carry on"
       on.accept={accept()}
       on.cancel={@is_asking = false}
@@ -178,12 +179,12 @@ view Question(heading: Str, answer: Str, children: view(), on.accept, on.cancel)
 
 // A long life has more positions than the slider has pixels, so there's a button at each end.
 view Timeline(replayed: Life) {
-  live at = henhouse.shown_position
+  live at = replayer.shown_position
   live last = replayed.beats()
   live cracks = replayed.cracks()
 
   <div class="slider">
-    <button class="icon" aria-label="One beat back" on.click={henhouse.seek(max(@at - 1, 0))}>
+    <button class="icon" aria-label="One beat back" on.click={replayer.seek(max(@at - 1, 0))}>
       <Icon name={icons.chevron_left}/>
     </button>
     <div class="track">
@@ -195,7 +196,7 @@ view Timeline(replayed: Life) {
         min="0"
         max={@last}
         at={@at}
-        on.slide={henhouse.seek(value)}
+        on.slide={replayer.seek(value)}
       />
       <div class="marks">
         for (beat, count) in @cracks key beat {
@@ -209,7 +210,7 @@ view Timeline(replayed: Life) {
         }
       </div>
     </div>
-    <button class="icon" aria-label="One beat on" on.click={henhouse.seek(min(@at + 1, @last))}>
+    <button class="icon" aria-label="One beat on" on.click={replayer.seek(min(@at + 1, @last))}>
       <Icon name={icons.chevron_right}/>
     </button>
   </div>

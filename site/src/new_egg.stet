@@ -2,6 +2,7 @@
 import widgets/dialog
 import ./chalk
 import ./henhouse
+import ./replayer
 import ./shell
 import ./tunes { Tune }
 
@@ -18,7 +19,7 @@ pub view NewEgg() {
     @is_choosing = false
   }
 
-  <button class="opener" disabled={henhouse.is_replaying} on.click={open()}>"New egg"</button>
+  <button class="opener" disabled={replayer.is_open} on.click={open()}>"New egg"</button>
   if @is_choosing {
     <dialog.Dialog
       class="chooser"

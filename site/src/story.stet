@@ -1,10 +1,10 @@
 // How the egg is doing, in words and gauges.
 import ./chalk
 import ./egg { cracks_to_hatch }
-import ./henhouse
 import ./links
 import ./picture
 import ./relay
+import ./replayer
 import ./warmth { chill, warmest }
 
 live cracks = picture.egg.cracked.size
@@ -22,7 +22,7 @@ table narration(crack_count: Int, is_muffled: Bool) -> Str {
 
 pub view Narration() {
   <p class="narration" role="status">
-    if henhouse.is_replaying {
+    if replayer.is_open {
       "This is a replay. It won't change your own egg unless you carry on from here."
     } else if links.was_refused {
       <b class="refusal">"That link is cut short or can't be read, so this is your own egg."</b>
