@@ -154,7 +154,7 @@ It's in site/src. The sequencer runs on the audio thread, counts in samples, and
 | The rules | hens, egg, warmth, sequencer, warnings, looks, settings, tunes, promises |
 | The life | position, life, replay, packing, life_promises |
 | The sound | signal, tones, reverb, synth |
-| The page's state | henhouse, chalk, saving, shelf, links, speakers |
+| The page's state | henhouse, relay, audio, miming, picture, own_egg, replayer, windows, chalk, saving, shelf, links, speakers |
 | The drawing | shell, board, grid, flock, hen_picture, dragon |
 | Around it | app, title, story, forecast, choices, new_egg, memory, slider |
 

@@ -6,7 +6,9 @@ import ./choices { Choices }
 import ./forecast { Forecast }
 import ./henhouse
 import ./memory { Memory }
+import ./miming { MimingNotice }
 import ./new_egg { NewEgg }
+import ./relay
 import ./replayer
 import ./shelf
 import ./speakers { BrowserSpeakers, Speakers }
@@ -30,11 +32,7 @@ view Page() {
       <Title/>
       <Narration/>
       <div class="transport"><PlayButton/><NewEgg key={replayer.is_open}/></div>
-      if henhouse.is_silent {
-        <p class="alert warning" role="alert">
-          "The hens are miming: the sound wouldn't start. Pause and play to try again. It may need an https address."
-        </p>
-      }
+      <MimingNotice/>
       if shelf.has_unsaved_beats {
         <p class="alert warning" role="alert">
           "The latest beats couldn't be saved on this device."
@@ -58,7 +56,7 @@ view PlayButton() {
     aria-keyshortcuts="P"
     on.click={henhouse.play_or_pause()}
   >
-    if henhouse.is_asked_to_play {
+    if relay.expected.is_playing {
       <Icon name={icons.pause}/>
       "Pause"
     } else {

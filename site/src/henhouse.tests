@@ -3,9 +3,11 @@ import random
 import test_tabs { css, open_blank_tab, open_tab, role, wait }
 import ./helpers { NoSpeakers, are_just, cells, chalked, first_tune, slot_key }
 import ./hens { Hen }
+import ./saving { Saved }
+import ./sequencer { Scene }
+import ./settings { Settings }
+import ./speakers { Speakers }
 import ./tunes { Tune }
-import ./saving
-import ./settings
 
 with test_tabs, Speakers = NoSpeakers {}
 
@@ -97,8 +99,7 @@ test "whichever tab each thing is done in, they all show the one egg" {
 test "a tab that slept through a save catches up as it wakes" {
   tab = open_tab("/")
   tab.hide()
-  lullaby =
-    saving.Saved(sequencer.Scene { egg: Tune.lullaby.egg(), settings: settings.Settings {} })
+  lullaby = Saved(Scene { egg: Tune.lullaby.egg(), settings: Settings {} })
   tab.store(:unsent, slot_key, json.encode(lullaby), is_heard: false)
   tab.show()
   tab.click("Pip 3")

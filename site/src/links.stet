@@ -3,6 +3,7 @@ import browser
 import router
 import ./henhouse
 import ./packing
+import ./relay
 import ./replayer
 
 // Whether the last link was refused. That's said until something is played or replayed.
@@ -70,7 +71,7 @@ fn open(text: Text) {
 }
 
 task drop_refusal {
-  run while @was_refused and (henhouse.is_asked_to_play or replayer.is_open)
+  run while @was_refused and (relay.expected.is_playing or replayer.is_open)
 
   @was_refused = false
 }
