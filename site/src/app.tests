@@ -1,5 +1,5 @@
 import test_tabs { BoundingBox, css, open_tab, wait }
-import ./helpers { NoSpeakers, chalked, open_on }
+import ./helpers { NoSpeakers, chalked, life_length, open_on, open_page, play_to_beat, wait_beats }
 import ./hens { Hen }
 import ./packing
 import ./sessions { life_of }
@@ -137,10 +137,9 @@ test "case 7: no cell moves as the life fills, and the offer can be reached and 
   tab = open_on(life_of(Tune.strut.egg(), 2998))
   (width, height) = each((1280, 800), (390, 740), (844, 390))
   tab.resize(width, height)
-  tab.click("Play")
-  wait(300ms)
+  play_to_beat(tab, 1)
   cells = tab.bounding_boxes(css(".area"))
-  wait(800ms)
+  wait_beats(2)
   expect tab.is_visible("3,000 beats") and tab.bounding_boxes(css(".area")) == cells
 
   tab.scroll_by("Pause", 0.0, tab.bounding_box("Start a new life").y - 200.0)
@@ -179,7 +178,7 @@ test "the slider follows the mouse and a finger" {
       tab.pointer_up()
     }
 
-    expect tab.texts(css("#life b")) == ["{beat} of 26"] and tab.is_visible("Play")
+    expect life_length(tab) == "{beat} of 26" and tab.is_visible("Play")
   }
 }
 
@@ -223,7 +222,6 @@ test "however a phone is scrolled, the tune goes on, Pause stays in sight, and a
 
 test "nothing that a person does at random breaks the page" {
   set_time_limit(180s)
-  tab = open_tab("/")
-  tab.set_frame_rate(10)
+  tab = open_page()
   tab.run_random_steps(40)
 }

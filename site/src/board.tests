@@ -1,23 +1,12 @@
-import json
-import test_tabs { BrowserTab, css, open_tab, wait }
+import test_tabs { BrowserTab, css }
 import ./egg { Egg }
-import ./helpers { NoSpeakers, are_just, slot_key }
+import ./helpers { NoSpeakers, are_just, open_on, wait_beats, wait_for_beat }
 import ./hens { Hen }
-import ./saving { Saved }
-import ./sequencer { Scene }
-import ./settings { Settings }
+import ./sessions { life_of }
 import ./speakers { Speakers }
 import ./tunes { Tune }
 
 with test_tabs, Speakers = NoSpeakers {}
-
-fn open_with(start: Egg) -> BrowserTab {
-  tab = open_tab("/")
-  tab.store(:unsent, slot_key, json.encode(Saved(Scene { egg: start, settings: Settings {} })))
-  tab.reload()
-  tab.set_frame_rate(10)
-  tab
-}
 
 fn squabbled(cracks: Size) -> Egg {
   var egg = Tune.squabble.egg()
@@ -29,10 +18,10 @@ fn squabbled(cracks: Size) -> Egg {
 test "the picture follows an egg that's edited on every beat, before and after it hatches" {
   set_time_limit(120s)
   var egg = squabbled(each(2, 10, 19, 21))
-  tab = open_with(egg)
+  tab = open_on(life_of(egg, 0))
   tab.click("Play")
   for round in 0..12 {
-    wait(if round == 0 { 300ms } else { 400ms })
+    if round == 0 { wait_for_beat(1) } else { wait_beats(1) }
     beat = egg.step()
 
     // The oldest crack is rubbed out and rechalked, and in between, some hen's next cell is
@@ -77,7 +66,8 @@ fn is_on(tab: BrowserTab, inner: Str, outer: Str) -> Bool {
 
 test "a hen, her chalk and its countdown are all drawn on her own cell" {
   set_time_limit(120s)
-  tab = open_with(Egg.restore(Set.of(Hen.all.map(hen => hen.cell_on(13))), Set(), 13, 24))
+  chalk = Set.of(Hen.all.map(hen => hen.cell_on(13)))
+  tab = open_on(life_of(Egg.restore(chalk, Set(), 13, 24), 0))
   for hen in Hen.all {
     cell = "#cell-{hen.name}-{13 % hen.row_length + 1}"
     for part in ["{cell} .scribble", "{cell}-count", "#pacer-{hen.name}"] {

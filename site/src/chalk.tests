@@ -1,18 +1,12 @@
 import random
-import test_tabs { BrowserTab, css, open_tab, wait }
-import ./helpers { NoSpeakers, are_just, cells, chalked, first_tune }
+import test_tabs { BrowserTab, css, open_tab }
+import ./helpers {
+  NoSpeakers, are_just, cells, chalked, first_tune, open_tune, play_to_beat, wait_beats,
+}
 import ./speakers { Speakers }
 import ./tunes { Tune }
 
 with test_tabs, Speakers = NoSpeakers {}
-
-fn open_clean_shell() -> BrowserTab {
-  tab = open_tab("/")
-  tab.click("New egg")
-  tab.click("Clean shell")
-  wait(1s)
-  tab
-}
 
 // The mouse is pressed at the first place, and reported only at the others.
 fn stroke_through(tab: BrowserTab, places: [Point]) {
@@ -107,7 +101,7 @@ test "a stroke that leaves a row and comes back doesn't mark the cells that it w
 
 test "a flick across rows marks the cell that it jumps over, and another rubs all three out" {
   set_time_limit(120s)
-  tab = open_clean_shell()
+  tab = open_tune("Clean shell")
   for wanted in ["Pip 3, Dot 4, Olive 5", ""] {
     stroke_through(tab, [middle_of(:pip, 3), middle_of(:olive, 5)])
     expect chalked(tab) == wanted
@@ -116,10 +110,8 @@ test "a flick across rows marks the cell that it jumps over, and another rubs al
 
 test "a stroke chalks in the order that it goes, so its later cells wait for its earlier ones" {
   set_time_limit(120s)
-  tab = open_clean_shell()
-  tab.set_frame_rate(10)
-  tab.click("Play")
-  wait(300ms)
+  tab = open_tune("Clean shell")
+  play_to_beat(tab, 1)
   (from, to, waiting) =
     each((Hen.pip, Hen.olive, "Dot 2, Olive 2"), (Hen.olive, Hen.pip, "Pip 2, Dot 2"))
   stroke_through(tab, [middle_of(from, 2), middle_of(:dot, 2), middle_of(to, 2)])
@@ -128,19 +120,17 @@ test "a stroke chalks in the order that it goes, so its later cells wait for its
 
 test "dragging back over chalk that's counting down leaves its count alone" {
   set_time_limit(120s)
-  tab = open_clean_shell()
-  tab.set_frame_rate(10)
+  tab = open_tune("Clean shell")
   tab.click("Pip 5")
-  tab.click("Play")
-  wait(300ms)
+  play_to_beat(tab, 1)
   tab.click("Dot 5")
   expect tab.texts(css(".countdown")) == ["4", "4"]
-  wait(800ms)
+  wait_beats(2)
   for hen in [Hen.olive, Hen.dot] { stroke_through(tab, [middle_of(hen, 6), middle_of(hen, 5)]) }
   expect cells(tab, ".faint") == "Dot 6, Olive 5" and tab.texts(css(".countdown")) == ["2", "2"]
-  wait(800ms)
+  wait_beats(2)
   expect cells(tab, ".sounding") == "Pip 5, Dot 5" and cells(tab, ".cracked") == "Pip 5"
-  wait(400ms)
+  wait_beats(1)
   expect cells(tab, ".sounding") == "Olive 6"
 }
 

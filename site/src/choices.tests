@@ -1,5 +1,5 @@
-import test_tabs { css, open_tab, wait }
-import ./helpers { NoSpeakers, cells }
+import test_tabs { css, open_tab }
+import ./helpers { NoSpeakers, cells, wait_for_beat }
 import ./speakers { Speakers }
 
 with test_tabs, Speakers = NoSpeakers {}
@@ -24,6 +24,6 @@ test "at a tempo of 60, there's a beat a second" {
   tab.type("Volume", "35")
   expect tab.texts(css(".slider span")) == ["60", "35"]
   tab.click("Play")
-  wait(3500ms)
+  wait_for_beat(4, each_one: 1s)
   expect cells(tab, ".sounding") == "Dot 4"
 }

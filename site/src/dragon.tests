@@ -1,5 +1,5 @@
-import test_tabs { BrowserTab, becomes_true, css, open_tab }
-import ./helpers { NoSpeakers }
+import test_tabs { BrowserTab, becomes_true, css }
+import ./helpers { NoSpeakers, open_page }
 import ./speakers { Speakers }
 
 with test_tabs, Speakers = NoSpeakers {}
@@ -14,8 +14,7 @@ fn crack(tab: BrowserTab, count: Int) {
 
 test "the dragon comes out bit by bit, and at last its eye opens and the hens step down" {
   set_time_limit(120s)
-  tab = open_tab("/")
-  tab.set_frame_rate(10)
+  tab = open_page()
   for hen in [Hen.olive, Hen.mabel, Hen.iris] {
     for number in 1..=hen.row_length {
       name = "{hen.title} {number}"

@@ -1,3 +1,5 @@
+import ./sessions { callers_of }
+
 fn play(edit egg: Egg, count: Size) -> List<Beat> {
   var beats = List<Beat>()
   for _ in 0..count { beats.push(egg.step()) }
@@ -99,11 +101,6 @@ fn Egg.counts(self) -> List<Int> {
   Hen.all.flat_map(hen => hen.row()).filter_map(cell => @beats_to_clash(cell))
 }
 
-fn Beat.callers(self) -> Text {
-  calling = Hen.all.filter(hen => @call(hen) != :rest)
-  calling.map(hen => "{hen.title} {@call(hen).name}s").join(", ")
-}
-
 // Dot 4 is chalked some beats into a tune that has just Pip 4.
 fn chalked_late(after_beats: Size) -> Egg {
   var egg = Egg([at(:pip, 4)])
@@ -117,7 +114,7 @@ test "late chalk is walked over once, and its own clash then gets a whole countd
   while egg.next_beat < 4 {
     expect egg.waiting.keys() == [at(:dot, 4)] and egg.counts().is_empty()
     beat = egg.step()
-    expect beat.callers() == (if beat.number == 3 { "Pip clucks" } else { "" })
+    expect callers_of(beat) == (if beat.number == 3 { "Pip clucks" } else { "" })
   }
 
   expect egg.waiting.is_empty() and egg.cracked.is_empty()
@@ -137,7 +134,7 @@ test "chalk waits for any hen who will really sit, and chalking over it changes 
   egg.chalk_in_play([at(:olive, 6), at(:olive, 5), at(:dot, 6), at(:dot, 5), at(:olive, 5)])
   expect egg.waiting.keys() == [at(:olive, 5), at(:dot, 6)] and egg.counts() == [2, 2]
   beats = play(edit egg, 3)
-  expect beats.map(beat => beat.callers()) == ["", "Pip squawks, Dot squawks", "Olive clucks"]
+  expect beats.map(beat => callers_of(beat)) == ["", "Pip squawks, Dot squawks", "Olive clucks"]
   expect egg.cracked.keys() == [at(:pip, 5)]
 }
 
@@ -147,7 +144,7 @@ test "chalk waits on after its rival is rubbed out, and gives neither warmth nor
   (added, callers, warmth) = each((0, "", 20), (1, "Olive clucks", 23))
   egg.chalk_in_play([at(:olive, 4)][..added])
   expect egg.waiting.keys() == [at(:dot, 4)]
-  expect egg.step().callers() == callers and egg.warmth == warmth
+  expect callers_of(egg.step()) == callers and egg.warmth == warmth
 }
 
 test "chalk that's waiting as the egg hatches is still passed over once" {

@@ -1,5 +1,5 @@
 import test_tabs { BrowserTab, css, open_tab, wait }
-import ./helpers { NoSpeakers }
+import ./helpers { NoSpeakers, play_to_beat }
 import ./speakers { Speakers }
 
 with test_tabs, Speakers = NoSpeakers {}
@@ -18,16 +18,14 @@ fn places(tab: BrowserTab) -> List<Int> {
 test "each hen goes round her own row, and sits where there's chalk" {
   tab = open_tab("/")
   expect places(tab) == [1, 1, 1, 1, 1, 1, 1]
-  tab.click("Play")
-  wait(200ms + 400ms * 9)
+  play_to_beat(tab, 10)
   expect places(tab) == [5, 3, 1, 10, 10, 2, 4]
   expect tab.count(css(".board .pose-cluck")) == 1 and tab.count(css("#pacer-pip .pose-cluck")) == 1
 }
 
 test "a pause, or hiding the tab, leaves the hens on the cells that play next" {
   tab = open_tab("/")
-  tab.click("Play")
-  wait(600ms)
+  play_to_beat(tab, 2)
   if each(true, false) {
     tab.click("Pause")
   } else {
@@ -41,8 +39,7 @@ test "a pause, or hiding the tab, leaves the hens on the cells that play next" {
 
 test "a hen's hop ends on the cell that she plays next" {
   tab = open_tab("/")
-  tab.click("Play")
-  wait(200ms + 400ms * 4)
+  play_to_beat(tab, 5)
   way_back = shell.perch(Hen.pip.cell_on(0)).x - shell.perch(Hen.pip.cell_on(4)).x
   style = tab.attribute(css("#pacer-pip .returning"), "style") else panic("she isn't hopping")
   expect style.starts_with("--right: {way_back}px")

@@ -1,90 +1,78 @@
-import test_tabs { BrowserTab, css, open_tab, wait }
-import ./helpers { NoSpeakers, cells }
+import test_tabs { BrowserTab, css, wait }
+import ./helpers { NoSpeakers, cells, open_page, open_tune, play_to_beat, wait_beats }
 import ./speakers { Speakers }
 
 with test_tabs, Speakers = NoSpeakers {}
 
-// Plays the first tune until partway through a beat. On beat 17, Dot meets Olive, and on beat 18,
-// Iris meets Bertha.
-fn play_to(beat: Int) -> BrowserTab {
-  tab = open_tab("/")
-  tab.set_frame_rate(10)
-  tab.click("Play")
-  wait(300ms + 400ms * beat)
-  tab
-}
-
+// In the first tune, Dot meets Olive on beat 18, and Iris meets Bertha on beat 19.
 test "cells tremble for four beats, and then the hens squawk and one cell cracks" {
-  tab = play_to(12)
+  tab = open_page()
+  play_to_beat(tab, 13)
   expect cells(tab, ".trembling") == ""
-  wait(400ms)
+  wait_beats(1)
   expect cells(tab, ".trembling") == "Dot 4, Olive 9"
   expect tab.texts(css(".countdown")) == ["4", "4"]
-  wait(1200ms)
+  wait_beats(3)
   expect cells(tab, ".trembling") == "Dot 4, Olive 9, Iris 8, Bertha 1"
   expect tab.texts(css(".countdown")) == ["1", "1", "2", "2"] and cells(tab, ".cracked") == ""
-  wait(400ms)
+  wait_beats(1)
   expect cells(tab, ".sounding") == "Dot 4, Olive 9" and tab.count(css(".board .pose-squawk")) == 2
   expect cells(tab, ".cracked") == "Dot 4"
 }
 
 test "a quick hand saves them, and the beat goes on in time" {
   set_time_limit(120s)
-  tab = play_to(16)
+  tab = open_page()
+  play_to_beat(tab, 17)
   tab.click("Olive 9")
   expect cells(tab, ".trembling") == "Iris 8, Bertha 1"
-  wait(400ms)
+  wait_beats(1)
   expect cells(tab, ".sounding") == "Dot 4" and cells(tab, ".cracked") == ""
 }
 
 test "chalk that's put right in a hen's way trembles at once, but only while it's paused" {
-  tab = play_to(0)
+  tab = open_page()
+  play_to_beat(tab, 1)
   is_paused = each(false, true)
   if is_paused { tab.click("Pause") }
   tab.click("Pip 2")
   expect cells(tab, ".trembling") == (if is_paused { "Pip 2, Mabel 2" } else { "" })
 }
 
-// Begins on Clean shell, and plays until partway through a beat. The first beat is number 1.
-fn play_with(chalked: Str, until_beat: Int) -> BrowserTab {
-  tab = open_tab("/")
-  tab.set_frame_rate(10)
-  tab.click("New egg")
-  tab.click("Clean shell")
-  tab.press_in(chalked, "enter")
-  tab.click("Play")
-  wait(400ms * until_beat - 100ms)
+// Pip 4 is the only chalk, and she's one beat from it. So chalk on Dot 4 would be late.
+fn open_just_before_pip_sits() -> BrowserTab {
+  tab = open_tune("Clean shell")
+  tab.press_in("Pip 4", "enter")
+  play_to_beat(tab, 3)
   tab
 }
 
 test "chalk that comes too late for a warning cracks nothing" {
-  tab = play_with("Pip 4", until_beat: 3)
+  tab = open_just_before_pip_sits()
   tab.press_in("Dot 4", "enter")
-  wait(400ms)
+  wait_beats(1)
   expect cells(tab, ".cracked") == "" and cells(tab, ".sounding") == "Pip 4"
 }
 
 test "a wait outlasts a pause and a reload, but chalk that's made again in the pause is ordinary" {
-  tab = play_with("Pip 4", until_beat: 3)
+  tab = open_just_before_pip_sits()
   tab.press_in("Dot 4", "enter")
   tab.click("Pause")
   tab.reload()
-  tab.set_frame_rate(10)
   expect cells(tab, ".faint") == "Dot 4"
   (presses, counts, sounding, cracked) =
     each((0, "", "Pip 4", ""), (2, "1 1", "Pip 4, Dot 4", "Pip 4"))
 
   for _ in 0..presses { tab.press_in("Dot 4", "enter") }
   expect tab.texts(css(".countdown")).join(" ") == counts
-  tab.click("Play")
-  wait(300ms)
+  play_to_beat(tab, 1)
   expect cells(tab, ".sounding") == sounding and cells(tab, ".cracked") == cracked
 }
 
 const why = "Faint chalk waits a lap: it came too late to warn of a clash."
 
 test "waiting chalk is faint, is explained, and is left out of the next beats until its second lap" {
-  tab = play_with("Pip 4", until_beat: 3)
+  tab = open_just_before_pip_sits()
   expect tab.count(css(".waiting-note *")) == 0
   tab.press_in("Dot 4", "enter")
   expect cells(tab, ".faint") == "Dot 4" and cells(tab, ".trembling") == ""
@@ -96,7 +84,7 @@ test "waiting chalk is faint, is explained, and is left out of the next beats un
   dots = [1, 8, 15].map(beat => tab.count(css("#coming-{beat} .call-cluck[data-hen=dot]")))
   expect dots == [0, 1, 1]
 
-  wait(400ms)
+  wait_beats(1)
   expect cells(tab, ".faint") == "" and tab.attribute("Dot 4", "aria-description") == ""
   expect cells(tab, ".firming") == "Dot 4"
   expect tab.texts(css(".waiting-note *")) == [why]
@@ -105,7 +93,7 @@ test "waiting chalk is faint, is explained, and is left out of the next beats un
 }
 
 test "the note stays for as long as a pause keeps the chalk waiting" {
-  tab = play_with("Pip 4", until_beat: 3)
+  tab = open_just_before_pip_sits()
   tab.press_in("Dot 4", "enter")
   tab.click("Pause")
   wait(10s)

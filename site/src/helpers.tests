@@ -2,6 +2,7 @@ import json
 import test_tabs { BrowserTab, css, open_tab, wait }
 import ./hens { Cell, Hen }
 import ./life { Life }
+import ./packing
 import ./saving { PackedLife, Saved }
 import ./sequencer { Scene }
 import ./speakers { Speakers }
@@ -38,16 +39,41 @@ pub fn chalked(tab: BrowserTab) -> Text { cells(tab, " .scribble") }
 
 pub const first_tune = "Pip 5, Dot 4, Olive 9, Mabel 2, Iris 8, Rosie 6, Bertha 1"
 
+pub const lullaby = "Dot 5, Olive 2, Mabel 4, Iris 10, Rosie 7"
+
+// What the page says of the life, as in "26 beats", or in a replay "17 of 26".
+pub fn life_length(tab: BrowserTab) -> Text { tab.texts(css("#life b")).join("") }
+
 pub const slot_key = "whose-turn-on-the-egg"
+
+// The hens mime in these tabs, a frame at a time, and every frame has to run. So this lowers the
+// rate, which lasts through a reload.
+pub fn open_page(address: Str = "/", browser: Str = "tab") -> BrowserTab {
+  tab = open_tab(address, browser: browser)
+  tab.set_frame_rate(10)
+  tab
+}
+
+pub fn lay(tab: BrowserTab, tune: Str) {
+  tab.click("New egg")
+  tab.click(tune)
+}
+
+// It waits, so that a press on a cell isn't taken for the second half of a double click.
+pub fn open_tune(title: Str) -> BrowserTab {
+  tab = open_page()
+  lay(tab, title)
+  wait(1s)
+  tab
+}
 
 // Opens the page on a save of this life, at its last position.
 pub fn open_on(life: Life, browser: Str = "tab") -> BrowserTab {
   settings = life.positions[life.beats()].settings(80)
   save = Saved(Scene { egg: life.egg_at(life.beats()), settings }, life: PackedLife(life).text)
-  tab = open_tab("/", browser: browser)
+  tab = open_page(browser: browser)
   tab.store(:unsent, slot_key, json.encode(save))
   tab.reload()
-  tab.set_frame_rate(10)
   tab
 }
 
@@ -63,17 +89,28 @@ pub fn saved_in(tab: BrowserTab) -> Saved {
   json.try_decode<Saved>(text) else panic("the save can't be read")
 }
 
-// Plays some beats and pauses. The tab has ten frames a second.
-pub fn play_beats(tab: BrowserTab, count: Int, each_one: Duration = 400ms) {
-  tab.click("Play")
-  wait(each_one * (count - 1) + 300ms)
-  tab.click("Pause")
+// At the usual tempo, which is 150.
+const usual_beat = 400ms
+
+// Waits until partway through a beat of a tune that has just been started, counting from 1. The
+// first beat falls within two frames of Play, so 300 ms on is clear of both it and the next.
+pub fn wait_for_beat(number: Int, each_one: Duration = usual_beat) {
+  wait(300ms + each_one * (number - 1))
 }
 
-pub fn lay(tab: BrowserTab, tune: Str) {
-  tab.set_frame_rate(10)
-  tab.click("New egg")
-  tab.click(tune)
+// Goes on from partway through one beat to the same point in a later one.
+pub fn wait_beats(count: Int) { wait(usual_beat * count) }
+
+pub fn play_to_beat(tab: BrowserTab, number: Int) {
+  tab.click("Play")
+  wait_for_beat(number)
+}
+
+// Plays some beats and pauses.
+pub fn play_beats(tab: BrowserTab, count: Int, each_one: Duration = usual_beat) {
+  tab.click("Play")
+  wait_for_beat(count, each_one: each_one)
+  tab.click("Pause")
 }
 
 // Presses Copy link, and gives the address without its origin.
@@ -83,4 +120,8 @@ pub fn copy_from(tab: BrowserTab) -> Text {
   (origin, rest) = address.cut_text("/#")
   expect origin.starts_with("http") and tab.is_visible("Copied")
   "/#{rest else ""}"
+}
+
+pub fn life_in(link: Str) -> Life {
+  packing.unpack(link[2..]) else panic("the link can't be read")
 }

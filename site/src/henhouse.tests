@@ -1,7 +1,10 @@
 import json
 import random
 import test_tabs { css, open_blank_tab, open_tab, role, wait }
-import ./helpers { NoSpeakers, are_just, cells, chalked, first_tune, slot_key }
+import ./helpers {
+  NoSpeakers, are_just, cells, chalked, first_tune, lullaby, play_beats, play_to_beat, slot_key,
+  wait_for_beat,
+}
 import ./hens { Hen }
 import ./saving { Saved }
 import ./sequencer { Scene }
@@ -15,8 +18,7 @@ test "a reload keeps the chalk, the cracks, the warnings and the choices, and wa
   tab = open_tab("/")
   tab.type("Pip's voice", "Bell")
   tab.click("Pip 5")
-  tab.click("Play")
-  wait(200ms + 400ms * 17)
+  play_to_beat(tab, 18)
   tab.reload()
   wait(2s)
   expect "Pip 5, {chalked(tab)}" == first_tune and cells(tab, ".cracked") == "Dot 4"
@@ -70,14 +72,11 @@ test "whichever tab each thing is done in, they all show the one egg" {
         tab.type("Volume", "{volume}")
       }
       :play_a_beat => {
-        tab.click("Play")
-        wait(200ms)
-        tab.click("Pause")
+        play_beats(tab, 1)
         _ = model.step()
       }
       :lay => {
-        tab.click("New egg")
-        tab.click("Squabble")
+        helpers.lay(tab, "Squabble")
         model = Tune.squabble.egg()
       }
       :look_away => {
@@ -99,22 +98,21 @@ test "whichever tab each thing is done in, they all show the one egg" {
 test "a tab that slept through a save catches up as it wakes" {
   tab = open_tab("/")
   tab.hide()
-  lullaby = Saved(Scene { egg: Tune.lullaby.egg(), settings: Settings {} })
-  tab.store(:unsent, slot_key, json.encode(lullaby), is_heard: false)
+  newer = Saved(Scene { egg: Tune.lullaby.egg(), settings: Settings {} })
+  tab.store(:unsent, slot_key, json.encode(newer), is_heard: false)
   tab.show()
   tab.click("Pip 3")
   tab.reload()
-  expect chalked(tab) == "Pip 3, Dot 5, Olive 2, Mabel 4, Iris 10, Rosie 7"
+  expect chalked(tab) == "Pip 3, {lullaby}"
 }
 
 test "a tab plays on while another watches, and stops when that one takes a turn" {
   first = open_tab("/")
   first.click("Play")
   second = open_tab("/")
-  wait(200ms + 400ms * 3)
+  wait_for_beat(4)
   expect cells(first, ".sounding") == "Dot 4" and second.is_visible("Play")
-  second.click("Play")
-  wait(200ms + 400ms)
+  play_to_beat(second, 2)
   expect cells(second, ".sounding") == "Rosie 6" and first.is_visible("Play")
 }
 

@@ -1,7 +1,10 @@
 import random
 import test_tabs { BrowserTab, css, open_tab, role, wait }
 import ./egg { Egg }
-import ./helpers { NoSpeakers, cells, chalked, copy_from, lay, open_on, saved_in, storage_of }
+import ./helpers {
+  NoSpeakers, cells, chalked, copy_from, life_length, lullaby, open_on, open_tune, play_to_beat,
+  saved_in, storage_of, wait_beats,
+}
 import ./hens { all_cells }
 import ./life { Life }
 import ./position { Position }
@@ -12,8 +15,6 @@ import ./tunes { Tune }
 
 with test_tabs, Speakers = NoSpeakers {}
 
-fn length(tab: BrowserTab) -> Text { tab.texts(css("#life b")).join("") }
-
 fn link_to(it: Life) -> Text { "/#{packing.pack(it)}" }
 
 fn squabble() -> Life { life_of(Tune.squabble.egg(), 40) }
@@ -21,16 +22,13 @@ fn squabble() -> Life { life_of(Tune.squabble.egg(), 40) }
 fn open_lullaby() -> BrowserTab { open_on(life_of(Tune.lullaby.egg(), 10), browser: "visitor") }
 
 fn shows_lullaby(tab: BrowserTab) -> Bool {
-  length(tab) == "10 beats"
-    and chalked(tab) == "Dot 5, Olive 2, Mabel 4, Iris 10, Rosie 7"
-    and tab.is_visible("Play")
+  life_length(tab) == "10 beats" and chalked(tab) == lullaby and tab.is_visible("Play")
 }
 
 // A tab that has the page isn't loaded again when only the part after the # changes.
 fn follow(tab: BrowserTab, link: Str, is_fresh: Bool) {
   if is_fresh { tab.visit("/?elsewhere") }
   tab.visit(link)
-  tab.set_frame_rate(10)
 }
 
 test "case 5: a link opens as a paused replay, and the visitor's own egg stays" {
@@ -39,16 +37,15 @@ test "case 5: a link opens as a paused replay, and the visitor's own egg stays" 
   save = storage_of(tab)
   follow(tab, link_to(squabble()), each(false, true))
   wait(1s)
-  expect length(tab) == "0 of 40" and tab.is_visible("Play")
+  expect life_length(tab) == "0 of 40" and tab.is_visible("Play")
   expect tab.count(css(".track i")) == 21
   expect tab.attribute(css(".track .hatching"), "aria-label") == "Hatches on beat 35"
 
   tab.type("Position", "34")
   expect tab.is_visible("20 of 21") and not cells(tab, ".cracked").contains("Dot 7")
-  tab.click("Play")
-  wait(300ms)
+  play_to_beat(tab, 1)
   expect tab.is_visible("Hatched") and cells(tab, ".cracked").contains("Dot 7")
-  wait(400ms)
+  wait_beats(1)
   expect cells(tab, ".sounding") == "Pip 1, Iris 3, Bertha 6" and tab.count(css(".singing")) == 3
 
   tab.click("Back to my egg")
@@ -97,7 +94,7 @@ test "carrying on from a link makes it the visitor's egg, after a reload too" {
   tab.click("Carry on from here")
   tab.click("Carry on")
   tab.reload()
-  expect length(tab) == "34 beats" and saved_in(tab).restore_life() == squabble().up_to(34)
+  expect life_length(tab) == "34 beats" and saved_in(tab).restore_life() == squabble().up_to(34)
 }
 
 test "a link takes the place of a dialog or another replay, and the browser's Back leaves it" {
@@ -106,9 +103,9 @@ test "a link takes the place of a dialog or another replay, and the browser's Ba
   follow(tab, link_to(squabble()), false)
   tab.click("Carry on from here")
   follow(tab, link_to(squabble().up_to(7)), false)
-  expect length(tab) == "0 of 7" and tab.count(css("dialog")) == 0
+  expect life_length(tab) == "0 of 7" and tab.count(css("dialog")) == 0
   tab.back()
-  expect length(tab) == "0 of 40"
+  expect life_length(tab) == "0 of 40"
   tab.back()
   expect shows_lullaby(tab)
 }
@@ -120,7 +117,7 @@ test "a volume goes from link to link, and is saved by the browser's Back but no
   follow(tab, link_to(squabble()), false)
   tab.type("Volume", "30")
   follow(tab, link_to(squabble().up_to(7)), false)
-  expect length(tab) == "0 of 7" and tab.value("Volume") == "30"
+  expect life_length(tab) == "0 of 7" and tab.value("Volume") == "30"
   for _ in 0..2 { tab.back() }
   expect shows_lullaby(tab) and tab.value("Volume") == "30"
   tab.reload()
@@ -137,15 +134,13 @@ test "a first visit by a link saves nothing" {
   tab.click("Play")
   wait(1s)
   tab.click("Back to my egg")
-  expect length(tab) == "0 beats" and storage_of(tab).is_empty()
+  expect life_length(tab) == "0 beats" and storage_of(tab).is_empty()
 }
 
 test "case 5: Copy link holds the whole life that's being played or replayed, and doesn't pause" {
   set_time_limit(120s)
-  tab = open_tab("/")
-  lay(tab, "Squabble")
-  tab.click("Play")
-  wait(400ms * 39 + 300ms)
+  tab = open_tune("Squabble")
+  play_to_beat(tab, 40)
   expect copy_from(tab) == link_to(squabble()) and tab.is_visible("Pause")
 
   visitor = open_lullaby()
@@ -158,13 +153,12 @@ test "case 5: Copy link holds the whole life that's being played or replayed, an
 }
 
 test "case 5: a link to an egg that was never played has its chalk and settings, but no volume" {
-  tab = open_tab("/")
-  lay(tab, "Clean shell")
+  tab = open_tune("Clean shell")
   tab.press_in("Iris 3", "enter")
   tab.type("Scale", "Blues")
   tab.type("Volume", "5")
   visitor = open_tab(copy_from(tab), browser: "visitor")
-  expect length(visitor) == "0 of 0" and chalked(visitor) == "Iris 3"
+  expect life_length(visitor) == "0 of 0" and chalked(visitor) == "Iris 3"
   expect visitor.value("Scale") == "blues" and visitor.value("Volume") == "80"
 }
 

@@ -1,8 +1,8 @@
 import json
 import test_tabs { BrowserTab, css, open_tab, wait }
 import ./helpers {
-  NoSpeakers, cells, chalked, copy_from, first_tune, lay, open_on, play_beats, saved_in, slot_key,
-  storage_of,
+  NoSpeakers, cells, chalked, copy_from, first_tune, lay, life_length, open_on, open_page,
+  open_tune, play_beats, play_to_beat, saved_in, slot_key, storage_of, wait_beats, wait_for_beat,
 }
 import ./hens { Hen }
 import ./saving { Saved }
@@ -14,21 +14,17 @@ import ./tunes { Tune }
 
 with test_tabs, Speakers = NoSpeakers {}
 
-fn length(tab: BrowserTab) -> Text { tab.texts(css("#life b")).join("") }
-
 test "the beats are remembered and saved, in every tab, until a new egg is laid" {
-  (tab, other) = (open_tab("/"), open_tab("/"))
-  tab.set_frame_rate(10)
-  expect length(tab) == "0 beats"
+  (tab, other) = (open_page(), open_page())
+  expect life_length(tab) == "0 beats"
   play_beats(tab, 3)
   tab.reload()
-  expect length(tab) == "3 beats" and length(other) == "3 beats"
+  expect life_length(tab) == "3 beats" and life_length(other) == "3 beats"
 
-  other.set_frame_rate(10)
   play_beats(other, 2)
   expect saved_in(tab).restore_life() == life_of(Tune.strut.egg(), 5)
   lay(tab, "Morning strut")
-  expect length(tab) == "0 beats" and length(other) == "0 beats"
+  expect life_length(tab) == "0 beats" and life_length(other) == "0 beats"
 }
 
 test "if just the life is damaged, the egg is kept and starts another" {
@@ -36,7 +32,7 @@ test "if just the life is damaged, the egg is kept and starts another" {
   text = tab.stored(:unsent, slot_key) else panic("nothing was saved")
   tab.store(:unsent, slot_key, text.replace(`"life":"AQ`, `"life":"AR`))
   tab.reload()
-  expect length(tab) == "0 beats" and tab.is_visible("4 of 21")
+  expect life_length(tab) == "0 beats" and tab.is_visible("4 of 21")
 }
 
 const full = "The life is full. The egg plays on, unremembered."
@@ -47,7 +43,9 @@ test "the page says when the life is full, and the egg plays on" {
   expect not tab.is_visible(full)
   play_beats(tab, 3)
   tab.reload()
-  expect tab.is_visible(full) and length(tab) == "3,000 beats" and saved_in(tab).next_beat == 3002
+  expect tab.is_visible(full)
+    and life_length(tab) == "3,000 beats"
+    and saved_in(tab).next_beat == 3002
 }
 
 fn slide(tab: BrowserTab, position: Int) { tab.type("Position", "{position}") }
@@ -63,11 +61,9 @@ const four_cracks = "Pip 5, Dot 4, Mabel 2, Iris 8"
 
 test "case 1: a replay slides, plays on from there, and leaves the egg as it was" {
   set_time_limit(120s)
-  tab = open_tab("/")
-  tab.set_frame_rate(10)
+  tab = open_page()
   play_beats(tab, 26)
   tab.reload()
-  tab.set_frame_rate(10)
   save = storage_of(tab)
   tab.click("Replay")
   expect tab.is_visible("Replaying") and tab.is_visible("Pause")
@@ -75,21 +71,20 @@ test "case 1: a replay slides, plays on from there, and leaves the egg as it was
   expect has_marks(tab, [18, 19, 22, 25].map(beat => "Cracks on beat {beat}").map(it => it[..]))
 
   slide(tab, 17)
-  expect tab.is_visible("Play") and length(tab) == "17 of 26"
+  expect tab.is_visible("Play") and life_length(tab) == "17 of 26"
   expect cells(tab, ".cracked") == "" and warmth_in(tab) == "22"
   expect cells(tab, ".trembling") == "Dot 4, Olive 9, Iris 8, Bertha 1"
   expect tab.texts(css(".countdown")) == ["1", "1", "2", "2"]
   tab.click("Dot 4")
   expect chalked(tab) == first_tune
 
-  tab.click("Play")
-  for cracked in ["Dot 4", "Dot 4, Iris 8"] {
-    wait(if cracked == "Dot 4" { 300ms } else { 400ms })
-    expect cells(tab, ".cracked") == cracked
-  }
+  play_to_beat(tab, 1)
+  expect cells(tab, ".cracked") == "Dot 4"
+  wait_beats(1)
+  expect cells(tab, ".cracked") == "Dot 4, Iris 8"
 
   wait(4s)
-  expect cells(tab, ".cracked") == four_cracks and length(tab) == "26 of 26"
+  expect cells(tab, ".cracked") == four_cracks and life_length(tab) == "26 of 26"
   expect tab.is_visible("Play") and tab.value("Position") == "26"
 
   slide(tab, 3)
@@ -113,15 +108,12 @@ fn forecast(tab: BrowserTab) -> Text {
 }
 
 fn replay_late_chalk(is_paused: Bool) -> BrowserTab {
-  tab = open_tab("/")
-  lay(tab, "Clean shell")
+  tab = open_tune("Clean shell")
   tab.press_in("Pip 4", "enter")
-  tab.click("Play")
-  wait(400ms * 2 + 300ms)
+  play_to_beat(tab, 3)
   if is_paused { tab.click("Pause") }
   tab.press_in("Dot 4", "enter")
-  if is_paused { tab.click("Play") }
-  wait(400ms * 9 - (if is_paused { 100ms } else { 0ms }))
+  if is_paused { play_to_beat(tab, 9) } else { wait_beats(9) }
   tab.click("Pause")
   tab.click("Replay")
   tab
@@ -137,23 +129,21 @@ test "case 3: late chalk comes at its position, waits, and cracks nothing" {
   slide(tab, each(0, 3))
   tab.click("Play")
   wait(6s)
-  expect length(tab) == "12 of 12" and cells(tab, ".cracked") == "" and forecast(tab) == ""
+  expect life_length(tab) == "12 of 12" and cells(tab, ".cracked") == "" and forecast(tab) == ""
 }
 
 test "case 3: chalk from a pause doesn't wait, and cracks as it did" {
   tab = replay_late_chalk(true)
   slide(tab, 3)
   expect cells(tab, ".trembling") == "Pip 4, Dot 4" and tab.texts(css(".countdown")) == ["1", "1"]
-  tab.click("Play")
-  wait(300ms)
-  expect length(tab) == "4 of 12" and cells(tab, ".cracked") == "Pip 4"
+  play_to_beat(tab, 1)
+  expect life_length(tab) == "4 of 12" and cells(tab, ".cracked") == "Pip 4"
 }
 
 test "case 6: a replay and another window's tune don't disturb each other" {
   set_time_limit(120s)
   first = open_on(life_of(Tune.strut.egg(), 26))
-  second = open_tab("/")
-  second.set_frame_rate(10)
+  second = open_page()
   first.click("Replay")
   second.click("Pip 1")
   second.click("Play")
@@ -163,29 +153,27 @@ test "case 6: a replay and another window's tune don't disturb each other" {
   expect first.is_visible("Pause") and second.is_visible("Pause")
   first.type("Volume", "80")
   wait(7s)
-  expect length(first) == "26 of 26" and not first.is_checked("Pip 1")
+  expect life_length(first) == "26 of 26" and not first.is_checked("Pip 1")
   first.click("Back to my egg")
   wait(1s)
-  expect first.is_checked("Pip 1") and length(first) == length(second)
+  expect first.is_checked("Pip 1") and life_length(first) == life_length(second)
   expect first.is_visible("Play") and second.is_visible("Pause")
 }
 
 test "Replay pauses the egg, Play at the end starts again, and hiding the tab pauses" {
   tab = open_on(life_of(Tune.strut.egg(), 2))
-  tab.click("Play")
-  wait(300ms)
+  play_to_beat(tab, 1)
   tab.click("Replay")
-  wait(400ms * 2 + 300ms)
+  wait_for_beat(3)
 
   // The last beat is seen like any other.
-  expect length(tab) == "3 of 3" and tab.count(css(".hopping")) == 7
-  wait(400ms)
-  tab.click("Play")
-  wait(300ms)
+  expect life_length(tab) == "3 of 3" and tab.count(css(".hopping")) == 7
+  wait_beats(1)
+  play_to_beat(tab, 1)
   tab.hide()
   tab.show()
   wait(1s)
-  expect length(tab) == "1 of 3" and tab.is_visible("Play") and saved_in(tab).next_beat == 3
+  expect life_length(tab) == "1 of 3" and tab.is_visible("Play") and saved_in(tab).next_beat == 3
 }
 
 test "the keys and the buttons move one beat, and stop at the ends" {
@@ -193,11 +181,11 @@ test "the keys and the buttons move one beat, and stop at the ends" {
   tab.click("Replay")
   expect tab.is_focused("Position")
   tab.press("right")
-  expect length(tab) == "1 of 2" and tab.is_visible("Play")
+  expect life_length(tab) == "1 of 2" and tab.is_visible("Play")
   for (button, positions) in [("One beat on", [2, 2, 2]), ("One beat back", [1, 0, 0])] {
     for position in positions {
       tab.click(button)
-      expect length(tab) == "{position} of 2"
+      expect life_length(tab) == "{position} of 2"
     }
   }
 }
@@ -209,7 +197,7 @@ test "a volume that's chosen in a replay is kept" {
   slide(tab, 1)
   tab.click("Back to my egg")
   tab.reload()
-  expect tab.value("Volume") == "30" and length(tab) == "2 beats"
+  expect tab.value("Volume") == "30" and life_length(tab) == "2 beats"
 }
 
 const why_locked = "A replay can't be chalked. Go back, or carry on from here."
@@ -244,13 +232,13 @@ test "case 2: carrying on asks first, and then the later beats and their cracks 
   slide(tab, 17)
   tab.click("Carry on from here")
   tab.click("Cancel")
-  expect length(tab) == "17 of 26" and storage_of(tab) == save
+  expect life_length(tab) == "17 of 26" and storage_of(tab) == save
 
   carry_on_from(tab, 17)
-  expect length(tab) == "17 beats" and cells(tab, ".cracked") == "" and tab.is_focused("Play")
+  expect life_length(tab) == "17 beats" and cells(tab, ".cracked") == "" and tab.is_focused("Play")
   tab.press_in("Dot 4", "enter")
   play_beats(tab, 9)
-  expect cells(tab, ".cracked") == "Pip 5, Mabel 2, Iris 8" and length(tab) == "26 beats"
+  expect cells(tab, ".cracked") == "Pip 5, Mabel 2, Iris 8" and life_length(tab) == "26 beats"
   tab.click("Replay")
   expect has_marks(tab, ["Cracks on beat 19", "Cracks on beat 22", "Cracks on beat 25"])
   slide(tab, 16)
@@ -261,13 +249,14 @@ test "case 2: carrying on asks first, and then the later beats and their cracks 
 
 test "carrying on from position 0 leaves an egg like one that's newly laid" {
   set_time_limit(120s)
-  tab = open_tab("/")
-  tab.set_frame_rate(10)
+  tab = open_page()
   play_beats(tab, 26)
   tab.click("Replay")
   carry_on_from(tab, 0)
   tab.reload()
-  expect chalked(tab) == first_tune and cells(tab, ".cracked") == "" and length(tab) == "0 beats"
+  expect chalked(tab) == first_tune
+    and cells(tab, ".cracked") == ""
+    and life_length(tab) == "0 beats"
 
   other = open_tab("/", browser: "other")
   lay(other, "Morning strut")
@@ -280,8 +269,7 @@ fn sound_of(tab: BrowserTab) -> Text {
 
 test "case 4: the settings come and go as they did, but the volume is today's" {
   set_time_limit(120s)
-  tab = open_tab("/")
-  lay(tab, "Clean shell")
+  tab = open_tune("Clean shell")
   tab.type("Tempo", "120")
   tab.press_in("Bertha 1", "enter")
   play_beats(tab, 4, each_one: 500ms)
@@ -293,16 +281,18 @@ test "case 4: the settings come and go as they did, but the volume is today's" {
   play_beats(tab, 3, each_one: 1s)
   tab.type("Volume", "45")
   tab.click("Replay")
-  wait(300ms)
+  wait_for_beat(1)
   expect cells(tab, ".sounding") == "Bertha 1" and sound_of(tab) == "c 120 cluck 45"
+
+  // The seventh beat comes 4.5 seconds after the first: three gaps at 120, and three at 60.
   wait(4200ms)
-  expect length(tab) == "6 of 7"
+  expect life_length(tab) == "6 of 7"
   wait(300ms)
   expect cells(tab, ".sounding") == "Bertha 1" and sound_of(tab) == "d 60 bell 45"
   tab.type("Volume", "55")
   carry_on_from(tab, 2)
   tab.reload()
-  expect sound_of(tab) == "c 120 cluck 55" and length(tab) == "2 beats"
+  expect sound_of(tab) == "c 120 cluck 55" and life_length(tab) == "2 beats"
 }
 
 test "case 7: an old save starts a life as it stands" {
@@ -314,7 +304,7 @@ test "case 7: an old save starts a life as it stands" {
   places = Hen.all.map(hen => tab.attribute(css("#pacer-{hen.name}"), "transform"))
   tab.click("Replay")
   tab.click("Play")
-  expect length(tab) == "0 of 0" and cells(tab, ".cracked") == four_cracks
+  expect life_length(tab) == "0 of 0" and cells(tab, ".cracked") == four_cracks
   expect Hen.all.map(hen => tab.attribute(css("#pacer-{hen.name}"), "transform")) == places
   expect tab.is_visible("Play") and tab.stored(:unsent, slot_key)?.contains("life") == false
 }
@@ -326,7 +316,6 @@ test "case 7: a full life keeps its last position, and has room again once it's 
   play_beats(tab, 15)
   tab.click("Bertha 1")
   tab.reload()
-  tab.set_frame_rate(10)
   expect tab.is_visible(full)
   tab.click("Replay")
   slide(tab, 3000)
@@ -337,7 +326,7 @@ test "case 7: a full life keeps its last position, and has room again once it's 
   tab.click("Replay")
   carry_on_from(tab, 2990)
   play_beats(tab, 2)
-  expect not tab.is_visible(full) and length(tab) == "2,992 beats"
+  expect not tab.is_visible(full) and life_length(tab) == "2,992 beats"
 }
 
 test "other windows take up an egg that's carried on, and one that's replaying does so later" {
@@ -348,8 +337,8 @@ test "other windows take up an egg that's carried on, and one that's replaying d
   wait(1s)
   carry_on_from(tab, 18)
   wait(1s)
-  expect playing.is_visible("Play") and length(playing) == "18 beats"
+  expect playing.is_visible("Play") and life_length(playing) == "18 beats"
   expect cells(playing, ".cracked") == "Dot 4" and replaying.is_visible("Pause")
   replaying.click("Back to my egg")
-  expect length(replaying) == "18 beats"
+  expect life_length(replaying) == "18 beats"
 }

@@ -1,5 +1,5 @@
 import test_tabs { BrowserTab, css, open_tab, wait }
-import ./helpers { NoSpeakers, cells, chalked }
+import ./helpers { NoSpeakers, cells, chalked, lay, lullaby, play_to_beat }
 import ./speakers { Speakers }
 
 with test_tabs, Speakers = NoSpeakers {}
@@ -8,8 +8,7 @@ test "a new egg replaces the chalk and the cracks, but only once it's chosen" {
   tab = open_tab("/")
   tab.type("Scale", "Blues")
   tab.press_in("Pip 1", "enter")
-  tab.click("Play")
-  wait(200ms)
+  play_to_beat(tab, 1)
   tab.click("New egg")
 
   // Nothing cracks unseen behind the dialog.
@@ -17,9 +16,8 @@ test "a new egg replaces the chalk and the cracks, but only once it's chosen" {
   tab.click("Keep this egg")
   expect cells(tab, ".cracked") == "Pip 1"
 
-  tab.click("New egg")
-  tab.click("Lullaby")
-  expect chalked(tab) == "Dot 5, Olive 2, Mabel 4, Iris 10, Rosie 7"
+  lay(tab, "Lullaby")
+  expect chalked(tab) == lullaby
   expect tab.count(css(".cracked, dialog")) == 0 and tab.is_visible("Play")
   expect tab.value("Scale") == "blues"
 }

@@ -2,17 +2,15 @@
 import json
 import random
 import test_tabs { BrowserTab, css, open_tab, wait }
-import ./egg { Beat }
 import ./helpers {
-  NoSpeakers, cells, chalked, copy_from, first_tune, lay, open_on, play_beats, saved_in, slot_key,
-  storage_of,
+  NoSpeakers, cells, chalked, copy_from, first_tune, lay, life_in, life_length, open_on, open_page,
+  play_beats, play_to_beat, saved_in, slot_key, storage_of,
 }
 import ./hens { Hen }
-import ./packing
 import ./position { Position }
 import ./saving { PackedLife, Saved }
 import ./sequencer { Scene }
-import ./sessions { life_of, random_session }
+import ./sessions { callers_of, life_of, random_session }
 import ./speakers { Speakers }
 import ./tunes { Tune }
 
@@ -39,8 +37,6 @@ test "case 5: copying a full life says where the link ends, and that's before a 
   expect copy_from(visitor) == link and visitor.has_text(css(".memory"), link_ends)
 }
 
-fn length(tab: BrowserTab) -> Text { tab.texts(css("#life b")).join("") }
-
 const offer = "Start a new life"
 
 fn has_case_5s_egg(tab: BrowserTab) -> Bool {
@@ -58,57 +54,50 @@ test "cases 5 and 6: a new life starts on the egg as it stands, which can then b
   tab.click(offer)
   expect tab.has_text(css("dialog"), "old life will be gone unless you've copied its link")
   tab.click("Cancel")
-  expect length(tab) == "3,000 beats" and storage_of(tab) == save
+  expect life_length(tab) == "3,000 beats" and storage_of(tab) == save
 
   tab.click(offer)
   tab.double_click("Start it")
-  expect tab.is_focused("Play") and length(tab) == "0 beats" and has_case_5s_egg(tab)
+  expect tab.is_focused("Play") and life_length(tab) == "0 beats" and has_case_5s_egg(tab)
   tab.reload()
   for it in [tab, second] {
-    expect length(it) == "0 beats" and not it.is_visible(offer) and has_case_5s_egg(it)
+    expect life_length(it) == "0 beats" and not it.is_visible(offer) and has_case_5s_egg(it)
   }
 
-  tab.set_frame_rate(10)
   play_beats(tab, 7)
   link = copy_from(tab)
   visitor = open_tab(link, browser: "visitor")
-  expect length(visitor) == "0 of 7" and has_case_5s_egg(visitor)
-  beats = (packing.unpack(link[2..]) else panic("the link can't be read")).coming(0, 7)
-  expect calls_of(beats[0]) == "Iris squawk, Bertha squawk"
+  expect life_length(visitor) == "0 of 7" and has_case_5s_egg(visitor)
+  beats = life_in(link).coming(0, 7)
+  expect callers_of(beats[0]) == "Iris squawks, Bertha squawks"
     and beats[0].crack == Hen.bertha.cell_on(0)
-  expect calls_of(beats[5]) == "Olive growl, Rosie cluck"
-  expect calls_of(beats[6]) == "Dot growl, Bertha growl"
+  expect callers_of(beats[5]) == "Olive growls, Rosie clucks"
+  expect callers_of(beats[6]) == "Dot growls, Bertha growls"
   visitor.visit(old_link)
-  expect length(visitor) == "0 of 3,000"
-}
-
-fn calls_of(beat: Beat) -> Text {
-  callers = Hen.all.filter(hen => beat.call(hen) != :rest)
-  callers.map(hen => "{hen.title} {beat.call(hen).name}").join(", ")
+  expect life_length(visitor) == "0 of 3,000"
 }
 
 test "case 7: it's offered only for a full life of one's own, and pauses the tune to ask" {
   set_time_limit(120s)
   tab = open_on(life_of(Tune.strut.egg(), 2999))
   expect not tab.is_visible(offer)
-  tab.click("Play")
-  wait(700ms)
+  play_to_beat(tab, 2)
   tab.click(offer)
   wait(2s)
   tab.click("Cancel")
   expect tab.is_visible("Play") and saved_in(tab).next_beat == 3001
   tab.click("Replay")
-  expect length(tab) == "0 of 3,000" and not tab.is_visible(offer)
+  expect life_length(tab) == "0 of 3,000" and not tab.is_visible(offer)
 }
 
 test "the question goes if another window does away with the full life" {
   set_time_limit(120s)
   tab = open_on(life_of(Tune.strut.egg(), 3000))
-  other = open_tab("/")
+  other = open_page()
   tab.click(offer)
   lay(other, "Lullaby")
   play_beats(other, 2)
-  expect tab.count(css("dialog")) == 0 and length(tab) == "2 beats"
+  expect tab.count(css("dialog")) == 0 and life_length(tab) == "2 beats"
 }
 
 test "the question stays if another window only chalks, and the new life has that chalk" {
@@ -120,7 +109,7 @@ test "the question stays if another window only chalks, and the new life has tha
   expect tab.is_visible("Start a new life?")
   tab.click("Start it")
   for it in [tab, other] {
-    expect it.is_visible("Play") and length(it) == "0 beats" and it.count(css(".cracked")) == 5
+    expect it.is_visible("Play") and life_length(it) == "0 beats" and it.count(css(".cracked")) == 5
     expect chalked(it) == "Pip 3, Pip 5, Dot 4, Olive 9, Mabel 2, Iris 8, Rosie 6, Bertha 1"
   }
 }
@@ -135,7 +124,7 @@ test "whatever the egg, starting a new life changes nothing but the life" {
     tab.store(:unsent, slot_key, json.encode(Saved(scene, life: PackedLife(full).text)))
     for button in [offer, "Start it"] { tab.click(button) }
     expect Saved { ..saved_in(tab), stamp: "" } == Saved(scene)
-    expect length(tab) == "0 beats" and tab.is_visible("Play")
+    expect life_length(tab) == "0 beats" and tab.is_visible("Play")
   }
 }
 
@@ -154,7 +143,7 @@ test "a link ends on the egg as it stands, or else the page says where it does e
       :choose => tab.type("Tempo", if tab.value("Tempo") == "150" { "155" } else { "150" })
     }
 
-    linked = packing.unpack(copy_from(tab)[2..]) else panic("the link can't be read")
+    linked = life_in(copy_from(tab))
     Scene { egg, settings, .. } = saved_in(tab).restore().scene
     is_whole = linked.beats() == beats and linked.positions[beats] == Position(egg, settings)
     is_said = tab.has_text(css(".memory"), link_ends)

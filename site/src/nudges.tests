@@ -1,20 +1,13 @@
 // Nudging a row, from the buttons to the save and the replay. Beats and cells count from 1.
-import test_tabs { BrowserTab, css, open_tab, wait }
+import test_tabs { BrowserTab, css, open_tab }
 import ./helpers {
-  NoSpeakers, cells, chalked, copy_from, first_tune, lay, play_beats, saved_in, slot_key,
-  storage_of,
+  NoSpeakers, cells, chalked, copy_from, first_tune, open_page, open_tune, play_beats, play_to_beat,
+  saved_in, slot_key, storage_of, wait_beats, wait_for_beat,
 }
 import ./hens { Hen }
 import ./speakers { Speakers }
 
 with test_tabs, Speakers = NoSpeakers {}
-
-fn open_tune(title: Str) -> BrowserTab {
-  tab = open_tab("/")
-  lay(tab, title)
-  wait(1s)
-  tab
-}
 
 // The numbers of the cells in one row that match a selector.
 fn row(tab: BrowserTab, hen: Hen, selector: Str = " .scribble") -> List<Int> {
@@ -71,7 +64,7 @@ fn watch(tab: BrowserTab, after_beat: fn(Int)) -> List<Int> {
   var heard = List<Int>()
   tab.click("Play")
   for beat in 1..=15 {
-    wait(if beat == 1 { 300ms } else { 400ms })
+    if beat == 1 { wait_for_beat(1) } else { wait_beats(1) }
     if tab.count(css(".sounding")) > 0 { heard.push(beat) }
     after_beat(beat)
   }
@@ -92,9 +85,8 @@ test "cases 4 and 5: nudges in play are heard, and are replayed here or from a l
   expect played == [1, 8, 9, 15] and not is_locked(own)
 
   is_from_link = each(false, true)
-  tab = if is_from_link { open_tab(copy_from(own), browser: "visitor") } else { own }
+  tab = if is_from_link { open_page(address: copy_from(own), browser: "visitor") } else { own }
   if not is_from_link { tab.click("Replay") }
-  tab.set_frame_rate(10)
   for position in reverse 0..=15 {
     tab.type("Position", "{position}")
     expect row(tab, :bertha) == [if position < 2 { 1 } else if position < 8 { 2 } else { 3 }]
@@ -153,17 +145,15 @@ test "case 7: a full row and an empty one don't change, and every quick press co
 }
 
 test "chalk that's nudged in too late for a warning waits, says why, and cracks nothing" {
-  tab = open_tab("/")
-  tab.set_frame_rate(10)
-  tab.click("Play")
-  wait(300ms + 400ms)
+  tab = open_page()
+  play_to_beat(tab, 2)
 
   // Dot now reaches her chalk on beat 5, as Pip does hers.
   tab.click("Nudge Dot right")
   expect chalked(tab) == first_tune.replace("Dot 4", "Dot 5")
   expect cells(tab, ".faint") == "Dot 5" and cells(tab, ".trembling") == ""
   expect tab.is_visible("Faint chalk waits a lap: it came too late to warn of a clash.")
-  wait(400ms * 3)
+  wait_beats(3)
   expect cells(tab, ".sounding") == "Pip 5" and cells(tab, ".cracked") == ""
 }
 

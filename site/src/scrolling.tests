@@ -1,7 +1,9 @@
 // What a finger does on a phone's screen, where any touch may be the start of a scroll.
 import random
-import test_tabs { BrowserTab, css, open_tab, wait }
-import ./helpers { NoSpeakers, open_on, storage_of }
+import test_tabs { BrowserTab, css, open_tab }
+import ./helpers {
+  NoSpeakers, life_length, open_on, open_page, storage_of, wait_beats, wait_for_beat,
+}
 import ./sessions { life_of }
 import ./speakers { Speakers }
 import ./tunes { Tune }
@@ -30,8 +32,7 @@ fn reads(tab: BrowserTab, tempo: Str, volume: Str) -> Bool {
 
 test "case 3: a swipe from Tempo or Volume only scrolls, and a tap or a sideways drag sets it" {
   set_time_limit(180s)
-  tab = open_tab("/")
-  tab.set_frame_rate(10)
+  tab = open_page()
   tab.resize(390, 740)
   tab.type("Volume", "20")
   tab.click("Play")
@@ -84,7 +85,7 @@ test "a touch isn't a tap if it's interrupted, or if the page moves under it" {
 }
 
 fn is_at(tab: BrowserTab, position: Int) -> Bool {
-  tab.texts(css("#life b")) == ["{position} of 20"] and tab.value("Position") == "{position}"
+  life_length(tab) == "{position} of 20" and tab.value("Position") == "{position}"
 }
 
 test "case 4: a replay plays on through a swipe from its slider, and a tap there pauses it" {
@@ -92,14 +93,14 @@ test "case 4: a replay plays on through a swipe from its slider, and a tap there
   tab = open_on(life_of(Tune.lullaby.egg(), 20))
   tab.resize(390, 740)
   tab.click("Replay")
-  wait(400ms * 2 + 300ms)
+  wait_for_beat(3)
   (x, y) = spot_on(tab, "Position", 0.8)
   tab.finger_down("Position", x, y)
   for position in 3..=8 {
     expect is_at(tab, position) and tab.is_visible("Pause")
     if position == 4 { tab.finger_move("Position", x, y - 40.0) }
     if position == 6 { tab.finger_up() }
-    wait(400ms)
+    wait_beats(1)
   }
 
   expect top_of_page(tab) < 0.0
@@ -109,7 +110,7 @@ test "case 4: a replay plays on through a swipe from its slider, and a tap there
 
   // The thumb follows the replay again.
   tab.press("p")
-  wait(700ms)
+  wait_for_beat(2)
   expect is_at(tab, 18)
 }
 

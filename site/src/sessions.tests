@@ -59,3 +59,9 @@ pub fn life_of(start: Egg, beats: Size, settings: Settings = Settings {}) -> Lif
   life.remember(start, settings, beats)
   life
 }
+
+// As in "Pip squawks, Dot squawks".
+pub fn callers_of(beat: Beat) -> Text {
+  calling = Hen.all.filter(hen => beat.call(hen) != :rest)
+  calling.map(hen => "{hen.title} {beat.call(hen).name}s").join(", ")
+}

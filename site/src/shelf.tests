@@ -1,13 +1,15 @@
-import test_tabs { css, open_tab, wait }
-import ./helpers { NoSpeakers, chalked, first_tune, open_on, play_beats, storage_of }
+import test_tabs { css }
+import ./helpers {
+  NoSpeakers, chalked, first_tune, open_on, open_page, play_beats, play_to_beat, storage_of,
+  wait_beats,
+}
 import ./sessions { life_of }
 import ./speakers { Speakers }
 
 with test_tabs, Speakers = NoSpeakers {}
 
 test "beats leave the last change as it was written, and don't pile up" {
-  tab = open_tab("/")
-  tab.set_frame_rate(10)
+  tab = open_page()
   tab.click("Pip 3")
   change = tab.stored(:unsent, slot_key)
   play_beats(tab, 12)
@@ -24,7 +26,6 @@ test "a save with no stamp is played on from, and wins if an earlier version wri
   for _ in 0..2 {
     tab.store(:unsent, slot_key, older)
     expect tab.is_visible("26 beats") and not older.contains("stamp")
-    tab.set_frame_rate(10)
     play_beats(tab, 2)
     tab.reload()
     expect tab.is_visible("28 beats")
@@ -37,7 +38,6 @@ test "if just the beats are damaged, the egg opens as the last change left it, a
   tab.store(:unsent, tab.stored_keys(:unsent)[1], "[")
   tab.reload()
   expect tab.is_visible("26 beats")
-  tab.set_frame_rate(10)
   play_beats(tab, 2)
   tab.reload()
   expect tab.is_visible("28 beats")
@@ -63,10 +63,9 @@ test "with the storage full, the page says so, plays on, and spoils nothing that
 
 test "if the save is erased in mid-tune, the page says so, and the next Play saves it all again" {
   tab = open_on(life_of(Tune.strut.egg(), 26))
-  tab.click("Play")
-  wait(300ms)
+  play_to_beat(tab, 1)
   tab.store(:unsent, slot_key, none)
-  wait(400ms)
+  wait_beats(1)
   expect tab.is_visible("The latest beats couldn't be saved on this device.")
   tab.click("Pause")
   play_beats(tab, 1)

@@ -1,6 +1,8 @@
-import test_tabs { BrowserTab, css, open_tab, role, wait }
+import test_tabs { BrowserTab, css, open_tab, role }
 import ./egg { Egg }
-import ./helpers { NoSpeakers, first_tune, lay, open_on, play_beats }
+import ./helpers {
+  NoSpeakers, first_tune, open_on, open_tune, play_beats, play_to_beat, wait_beats,
+}
 import ./sessions { life_of }
 import ./speakers { Speakers }
 import ./tunes { Tune }
@@ -9,8 +11,7 @@ with test_tabs, Speakers = NoSpeakers {}
 
 test "the cracks are counted" {
   tab = open_tab("/")
-  tab.click("Play")
-  wait(200ms + 400ms * 21)
+  play_to_beat(tab, 22)
   expect tab.texts(css("#cracks b")) == ["3 of 21"] and tab.count(css("#cracks .made")) == 3
   expect tab.has_text(role(:status), "something growls")
 }
@@ -18,16 +19,15 @@ test "the cracks are counted" {
 test "the ninth empty beat cools the egg, and chalk warms it again" {
   tab = open_tab("/")
   for name in first_tune.split_text(", ") { tab.click(name) }
-  tab.click("Play")
-  wait(200ms + 400ms * 7)
+  play_to_beat(tab, 8)
   expect tab.is_visible("Snug") and tab.count(css(".snowflake")) == 0
-  wait(400ms)
+  wait_beats(1)
   expect tab.is_visible("Muffled") and tab.count(css(".snowflake")) == 1
   expect tab.attribute(css(".tube"), "aria-valuenow") == "15"
   expect tab.attribute(css(".tube div"), "style") == "width: 62%;"
   expect tab.has_text(role(:status), "The egg is cooling")
   tab.press_in("Pip 5", "enter")
-  wait(400ms)
+  wait_beats(1)
   expect tab.is_visible("Snug") and tab.attribute(css(".tube"), "aria-valuenow") == "17"
   tab.reload()
   expect tab.attribute(css(".tube"), "aria-valuenow") == "17"
@@ -37,8 +37,7 @@ fn story_of(tab: BrowserTab) -> Text { tab.texts(css(".narration")).join("") }
 
 test "the story moves on at the 6th crack, the 11th, the 17th and the hatching" {
   set_time_limit(120s)
-  tab = open_tab("/")
-  lay(tab, "Squabble")
+  tab = open_tune("Squabble")
   chapters = [
     (5, "Two hens sat on one beat"),
     (6, "Chickens don't have horns"),

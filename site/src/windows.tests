@@ -3,9 +3,9 @@ import json
 import random
 import test_tabs { BrowserTab, css, open_tab, wait }
 import ./helpers {
-  NoSpeakers, cells, chalked, copy_from, lay, open_on, play_beats, slot_key, storage_of,
+  NoSpeakers, cells, chalked, copy_from, lay, life_in, life_length, lullaby, open_on, open_page,
+  play_beats, play_to_beat, slot_key, storage_of, wait_beats,
 }
-import ./packing
 import ./saving { Saved }
 import ./sequencer { Scene }
 import ./sessions { life_of }
@@ -15,10 +15,6 @@ import ./tunes { Tune }
 
 with test_tabs, Speakers = NoSpeakers {}
 
-fn length(tab: BrowserTab) -> Text { tab.texts(css("#life b")).join("") }
-
-const lullaby = "Dot 5, Olive 2, Mabel 4, Iris 10, Rosie 7"
-
 test "a tab that slept through a save in mid-tune takes it up, and saves no beat over it" {
   tab = open_tab("/")
   tab.click("Play")
@@ -26,9 +22,9 @@ test "a tab that slept through a save in mid-tune takes it up, and saves no beat
   newer = Saved(Scene { egg: Tune.lullaby.egg(), settings: Settings {} })
   tab.store(:unsent, slot_key, json.encode(newer), is_heard: false)
   wait(1s)
-  expect chalked(tab) == lullaby and length(tab) == "0 beats" and tab.is_visible("Play")
+  expect chalked(tab) == lullaby and life_length(tab) == "0 beats" and tab.is_visible("Play")
   tab.reload()
-  expect chalked(tab) == lullaby and length(tab) == "0 beats" and cells(tab, ".cracked") == ""
+  expect chalked(tab) == lullaby and life_length(tab) == "0 beats" and cells(tab, ".cracked") == ""
 }
 
 // Each window of a browser has its own copy of the storage, which hears late of the others' writes.
@@ -36,9 +32,7 @@ test "a tab that slept through a save in mid-tune takes it up, and saves no beat
 data Pair { tabs: List<BrowserTab>, settled: Map<Text, Text> = Map() }
 
 fn open_pair() -> Pair {
-  tabs = [open_tab("/", browser: "first"), open_tab("/", browser: "second")]
-  for tab in tabs { tab.set_frame_rate(10) }
-  Pair { tabs }
+  Pair { tabs: [open_page(browser: "first"), open_page(browser: "second")] }
 }
 
 // Lets all the writes arrive. Where both windows have written one key, `last` has the last word.
@@ -63,14 +57,13 @@ fn Pair.settle(edit self, last: Int) {
 test "a press counts, though the window that's playing saves a beat before it hears of it" {
   var pair = open_pair()
   (playing, pressed) = (pair.tabs[0], pair.tabs[1])
-  playing.click("Play")
-  wait(700ms)
+  play_to_beat(playing, 2)
   pair.settle(0)
   pressed.click("Bertha 3")
-  wait(400ms)
+  wait_beats(1)
   pair.settle(0)
   for tab in pair.tabs {
-    expect tab.is_checked("Bertha 3") and length(tab) == "2 beats" and tab.is_visible("Play")
+    expect tab.is_checked("Bertha 3") and life_length(tab) == "2 beats" and tab.is_visible("Play")
   }
 }
 
@@ -79,15 +72,14 @@ test "a new life wins over another window's beats, as any change by hand does" {
   full = life_of(Tune.strut.egg(), 3000)
   var pair = Pair { tabs: [open_on(full, browser: "first"), open_on(full, browser: "second")] }
   (playing, asked) = (pair.tabs[0], pair.tabs[1])
-  playing.click("Play")
-  wait(700ms)
+  play_to_beat(playing, 2)
   pair.settle(0)
   for button in ["Start a new life", "Start it"] { asked.click(button) }
   wanted = work_in(asked)
-  wait(800ms)
+  wait_beats(2)
   pair.settle(0)
   for tab in pair.tabs {
-    expect work_in(tab) == wanted and length(tab) == "0 beats" and tab.is_visible("Play")
+    expect work_in(tab) == wanted and life_length(tab) == "0 beats" and tab.is_visible("Play")
   }
 }
 
@@ -104,13 +96,13 @@ test "a Play that's yet to start outlasts another window's beats, unless they sp
   starting.set_frame_rate(1)
   starting.click("Play")
   pair.settle(0)
-  expect length(starting) == "{beats} beats" and starting.texts(css("#play")) == [button]
+  expect life_length(starting) == "{beats} beats" and starting.texts(css("#play")) == [button]
 }
 
 // A link holds the egg, its settings and its life. Only the volume is left out.
 fn work_in(tab: BrowserTab) -> Text {
   link = copy_from(tab)
-  expect packing.unpack(link[2..])?.could_be_lived() == true
+  expect life_in(link).could_be_lived()
   "{link} {tab.value("Volume")}"
 }
 
@@ -147,18 +139,14 @@ test "however late a window hears, its beats undo nothing, and both end on one e
     (unheard, played_on) = (1 + dice.below(3), dice.below(4))
     do_by_hand(worker, deed, edit dice)
     if played_on > 0 { play_beats(worker, played_on) }
-    player.click("Play")
-    wait(400ms * (unheard - 1) + 300ms)
+    play_to_beat(player, unheard)
     if deed == :nothing { player.click("Pause") }
 
     // Without a change by hand there's just one tune, and no beat of it may be lost.
     wanted = work_in(if deed == :nothing and unheard > played_on { player } else { worker })
     pair.settle(dice.below(2))
     reloaded = pair.tabs[dice.below(2)]
-    if dice.below(3) == 0 {
-      reloaded.reload()
-      reloaded.set_frame_rate(10)
-    }
+    if dice.below(3) == 0 { reloaded.reload() }
 
     for tab in pair.tabs { expect work_in(tab) == wanted and tab.is_visible("Play") }
   }
