@@ -76,7 +76,7 @@ test "the egg and Play fit on the first screen, with cells that can be hit" {
   }
 }
 
-test "case 8: each nudge is big enough, covers nothing, and takes a press" {
+test "each nudge button is big enough, covers nothing, and takes a press" {
   set_time_limit(180s)
   tab = open_tab("/")
   (width, height) = each((1280, 800), (390, 740), (844, 390), (320, 568))
@@ -98,7 +98,7 @@ test "case 8: each nudge is big enough, covers nothing, and takes a press" {
 }
 
 // The life is full and the hens are miming, so the page has all that it can have to say.
-test "case 8: in a replay the cells, Play, the slider and Back are in sight, and none is covered" {
+test "in a replay the cells, Play, the slider and Back are in sight, and none is covered" {
   set_time_limit(180s)
   tab = open_on(life_of(Tune.squabble.egg(), 3000))
   (width, height) = each((1280, 800), (390, 740), (844, 390))
@@ -118,7 +118,7 @@ test "case 8: in a replay the cells, Play, the slider and Back are in sight, and
 }
 
 // It's opened paused, since in these tabs Play would add the notice that the hens are miming.
-test "case 8: at 1280 by 800 a full life's replay needs no scrolling, and is clear of its frame" {
+test "at 1280 by 800 a full life's replay needs no scrolling, and is clear of its frame" {
   set_time_limit(180s)
   tab = open_tab("/#{packing.pack(life_of(Tune.strut.egg(), 3000))}")
   tab.resize(1280, 800)
@@ -132,7 +132,7 @@ test "case 8: at 1280 by 800 a full life's replay needs no scrolling, and is cle
   }
 }
 
-test "case 7: no cell moves as the life fills, and the offer can be reached and covers nothing" {
+test "no cell moves as the life fills, and Start a new life can be reached and covers nothing" {
   set_time_limit(180s)
   tab = open_on(life_of(Tune.strut.egg(), 2998))
   (width, height) = each((1280, 800), (390, 740), (844, 390))
@@ -150,7 +150,7 @@ test "case 7: no cell moves as the life fills, and the offer can be reached and 
   for box in tab.bounding_boxes(css("dialog button")) { expect is_in_sight(box, width, height) }
 }
 
-test "case 7: at 1280 by 800 a full life needs no scrolling, and Copy link moves nothing" {
+test "at 1280 by 800 a full life needs no scrolling, and Copy link moves nothing" {
   set_time_limit(180s)
   tab = open_on(life_of(Tune.strut.egg(), 3000))
   tab.resize(1280, 800)

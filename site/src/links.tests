@@ -31,7 +31,7 @@ fn follow(tab: BrowserTab, link: Str, is_fresh: Bool) {
   tab.visit(link)
 }
 
-test "case 5: a link opens as a paused replay, and the visitor's own egg stays" {
+test "a link opens as a paused replay, and the visitor's own egg stays" {
   set_time_limit(120s)
   tab = open_lullaby()
   save = storage_of(tab)
@@ -56,7 +56,7 @@ test "case 5: a link opens as a paused replay, and the visitor's own egg stays" 
 
 const refusal = "That link is cut short or can't be read, so this is your own egg."
 
-test "case 5: a link that's cut short, unreadable or impossible is refused whole" {
+test "a link that's cut short, unreadable or impossible is refused whole" {
   set_time_limit(120s)
   tab = open_lullaby()
   whole = link_to(squabble())
@@ -137,7 +137,7 @@ test "a first visit by a link saves nothing" {
   expect life_length(tab) == "0 beats" and storage_of(tab).is_empty()
 }
 
-test "case 5: Copy link holds the whole life that's being played or replayed, and doesn't pause" {
+test "Copy link holds the whole life that's being played or replayed, and doesn't pause" {
   set_time_limit(120s)
   tab = open_tune("Squabble")
   play_to_beat(tab, 40)
@@ -152,7 +152,7 @@ test "case 5: Copy link holds the whole life that's being played or replayed, an
   expect not visitor.is_visible("Copied")
 }
 
-test "case 5: a link to an egg that was never played has its chalk and settings, but no volume" {
+test "a link to an egg that was never played has its chalk and settings, but no volume" {
   tab = open_tune("Clean shell")
   tab.press_in("Iris 3", "enter")
   tab.type("Scale", "Blues")

@@ -59,7 +59,7 @@ fn has_marks(tab: BrowserTab, labels: [Str]) -> Bool {
 
 const four_cracks = "Pip 5, Dot 4, Mabel 2, Iris 8"
 
-test "case 1: a replay slides, plays on from there, and leaves the egg as it was" {
+test "a replay slides, plays on from there, and leaves the egg as it was" {
   set_time_limit(120s)
   tab = open_page()
   play_beats(tab, 26)
@@ -119,7 +119,7 @@ fn replay_late_chalk(is_paused: Bool) -> BrowserTab {
   tab
 }
 
-test "case 3: late chalk comes at its position, waits, and cracks nothing" {
+test "in a replay, late chalk comes at its position, waits, and cracks nothing" {
   set_time_limit(120s)
   tab = replay_late_chalk(false)
   slide(tab, 2)
@@ -132,7 +132,7 @@ test "case 3: late chalk comes at its position, waits, and cracks nothing" {
   expect life_length(tab) == "12 of 12" and cells(tab, ".cracked") == "" and forecast(tab) == ""
 }
 
-test "case 3: chalk from a pause doesn't wait, and cracks as it did" {
+test "in a replay, chalk from a pause doesn't wait, and cracks as it did" {
   tab = replay_late_chalk(true)
   slide(tab, 3)
   expect cells(tab, ".trembling") == "Pip 4, Dot 4" and tab.texts(css(".countdown")) == ["1", "1"]
@@ -140,7 +140,7 @@ test "case 3: chalk from a pause doesn't wait, and cracks as it did" {
   expect life_length(tab) == "4 of 12" and cells(tab, ".cracked") == "Pip 4"
 }
 
-test "case 6: a replay and another window's tune don't disturb each other" {
+test "a replay and another window's tune don't disturb each other" {
   set_time_limit(120s)
   first = open_on(life_of(Tune.strut.egg(), 26))
   second = open_page()
@@ -224,7 +224,7 @@ fn carry_on_from(tab: BrowserTab, position: Int) {
   tab.click("Carry on")
 }
 
-test "case 2: carrying on asks first, and then the later beats and their cracks are gone" {
+test "carrying on asks first, and then the later beats and their cracks are gone" {
   set_time_limit(120s)
   tab = open_on(life_of(Tune.strut.egg(), 26))
   save = storage_of(tab)
@@ -267,7 +267,7 @@ fn sound_of(tab: BrowserTab) -> Text {
   ["Key", "Tempo", "Bertha's voice", "Volume"].map(label => tab.value(label)).join(" ")
 }
 
-test "case 4: the settings come and go as they did, but the volume is today's" {
+test "in a replay the settings come and go as they did, but the volume is the person's own" {
   set_time_limit(120s)
   tab = open_tune("Clean shell")
   tab.type("Tempo", "120")
@@ -295,7 +295,7 @@ test "case 4: the settings come and go as they did, but the volume is today's" {
   expect sound_of(tab) == "c 120 cluck 55" and life_length(tab) == "2 beats"
 }
 
-test "case 7: an old save starts a life as it stands" {
+test "a save from before there were lives starts one on the egg as it stands" {
   tab = open_tab("/")
   old_egg = life_of(Tune.strut.egg(), 26).egg_at(26)
   text = json.encode(Saved(Scene { egg: old_egg, settings: Settings {} }))
@@ -310,7 +310,7 @@ test "case 7: an old save starts a life as it stands" {
 }
 
 // The first 2,995 of its 3,010 beats are played beside the page.
-test "case 7: a full life keeps its last position, and has room again once it's cut back" {
+test "a full life keeps its last position, and has room again once it's cut back" {
   set_time_limit(120s)
   tab = open_on(life_of(life_of(Tune.strut.egg(), 26).egg_at(26), 2995))
   play_beats(tab, 15)

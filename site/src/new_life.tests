@@ -24,7 +24,7 @@ fn open_full_and_nudge() -> BrowserTab {
   tab
 }
 
-test "case 5: copying a full life says where the link ends, and that's before a later nudge" {
+test "copying a full life says where the link ends, and that's before a later nudge" {
   set_time_limit(120s)
   tab = open_full_and_nudge()
   expect not tab.has_text(css(".memory"), link_ends)
@@ -39,14 +39,15 @@ test "case 5: copying a full life says where the link ends, and that's before a 
 
 const offer = "Start a new life"
 
-fn has_case_5s_egg(tab: BrowserTab) -> Bool {
+// The egg as `open_full_and_nudge` leaves it, paused one beat before Iris meets Bertha.
+fn shows_nudged_egg(tab: BrowserTab) -> Bool {
   chalked(tab) == "Pip 5, Dot 4, Olive 9, Mabel 2, Iris 9, Rosie 6, Bertha 1"
     and cells(tab, ".cracked") == "Pip 5, Dot 4, Olive 9, Mabel 2, Iris 8"
     and tab.texts(css("#cell-iris-9-count, #cell-bertha-1-count")) == ["1", "1"]
     and tab.is_visible("Play")
 }
 
-test "cases 5 and 6: a new life starts on the egg as it stands, which can then be sent" {
+test "a new life starts on the egg as it stands, which can then be sent" {
   set_time_limit(180s)
   tab = open_full_and_nudge()
   second = open_tab("/")
@@ -58,16 +59,16 @@ test "cases 5 and 6: a new life starts on the egg as it stands, which can then b
 
   tab.click(offer)
   tab.double_click("Start it")
-  expect tab.is_focused("Play") and life_length(tab) == "0 beats" and has_case_5s_egg(tab)
+  expect tab.is_focused("Play") and life_length(tab) == "0 beats" and shows_nudged_egg(tab)
   tab.reload()
   for it in [tab, second] {
-    expect life_length(it) == "0 beats" and not it.is_visible(offer) and has_case_5s_egg(it)
+    expect life_length(it) == "0 beats" and not it.is_visible(offer) and shows_nudged_egg(it)
   }
 
   play_beats(tab, 7)
   link = copy_from(tab)
   visitor = open_tab(link, browser: "visitor")
-  expect life_length(visitor) == "0 of 7" and has_case_5s_egg(visitor)
+  expect life_length(visitor) == "0 of 7" and shows_nudged_egg(visitor)
   beats = life_in(link).coming(0, 7)
   expect callers_of(beats[0]) == "Iris squawks, Bertha squawks"
     and beats[0].crack == Hen.bertha.cell_on(0)
@@ -77,7 +78,7 @@ test "cases 5 and 6: a new life starts on the egg as it stands, which can then b
   expect life_length(visitor) == "0 of 3,000"
 }
 
-test "case 7: it's offered only for a full life of one's own, and pauses the tune to ask" {
+test "a new life is offered only for a full life of one's own, and pauses the tune to ask" {
   set_time_limit(120s)
   tab = open_on(life_of(Tune.strut.egg(), 2999))
   expect not tab.is_visible(offer)
@@ -90,7 +91,7 @@ test "case 7: it's offered only for a full life of one's own, and pauses the tun
   expect life_length(tab) == "0 of 3,000" and not tab.is_visible(offer)
 }
 
-test "the question goes if another window does away with the full life" {
+test "the question about a new life goes if another window does away with the full life" {
   set_time_limit(120s)
   tab = open_on(life_of(Tune.strut.egg(), 3000))
   other = open_page()

@@ -19,7 +19,7 @@ fn is_coming(tab: BrowserTab, column: Int, hen: Hen, call: Str) -> Bool {
   tab.count(css("#coming-{column} .call-{call}[data-hen={hen.name}]")) == 1
 }
 
-test "case 1: a nudge moves one row's chalk round its ends, and is saved" {
+test "a nudge moves one row's chalk round its ends, and is saved" {
   tab = open_tune("Squabble")
   before = chalked(tab)
   expect row(tab, :dot) == [2, 5, 7]
@@ -34,7 +34,7 @@ test "case 1: a nudge moves one row's chalk round its ends, and is saved" {
   expect chalked(tab) == before.replace("Dot 2, Dot 5, Dot 7", "Dot 1, Dot 4, Dot 6")
 }
 
-test "case 2: a nudge calls off a clash" {
+test "a nudge calls off a clash" {
   set_time_limit(120s)
   tab = open_tune("Morning strut")
   play_beats(tab, 17)
@@ -47,7 +47,7 @@ test "case 2: a nudge calls off a clash" {
   expect saved_in(tab).restore_life().cracks() == [(19, 1), (22, 2), (25, 3)]
 }
 
-test "case 3: a crack stays where it is, and growls while it has chalk" {
+test "a nudge leaves a crack where it is, and that growls while it has chalk" {
   set_time_limit(120s)
   tab = open_tune("Morning strut")
   play_beats(tab, 26)
@@ -77,7 +77,7 @@ fn is_locked(tab: BrowserTab) -> Bool {
   Hen.all.all(hen => ["left", "right"].all(side => tab.is_disabled("Nudge {hen.title} {side}")))
 }
 
-test "cases 4 and 5: nudges in play are heard, and are replayed here or from a link" {
+test "nudges in play are heard, and are replayed here or from a link" {
   set_time_limit(120s)
   own = open_tune("Clean shell")
   own.press_in("Bertha 1", "enter")
@@ -101,7 +101,7 @@ test "cases 4 and 5: nudges in play are heard, and are replayed here or from a l
   expect is_locked(tab) and watch(tab, _ => {}) == played
 }
 
-test "case 6: Shift and an arrow nudge the hatchling's row, and the focus stays" {
+test "Shift and an arrow nudge the hatchling's row, and the focus stays" {
   set_time_limit(120s)
   tab = open_tune("Squabble")
   play_beats(tab, 40)
@@ -125,7 +125,7 @@ test "a held arrow goes on nudging, and Shift with up or down still moves the fo
   expect chalked(tab) == first_tune.replace("Pip 5", "Pip 2") and tab.is_focused("Dot 1")
 }
 
-test "case 7: a full row and an empty one don't change, and every quick press counts" {
+test "nudges don't change a full row or an empty one, and every quick press counts" {
   set_time_limit(120s)
   tab = open_tune("Clean shell")
   for label in ["Pip 1", "Pip 2", "Pip 3", "Pip 4", "Pip 5", "Iris 1"] {

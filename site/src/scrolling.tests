@@ -30,7 +30,7 @@ fn reads(tab: BrowserTab, tempo: Str, volume: Str) -> Bool {
     and tab.value("Volume") == volume
 }
 
-test "case 3: a swipe from Tempo or Volume only scrolls, and a tap or a sideways drag sets it" {
+test "a swipe from Tempo or Volume only scrolls, and a tap or a sideways drag sets it" {
   set_time_limit(180s)
   tab = open_page()
   tab.resize(390, 740)
@@ -88,7 +88,7 @@ fn is_at(tab: BrowserTab, position: Int) -> Bool {
   life_length(tab) == "{position} of 20" and tab.value("Position") == "{position}"
 }
 
-test "case 4: a replay plays on through a swipe from its slider, and a tap there pauses it" {
+test "a replay plays on through a swipe from its slider, and a tap there pauses it" {
   set_time_limit(180s)
   tab = open_on(life_of(Tune.lullaby.egg(), 20))
   tab.resize(390, 740)
