@@ -39,6 +39,9 @@ pub fn chalked(tab: BrowserTab) -> Text { cells(tab, " .scribble") }
 
 pub const first_tune = "Pip 5, Dot 4, Olive 9, Mabel 2, Iris 8, Rosie 6, Bertha 1"
 
+// The cracks that it has after 26 beats.
+pub const four_cracks = "Pip 5, Dot 4, Mabel 2, Iris 8"
+
 pub const lullaby = "Dot 5, Olive 2, Mabel 4, Iris 10, Rosie 7"
 
 // What the page says of the life, as in "26 beats", or in a replay "17 of 26".
@@ -124,4 +127,12 @@ pub fn copy_from(tab: BrowserTab) -> Text {
 
 pub fn life_in(link: Str) -> Life {
   packing.unpack(link[2..]) else panic("the link can't be read")
+}
+
+pub fn slide(tab: BrowserTab, position: Int) { tab.type("Position", "{position}") }
+
+pub fn carry_on_from(tab: BrowserTab, position: Int) {
+  slide(tab, position)
+  tab.click("Carry on from here")
+  tab.click("Carry on")
 }

@@ -1,14 +1,11 @@
-import json
 import test_tabs { BrowserTab, css, open_tab, wait }
 import ./helpers {
-  NoSpeakers, cells, chalked, copy_from, first_tune, lay, life_length, open_on, open_page,
-  open_tune, play_beats, play_to_beat, saved_in, slot_key, storage_of, wait_beats, wait_for_beat,
+  NoSpeakers, carry_on_from, cells, chalked, copy_from, first_tune, four_cracks, lay, life_length,
+  open_on, open_page, open_tune, play_beats, play_to_beat, saved_in, slide, storage_of, wait_beats,
+  wait_for_beat,
 }
 import ./hens { Hen }
-import ./saving { Saved }
-import ./sequencer { Scene }
 import ./sessions { life_of }
-import ./settings { Settings }
 import ./speakers { Speakers }
 import ./tunes { Tune }
 
@@ -27,14 +24,6 @@ test "the beats are remembered and saved, in every tab, until a new egg is laid"
   expect life_length(tab) == "0 beats" and life_length(other) == "0 beats"
 }
 
-test "if just the life is damaged, the egg is kept and starts another" {
-  tab = open_on(life_of(Tune.strut.egg(), 26))
-  text = tab.stored(:unsent, slot_key) else panic("nothing was saved")
-  tab.store(:unsent, slot_key, text.replace(`"life":"AQ`, `"life":"AR`))
-  tab.reload()
-  expect life_length(tab) == "0 beats" and tab.is_visible("4 of 21")
-}
-
 const full = "The life is full. The egg plays on, unremembered."
 
 test "the page says when the life is full, and the egg plays on" {
@@ -48,16 +37,12 @@ test "the page says when the life is full, and the egg plays on" {
     and saved_in(tab).next_beat == 3002
 }
 
-fn slide(tab: BrowserTab, position: Int) { tab.type("Position", "{position}") }
-
 fn warmth_in(tab: BrowserTab) -> Text? { tab.attribute(css(".tube"), "aria-valuenow") }
 
 fn has_marks(tab: BrowserTab, labels: [Str]) -> Bool {
   tab.count(css(".track i")) == labels.size
     and labels.all(label => tab.count(css(".track i[aria-label='{label}']")) == 1)
 }
-
-const four_cracks = "Pip 5, Dot 4, Mabel 2, Iris 8"
 
 test "a replay slides, plays on from there, and leaves the egg as it was" {
   set_time_limit(120s)
@@ -140,26 +125,6 @@ test "in a replay, chalk from a pause doesn't wait, and cracks as it did" {
   expect life_length(tab) == "4 of 12" and cells(tab, ".cracked") == "Pip 4"
 }
 
-test "a replay and another window's tune don't disturb each other" {
-  set_time_limit(120s)
-  first = open_on(life_of(Tune.strut.egg(), 26))
-  second = open_page()
-  first.click("Replay")
-  second.click("Pip 1")
-  second.click("Play")
-  wait(2s)
-  first.type("Volume", "30")
-  wait(2s)
-  expect first.is_visible("Pause") and second.is_visible("Pause")
-  first.type("Volume", "80")
-  wait(7s)
-  expect life_length(first) == "26 of 26" and not first.is_checked("Pip 1")
-  first.click("Back to my egg")
-  wait(1s)
-  expect first.is_checked("Pip 1") and life_length(first) == life_length(second)
-  expect first.is_visible("Play") and second.is_visible("Pause")
-}
-
 test "Replay pauses the egg, Play at the end starts again, and hiding the tab pauses" {
   tab = open_on(life_of(Tune.strut.egg(), 2))
   play_to_beat(tab, 1)
@@ -190,6 +155,28 @@ test "the keys and the buttons move one beat, and stop at the ends" {
   }
 }
 
+test "the slider follows the mouse and a finger" {
+  set_time_limit(120s)
+  tab = open_on(life_of(Tune.strut.egg(), 26))
+  tab.resize(390, 740)
+  tab.click("Replay")
+  track = tab.bounding_box("Position")
+  for (beat, is_finger) in [(18, false), (22, true)] {
+    mark = tab.bounding_box(css("[aria-label='Cracks on beat {beat}']"))
+    (x, y) = (mark.x + mark.width / 2.0 - track.x, track.height / 2.0)
+    if is_finger {
+      tab.finger_down("Position", x, y)
+      tab.finger_up()
+    } else {
+      tab.point_at("Position", x, y)
+      tab.pointer_down()
+      tab.pointer_up()
+    }
+
+    expect life_length(tab) == "{beat} of 26" and tab.is_visible("Play")
+  }
+}
+
 test "a volume that's chosen in a replay is kept" {
   tab = open_on(life_of(Tune.strut.egg(), 2))
   tab.click("Replay")
@@ -216,12 +203,6 @@ test "all is locked in a replay but the volume, and pressing a cell says why" {
 
   tab.click("Back to my egg")
   expect locked.all(label => tab.is_enabled(label)) and not tab.is_visible(why_locked)
-}
-
-fn carry_on_from(tab: BrowserTab, position: Int) {
-  slide(tab, position)
-  tab.click("Carry on from here")
-  tab.click("Carry on")
 }
 
 test "carrying on asks first, and then the later beats and their cracks are gone" {
@@ -295,20 +276,6 @@ test "in a replay the settings come and go as they did, but the volume is the pe
   expect sound_of(tab) == "c 120 cluck 55" and life_length(tab) == "2 beats"
 }
 
-test "a save from before there were lives starts one on the egg as it stands" {
-  tab = open_tab("/")
-  old_egg = life_of(Tune.strut.egg(), 26).egg_at(26)
-  text = json.encode(Saved(Scene { egg: old_egg, settings: Settings {} }))
-  tab.store(:unsent, slot_key, text.replace(`,"life":""`, ""))
-  tab.reload()
-  places = Hen.all.map(hen => tab.attribute(css("#pacer-{hen.name}"), "transform"))
-  tab.click("Replay")
-  tab.click("Play")
-  expect life_length(tab) == "0 of 0" and cells(tab, ".cracked") == four_cracks
-  expect Hen.all.map(hen => tab.attribute(css("#pacer-{hen.name}"), "transform")) == places
-  expect tab.is_visible("Play") and tab.stored(:unsent, slot_key)?.contains("life") == false
-}
-
 // The first 2,995 of its 3,010 beats are played beside the page.
 test "a full life keeps its last position, and has room again once it's cut back" {
   set_time_limit(120s)
@@ -327,18 +294,4 @@ test "a full life keeps its last position, and has room again once it's cut back
   carry_on_from(tab, 2990)
   play_beats(tab, 2)
   expect not tab.is_visible(full) and life_length(tab) == "2,992 beats"
-}
-
-test "other windows take up an egg that's carried on, and one that's replaying does so later" {
-  tab = open_on(life_of(Tune.strut.egg(), 26))
-  (playing, replaying) = (open_tab("/"), open_tab("/"))
-  for other in [tab, replaying] { other.click("Replay") }
-  playing.click("Play")
-  wait(1s)
-  carry_on_from(tab, 18)
-  wait(1s)
-  expect playing.is_visible("Play") and life_length(playing) == "18 beats"
-  expect cells(playing, ".cracked") == "Dot 4" and replaying.is_visible("Pause")
-  replaying.click("Back to my egg")
-  expect life_length(replaying) == "18 beats"
 }

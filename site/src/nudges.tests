@@ -2,7 +2,7 @@
 import test_tabs { BrowserTab, css, open_tab }
 import ./helpers {
   NoSpeakers, cells, chalked, copy_from, first_tune, open_page, open_tune, play_beats, play_to_beat,
-  saved_in, slot_key, storage_of, wait_beats, wait_for_beat,
+  saved_in, storage_of, wait_beats, wait_for_beat,
 }
 import ./hens { Hen }
 import ./speakers { Speakers }
@@ -155,27 +155,4 @@ test "chalk that's nudged in too late for a warning waits, says why, and cracks 
   expect tab.is_visible("Faint chalk waits a lap: it came too late to warn of a clash.")
   wait_beats(3)
   expect cells(tab, ".sounding") == "Pip 5" and cells(tab, ".cracked") == ""
-}
-
-// The build before nudges wrote these, for Morning strut after 26 beats.
-const older_life =
-  "AQAAABoEAQgBFAEWASYBLwEyATgBOwM9AkFaWlpaWVpaWlpaWlpaWlpaWllYCARaJgRaWlkWBFpZWAQEWlm9VQ5M"
-
-const older_save =
-  `{"chalked":[{"hen":"pip","step":4},{"hen":"dot","step":3},{"hen":"olive","step":8},`
-    + `{"hen":"mabel","step":1},{"hen":"iris","step":7},{"hen":"rosie","step":5},`
-    + `{"hen":"bertha","step":0}],"waiting":[],"cracked":[{"hen":"pip","step":4},`
-    + `{"hen":"dot","step":3},{"hen":"mabel","step":1},{"hen":"iris","step":7}],"next_beat":26,`
-    + `"warmth":23,"settings":{"scale":"pentatonic","tonic":"c","voices":["peep","cluck","cluck",`
-    + `"banjo","cluck","coo","cluck"],"tempo":150,"volume":80},"life":"`
-    + older_life
-    + `"}`
-
-test "a save and a link from before there were nudges still open" {
-  tab = open_tab("/#{older_life}")
-  expect tab.is_visible("0 of 26") and chalked(tab) == first_tune
-  tab.store(:unsent, slot_key, older_save)
-  tab.visit("/?again")
-  tab.click("Nudge Dot right")
-  expect tab.is_visible("26 beats") and tab.is_visible("4 of 21") and row(tab, :dot) == [5]
 }

@@ -66,7 +66,7 @@ fn text_of(life: Life) -> Text {
   if life.beats() == 0 { "" } else { packing.pack(life) }
 }
 
-// This stops short of the JSON and the browser's storage, which henhouse.tests covers.
+// This stops short of the JSON and the browser's storage, which shelf.tests covers.
 pub proof fn a_save_brings_back_the_same_egg_paused(scene: Scene, hen: Hen) {
   spec restored = Saved(scene).restore().scene
 

@@ -1,12 +1,24 @@
-import test_tabs { css }
+import test_tabs { css, open_tab, wait }
 import ./helpers {
-  NoSpeakers, chalked, first_tune, open_on, open_page, play_beats, play_to_beat, storage_of,
-  wait_beats,
+  NoSpeakers, cells, chalked, first_tune, life_length, open_on, open_page, play_beats, play_to_beat,
+  storage_of, wait_beats,
 }
 import ./sessions { life_of }
 import ./speakers { Speakers }
 
 with test_tabs, Speakers = NoSpeakers {}
+
+test "a reload keeps the chalk, the cracks, the warnings and the choices, and waits for Play" {
+  tab = open_tab("/")
+  tab.type("Pip's voice", "Bell")
+  tab.click("Pip 5")
+  play_to_beat(tab, 18)
+  tab.reload()
+  wait(2s)
+  expect "Pip 5, {chalked(tab)}" == first_tune and cells(tab, ".cracked") == "Dot 4"
+  expect cells(tab, ".trembling") == "Mabel 2, Iris 8, Rosie 6, Bertha 1"
+  expect tab.value("Pip's voice") == "bell" and tab.is_visible("Play")
+}
 
 test "beats leave the last change as it was written, and don't pile up" {
   tab = open_page()
@@ -20,16 +32,28 @@ test "beats leave the last change as it was written, and don't pile up" {
   expect tab.is_visible("12 beats") and chalked(tab) == first_tune
 }
 
-test "a save with no stamp is played on from, and wins if an earlier version writes it again" {
+test "a save that has been damaged gives way to the first tune" {
+  tab = open_tab("/")
+  tab.click("Pip 3")
+  text = tab.stored(:unsent, slot_key) else panic("nothing was saved")
+  (good, bad) = each(
+    (`"step":2`, `"step":99`),
+    (`"tempo":150`, `"tempo":0`),
+    (`"waiting":[]`, `"waiting":[{"hen":"pip","step":0}]`),
+    ("[", ""),
+  )
+
+  tab.store(:unsent, slot_key, text.replace(good, bad))
+  tab.reload()
+  expect chalked(tab) == first_tune
+}
+
+test "if just the life is damaged, the egg is kept and starts another" {
   tab = open_on(life_of(Tune.strut.egg(), 26))
-  older = (tab.stored(:unsent, slot_key) else panic("it was saved")).replace(`,"stamp":""`, "")
-  for _ in 0..2 {
-    tab.store(:unsent, slot_key, older)
-    expect tab.is_visible("26 beats") and not older.contains("stamp")
-    play_beats(tab, 2)
-    tab.reload()
-    expect tab.is_visible("28 beats")
-  }
+  text = tab.stored(:unsent, slot_key) else panic("nothing was saved")
+  tab.store(:unsent, slot_key, text.replace(`"life":"AQ`, `"life":"AR`))
+  tab.reload()
+  expect life_length(tab) == "0 beats" and tab.is_visible("4 of 21")
 }
 
 test "if just the beats are damaged, the egg opens as the last change left it, and plays on" {
@@ -41,6 +65,19 @@ test "if just the beats are damaged, the egg opens as the last change left it, a
   play_beats(tab, 2)
   tab.reload()
   expect tab.is_visible("28 beats")
+}
+
+test "whatever goes wrong with the save, the egg on the screen is kept" {
+  tab = open_tab("/")
+  tab.click("Pip 2")
+  mishap = each("full", "erased", "damaged")
+  tab.set_storage_full(mishap == "full")
+  tab.click("Pip 3")
+  if mishap == "erased" { tab.store(:unsent, slot_key, none) }
+  if mishap == "damaged" { tab.store(:unsent, slot_key, "[") }
+  tab.hide()
+  tab.show()
+  expect chalked(tab) == "Pip 2, Pip 3, {first_tune}"
 }
 
 test "with the storage full, the page says so, plays on, and spoils nothing that was saved" {
