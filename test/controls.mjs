@@ -16,9 +16,8 @@ await withUnpaintedPage(async ({ run }) => {
 
   // Pip's fifth cell had chalk in the old egg, and a press must chalk it in the new one.
   const chalked = await run(async () => {
-    click(".opener");
-    await until(() => one("dialog"));
-    click("[aria-label='Clean shell']");
+    await openNewEgg();
+    chooseTune("Clean shell");
     click("[id^=cell-pip]");
     playOrPause();
     choose("Pip's voice", "peep");

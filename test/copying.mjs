@@ -17,7 +17,7 @@ await withPage(async ({ run, call }) => {
     click("#copy-link");
     await until(() => one("#address") === document.activeElement);
     const { value, selectionStart, selectionEnd } = one("#address");
-    return { address: value, selected: value.slice(selectionStart, selectionEnd), button: one("#play").textContent };
+    return { address: value, selected: value.slice(selectionStart, selectionEnd), button: playLabel() };
   });
   assert.deepEqual(shown, { address: shown.address, selected: shown.address, button: "Pause" });
 
@@ -51,10 +51,7 @@ await withPage(async ({ run }) => {
   assert.deepEqual(await run(copyAndHide), wanted);
   await run(async () => {
     slide("Position", 3000);
-    pressButton("Carry on from here");
-    await until(() => one("dialog"));
-    pressButton("Carry on");
-    await until(() => one("#replay"));
+    await carryOn();
   });
   assert.deepEqual(await run(copyAndHide), wanted);
 });

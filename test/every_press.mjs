@@ -15,12 +15,7 @@ async function startLoading() {
 
 const finishLoading = () => network.resolve();
 const failToLoad = () => network.reject(new DOMException("The network is down.", "AbortError"));
-
-function slowTheSpeakers() {
-  AudioContext.prototype.getOutputTimestamp = function () {
-    return { contextTime: this.currentTime - 0.3, performanceTime: performance.now() };
-  };
-}
+const slowTheSpeakers = () => delaySpeakers(0.3);
 
 const histories = [[startLoading], [startLoading, failToLoad], [startLoading, finishLoading, slowTheSpeakers]];
 

@@ -3,14 +3,6 @@
 import assert from "node:assert/strict";
 import { withPage } from "./support/browser.mjs";
 import { addEyes, fadedParts, picture, setTheme } from "./support/ink.mjs";
-import { lay } from "./support/windows.mjs";
-
-async function playTo(beat) {
-  playOrPause();
-  await until(() => position() >= beat);
-  playOrPause();
-  await until(() => !one(".hopping"));
-}
 
 // Whether the empty corner at the foot of an element is all one shade.
 async function isSmooth(png, selector) {
@@ -21,13 +13,13 @@ async function isSmooth(png, selector) {
 
 const resize = (page, width, height) => page.call("Emulation.setDeviceMetricsOverride", { width, height, deviceScaleFactor: 1, mobile: false });
 
-// Case 8.
+// The title, the gauge, the signs, each key and a replay's marks all show, and no drawing is speckled.
 await withPage(async (page) => {
   const faults = [];
   await resize(page, 1280, 800);
   await page.run(addEyes);
-  await page.run(lay, "Squabble");
-  await page.run(playTo, 12);
+  await page.run(() => lay("Squabble"));
+  await page.run(() => playTo(12));
   faults.push(...(await fadedParts(page, "h1 path, .tube div, .key i")));
 
   await setTheme(page, "light");
@@ -42,7 +34,7 @@ await withPage(async (page) => {
     if ((await fadedParts(page, ".tuning label:nth-child(2) select")).length > 0) faults.push(`the key ${key} is cut`);
   }
 
-  await page.run(() => (pressButton("Replay"), until(() => one(".track")).then(() => slide("Position", 12))));
+  await page.run(() => openReplay().then(() => slide("Position", 12)));
   const marks = await page.run(() => all(".marks i").map((mark) => Number(mark.ariaLabel.split(" ").at(-1))));
   assert.deepEqual(marks, [1, 2, 3, 4, 5, 6, 7, 8, 10, 12]);
   faults.push(...(await fadedParts(page, ".marks i")));
@@ -61,19 +53,18 @@ await withPage(async (page) => {
     faults.push(...(await fadedParts(page, selector)).map((part) => `${what}, ${part}`));
   };
 
-  await page.run(lay, "Clean shell");
+  await page.run(() => lay("Clean shell"));
   await page.run(() => (click("#cell-pip-1"), slide("Tempo", 300)));
-  await page.run(playTo, 20);
+  await page.run(() => playTo(20));
   await look("a cold egg", 1280, 800);
 
-  await page.run(() => (click(".opener"), until(() => one("dialog"))));
+  await page.run(() => openNewEgg());
   await look("New egg", 1280, 800, "dialog :not(:has(*))");
-  await page.run(() => click("[aria-label=Squabble]"));
-  await page.run(() => until(() => !one("dialog")));
-  await page.run(playTo, 36);
+  await page.run(() => (chooseTune("Squabble"), until(() => !one("dialog"))));
+  await page.run(() => playTo(36));
   await look("a hatched egg", 1280, 800);
 
-  await page.run(() => (pressButton("Replay"), until(() => one(".track")).then(() => slide("Position", 12))));
+  await page.run(() => openReplay().then(() => slide("Position", 12)));
   await look("a replay on a phone", 390, 1700);
   assert.deepEqual(faults, []);
 });

@@ -34,7 +34,7 @@ await withUnpaintedPage(async ({ run }) => {
     playOrPause();
     await until(() => one(".sounding"));
     await audio.suspend();
-    await until(() => one(".transport .primary").textContent === "Play" && !one(".sounding"));
+    await until(() => playLabel() === "Play" && !one(".sounding"));
     playOrPause();
     await until(() => one(".sounding"));
   });
@@ -63,7 +63,7 @@ await withUnpaintedPage(async ({ run }) => {
     playOrPause();
     click("#cell-iris-11");
     await sleep(500);
-    return [one(".transport .primary").textContent, one("#cell-iris-11").ariaChecked];
+    return [playLabel(), one("#cell-iris-11").ariaChecked];
   });
   assert.deepEqual(shown, ["Pause", "true"]);
 });
@@ -91,7 +91,7 @@ await withUnpaintedPage(async ({ run }) => {
     const { connect } = AudioNode.prototype;
     AudioNode.prototype.connect = function (target) {
       connect.call(this, target);
-      for (const end = Date.now() + 500; Date.now() < end; );
+      stall(500);
       return target;
     };
     const { addModule } = Worklet.prototype;

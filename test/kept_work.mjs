@@ -5,12 +5,12 @@ import { withUnpaintedPage } from "./support/browser.mjs";
 import { expectWork, meddle, readWork } from "./support/meddler.mjs";
 
 async function play() {
-  if (one(".transport .primary").textContent === "Play") playOrPause();
+  if (playLabel() === "Play") playOrPause();
   await until(() => one(".hopping"));
 }
 
 async function pause() {
-  if (one(".transport .primary").textContent === "Pause") playOrPause();
+  if (playLabel() === "Pause") playOrPause();
   await until(() => !one(".hopping"));
 }
 
@@ -38,7 +38,7 @@ await withUnpaintedPage(async (first) => {
       await until(() => one("#pacer-pip").getAttribute("transform") !== place);
     }
   });
-  for (const page of windows) assert.equal(await page.run(() => one(".transport .primary").textContent), "Pause");
+  for (const page of windows) assert.equal(await page.run(() => playLabel()), "Pause");
 
   // Its chalk stops the other's audio thread, which would go on playing the old egg.
   await second.run(() => click("#cell-pip-1"));

@@ -26,10 +26,7 @@ async function slideAndCarryOn() {
   await until(() => position() > 1);
   const slides = [];
   for (const number of [3000, 1500, 7, 2999, 2990]) slides.push(await time(() => slide("Position", number), () => position() === number));
-  pressButton("Carry on from here");
-  await until(() => one("dialog"));
-  pressButton("Carry on");
-  await until(() => one("#replay"));
+  await carryOn();
   await sleep(1000);
   return slides;
 }
@@ -37,7 +34,6 @@ async function slideAndCarryOn() {
 // Pip's notes are the only ones, since Iris's chalk is nudged, put back and rubbed out before she's near.
 async function playAndMeddle() {
   let address;
-  navigator.clipboard.writeText = async (text) => (address = text);
   const [first, presses] = [onsets.length, []];
   playOrPause();
   while (position() < 3000 || onsets.length < first + 14) {
@@ -47,7 +43,7 @@ async function playAndMeddle() {
       const was = cell.ariaChecked;
       presses.push(await time(press, () => cell.ariaChecked !== was));
     }
-    click("#copy-link");
+    address = await copyLink();
     await sleep(150);
   }
   const beats = onsets.slice(first);
@@ -65,7 +61,7 @@ async function startNewLife() {
   await until(() => one("dialog"));
   pressButton("Start it");
   await sleep(1000);
-  return [position(), one("#play").textContent, all(".cell[aria-checked=true]").length];
+  return [position(), playLabel(), all(".cell[aria-checked=true]").length];
 }
 
 await withUnpaintedPage(async ({ run, call }) => {

@@ -48,11 +48,6 @@ await withPage(async ({ run, call }) => {
   for (let beat = 0; beat < 11; beat++) {
     const counts = new Set(await run(() => readableCounts()));
     assert.deepEqual([...counts].sort(), ["1", "2", "3", "4"], `before beat ${beat}, the counts are ${[...counts]}`);
-    await run(async () => {
-      playOrPause();
-      await until(() => one(".hopping"));
-      playOrPause();
-      await until(() => !one(".hopping"));
-    });
+    await run(() => playTo(position() + 1));
   }
 });

@@ -7,7 +7,7 @@ import { addEars } from "./support/ears.mjs";
 
 const samplesPerBeat = (48_000 * 60) / 120;
 
-// The ticket's case 4.
+// Bertha has the only chalk, and it's nudged right after beats 2 and 8.
 async function playAndNudge() {
   click(".cell[aria-checked=true]:not(#cell-bertha-1)");
   slide("Tempo", 120);
@@ -22,19 +22,20 @@ async function playAndNudge() {
   return onsets.splice(0);
 }
 
-// Case 5.
+// The replay has those nudges, and takes no new one by button or by key.
 async function replayAndTryToNudge() {
   pressButton("Replay");
   await until(() => one(".track") && position() >= 3);
   nudge("Bertha", "right");
   one("#cell-bertha-1").dispatchEvent(new KeyboardEvent("keydown", { key: "ArrowRight", shiftKey: true, bubbles: true }));
-  await until(() => position() === 15 && one("#play").textContent === "Play");
+  await until(() => position() === 15 && playLabel() === "Play");
   pressButton("Back to my egg");
   await sleep(500);
   return onsets.splice(0);
 }
 
-// Case 7, with all the presses made before the audio thread can answer one.
+// Iris's chalk goes right round her row and then one more, with all the presses made
+// before the audio thread can answer one.
 async function nudgeQuickly() {
   const rows = [];
   click("#cell-iris-1");

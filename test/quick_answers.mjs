@@ -4,11 +4,8 @@
 import assert from "node:assert/strict";
 import { withUnpaintedPage } from "./support/browser.mjs";
 
-function addEyes(delay) {
-  AudioContext.prototype.getOutputTimestamp = function () {
-    return { contextTime: this.currentTime - delay, performanceTime: performance.now() };
-  };
-
+// Runs in the page, and leaves there the ways to press a cell and see its answer.
+function addChalkChecks() {
   // This goes by the style sheets, so that a class that draws nothing isn't taken for an answer.
   window.chalkOn = (cell) => {
     const stroke = cell.querySelector(".chalk path:last-child");
@@ -33,7 +30,7 @@ function addEyes(delay) {
 
 // Presses cells near the hens, some of them twice, nudges their rows, and returns all that was wrong meanwhile.
 async function pressAroundTheHens(seed) {
-  const pick = (choices) => choices[(seed = (seed * 48271) % 2147483647) % choices.length];
+  const { pick } = diceFrom(seed);
   const hens = all("[id^=pacer-]").map(({ id }) => id.replace("pacer-", ""));
   const rowOf = (hen) => all(`.cell[id^=cell-${hen}]`);
   const placeOf = (hen) => parseFloat(one(`#pacer-${hen}`).getAttribute("transform").slice("translate(".length));
@@ -74,7 +71,8 @@ async function pressAroundTheHens(seed) {
 }
 
 await withUnpaintedPage(async ({ run }) => {
-  await run(addEyes, 0.4);
+  await run(addChalkChecks);
+  await run(() => delaySpeakers(0.4));
   const [paused, playing] = await run(async () => {
     playOrPause();
     await until(() => one(".hopping"));
@@ -91,9 +89,9 @@ await withUnpaintedPage(async ({ run }) => {
   const cracksLeft = await run(async () => {
     click(".cell[aria-checked=false]");
     await until(() => one(".cracked"));
-    click(".opener");
+    await openNewEgg();
     await until(() => !one(".hopping"));
-    click("[aria-label='Clean shell']");
+    chooseTune("Clean shell");
     await until(() => !one(".chalk"));
     await sleep(20);
     return all(".cracked").length;
@@ -103,7 +101,8 @@ await withUnpaintedPage(async ({ run }) => {
 
 for (const [index, delay] of [0, 0.4, 1].entries()) {
   await withUnpaintedPage(async ({ run }) => {
-    await run(addEyes, delay);
+    await run(addChalkChecks);
+    await run((seconds) => delaySpeakers(seconds), delay);
     const faults = await run(pressAroundTheHens, index + 1);
     assert.deepEqual(faults, [], `with ${delay} s of delay: ${faults.join(", ")}`);
   });

@@ -19,7 +19,7 @@ async function pressEverythingTwice() {
   // Commands are obeyed in order, so once this one shows, the others have too.
   click("#cell-iris-10");
   await until(() => one("#cell-iris-10 .scribble") && one(".hopping"));
-  return [one("#cell-iris-11").ariaChecked, one(".transport .primary").textContent, tempo.value];
+  return [one("#cell-iris-11").ariaChecked, playLabel(), tempo.value];
 }
 
 await withPage(async ({ run }) => {

@@ -5,23 +5,15 @@ import { withUnpaintedPage } from "./support/browser.mjs";
 import { addEars } from "./support/ears.mjs";
 
 function addHelpers() {
-  window.playTo = async (beat) => {
-    playOrPause();
-    await until(() => position() >= beat);
-    playOrPause();
-    await until(() => !one(".hopping"));
-  };
   window.untilItEnds = async () => {
     await until(() => one(".track") && one(".hopping"));
-    await until(() => one("#play").textContent === "Play" && !one(".hopping"));
-  };
-  window.stall = (ms) => {
-    for (const end = Date.now() + ms; Date.now() < end; );
+    await until(() => playLabel() === "Play" && !one(".hopping"));
   };
   window.picture = () => all(".cell").map((cell) => `${cell.ariaChecked} ${cell.ariaDescription}`).join() + one(".tube").ariaValueNow;
 }
 
-// The ticket's case 4. Its voice is a marimba here, since a bell outlasts the listener's quiet.
+// A replay has the notes and the gap that were first heard, across a change of key, tempo and voice.
+// The voice is a marimba, since a bell outlasts the listener's quiet. Sliding starts no note.
 await withUnpaintedPage(async ({ run }) => {
   await run(addEars);
   await run(addHelpers);
@@ -55,9 +47,7 @@ await withUnpaintedPage(async ({ run }) => {
 await withUnpaintedPage(async ({ run, openWindow }) => {
   await run(addHelpers);
   await run(async () => {
-    AudioContext.prototype.getOutputTimestamp = function () {
-      return { contextTime: this.currentTime - 0.3, performanceTime: performance.now() };
-    };
+    delaySpeakers(0.3);
     slide("Tempo", 300);
     playOrPause();
     for (let round = 0; round < 12; round++) {
@@ -66,8 +56,7 @@ await withUnpaintedPage(async ({ run, openWindow }) => {
       if (round % 4 === 3) stall(500);
     }
     stall(500);
-    pressButton("Replay");
-    await until(() => one(".track"));
+    await openReplay();
   });
 
   // The other window shows the save, and then plays on from it.
@@ -82,15 +71,13 @@ await withUnpaintedPage(async ({ run, openWindow }) => {
     return [position(), picture()];
   });
   assert.deepEqual(replayed, saved);
-  assert.equal(await other.run(() => one("#play").textContent), "Pause");
+  assert.equal(await other.run(() => playLabel()), "Pause");
 
   // A link is refused unless each of its beats leads to the next.
   const link = await other.run(async () => {
     playOrPause();
-    const copied = new Promise((go) => (navigator.clipboard.writeText = async (text) => go(text)));
     await until(() => !one(".hopping"));
-    click("#copy-link");
-    return [await copied, position()];
+    return [await copyLink(), position()];
   });
   await run(async ([address, beats]) => {
     location.href = address;
@@ -101,9 +88,7 @@ await withUnpaintedPage(async ({ run, openWindow }) => {
     // A new egg's life starts with the command that lays it, wherever the sequencer is.
     playOrPause();
     await until(() => position() > beats);
-    click(".opener");
-    await until(() => one("dialog"));
-    click("[aria-label=Lullaby]");
+    await lay("Lullaby");
     await until(() => position() === 0);
   }, link);
 });

@@ -5,11 +5,7 @@ import assert from "node:assert/strict";
 import { withUnpaintedPage } from "./support/browser.mjs";
 import { addEars } from "./support/ears.mjs";
 
-function reportSlowSpeakers() {
-  AudioContext.prototype.getOutputTimestamp = function () {
-    return { contextTime: this.currentTime - 0.25, performanceTime: performance.now() };
-  };
-}
+const slowTheSpeakers = () => delaySpeakers(0.25);
 
 // How long after each of Iris's notes is made its cell lights up. A busy machine can only add to
 // that, so this goes on until it has seen five that weren't late.
@@ -60,7 +56,7 @@ async function watchItCrack() {
 }
 
 await withUnpaintedPage(async ({ run }) => {
-  await run(reportSlowSpeakers);
+  await run(slowTheSpeakers);
   await run(addEars);
   const delays = await run(timeThePicture);
   assert(Math.min(...delays) > 200, `cells lit up ${delays} ms after their notes`);
@@ -68,12 +64,12 @@ await withUnpaintedPage(async ({ run }) => {
 });
 
 await withUnpaintedPage(async ({ run }) => {
-  await run(reportSlowSpeakers);
+  await run(slowTheSpeakers);
   assert.deepEqual(await run(rubOutOnOne), { countWhenRubbed: "1", cracks: 0 });
 });
 
 await withUnpaintedPage(async ({ run }) => {
-  await run(reportSlowSpeakers);
+  await run(slowTheSpeakers);
   assert.deepEqual(await run(watchItCrack), [
     "cell trembling [4] Clash in 4",
     "cell trembling [3] Clash in 3",

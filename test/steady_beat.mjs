@@ -16,7 +16,7 @@ async function playAndMeddle() {
     // Iris doesn't reach her first cell again until beat 11, so this adds no note.
     click("#cell-iris-1");
     await sleep(100);
-    if (onsets.length === 2) for (const end = Date.now() + 1000; Date.now() < end; );
+    if (onsets.length === 2) stall(1000);
     await sleep(20);
   }
   playOrPause();

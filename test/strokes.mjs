@@ -6,7 +6,7 @@ import { withPage } from "./support/browser.mjs";
 
 // Draws three places. The first is on a cell, and the others may be off the egg or out of the window.
 function drawStroke(seed) {
-  const between = (low, high) => Math.round(low + ((seed = (seed * 48271) % 2147483647) / 2147483647) * (high - low));
+  const { between } = diceFrom(seed);
   const cellAt = (x, y) => document.elementFromPoint(x, y)?.closest(".cell")?.ariaLabel;
   const cellsUnder = (places, right, down) => {
     const found = new Set();

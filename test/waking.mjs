@@ -3,12 +3,12 @@
 import assert from "node:assert/strict";
 import { setTimeout as wait } from "node:timers/promises";
 import { withUnpaintedPage } from "./support/browser.mjs";
-import { expectEgg, lay, playFast, readEgg } from "./support/windows.mjs";
+import { expectEgg, playFast, readEgg } from "./support/windows.mjs";
 
 const newEgg = { chalk: "Pip 3, Dot 5, Olive 2, Mabel 4, Iris 10, Rosie 7", cracks: "", beats: 0 };
 
 async function layAndChalk(page) {
-  await page.run(lay, "Lullaby");
+  await page.run(() => lay("Lullaby"));
   await page.run(() => click("#cell-pip-3"));
 }
 
@@ -18,7 +18,7 @@ function sleepAtNextSave(ms) {
   return new Promise((go) => {
     Storage.prototype.setItem = function (...args) {
       Storage.prototype.setItem = setItem;
-      for (const end = Date.now() + ms; Date.now() < end; );
+      stall(ms);
       setItem.apply(this, args);
       setTimeout(go);
     };
@@ -29,7 +29,7 @@ function sleepAtNextSave(ms) {
 await withUnpaintedPage(async ({ openWindow, ...first }) => {
   const second = await openWindow();
   for (const playsOn of [false, true]) {
-    await first.run(lay, "Morning strut");
+    await first.run(() => lay("Morning strut"));
     await first.run(playFast);
     const woken = first.run(sleepAtNextSave, 3500);
     await wait(400);
@@ -59,14 +59,14 @@ await withUnpaintedPage(async ({ openWindow, crashAndReopen, ...first }) => {
   await expectEgg([await crashAndReopen()], newEgg, "after a crash");
 });
 
-// Case 1, with the browser's own freeze at several moments of a beat. That hides the tab for good,
-// so each try has a new one, but for the last, which is frozen with no hiding to warn it.
+// The same holds for the browser's own freeze, at several moments of a beat. That hides the tab for
+// good, so each try has a new one, but for the last, which is frozen with no hiding to warn it.
 await withUnpaintedPage(async ({ openWindow, ...second }) => {
   const tries = [{ ms: 0 }, { ms: 185 }, { ms: 195 }, { ms: 190, isIdle: true }, { ms: 0, isIdle: true, isHidden: true }];
   let first;
   for (const { ms, isIdle, isHidden } of tries) {
     if (!isHidden) first = await openWindow();
-    await first.run(lay, "Morning strut");
+    await first.run(() => lay("Morning strut"));
     await first.run(playFast);
     await wait(ms);
     const shown = await first.run(readEgg);

@@ -10,7 +10,25 @@ export function addHands() {
     for (const element of all(selector)) element.dispatchEvent(new MouseEvent("click", { bubbles: true }));
   };
 
-  window.playOrPause = () => click(".transport .primary");
+  window.playOrPause = () => click("#play");
+  window.playLabel = () => one("#play").textContent;
+
+  // Plays until the life has this many beats, and pauses.
+  window.playTo = async (beat) => {
+    playOrPause();
+    await until(() => position() >= beat);
+    playOrPause();
+    await until(() => !one(".hopping"));
+  };
+
+  // The two halves of laying an egg are for a script that does something at just that moment.
+  window.openNewEgg = () => (click(".opener"), until(() => one("dialog")));
+  window.chooseTune = (tune) => click(`[aria-label="${tune}"]`);
+  window.lay = async (tune) => {
+    await openNewEgg();
+    chooseTune(tune);
+    await until(() => !one("dialog"));
+  };
 
   window.nudge = (hen, side) => one(`[aria-label="Nudge ${hen} ${side}" i]`).click();
 
@@ -18,6 +36,22 @@ export function addHands() {
 
   // The beats of the egg's life, or in a replay, the position.
   window.position = () => parseInt(one("#life b").textContent.replace(",", ""));
+
+  window.openReplay = () => (pressButton("Replay"), until(() => one(".track")));
+
+  window.askToCarryOn = () => (pressButton("Carry on from here"), until(() => one("dialog")));
+  window.carryOn = async () => {
+    await askToCarryOn();
+    pressButton("Carry on");
+    await until(() => one("#replay"));
+  };
+
+  // Presses Copy link, and gives the address.
+  window.copyLink = () =>
+    new Promise((go) => {
+      navigator.clipboard.writeText = async (text) => go(text);
+      click("#copy-link");
+    });
 
   window.slide = (label, value) => {
     const slider = one(`[aria-label=${label}]`);
@@ -31,6 +65,27 @@ export function addHands() {
     const select = all("select").find((it) => labelOf(it) === label);
     select.value = value;
     select.dispatchEvent(new Event("change", { bubbles: true }));
+  };
+
+  // Keeps the page's own thread busy.
+  window.stall = (ms) => {
+    for (const end = Date.now() + ms; Date.now() < end; );
+  };
+
+  // Has the browser report that its speakers are this far behind.
+  window.delaySpeakers = (seconds) => {
+    AudioContext.prototype.getOutputTimestamp = function () {
+      return { contextTime: this.currentTime - seconds, performanceTime: performance.now() };
+    };
+  };
+
+  // A seed always gives the same rolls.
+  window.diceFrom = (seed) => {
+    const roll = () => (seed = (seed * 48271) % 2147483647);
+    return {
+      pick: (choices) => choices[roll() % choices.length],
+      between: (low, high) => Math.round(low + (roll() / 2147483647) * (high - low)),
+    };
   };
 
   window.until = async (isTrue) => {

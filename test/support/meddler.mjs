@@ -13,7 +13,7 @@ export function readWork() {
 
 // Runs in the page, and returns `work` with the presses added. A seed always gives the same ones.
 export async function meddle(work, seed, presses) {
-  const pick = (choices) => choices[(seed = (seed * 48271) % 2147483647) % choices.length];
+  const { pick } = diceFrom(seed);
   const mark = () => {
     const { id } = pick(all(".cell"));
     click(`#${id}`);
@@ -38,11 +38,10 @@ export async function meddle(work, seed, presses) {
     one(`[aria-label=${label}]`).dispatchEvent(new Event("change", { bubbles: true }));
   };
   const playOrStop = async () => {
-    const label = () => one(".transport .primary").textContent;
-    const before = label();
+    const before = playLabel();
     playOrPause();
     await sleep(0);
-    if (label() === before) throw new Error(`the button still says ${before} after it's pressed`);
+    if (playLabel() === before) throw new Error(`the button still says ${before} after it's pressed`);
   };
 
   for (let press = 0; press < presses; press++) {

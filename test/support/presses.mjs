@@ -1,16 +1,14 @@
-// Case 2: one window plays a hatched egg at tempo 300, while another changes it at random moments.
+// One window plays a hatched egg at tempo 300, while another changes it at random moments.
 import assert from "node:assert/strict";
 import { setTimeout as wait } from "node:timers/promises";
 import { withUnpaintedPage } from "./browser.mjs";
-import { expectEgg, lay, playFast, readEgg } from "./windows.mjs";
+import { expectEgg, playFast, readEgg } from "./windows.mjs";
 
 const berthasChalk = () => all("[id^=cell-bertha][aria-checked=true]").map((cell) => cell.id.at(-1)).join();
 
 // Runs in the page, and leaves it at the end of its own link.
 async function followOwnLink() {
-  const copied = new Promise((go) => (navigator.clipboard.writeText = async (text) => go(text)));
-  click("#copy-link");
-  location.href = await copied;
+  location.href = await copyLink();
   await until(() => one(".track"));
   slide("Position", one(".track input").max);
   await sleep(50);
@@ -19,7 +17,7 @@ async function followOwnLink() {
 // `presses` is even, so that the chalk ends as it began.
 export function pressAgainstBeats(presses, slowdown) {
   return withUnpaintedPage(async ({ openWindow, ...first }) => {
-    await first.run(lay, "Squabble");
+    await first.run(() => lay("Squabble"));
     await first.run(playFast);
     await first.run(() => until(() => position() >= 40).then(playOrPause));
     const second = await openWindow();
@@ -50,10 +48,10 @@ export function pressAgainstBeats(presses, slowdown) {
       await page.run(() => pressButton("Back to my egg"));
     }
 
-    await second.run(() => (pressButton("Replay"), until(() => one(".track"))));
-    await second.run(() => (slide("Position", 7), pressButton("Carry on from here"), until(() => one("dialog"))));
+    await second.run(() => openReplay());
+    await second.run(() => (slide("Position", 7), askToCarryOn()));
     assert.equal((await meet("after Carry on", () => pressButton("Carry on"))).beats, 7);
-    await second.run(() => (click(".opener"), until(() => one("dialog"))));
-    assert.equal((await meet("after New egg", () => click("[aria-label=Lullaby]"))).beats, 0);
+    await second.run(() => openNewEgg());
+    assert.equal((await meet("after New egg", () => chooseTune("Lullaby"))).beats, 0);
   });
 }

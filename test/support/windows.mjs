@@ -11,16 +11,8 @@ export function readEgg() {
     cracks: labels(".cell.cracked"),
     beats: position(),
     settings: all("select, input").map((field) => field.value).join(),
-    button: one("#play").textContent,
+    button: playLabel(),
   };
-}
-
-// Runs in the page.
-export async function lay(tune) {
-  click(".opener");
-  await until(() => one("dialog"));
-  click(`[aria-label="${tune}"]`);
-  await until(() => !one("dialog"));
 }
 
 // Runs in the page, and returns once a beat has been played.
