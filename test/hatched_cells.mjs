@@ -3,6 +3,7 @@
 // pixels of a screenshot.
 import assert from "node:assert/strict";
 import { withPage } from "./support/browser.mjs";
+import { addEyes } from "./support/eyes.mjs";
 
 async function hatchAndRubOut() {
   click(".cell[aria-checked=false]");
@@ -19,15 +20,9 @@ async function hatchAndRubOut() {
 
 // The cells whose edge has a contrast of under 4.5 to 1 for more than a tenth of the way round.
 async function dimCells(png) {
-  const picture = await createImageBitmap(new Blob([Uint8Array.from(atob(png), (byte) => byte.charCodeAt(0))]));
-  const canvas = new OffscreenCanvas(picture.width, picture.height).getContext("2d", { willReadFrequently: true });
-  canvas.drawImage(picture, 0, 0);
-  const linear = (value) => ((value / 255 + 0.055) / 1.055) ** 2.4;
+  const light = await lightsOf(png);
   const contrastAt = ({ x, y }) => {
-    const { data } = canvas.getImageData(Math.round(x) - 2, Math.round(y) - 2, 5, 5);
-    const lights = Array.from({ length: 25 }, (_, i) =>
-      [0.2126, 0.7152, 0.0722].reduce((sum, weight, color) => sum + weight * linear(data[4 * i + color]), 0.05),
-    );
+    const lights = Array.from({ length: 25 }, (_, i) => light(Math.round(x) - 2 + (i % 5), Math.round(y) - 2 + Math.floor(i / 5)));
     return Math.max(...lights) / Math.min(...lights);
   };
   const isDim = (edge) => {
@@ -37,11 +32,11 @@ async function dimCells(png) {
   return all(".cell").filter((cell) => isDim(cell.querySelector(".border"))).map((cell) => cell.ariaLabel);
 }
 
-await withPage(async ({ run, call }) => {
-  await call("Emulation.setDeviceMetricsOverride", { width: 1280, height: 800, deviceScaleFactor: 1, mobile: false });
-  await call("Emulation.setEmulatedMedia", { features: [{ name: "prefers-reduced-motion", value: "reduce" }] });
+await withPage(async ({ run, resize, holdStill, screenshot }) => {
+  await resize(1280, 800);
+  await holdStill();
+  await run(addEyes);
   await run(hatchAndRubOut);
-  const { data } = await call("Page.captureScreenshot");
-  const dim = await run(dimCells, data);
+  const dim = await run(dimCells, await screenshot());
   assert(dim.length === 0, `${dim.length} cells are hard to see: ${dim.join(", ")}`);
 });

@@ -2,7 +2,8 @@
 // With forced colors, light or dark, all that can ordinarily be seen still can. This goes by pixels.
 import assert from "node:assert/strict";
 import { withPage } from "./support/browser.mjs";
-import { addEyes, fadedParts, picture, setTheme } from "./support/ink.mjs";
+import { addEyes } from "./support/eyes.mjs";
+import { fadedParts } from "./support/ink.mjs";
 
 // Whether the empty corner at the foot of an element is all one shade.
 async function isSmooth(png, selector) {
@@ -11,20 +12,18 @@ async function isSmooth(png, selector) {
   return Math.max(...lights) / Math.min(...lights) < 1.1;
 }
 
-const resize = (page, width, height) => page.call("Emulation.setDeviceMetricsOverride", { width, height, deviceScaleFactor: 1, mobile: false });
-
 // The title, the gauge, the signs, each key and a replay's marks all show, and no drawing is speckled.
 await withPage(async (page) => {
   const faults = [];
-  await resize(page, 1280, 800);
+  await page.resize(1280, 800);
   await page.run(addEyes);
   await page.run(() => lay("Squabble"));
   await page.run(() => playTo(12));
   faults.push(...(await fadedParts(page, "h1 path, .tube div, .key i")));
 
-  await setTheme(page, "light");
+  await page.holdStill("light");
   for (const drawing of ["h1", ".stage"]) {
-    if (!(await page.run(isSmooth, await picture(page), drawing))) faults.push(`${drawing} is speckled`);
+    if (!(await page.run(isSmooth, await page.screenshot(), drawing))) faults.push(`${drawing} is speckled`);
   }
 
   // Pictures are much quicker without the egg.
@@ -49,7 +48,7 @@ await withPage(async (page) => {
   await page.run(addEyes);
   const faults = [];
   const look = async (what, width, height, selector = everyPart) => {
-    await resize(page, width, height);
+    await page.resize(width, height);
     faults.push(...(await fadedParts(page, selector)).map((part) => `${what}, ${part}`));
   };
 

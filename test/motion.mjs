@@ -23,11 +23,11 @@ await withPage(async ({ run }) => {
 });
 
 // While it's paused, a hen waits on the very cell that shows 1.
-await withPage(async ({ run, call }) => {
-  await call("Emulation.setDeviceMetricsOverride", { width: 1280, height: 800, deviceScaleFactor: 1, mobile: false });
+await withPage(async ({ run, resize, holdStill }) => {
+  await resize(1280, 800);
 
   // Trembling would keep a slow machine too busy to stop after one beat.
-  await call("Emulation.setEmulatedMedia", { features: [{ name: "prefers-reduced-motion", value: "reduce" }] });
+  await holdStill();
   await run(() => {
     // Once every shape takes the pointer, the browser can say which is in front.
     const sheet = new CSSStyleSheet();

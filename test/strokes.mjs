@@ -34,15 +34,15 @@ function drawStroke(seed) {
 
 const chalked = () => all(".cell[aria-checked=true]").map((cell) => cell.ariaLabel).sort().join(", ");
 
-await withPage(async ({ run, call }) => {
-  await call("Emulation.setEmulatedMedia", { features: [{ name: "prefers-reduced-motion", value: "reduce" }] });
+await withPage(async ({ run, call, resize, holdStill }) => {
+  await holdStill();
   await run(() => click(".cell[aria-checked=true]"));
   const mouse = (type, place) => call("Input.dispatchMouseEvent", { type, ...place, button: "left" });
 
   // The egg is fitted to the window's height in some of these, and to its width in others.
   let seed = 1000;
   for (const [width, height, scrolled] of [[1280, 720, 0], [1100, 1000, 0], [1000, 700, 150], [390, 740, 80], [844, 390, 200]]) {
-    await call("Emulation.setDeviceMetricsOverride", { width, height, deviceScaleFactor: 1, mobile: false });
+    await resize(width, height);
     await run((top) => scrollTo({ top, behavior: "instant" }), scrolled);
     for (let round = 0; round < 4; round++) {
       const { places, cells } = await run(drawStroke, (seed += 7919));

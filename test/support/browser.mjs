@@ -59,8 +59,17 @@ async function openPage(browser, url, isPainted) {
     await run(() => until(() => one(".cell")));
     if (!isPainted) await run(() => (document.body.style.display = "none"));
   };
+  const resize = (width, height) => call("Emulation.setDeviceMetricsOverride", { width, height, deviceScaleFactor: 1, mobile: false });
+  const screenshot = async () => (await call("Page.captureScreenshot", { optimizeForSpeed: true })).data;
+
+  // Asks for reduced motion. A `theme` of "light" or "dark" forces its colors too.
+  const holdStill = (theme = "ordinary") => {
+    const features = [{ name: "prefers-reduced-motion", value: "reduce" }];
+    if (theme !== "ordinary") features.push({ name: "forced-colors", value: "active" }, { name: "prefers-color-scheme", value: theme });
+    return call("Emulation.setEmulatedMedia", { features });
+  };
   await load();
-  return { run, call, reload: load };
+  return { run, call, reload: load, resize, screenshot, holdStill };
 }
 
 // Its processes have a group of their own, so that a crash can end them all at once.

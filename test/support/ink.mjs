@@ -1,4 +1,5 @@
-// Measures how much of an element can be seen, by taking pictures with it and without it.
+// Measures how much of an element can be seen, by taking pictures with it and without it. The page
+// needs `addEyes` first.
 
 // Runs in the page. A list keeps its box, and loses just the words of its choice.
 function hide(selector) {
@@ -28,36 +29,12 @@ async function countInk(pictures, boxes) {
   });
 }
 
-// Runs in the page. `lightsOf` gives a function for how light each pixel of a picture is.
-export function addEyes() {
-  window.lightsOf = async (png) => {
-    const picture = await createImageBitmap(new Blob([Uint8Array.from(atob(png), (byte) => byte.charCodeAt(0))]));
-    const canvas = new OffscreenCanvas(picture.width, picture.height).getContext("2d", { willReadFrequently: true });
-    canvas.drawImage(picture, 0, 0);
-    const { data, width } = canvas.getImageData(0, 0, picture.width, picture.height);
-    const linear = Array.from({ length: 256 }, (_, value) => ((value / 255 + 0.055) / 1.055) ** 2.4);
-    return (x, y) => {
-      const at = 4 * (y * width + x);
-      return 0.05 + 0.2126 * linear[data[at]] + 0.7152 * linear[data[at + 1]] + 0.0722 * linear[data[at + 2]];
-    };
-  };
-}
-
-export const picture = async ({ call }) => (await call("Page.captureScreenshot", { optimizeForSpeed: true })).data;
-
-// `theme` is "light" or "dark" for forced colors, or else "ordinary".
-export function setTheme({ call }, theme) {
-  const features = [{ name: "prefers-reduced-motion", value: "reduce" }];
-  if (theme !== "ordinary") features.push({ name: "forced-colors", value: "active" }, { name: "prefers-color-scheme", value: theme });
-  return call("Emulation.setEmulatedMedia", { features });
-}
-
 async function inkOf(page, selector, theme) {
-  await setTheme(page, theme);
+  await page.holdStill(theme);
   await page.run(() => Promise.all(document.getAnimations().filter((it) => it.transitionProperty).map((it) => it.finish())));
-  const shown = await picture(page);
+  const shown = await page.screenshot();
   const parts = await page.run(hide, selector);
-  const hidden = await picture(page);
+  const hidden = await page.screenshot();
   await page.run(() => putBack());
   const inks = await page.run(countInk, [shown, hidden], parts.map((part) => part.box));
   return parts.map(({ name }, i) => ({ name, ink: inks[i] }));
