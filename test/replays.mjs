@@ -4,20 +4,17 @@ import assert from "node:assert/strict";
 import { withUnpaintedPage } from "./support/browser.mjs";
 import { addEars } from "./support/ears.mjs";
 
-function addHelpers() {
-  window.untilItEnds = async () => {
-    await until(() => one(".track") && one(".hopping"));
-    await until(() => playLabel() === "Play" && !one(".hopping"));
-  };
-  window.picture = () => all(".cell").map((cell) => `${cell.ariaChecked} ${cell.ariaDescription}`).join() + one(".tube").ariaValueNow;
+// Runs in the page.
+async function waitForReplayToEnd() {
+  await until(() => one(".track") && one(".hopping"));
+  await until(() => playLabel() === "Play" && !one(".hopping"));
 }
 
 // A replay has the notes and the gap that were first heard, across a change of key, tempo and voice.
 // The voice is a marimba, since a bell outlasts the listener's quiet. Sliding starts no note.
 await withUnpaintedPage(async ({ run }) => {
   await run(addEars);
-  await run(addHelpers);
-  const heard = await run(async () => {
+  const before = await run(async () => {
     click(".cell[aria-checked=true]:not(#cell-bertha-1)");
     slide("Tempo", 120);
     await playTo(4);
@@ -31,64 +28,84 @@ await withUnpaintedPage(async ({ run }) => {
     pressButton("Replay");
     await until(() => onsets.length > before);
     stall(2500);
-    await untilItEnds();
+    return before;
+  });
+  await run(waitForReplayToEnd);
+  const heard = await run(async (first) => {
     for (const number of [6, 0, 1, 7, 3]) await sleep(100, slide("Position", number));
     await sleep(500);
-    const pitches = [await pitchOfNote(before), await pitchOfNote(before + 1)];
-    return { notes: onsets.length - before, pitches, gap: onsets[before + 1] - onsets[before] };
-  });
+    const pitches = [await pitchOfNote(first), await pitchOfNote(first + 1)];
+    return { notes: onsets.length - first, pitches, gap: onsets[first + 1] - onsets[first] };
+  }, before);
   assert.deepEqual([heard.notes, heard.pitches], [2, [60, 62]]);
 
   // Each voice takes its own moment to get loud.
   assert(Math.abs(heard.gap - 216_000) < 300, `the notes were ${heard.gap} samples apart`);
 });
 
-// Cells are pressed while the page stalls and the speakers lag, and Replay is pressed in mid-tune.
-await withUnpaintedPage(async ({ run, openWindow }) => {
-  await run(addHelpers);
-  await run(async () => {
-    delaySpeakers(0.3);
-    slide("Tempo", 300);
-    playOrPause();
-    for (let round = 0; round < 12; round++) {
-      await until(() => position() > round * 2);
-      click(`#cell-iris-${(round % 11) + 1}, #cell-pip-${(round % 5) + 1}, #cell-dot-${(round % 7) + 1}`);
-      if (round % 4 === 3) stall(500);
-    }
-    stall(500);
-    await openReplay();
-  });
+// Runs in the page. Cells are pressed while it stalls and the speakers lag, and Replay is pressed in
+// mid-tune.
+async function liveThroughStalls() {
+  delaySpeakers(0.3);
+  slide("Tempo", 300);
+  playOrPause();
+  for (let round = 0; round < 12; round++) {
+    await until(() => position() > round * 2);
+    click(`#cell-iris-${(round % 11) + 1}, #cell-pip-${(round % 5) + 1}, #cell-dot-${(round % 7) + 1}`);
+    if (round % 4 === 3) stall(500);
+  }
+  stall(500);
+  await openReplay();
+}
 
-  // The other window shows the save, and then plays on from it.
-  const other = await openWindow();
-  await other.run(addHelpers);
-  const saved = await other.run(() => [position(), picture()]);
-  await other.run(() => (click("#cell-olive-1"), playOrPause(), until(() => one(".hopping"))));
-  const replayed = await run(async () => {
-    slide("Position", 10);
-    playOrPause();
-    await untilItEnds();
-    return [position(), picture()];
-  });
-  assert.deepEqual(replayed, saved);
-  assert.equal(await other.run(() => playLabel()), "Pause");
+// Runs in the page.
+function readPosition() {
+  const cells = all(".cell").map((cell) => `${cell.ariaChecked} ${cell.ariaDescription}`);
+  return { beats: position(), cells, warmth: one(".tube").ariaValueNow };
+}
 
-  // A link is refused unless each of its beats leads to the next.
-  const link = await other.run(async () => {
+// The replay ends on the egg that was saved, and doesn't pause the window that plays on from that.
+async function checkReplayBesideAnotherWindow(replaying, playing) {
+  const saved = await playing.run(readPosition);
+  await playing.run(() => (click("#cell-olive-1"), playOrPause(), until(() => one(".hopping"))));
+  await replaying.run(() => (slide("Position", 10), playOrPause()));
+  await replaying.run(waitForReplayToEnd);
+  assert.deepEqual(await replaying.run(readPosition), saved);
+  assert.equal(await playing.run(() => playLabel()), "Pause");
+}
+
+// A link is refused unless each of its beats leads to the next, so this shows that none was missed.
+// Going back then finds the other window's work.
+async function checkLinkOpens(visitor, playing) {
+  const link = await playing.run(async () => {
     playOrPause();
     await until(() => !one(".hopping"));
-    return [await copyLink(), position()];
+    return { address: await copyLink(), beats: position() };
   });
-  await run(async ([address, beats]) => {
+  await visitor.run(async ({ address, beats }) => {
     location.href = address;
     await until(() => one("#life b").textContent === `0 of ${beats}`);
     pressButton("Back to my egg");
     await until(() => position() === beats && one("#cell-olive-1").ariaChecked === "true");
+  }, link);
+}
 
-    // A new egg's life starts with the command that lays it, wherever the sequencer is.
+// A new egg's life starts with the command that lays it, wherever the sequencer is.
+function checkNewEggInMidTune({ run }) {
+  return run(async () => {
+    const beats = position();
     playOrPause();
     await until(() => position() > beats);
     await lay("Lullaby");
     await until(() => position() === 0);
-  }, link);
+  });
+}
+
+// These share one life, since it's the stalls that could have spoiled it.
+await withUnpaintedPage(async ({ openWindow, ...first }) => {
+  await first.run(liveThroughStalls);
+  const second = await openWindow();
+  await checkReplayBesideAnotherWindow(first, second);
+  await checkLinkOpens(first, second);
+  await checkNewEggInMidTune(first);
 });
