@@ -151,7 +151,7 @@ It's in site/src. The sequencer runs on the audio thread, counts in samples, and
 
 | Part | Files |
 |-|-|
-| The rules | hens, egg, warmth, sequencer, warnings, looks, settings, tunes, promises |
+| The rules | hens, egg, warmth, sequencer, warnings, looks, settings, tunes, promises, lemmas |
 | The life | position, life, replay, packing, life_promises |
 | The sound | signal, tones, reverb, synth |
 | The page's state | henhouse, relay, audio, miming, picture, own_egg, replayer, windows, chalk, saving, shelf, links, speakers |

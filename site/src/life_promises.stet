@@ -2,10 +2,11 @@
 // page. The claims in life.stet say that each beat's egg and settings are kept as a position.
 import ./egg { Egg, goes_first }
 import ./hens { Cell, Hen, full_cycle }
+import ./lemmas { just_the_first_of_the_rivals_cracks }
 import ./position { Position, holds }
 import ./promises { stepped, what_is_chalked_is_what_plays }
 import ./replay
-import ./sequencer { Command, Sequencer }
+import ./sequencer { Command, Sequencer, obeyed }
 import ./settings { Settings }
 
 // One egg is the one that was played, and the other is what its position gives back. A save keeps
@@ -45,21 +46,6 @@ pub proof fn a_position_plays_the_calls_and_the_crack_that_it_first_did(
   what_is_chalked_is_what_plays(again, row)
   just_the_first_of_the_rivals_cracks(first, cracked)
   just_the_first_of_the_rivals_cracks(again, cracked)
-}
-
-proof fn just_the_first_of_the_rivals_cracks(egg: Egg, cell: Cell) {
-  spec beat = egg.next_beat
-  spec is_her_turn = egg.clashes(cell.hen, beat) and every rival: Hen {
-    not egg.clashes(rival, beat) or goes_first(egg, cell.hen, rival)
-  }
-
-  claim (stepped(egg).1.crack == cell) == (is_her_turn and cell == cell.hen.cell_on(beat))
-}
-
-fn obeyed(before: Sequencer, command: Command) -> Sequencer {
-  var after = before
-  after.obey(command)
-  after
 }
 
 pub proof fn no_command_that_a_replay_allows_changes_more_than_the_volume(

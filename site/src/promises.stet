@@ -2,6 +2,7 @@
 // into the page. It's worded in chalk and cracks, so that it doesn't lean on the code's helpers.
 import ./egg { Beat, Egg, goes_first }
 import ./hens { Cell, Direction, Hen }
+import ./lemmas { a_beat_unseats_no_hen_soon, a_hen_comes_one_step_closer }
 
 // The claims in sequencer.stet say that the page changes a person's egg in just these three ways.
 pub fn stepped(before: Egg) -> (Egg, Beat) {
@@ -156,27 +157,6 @@ pub proof fn every_clash_is_counted_down(before: Egg, cell: Cell) {
   what_is_chalked_is_what_plays(before, cell.hen)
 }
 
-proof fn a_hen_comes_one_step_closer(cell: Cell, beat: Int) {
-  require beat < Int.max_value()
-
-  spec wait = cell.wait_from(beat)
-  claim (wait == 0) == (cell == cell.hen.cell_on(beat))
-  claim cell.wait_from(beat + 1) == (if wait == 0 { cell.hen.row_length } else { wait }) - 1
-}
-
-proof fn a_hen_does_not_come_back_soon(hen: Hen, beat: Int, later: Int) {
-  require beat < later <= beat + 4
-  claim hen.cell_on(beat) != hen.cell_on(later)
-}
-
-proof fn a_beat_unseats_no_hen_soon(before: Egg, hen: Hen, later: Int) {
-  require before.next_beat < later <= before.next_beat + 4 and not stepped(before).0.is_hatched()
-  claim stepped(before).0.sits(hen, later) == before.sits(hen, later)
-
-  // A beat cracks only a cell that a hen is on, and she isn't back there in four beats.
-  a_hen_does_not_come_back_soon(hen, before.next_beat, later)
-}
-
 pub spec fn cuts_no_warning_short(before: Egg, after: Egg, cell: Cell) -> Bool {
   count = after.beats_to_clash(cell)
   count is none or count == 4 or count == before.beats_to_clash(cell)
@@ -202,6 +182,32 @@ pub proof fn a_mark_in_play_cuts_no_warning_short(
 
     prove if egg.sits(pressed.hen, later) and not before.sits(pressed.hen, later) {
       every hen: Hen { not before.sits(hen, later) }
+    }
+
+    prove if egg.clashes(cell.hen, later) { before.clashes(cell.hen, later) }
+  }
+}
+
+pub proof fn a_nudge_in_play_cuts_no_warning_short(
+  before: Egg,
+  hen: Hen,
+  direction: Direction,
+  cell: Cell,
+) {
+  spec egg = nudged(before, hen, direction, true)
+  claim cuts_no_warning_short(before, egg, cell)
+
+  spec wait = cell.wait_from(before.next_beat)
+  spec later = before.next_beat + wait
+  if wait < 3 and later <= Int.max_value() {
+    // Like a mark, it seats at most its own hen on that beat, and only if she'd be alone.
+    prove hen.cell_on(later).wait_from(before.next_beat) == wait
+    prove every other: Hen {
+      other == hen or egg.sits(other, later) == before.sits(other, later)
+    }
+
+    prove if egg.sits(hen, later) and not before.sits(hen, later) {
+      every other: Hen { not before.sits(other, later) }
     }
 
     prove if egg.clashes(cell.hen, later) { before.clashes(cell.hen, later) }
@@ -281,30 +287,4 @@ pub proof fn nudged_chalk_waits_as_any_other_does(
   spec by_hand = marked(before, cell, true, is_playing)
 
   claim egg.waiting.has(cell) == (egg.chalked.has(cell) and by_hand.waiting.has(cell))
-}
-
-pub proof fn a_nudge_in_play_cuts_no_warning_short(
-  before: Egg,
-  hen: Hen,
-  direction: Direction,
-  cell: Cell,
-) {
-  spec egg = nudged(before, hen, direction, true)
-  claim cuts_no_warning_short(before, egg, cell)
-
-  spec wait = cell.wait_from(before.next_beat)
-  spec later = before.next_beat + wait
-  if wait < 3 and later <= Int.max_value() {
-    // Like a mark, it seats at most its own hen on that beat, and only if she'd be alone.
-    prove hen.cell_on(later).wait_from(before.next_beat) == wait
-    prove every other: Hen {
-      other == hen or egg.sits(other, later) == before.sits(other, later)
-    }
-
-    prove if egg.sits(hen, later) and not before.sits(hen, later) {
-      every other: Hen { not before.sits(other, later) }
-    }
-
-    prove if egg.clashes(cell.hen, later) { before.clashes(cell.hen, later) }
-  }
 }

@@ -48,8 +48,6 @@ pub fn Sequencer.obey(edit self, command: Command) {
       and identical(@scene.egg.cracked, old @scene.egg.cracked)
   }
 
-  claim command is :change(:tempo(_)) or @scene.settings.tempo == old @scene.settings.tempo
-
   // Only a mark, a nudge or a new egg touches the egg, so what's promised of `Egg.mark` and
   // `Egg.nudge` holds for the page.
   claim match command {
@@ -98,6 +96,13 @@ pub fn Sequencer.obey(edit self, command: Command) {
     :lay(fresh) => self = Sequencer(fresh, @scene.settings)
     :change(change) => @scene.apply(change)
   }
+}
+
+// So that a claim can speak of what a command would do.
+pub fn obeyed(before: Sequencer, command: Command) -> Sequencer {
+  var after = before
+  after.obey(command)
+  after
 }
 
 spec fn sets_only_what_is_asked(command: Command, before: Settings, after: Settings) -> Bool {

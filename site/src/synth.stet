@@ -4,7 +4,7 @@ import ./hens { Hen }
 import ./life { Life }
 import ./replay
 import ./reverb { Reverb }
-import ./sequencer { Command, Scene, Sequencer, progress }
+import ./sequencer { Command, Scene, Sequencer, obeyed, progress }
 import ./signal { LowPass, Noise, saturate }
 import ./tones { Timbre, Tone }
 import ./warmth
@@ -46,12 +46,6 @@ pub fn Synth.new(take start: Sequencer, take replaying: Life? = none) -> Synth {
   claim identical(result.replaying, replaying)
 
   Synth { mood: mood_of(start.scene), sequencer: start, replaying }
-}
-
-fn obeyed(before: Sequencer, command: Command) -> Sequencer {
-  var after = before
-  after.obey(command)
-  after
 }
 
 pub fn Synth.obey(edit self, command: Command) {
