@@ -1,6 +1,6 @@
 // The cells of the egg, each of which is a checkbox.
 import ./chalk
-import ./hens { Cell, Hen }
+import ./hens { Cell, Hen, all_cells }
 import ./picture
 import ./relay
 import ./replayer
@@ -11,12 +11,12 @@ live is_hatched = picture.egg.is_hatched()
 pub view Grid() {
   for hen in Hen.all {
     <g role="group" aria-label="{hen.title}'s row" style.color={hen.color}>
-      for cell in hen.row() key cell.step { <Patch cell={cell}/> }
+      for cell in hen.row() key cell.step { <CellBox cell={cell}/> }
     </g>
   }
 }
 
-view Patch(cell: Cell) {
+view CellBox(cell: Cell) {
   live is_chalked = relay.reported.egg.chalked.has(cell)
   live is_waiting = relay.reported.egg.waiting.has(cell)
   live look = picture.look(cell)
@@ -81,7 +81,7 @@ view Chalk(cell: Cell, is_rubbed_out: Bool) {
 // These are apart from their cells, so that they can be drawn in front of the hens.
 pub view Countdowns() {
   <g aria-hidden="true">
-    for cell in Hen.all.flat_map(hen => hen.row()) key cell {
+    for cell in all_cells key cell {
       if picture.warning(cell) is :counting(beats) { <Countdown cell={cell} beats={beats}/> }
     }
   </g>
@@ -90,11 +90,7 @@ pub view Countdowns() {
 view Countdown(cell: Cell, beats: Int) {
   live at = shell.badge(cell)
 
-  <g
-    id="cell-{cell.hen.name}-{cell.step + 1}-count"
-    class="countdown"
-    transform="translate({@at.x} {@at.y})"
-  >
+  <g id="{chalk.id_of(cell)}-count" class="countdown" transform="translate({@at.x} {@at.y})">
     <circle r="19"/>
     <text y="10">{beats}</text>
   </g>

@@ -1,7 +1,7 @@
 // Where things are on the shell, and the chalk strokes that draw them, as SVG paths. The middle of
 // the egg is at (0, 0).
 import math { pi, tau }
-import ./hens { Cell, Hen }
+import ./hens { Cell, Hen, all_cells }
 
 // The whole drawing, which has room round the egg for the dragon and the nest.
 pub const board_width = 940.0
@@ -73,7 +73,7 @@ fn corners(cell: Cell) -> List<Point> {
 // The cells that a straight line goes into or out of, in the order that it meets them.
 pub fn cells_crossed(from: Point, to: Point) -> List<Cell> {
   var met = List<(F64, Cell)>()
-  for cell in Hen.all.flat_map(hen => hen.row()) {
+  for cell in all_cells {
     points = corners(cell)
     crossings =
       List.filled_by(points.size, i => crossing(from, to, points[i], points[(i + 1) % points.size]))

@@ -1,7 +1,7 @@
 // What a cell says about a clash. Slow speakers play a beat well after the sequencer has settled
 // it, and the picture waits for them. A countdown that waited too would offer time that's gone.
 import ./egg { Egg, warning_beats }
-import ./hens { Cell, Hen }
+import ./hens { Cell, all_cells }
 import ./sequencer { Scene }
 
 // `too_late` is for a clash that has been played, and is still on its way to the ear.
@@ -30,7 +30,7 @@ fn has_new_squawk(scene: Scene, shown: Scene, cell: Cell) -> Bool {
 
 // Whether putting one egg in place of another would start some cell's countdown partway through.
 pub fn springs_a_clash(before: Egg, after: Egg) -> Bool {
-  Hen.all.flat_map(hen => hen.row()).any(cell => {
+  all_cells.any(cell => {
     beats = after.beats_to_clash(cell) else return false
     beats < warning_beats and before.beats_to_clash(cell) is none
   })
