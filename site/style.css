@@ -4,6 +4,8 @@
 
 :root {
   --slate: #1d2728;
+  --pale-slate: #243030; /* Lists and dialogs. */
+  --graphite: #66736f; /* The edges of controls, and a rest among the next beats. */
   --chalk: #f3f0e6;
   --dust: #b3bfba;
   --yolk: #f7d774;
@@ -64,9 +66,8 @@ button.primary { min-height: 3rem; background: var(--yolk); color: var(--slate);
   /* Nor does it move when that brings on a scroll bar, which takes its room from the padding. */
   main { padding-right: calc(1.5rem - (100vw - 100%)) }
 
-  /* A replay or a full life has more in that column, and has to fit a window that's 800 high. */
-  main:is(.replaying, :has(.offer)) { row-gap: .8rem }
-  :is(.replaying, main:has(.offer)) .gauges { gap: .8rem }
+  /* Even at its longest, that column has to fit a window that's 800 high. */
+  main.crowded, .crowded .gauges { row-gap: .8rem }
 }
 
 @media (max-width: 68rem) {

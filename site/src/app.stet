@@ -8,6 +8,7 @@ import ./henhouse
 import ./memory { Memory }
 import ./miming { MimingNotice }
 import ./new_egg { NewEgg }
+import ./own_egg
 import ./relay
 import ./replayer
 import ./shelf
@@ -21,13 +22,21 @@ view Page() {
   var keys = shortcuts.Listener()
   live commands = [shortcuts.Command { id: 0, label: "Play or pause", keys: "p" }]
 
+  // A replay's controls take more room, and so does Start a new life.
+  live is_crowded = replayer.is_open or own_egg.has_full_life
+
   // Shortcuts usually leave a list its letters, but nothing here is typed, and P would choose Peep.
   fn press_key(event: KeyEvent) {
     if @keys.press(KeyEvent { ..event, in_text_field: false }, @commands) is none { return }
     if not event.repeat { henhouse.play_or_pause() }
   }
 
-  <main class="dark" class.replaying={replayer.is_open} on.keydown={press_key(event)}>
+  <main
+    class="dark"
+    class.replaying={replayer.is_open}
+    class.crowded={@is_crowded}
+    on.keydown={press_key(event)}
+  >
     <div class="telling">
       <Title/>
       <Narration/>

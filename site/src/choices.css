@@ -8,20 +8,20 @@ li {
 }
 svg { overflow: visible; fill: none; stroke-linecap: round }
 svg :global(.noise) { display: none }
-.note, .slider span { color: var(--dust); font-size: .9rem }
-.slider span { text-align: end }
+.note, .amount span { color: var(--dust); font-size: .9rem }
+.amount span { text-align: end }
 .name { display: grid; line-height: 1 }
 
 /* A quick second tap is another nudge, and mustn't zoom the page. */
-.nudge { width: 100%; min-width: 0; padding: 0; border: 1px solid #66736f; background: none; color: inherit; touch-action: manipulation }
+.nudge { width: 100%; min-width: 0; padding: 0; border: 1px solid var(--graphite); background: none; color: inherit; touch-action: manipulation }
 
-select { width: 100%; min-width: 0; border-color: #66736f; background-color: #243030 }
+select { width: 100%; min-width: 0; border-color: var(--graphite); background-color: var(--pale-slate) }
 li select { width: 6.9rem; justify-self: end }
 .range { accent-color: var(--yolk); min-width: 0 }
 
 .tuning { display: grid; grid-template-columns: 1fr 4.4rem; gap: .7rem .45rem }
-.slider { grid-column: 1 / -1; grid-template-columns: 3.6rem 1fr 1.7rem; align-items: center }
-.slider > * { grid-column: auto }
+.amount { grid-column: 1 / -1; grid-template-columns: 3.6rem 1fr 1.7rem; align-items: center }
+.amount > * { grid-column: auto }
 
 @media (forced-colors: active) {
   /* The browser draws its own arrow, so it needs no room for ours. */

@@ -38,7 +38,7 @@ pub view Choices() {
         for tonic in Tonic.all { <option value={tonic.name}>{tonic.title}</option> }
       </select>
     </label>
-    <label class="slider">
+    <label class="amount">
       "Tempo"
       <Slider
         class="range"
@@ -52,7 +52,7 @@ pub view Choices() {
       />
       <span>{@chosen.tempo}</span>
     </label>
-    <label class="slider">
+    <label class="amount">
       "Volume"
       <Slider
         class="range"

@@ -22,7 +22,7 @@ test "at a tempo of 60, there's a beat a second" {
   tab = open_tab("/")
   tab.type("Tempo", "60")
   tab.type("Volume", "35")
-  expect tab.texts(css(".slider span")) == ["60", "35"]
+  expect tab.texts(css(".amount span")) == ["60", "35"]
   tab.click("Play")
   wait_for_beat(4, each_one: 1s)
   expect cells(tab, ".sounding") == "Dot 4"

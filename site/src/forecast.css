@@ -3,7 +3,7 @@ svg { grid-column: 1 / -1; overflow: visible }
 
 .soon { fill: #2b3837 }
 .clash { fill: #6b1d18; stroke: #ff6b5e }
-.call-rest { fill: #66736f }
+.call-rest { fill: var(--graphite) }
 .call-growl { fill: #3d0d0a; stroke: var(--ember); stroke-width: 2.5 }
 
 .key { grid-column: 1 / -1; display: flex; gap: 1rem; margin-top: .3rem; color: var(--dust); font-size: .9rem }

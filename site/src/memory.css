@@ -2,16 +2,18 @@
 .life > :is(div, p) { grid-column: 1 / -1 }
 .life > p { margin: .3rem 0 0; color: var(--yolk); font-size: .9rem; line-height: 1.2 }
 
+/* It has room for two lines, so that nothing moves when Copy link changes its words. */
+.full { min-height: 2.5em }
+
 .buttons { display: flex; flex-wrap: wrap; gap: .4rem }
-.buttons > :global(button) { flex: 1 1 auto; padding-inline: .5rem; border: 1px solid #66736f; background: none }
+.buttons > :global(button) { flex: 1 1 auto; padding-inline: .5rem; border: 1px solid var(--graphite); background: none }
 .offer { margin-top: .4rem }
-.life > p:has(+ .offer) { min-height: 2.5em }
 .copied { color: var(--yolk); font-size: .9rem; text-align: center }
 
 .address { display: grid; grid-template-columns: minmax(0, 1fr) auto; gap: .3rem; margin-top: .4rem }
 .address label { grid-column: 1 / -1; color: var(--yolk); font-size: .9rem; font-weight: 400; line-height: 1.2 }
 
-.question { background: #243030; color: var(--chalk) }
+.question { background: var(--pale-slate); color: var(--chalk) }
 h3 { margin: 0; font-size: 1.5rem; font-style: italic; font-weight: 400 }
 .question p { margin: .4rem 0 1rem }
 
@@ -24,8 +26,8 @@ h3 { margin: 0; font-size: 1.5rem; font-style: italic; font-weight: 400 }
   font-weight: 700;
 }
 
-.slider { display: flex; align-items: center; gap: .2rem; margin-bottom: .4rem }
-.slider button { flex: none; border: 0; background: none }
+.timeline { display: flex; align-items: center; gap: .2rem; margin-bottom: .4rem }
+.timeline button { flex: none; border: 0; background: none }
 .track { position: relative; flex: 1; min-width: 0 }
 .range { display: block; width: 100%; height: 2.4rem; margin: 0 }
 
@@ -39,8 +41,8 @@ h3 { margin: 0; font-size: 1.5rem; font-style: italic; font-weight: 400 }
 
   /* One line, so that it fits under the nest on the first screen. */
   .own { grid-template-columns: auto 1fr auto auto }
-  .own > .buttons:not(.offer) { grid-column: auto; margin-left: .6rem }
-  .life > p:has(+ .offer) { min-height: 0 }
+  .own > .beside { grid-column: auto; margin-left: .6rem }
+  .full { min-height: 0 }
 }
 
 @media (forced-colors: active) {

@@ -64,11 +64,11 @@ view Own() {
     <h2>"Life"</h2>
     <Copied/>
     <b>{own_egg.beats_lived.with_noun("beat", "beats")}</b>
-    <div class="buttons">
+    <div class="buttons beside">
       <button id="replay" on.click={henhouse.replay_own()}>"Replay"</button>
       <CopyLink/>
     </div>
-    <p aria-live="polite">
+    <p class.full={own_egg.has_full_life} aria-live="polite">
       if own_egg.has_full_life {
         "The life is full. "
         if @has_copied_full_life { {link_ends} } else { "The egg plays on, unremembered." }
@@ -183,7 +183,7 @@ view Timeline(replayed: Life) {
   live last = replayed.beats()
   live cracks = replayed.cracks()
 
-  <div class="slider">
+  <div class="timeline">
     <button class="icon" aria-label="One beat back" on.click={replayer.seek(max(@at - 1, 0))}>
       <Icon name={icons.chevron_left}/>
     </button>

@@ -1,5 +1,5 @@
-.opener { height: auto; border: 1px solid #66736f; background: none }
-.chooser { background: #243030; color: var(--chalk) }
+.opener { height: auto; border: 1px solid var(--graphite); background: none }
+.chooser { background: var(--pale-slate); color: var(--chalk) }
 h2 { font-size: 1.5rem; color: var(--chalk) }
 
 .tunes { display: grid; grid-template-columns: 1fr 1fr; gap: .6rem; margin: 1rem 0 }

@@ -25,7 +25,7 @@ fn tap_at(tab: BrowserTab, slider: Str, share: F64) {
 }
 
 fn reads(tab: BrowserTab, tempo: Str, volume: Str) -> Bool {
-  tab.texts(css(".slider span")) == [tempo, volume]
+  tab.texts(css(".amount span")) == [tempo, volume]
     and tab.value("Tempo") == tempo
     and tab.value("Volume") == volume
 }
