@@ -65,7 +65,7 @@ view PlayButton() {
     aria-keyshortcuts="P"
     on.click={henhouse.play_or_pause()}
   >
-    if relay.expected.is_playing {
+    if relay.is_asked_to_play {
       <Icon name={icons.pause}/>
       "Pause"
     } else {

@@ -15,7 +15,7 @@ pub fn change(what: Change) { send(:change(what)) }
 pub fn pause() { relay.post(:pause) }
 
 pub fn play_or_pause() {
-  if relay.expected.is_playing { return pause() }
+  if relay.is_asked_to_play { return pause() }
   if replayer.current is some(it) and replay.number_of(it.life, relay.reported) == it.life.beats() {
     if it.life.beats() == 0 { return }
     replayer.seek(0)

@@ -71,7 +71,7 @@ fn open(text: Text) {
 }
 
 task drop_refusal {
-  run while @was_refused and (relay.expected.is_playing or replayer.is_open)
+  run while @was_refused and (relay.is_asked_to_play or replayer.is_open)
 
   @was_refused = false
 }

@@ -22,6 +22,9 @@ pub live reported = @sequencer.scene
 // second press builds on the first even before that has come back from the audio thread.
 pub live expected = after_hearing(@sequencer, @outbox).scene
 
+// A view that read `expected` for this would be drawn again at every beat and every press.
+pub live is_asked_to_play = @expected.is_playing
+
 pub live has_errand = not @is_handed_over or not @outbox.is_empty()
 pub live is_awaiting_answer = @is_handed_over and not @outbox.is_empty()
 

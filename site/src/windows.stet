@@ -17,7 +17,7 @@ pub fn follow_saves() {
   if replayer.is_open { return }
   restored = shelf.last_save.restore()
   keeps_play = news == :beats
-    and relay.expected.is_playing
+    and relay.is_asked_to_play
     and relay.reported.heard is none
     and not springs_a_clash(relay.reported.egg, restored.scene.egg)
 
